@@ -1,0 +1,102 @@
+// A star's body: a ring of numbers that has healed, and the arms that grow on it.
+import ./clock { Number, follows, is_smooth, missing_between, shorter_way }
+
+// Numbers in a row, read clockwise. In a ring, the last one touches the first.
+pub type Run = List<Number> where it.size > 0
+
+// There's no way to make or change a Star that leaves a gap in its numbers.
+pub type Star { pub readonly ring: Run }
+  claim is_smooth_ring(@ring)
+
+pub spec fn is_smooth_ring(ring: [Number]) -> Bool {
+  is_smooth(ring) and (ring.is_empty() or follows(ring[ring.size - 1], ring[0]))
+}
+
+// The place that's one step clockwise.
+pub fn next_place(place: Int, size: Int) -> Int {
+  if place == size - 1 { 0 } else { place + 1 }
+}
+
+// Each of a ring's first `count` numbers, and after it the ones that are missing before the next.
+pub spec fn healed(ring: [Number], count: Int) -> [Number] {
+  if count <= 0 or count > ring.size { return [] }
+  number = ring[count - 1]
+  healed(ring, count - 1) + [number] + missing_between(number, ring[count % ring.size])
+}
+
+// Closes some numbers into a ring, and heals it.
+pub fn Star.new(touching: Run) -> Star {
+  claim result.ring == healed(touching, touching.size)
+  claim if is_smooth_ring(touching) { result.ring == touching }
+
+  var ring = List<Number>()
+  for place, number in touching {
+    invariant ring == healed(touching, place)
+    invariant ring.size >= place and (place == 0 or ring[0] == touching[0])
+    invariant is_smooth(ring)
+    invariant place == 0 or follows(ring[ring.size - 1], touching[place % touching.size])
+    invariant if is_smooth_ring(touching) { ring == touching[..place] }
+    ring.push(number)
+    ring.extend(missing_between(number, touching[next_place(place, touching.size)]))
+  }
+
+  Star { ring }
+}
+
+// The guest as it arrives, with each number once.
+pub fn Star.ambassador() -> Star { Star([1, 2, 3, 4, 5, 6, 7, 8, 9, 10, 11, 12, 13, 14]) }
+
+pub fn Star.size(self) -> Int { @ring.size }
+
+// An arm curls toward its higher neighbor. That's clockwise in a plain arm and the other way in a
+// mirrored one, and an arm with the same number on both sides stands straight.
+pub type Curl = plain | mirrored | straight
+
+pub data Arm { number: Number, curl: Curl }
+
+pub fn bears_arm(number: Number) -> Bool { number % 2 == 0 }
+
+pub fn curl_between(before: Number, number: Number, after: Number) -> Curl {
+  rise = shorter_way(before, number) + shorter_way(number, after)
+  if rise > 0 { :plain } else if rise < 0 { :mirrored } else { :straight }
+}
+
+pub fn Star.arm_at(self, place: Int) -> Arm? {
+  require 0 <= place < @ring.size
+  claim (result is not none) == (@ring[place] is 2 | 4 | 6 | 8 | 10 | 12 | 14)
+  claim if result is some(arm) { arm.number == @ring[place] }
+
+  number = @ring[place]
+  if not bears_arm(number) { return none }
+  before = @ring[(place - 1).floor_mod(@ring.size)]
+  Arm { number, curl: curl_between(before, number, @ring[next_place(place, @ring.size)]) }
+}
+
+// The arms in clockwise order.
+pub fn Star.arms(self) -> List<Arm> {
+  claim result.map(arm => arm.number) == @ring.filter(number => number % 2 == 0)
+
+  var arms = List<Arm>()
+  for place in 0..@ring.size {
+    if @arm_at(place) is some(arm) { arms.push(arm) }
+  }
+
+  arms
+}
+
+// The same items in the same order round a ring, beginning at another of them.
+pub fn turned<T: Copy>(items: [T], start: Int) -> List<T> {
+  require 0 <= start <= items.size
+
+  items[start..] + items[..start]
+}
+
+// Whether two stars have the same arms in the same order, however each of them is turned.
+pub fn Star.looks_like(self, other: Star) -> Bool {
+  (mine, theirs) = (@arms(), other.arms())
+  for start in 0..=mine.size {
+    if turned(mine, start) == theirs { return true }
+  }
+
+  false
+}

@@ -1,0 +1,63 @@
+const first = Wedge { slot: 0 }
+const first_flipped = Wedge { slot: 0, is_flipped: true }
+
+test "a small wedge grows back just as it was" {
+  pool = Pool.after([:feed(:shrimp, 2)])
+  expect pool.tray == [[3, 4, 5]]
+  expect pool.guest.ring == [6, 7, 8, 9, 10, 11, 12, 13, 14, 1, 2, 3, 4, 5]
+}
+
+test "a wedge may lie across the ends of the ring" {
+  expect Pool.after([:feed(:worm, 12)]).tray == [[13, 14, 1, 2]]
+}
+
+test "a wedge of six leaves a tie, and a wedge of eight leaves a shorter way back" {
+  expect Pool.after([:feed(:conch, 0)]).guest.looks_like(Star.ambassador())
+  expect Pool.after([:feed(:fish, 0)]).guest.ring == [9, 10, 11, 12, 13, 14, 13, 12, 11, 10]
+}
+
+test "an offered wedge heals at both of its ends, either way up" {
+  pool = Pool.after([:feed(:shrimp, 2)])
+  expect pool.wound(:offer(first, 1)).joins() == [(6, 3), (5, 7)]
+  expect pool.wound(:offer(first_flipped, 1)).joins() == [(6, 5), (3, 7)]
+
+  plain = Pool.after([:feed(:shrimp, 2), :offer(first, 1)])
+  expect plain.guest.ring[13..] == [6, 5, 4, 3, 4, 5, 6] and plain.tray == []
+  flipped = Pool.after([:feed(:shrimp, 2), :offer(first_flipped, 0)])
+  expect flipped.guest.ring[13..] == [5, 5, 4, 3, 4, 5]
+}
+
+test "a wedge that's set free becomes a relative" {
+  pool = Pool.after([:feed(:shrimp, 2), :release(first)])
+  expect pool.relatives.map(relative => relative.ring) == [[3, 4, 5, 4]]
+}
+
+test "the eldest relative leaves when a fifth is born" {
+  var pool = Pool {}
+  for _ in 0..5 {
+    pool.play(:feed(:roe, 0))
+    pool.play(:release(first))
+  }
+
+  expect pool.relatives.map(relative => relative.ring) == [[2], [3], [4], [5]]
+}
+
+test "the guest keeps two numbers, and the tray holds six wedges" {
+  expect Pool { guest: Star([3, 4, 5]) }.refusal(:feed(:snail, 0)) is none
+  expect Pool { guest: Star([3, 4, 5]) }.refusal(:feed(:shrimp, 0)) == :too_small
+  expect Pool.after(List.filled(6, Move.feed(:roe, 0))).refusal(:feed(:roe, 0)) == :tray_full
+}
+
+test "the guest grows to 56 numbers and no further" {
+  guest = Star([1, 8, 1, 8, 1, 8, 1, 7])
+  expect guest.size() == 54
+  pool = Pool { guest, tray: [[1, 1], [1, 1, 1]] }
+  expect pool.refusal(:offer(first, 0)) is none
+  expect pool.refusal(:offer(Wedge { slot: 1 }, 0)) == :too_large
+}
+
+test "a move at a place or with a wedge that isn't there is refused" {
+  expect Pool.after([:feed(:roe, 14)]) fails Refusal.not_there
+  expect Pool.after([:release(first)]) fails Refusal.not_there
+  expect Pool.after([:feed(:roe, 0), :offer(first, -1)]) fails Refusal.not_there
+}

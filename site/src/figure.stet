@@ -1,0 +1,75 @@
+// Where each number of a star goes in its picture. Angles are in degrees, clockwise from the top.
+import ./clock { Number, clock_size }
+import ./star { Curl, Star, bears_arm, turned }
+
+// One number's share of the body. `curl` is none unless it has an arm.
+pub data Slice {
+  number: Number,
+  curl: Curl?,
+  bend: F64,            // This goes from -1 for a mirrored arm to 1 for a plain one.
+  presence: F64 = 1.0,  // This is how much of its full width the slice takes up.
+  from: F64 = 0.0,
+  to: F64 = 0.0,
+}
+
+pub fn Slice.middle(self) -> F64 { (@from + @to) / 2.0 }
+
+pub fn Slice.width(self) -> F64 { @to - @from }
+
+// An arm needs more room than the web between two arms.
+fn Slice.weight(self) -> F64 {
+  @presence * if bears_arm(@number) { 1.3 } else { 0.7 }
+}
+
+pub table bend_of(curl: Curl?) -> F64 {
+  some(:plain)    => 1.0
+  some(:mirrored) => -1.0
+  else            => 0.0
+}
+
+pub data Figure { slices: List<Slice>, radius: F64 }
+
+// Shares a full turn among the slices, with the first one beginning at `start`.
+pub fn Figure.new(take slices: List<Slice>, start: F64) -> Figure {
+  total = slices.sum(slice => slice.weight())
+  var angle = start
+  for edit slice in slices {
+    slice.from = angle
+    angle += 360.0 * slice.weight() / total
+    slice.to = angle
+  }
+
+  Figure { slices, radius: 70.0 + 78.0 * (total / F64(clock_size)).sqrt() }
+}
+
+// A star at rest, with a slice for each place in its ring.
+pub fn Figure.of(star: Star) -> Figure {
+  slices = List.filled_by(star.size(), place => {
+    curl = star.arm_at(place)?.curl
+    Slice { number: star.ring[place], curl, bend: bend_of(curl) }
+  })
+
+  Figure(slices, -Figure(slices, 0.0).slices[top_place(star)].middle())
+}
+
+// The place that's drawn at the top, which is a 14 if there is one, as on a clock. It depends only
+// on the order of the numbers, so a guest that has its wish stands just as the portrait does.
+pub fn top_place(star: Star) -> Int {
+  ranks = star.ring.map(number => number % clock_size)
+  var top = 0
+  for place in 1..ranks.size {
+    if turned(ranks, place) < turned(ranks, top) { top = place }
+  }
+
+  top
+}
+
+pub fn Figure.arm_length(self) -> F64 { min(378.0 - @radius, 85.0 + @radius) }
+
+// How far from the middle the tips of the arms reach.
+pub fn Figure.reach(self) -> F64 { @radius + @arm_length() }
+
+pub fn Figure.numeral_size(self) -> F64 {
+  count = @slices.sum(slice => slice.presence)
+  min(25.0, @radius * 3.0 / count)
+}

@@ -3,13 +3,35 @@
 @palette { color: #f0c36a; gray: cool }
 
 :root {
-  --deep: #06171f;
   --ink: #10222b;
+  --gold: #f0c36a;
+  --dim: #a3c0c7;
+  --line: rgb(160 225 230 / 0.18);
   --font-heading: "Iowan Old Style", "Palatino Linotype", Palatino, Georgia, "Liberation Serif", serif;
   --radius: 10px;
 }
 
-body { background: radial-gradient(ellipse at 50% 35%, #0e3a48, var(--deep) 75%) fixed; }
-
 /* Each number has a hue, so smooth numbers make a smooth rainbow and a bad join clashes. */
 [style*="--number"] { --hue: calc(var(--number) * 360 / 14 + 25); }
+
+.page { min-height: 100dvh; background: radial-gradient(ellipse at 50% 40%, #0e3a48, #06171f 80%); color: #e9f4f4; }
+
+.masthead { display: flex; flex-wrap: wrap; align-items: center; gap: 0.5rem 1.25rem; padding: 0.7rem 1.25rem; }
+.masthead h1 { margin: 0; font-size: 1.5rem; font-weight: 500; color: var(--gold); }
+
+main {
+  display: grid;
+  grid-template: "wish stage bench" / 19.5rem minmax(0, 1fr) 19.5rem;
+  align-items: start;
+  gap: 1rem;
+  max-width: 104rem;
+  margin: 0 auto;
+  padding: 0 1.25rem 0.75rem;
+}
+
+.stage { grid-area: stage; position: relative; display: grid; gap: 0.4rem; }
+.stage .pool { max-width: max(100dvh - 10.5rem, 22rem); margin: 0 auto; }
+.bench { grid-area: bench; display: grid; gap: 0.7rem; }
+
+.panel { padding: 0.7rem 0.8rem 0.8rem; border: 1px solid var(--line); border-radius: 14px; background: rgb(6 23 31 / 0.55); }
+.panel h2 { margin: 0 0 0.45rem; font-family: var(--font-heading); font-size: 1.1rem; font-weight: 500; }

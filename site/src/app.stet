@@ -1,11 +1,27 @@
-import ./creature { Creature, GuestFace }
-import ./figure { Figure }
-import ./star { Star }
+// The page's frame.
+import site
+import widgets/tooltips
+import ./controls { Controls }
+import ./pool { Food }
+import ./supplies { Larder }
+import ./water { Water }
+
+const config = site.Config { base: "./" }
 
 view Page() {
-  <main class="dark">
-    <svg class="pool" viewBox="-400 -400 800 800" width="600" role="img" aria-label="The guest">
-      <Creature figure={Figure.of(Star.ambassador())}><GuestFace/></Creature>
-    </svg>
-  </main>
+  <div class="page dark">
+    <header class="masthead">
+      <h1>"The Seven-Armed Guest"</h1>
+    </header>
+    <main>
+      <div class="stage">
+        <Water/>
+        <Controls/>
+      </div>
+      <div class="bench">
+        <Larder menu={Food.all}/>
+      </div>
+    </main>
+    <tooltips.Tooltips/>
+  </div>
 }

@@ -15,6 +15,11 @@
 .straight .ridge { fill: oklch(0.98 0.03 var(--hue)); }
 .straight .spots { fill: oklch(0.5 0.16 var(--hue)); }
 
+/* While a meal is aimed, the wedge that it would loosen stands out from the rest. */
+.slice { transition: opacity 0.15s, translate 0.15s; }
+.creature:has(.loose) .slice:not(.loose) { opacity: 0.62; }
+.loose { translate: 0 -12px; }
+
 .head { fill: #fff6e4; stroke: rgb(255 255 255 / 0.35); stroke-width: 10; }
 .eye { animation: blink 6s infinite; }
 .pupil { fill: var(--ink); }

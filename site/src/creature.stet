@@ -7,8 +7,8 @@ import ./star { Curl }
 pub view Creature(figure: Figure, children: view()) {
   <g class="creature">
     for i, slice in figure.slices key i {
-      <g class="slice" style.--number={slice.number} transform="rotate({slice.middle()})">
-        <Flesh figure={figure} slice={slice}/>
+      <g style.--number={slice.number} transform="rotate({slice.middle()})">
+        <g class="slice" class.loose={slice.is_loose}><Flesh figure={figure} slice={slice}/></g>
       </g>
     }
     <g transform="scale({min(figure.radius / 140.0, 1.5)})">
@@ -55,11 +55,15 @@ pub view ChildFace() {
   <path class="mouth" d="M -9 17 Q 0 26 9 17"/>
 }
 
-pub view GuestFace() {
+pub view GuestFace(is_eager: Bool = false) {
   <Eye x={-17.0}/>
   <Eye x={17.0}/>
   <path class="monocle" d="M 32 -6 A 15 15 0 1 0 32 -5.9 M 30 2 Q 42 22 22 40"/>
-  <path class="mouth" d="M -10 17 Q 0 25 10 17"/>
+  if is_eager {
+    <ellipse class="pupil" cy="21" rx="6" ry="7"/>
+  } else {
+    <path class="mouth" d="M -10 17 Q 0 25 10 17"/>
+  }
   <path class="bow" d="M 0 46 L -19 36 Q -23 46 -19 56 Z M 0 46 L 19 36 Q 23 46 19 56 Z"/>
   <circle class="bow" cy="46" r="5"/>
 }

@@ -8,6 +8,7 @@ pub data Slice {
   curl: Curl?,
   bend: F64,            // This goes from -1 for a mirrored arm to 1 for a plain one.
   presence: F64 = 1.0,  // This is how much of its full width the slice takes up.
+  is_loose: Bool = false,
   from: F64 = 0.0,
   to: F64 = 0.0,
 }
@@ -72,4 +73,31 @@ pub fn Figure.reach(self) -> F64 { @radius + @arm_length() }
 pub fn Figure.numeral_size(self) -> F64 {
   count = @slices.sum(slice => slice.presence)
   min(25.0, @radius * 3.0 / count)
+}
+
+// The angle halfway along `span` slices. With a span of 0, it's the seam just before `start`.
+pub fn Figure.middle_of(self, start: Int, span: Int) -> F64 {
+  covered = turned(@slices, start)[..min(span, @slices.size)].sum(slice => slice.width())
+  @slices[start].from + covered / 2.0
+}
+
+// Where a span of slices has to start for its middle to be nearest an angle.
+pub fn Figure.place_near(self, angle: F64, span: Int) -> Int {
+  misses = List.filled_by(@slices.size, start => turn_between(@middle_of(start, span), angle).abs())
+  var best = 0
+  for start, miss in misses {
+    if miss < misses[best] { best = start }
+  }
+
+  best
+}
+
+// The smaller turn from one angle to another, which is positive if it's clockwise.
+pub fn turn_between(from: F64, to: F64) -> F64 { (to - from + 180.0).floor_mod(360.0) - 180.0 }
+
+// Marks the slices that a meal would loosen.
+pub fn Figure.loosened(self, start: Int, span: Int) -> Figure {
+  var marked = self
+  for i in 0..min(span, @slices.size) { marked.slices[(start + i) % @slices.size].is_loose = true }
+  marked
 }

@@ -17,3 +17,10 @@ test "the slices go once round, and the even ones have arms" (touching: Run) {
   expect slices.sum(slice => slice.width()).is_near(360.0, 0.001)
   expect slices.all(slice => (slice.curl is not none) == (slice.number % 2 == 0))
 }
+
+test "pointing at a number picks the wedge round it, or the nearer seam" {
+  figure = Figure.of(Star.ambassador())
+  expect figure.place_near(0.0, 1) == 13 and figure.place_near(0.0, 3) == 12
+  expect figure.place_near(180.0, 3) == 5
+  expect figure.place_near(5.0, 0) == 0 and figure.place_near(355.0, 0) == 13
+}

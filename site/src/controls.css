@@ -1,0 +1,6 @@
+/* The bar keeps its height whatever it holds, so that the guest never shifts under the pointer. */
+.controls { display: grid; justify-items: center; align-content: start; gap: 0.4rem; min-height: 5rem; outline: none; }
+.prompt { margin: 0; text-align: center; font-size: 1.05rem; }
+.prompt.refused { color: #ffb4a2; }
+.buttons { display: flex; flex-wrap: wrap; justify-content: center; gap: 0.3rem; }
+[aria-disabled="true"] { opacity: 0.45; cursor: not-allowed; }

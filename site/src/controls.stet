@@ -1,0 +1,38 @@
+// The bar under the pool, which says what's about to happen and has the buttons to do it.
+import icons { Icon }
+import ./host
+import ./words
+
+pub view Controls() {
+  <div class="controls" tabindex="-1">
+    <p class="prompt" class.refused={host.refusal is not none} role="status">{prompt()}</p>
+    <div class="buttons">
+      if host.held is not none {
+        <IconButton
+          label="Aim counterclockwise"
+          icon={icons.chevron_left}
+          on.click={host.nudge_aim(-1)}
+        />
+        <button
+          id="give"
+          class="primary"
+          aria-disabled={host.refusal is not none}
+          on.click={host.give()}
+        >
+          "Feed here"
+        </button>
+        <IconButton label="Aim clockwise" icon={icons.chevron_right} on.click={host.nudge_aim(1)}/>
+        <IconButton label="Put it down" icon={icons.x} on.click={host.put_down()}/>
+      }
+    </div>
+  </div>
+}
+
+fn prompt() -> Text {
+  if host.planned is some(move) { return words.plan(host.pool, move) }
+  "Pick a food from the larder. The guest sheds a wedge wherever it's fed."
+}
+
+pub view IconButton(label: Str, icon: icons.Drawing, ...button) {
+  <button class="icon ghost" aria-label={label} data-tip={label} ...><Icon name={icon}/></button>
+}

@@ -1,0 +1,16 @@
+// What the host is holding, and the move that it would make.
+import ./pool { Food, Move, Wedge }
+
+pub type Held = food(Food) | wedge(Wedge)
+
+pub fn Held.move_at(self, place: Int) -> Move {
+  match self {
+    :food(food) => :feed(food, place)
+    :wedge(wedge) => :offer(wedge, place)
+  }
+}
+
+// How many of the guest's numbers it points at. A wedge goes between two, so it covers none.
+pub fn Held.span(self) -> Int {
+  if self is :food(food) { food.wedge_size } else { 0 }
+}

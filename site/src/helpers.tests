@@ -1,0 +1,23 @@
+// Steps and questions that the page's tests share.
+import test_tabs { BrowserTab, css }
+
+// The guest's numbers as they're drawn, clockwise from the start of its ring.
+pub fn guest(tab: BrowserTab) -> Text { tab.texts(css(".guest .numeral")).join(" ") }
+
+pub fn prompt(tab: BrowserTab) -> Text { tab.texts(css(".prompt")).join("") }
+
+// Turns the aim until the prompt has some words in it.
+pub fn aim_until(tab: BrowserTab, words: Str) {
+  for _ in 0..56 {
+    if prompt(tab).contains(words) { return }
+    tab.click("Aim clockwise")
+  }
+
+  panic("the prompt never said {words}")
+}
+
+pub fn feed(tab: BrowserTab, food: Str, wedge: Str) {
+  tab.click(food)
+  aim_until(tab, "shed {wedge}.")
+  tab.click("Feed here")
+}

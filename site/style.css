@@ -35,3 +35,4 @@ main {
 
 .panel { padding: 0.7rem 0.8rem 0.8rem; border: 1px solid var(--line); border-radius: 14px; background: rgb(6 23 31 / 0.55); }
 .panel h2 { margin: 0 0 0.45rem; font-family: var(--font-heading); font-size: 1.1rem; font-weight: 500; }
+.aside { margin: 0; font-size: 0.9rem; color: var(--dim); }

@@ -3,7 +3,7 @@ import site
 import widgets/tooltips
 import ./controls { Controls }
 import ./pool { Food }
-import ./supplies { Larder }
+import ./supplies { Larder, Tray }
 import ./water { Water }
 
 const config = site.Config { base: "./" }
@@ -20,6 +20,7 @@ view Page() {
       </div>
       <div class="bench">
         <Larder menu={Food.all}/>
+        <Tray/>
       </div>
     </main>
     <tooltips.Tooltips/>

@@ -1,5 +1,5 @@
 import test_tabs { css, open_tab, wait }
-import ./helpers { feed, guest, prompt }
+import ./helpers { feed, guest, offer, prompt, tray }
 
 with test_tabs
 
@@ -35,4 +35,41 @@ test "a meal that's too large is refused, with the reason" {
   expect prompt(tab) == "The guest is too small for that meal. It has to keep 2 numbers."
   tab.click(css(".pool"))
   expect guest(tab) == "11 10"
+}
+
+test "a shed wedge goes to the tray, and offering it elsewhere grows extra arms" {
+  tab = open_tab("/")
+  feed(tab, "Shrimp", "3 4 5")
+  expect tray(tab) == "3 4 5"
+  offer(tab, "3 4 5", "7 and 8")
+  expect guest(tab) == "8 9 10 11 12 13 14 1 2 3 4 5 6 7 6 5 4 3 4 5 6 7"
+  expect tab.count(css(".guest .arm.plain")) == 9 and tab.count(css(".guest .arm.mirrored")) == 2
+  expect tray(tab) == ""
+}
+
+test "a flipped wedge is shown and offered backward, and lies as it did once it's put down" {
+  tab = open_tab("/")
+  feed(tab, "Shrimp", "3 4 5")
+  tab.click("Wedge 3 4 5")
+  tab.click("Flip")
+  expect tray(tab) == "5 4 3" and tab.texts(css(".seam text")) == ["5", "4", "3"]
+  tab.click("Put it down")
+  expect tray(tab) == "3 4 5"
+  offer(tab, "3 4 5", "4 and 5", is_flipped: true)
+  expect guest(tab) == "5 6 7 8 9 10 11 12 13 14 1 2 3 4 5 4 3 4"
+}
+
+test "the wedge that's set free becomes a relative, and the other stays on the tray" {
+  tab = open_tab("/")
+  feed(tab, "Snail", "1 2")
+  feed(tab, "Worm", "7 8 9 10")
+  tab.click("Wedge 7 8 9 10")
+  tab.hover("Set free")
+  expect prompt(tab) == "Set free, the wedge 7 8 9 10 will close into a ring."
+  tab.click("Set free")
+  expect tab.texts(css(".relative .numeral")).join(" ") == "7 8 9 10 9 8"
+  expect tab.count(css(".relative .arm")) == 3 and tray(tab) == "1 2"
+
+  tab.click("Wedge 1 2")
+  expect prompt(tab).starts_with("The wedge 1 2 will go between")
 }

@@ -19,17 +19,33 @@ pub view Controls() {
           aria-disabled={host.refusal is not none}
           on.click={host.give()}
         >
-          "Feed here"
+          if host.held is some(:food(_)) { "Feed here" } else { "Offer here" }
         </button>
         <IconButton label="Aim clockwise" icon={icons.chevron_right} on.click={host.nudge_aim(1)}/>
+        if host.held is some(:wedge(_)) { <WedgeButtons/> }
         <IconButton label="Put it down" icon={icons.x} on.click={host.put_down()}/>
       }
     </div>
   </div>
 }
 
+view WedgeButtons() {
+  <button on.click={host.flip()}><Icon name={icons.arrow_left_right}/>"Flip"</button>
+  <button
+    on.click={host.set_free()}
+    on.pointerenter={host.eye_nursery(true)}
+    on.pointerleave={host.eye_nursery(false)}
+    on.focus={host.eye_nursery(true)}
+    on.blur={host.eye_nursery(false)}
+  >
+    <Icon name={icons.sprout}/>
+    "Set free"
+  </button>
+}
+
 fn prompt() -> Text {
   if host.planned is some(move) { return words.plan(host.pool, move) }
+  if not host.pool.tray.is_empty() { return "Pick up a wedge from the tray, or another food." }
   "Pick a food from the larder. The guest sheds a wedge wherever it's fed."
 }
 

@@ -11,7 +11,7 @@ pub view Creature(figure: Figure, children: view()) {
         <g class="slice" class.loose={slice.is_loose}><Flesh figure={figure} slice={slice}/></g>
       </g>
     }
-    <g transform="scale({min(figure.radius / 140.0, 1.5)})">
+    <g transform="scale({min(figure.radius / 145.0, 1.4)})">
       <circle class="head" r="50"/>
       children()
     </g>
@@ -28,7 +28,7 @@ view Flesh(figure: Figure, slice: Slice) {
   <text
     class="numeral"
     font-size={@size}
-    transform="translate(0 {figure.numeral_size() * 1.25 - figure.radius}) rotate({-slice.middle()})"
+    transform="translate(0 {12.0 + figure.numeral_size() * 0.72 - figure.radius}) rotate({-slice.middle()})"
   >
     "{slice.number}"
   </text>

@@ -28,7 +28,7 @@ pub table bend_of(curl: Curl?) -> F64 {
   else            => 0.0
 }
 
-pub data Figure { slices: List<Slice>, radius: F64 }
+pub data Figure { slices: List<Slice>, radius: F64, largest_numeral: F64 = 26.0 }
 
 // Shares a full turn among the slices, with the first one beginning at `start`.
 pub fn Figure.new(take slices: List<Slice>, start: F64) -> Figure {
@@ -53,6 +53,12 @@ pub fn Figure.of(star: Star) -> Figure {
   Figure(slices, -Figure(slices, 0.0).slices[top_place(star)].middle())
 }
 
+// A stouter star, whose numbers can still be read when it's drawn small.
+pub fn Figure.miniature(star: Star) -> Figure {
+  figure = Figure.of(star)
+  Figure { ..figure, radius: 85.0 + figure.radius * 0.68, largest_numeral: 50.0 }
+}
+
 // The place that's drawn at the top, which is a 14 if there is one, as on a clock. It depends only
 // on the order of the numbers, so a guest that has its wish stands just as the portrait does.
 pub fn top_place(star: Star) -> Int {
@@ -72,7 +78,7 @@ pub fn Figure.reach(self) -> F64 { @radius + @arm_length() }
 
 pub fn Figure.numeral_size(self) -> F64 {
   count = @slices.sum(slice => slice.presence)
-  min(25.0, @radius * 3.0 / count)
+  min(@largest_numeral, @radius * 3.0 / count)
 }
 
 // The angle halfway along `span` slices. With a span of 0, it's the seam just before `start`.

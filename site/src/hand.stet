@@ -14,3 +14,11 @@ pub fn Held.move_at(self, place: Int) -> Move {
 pub fn Held.span(self) -> Int {
   if self is :food(food) { food.wedge_size } else { 0 }
 }
+
+pub fn Held.flipped(self) -> Held {
+  if self is :wedge(wedge) {
+    :wedge(Wedge { ..wedge, is_flipped: not wedge.is_flipped })
+  } else {
+    self
+  }
+}

@@ -21,3 +21,13 @@ pub fn feed(tab: BrowserTab, food: Str, wedge: Str) {
   aim_until(tab, "shed {wedge}.")
   tab.click("Feed here")
 }
+
+// `seam` names the numbers on either side, as in "6 and 7".
+pub fn offer(tab: BrowserTab, wedge: Str, seam: Str, is_flipped: Bool = false) {
+  tab.click("Wedge {wedge}")
+  if is_flipped { tab.click("Flip") }
+  aim_until(tab, "between {seam}.")
+  tab.click("Offer here")
+}
+
+pub fn tray(tab: BrowserTab) -> Text { tab.texts(css(".tray .bead")).join(" ") }

@@ -9,26 +9,50 @@ pub var held: Held? = none
 // The place in the guest's ring that the hand points at.
 pub var aim = 0
 
+// While the host's pointer is on "Set it free", the page previews that move in place of an offer.
+var is_eyeing_nursery = false
+
 pub live figure = Figure.of(@pool.guest)
-pub live planned: Move? = @held.map(thing => thing.move_at(@aim))
+
+pub live planned: Move? = match @held {
+  some(:wedge(wedge)) if @is_eyeing_nursery => :release(wedge)
+  some(thing) => thing.move_at(@aim)
+  none => none
+}
+
 pub live refusal = if @planned is some(move) { @pool.refusal(move) } else { none }
 
+// A wedge counts as held whichever way up it is.
+pub fn is_holding(thing: Held) -> Bool { @held == thing or @held == thing.flipped() }
+
 pub fn pick_up(thing: Held) {
-  if @held == thing { return }
+  if is_holding(thing) { return }
   @held = thing
+  @is_eyeing_nursery = false
   aim_toward(0.0)
 }
 
 pub fn put_down() { @held = none }
 
+pub fn flip() { @held = @held?.flipped() }
+
+pub fn eye_nursery(is_eyeing: Bool) { @is_eyeing_nursery = is_eyeing }
+
 pub fn aim_toward(angle: F64) {
   if @held is some(thing) { @aim = @figure.place_near(angle, thing.span()) }
 }
 
-pub fn nudge_aim(steps: Int) { @aim = (@aim + steps).floor_mod(@pool.guest.size()) }
+pub fn nudge_aim(steps: Int) {
+  @aim = (@aim + steps).floor_mod(@pool.guest.size())
+  @is_eyeing_nursery = false
+}
 
 pub fn give() {
-  if @planned is some(move) { play(move) }
+  if @held is some(thing) { play(thing.move_at(@aim)) }
+}
+
+pub fn set_free() {
+  if @held is some(:wedge(wedge)) { play(:release(wedge)) }
 }
 
 // If the guest refuses, the host keeps hold of the gift, and `refusal` says why.

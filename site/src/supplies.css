@@ -17,3 +17,6 @@
 .supply[aria-pressed="true"] { border-color: var(--gold); background: rgb(240 195 106 / 0.16); }
 .supply small { color: var(--dim); }
 .larder .supply :global(svg) { width: 1.7rem; height: 1.7rem; margin-bottom: 0.15rem; color: var(--gold); stroke-width: 1.5; }
+
+.wedges { display: flex; flex-wrap: wrap; gap: 0.4rem; }
+.tray .supply { padding: 0.5rem; }

@@ -1,8 +1,10 @@
 // What the host can pick up.
 import icons { Icon }
+import ./beads { Beads }
 import ./hand { Held }
 import ./host
-import ./pool { Food }
+import ./pool { Food, Wedge }
+import ./words
 
 table icon_of(food: Food) -> icons.Drawing {
   :roe    => icons.egg
@@ -28,11 +30,30 @@ pub view Larder(menu: [Food]) {
   </section>
 }
 
+pub view Tray() {
+  <section class="panel tray" aria-labelledby="tray-title">
+    <h2 id="tray-title">"Tray"</h2>
+    if host.pool.tray.is_empty() {
+      <p class="aside">"Wedges that the guest sheds are kept here."</p>
+    }
+    <div class="wedges">
+      for slot in 0..host.pool.tray.size {
+        flipped = Wedge { slot, is_flipped: true }
+        wedge = if host.held == :wedge(flipped) { flipped } else { Wedge { slot } }
+        numbers = host.pool.numbers_of(wedge)
+        <Supply thing={:wedge(wedge)} label="Wedge {words.spaced(numbers)}">
+          <Beads numbers={numbers}/>
+        </Supply>
+      }
+    </div>
+  </section>
+}
+
 view Supply(thing: Held, label: Str, children: view()) {
   <button
     class="plain supply"
     aria-label={label}
-    aria-pressed={host.held == thing}
+    aria-pressed={host.is_holding(thing)}
     on.click={
       host.pick_up(thing)
       Window.focus("give")

@@ -10,11 +10,19 @@
   animation: spread 12s ease-out calc(var(--order) * -4s) infinite;
 }
 
+.seam > path { stroke: white; stroke-width: 5; stroke-linecap: round; filter: drop-shadow(0 0 3px #06171f); }
+.pool:has(.seam) :global(.guest .arm) { opacity: 0.45; }
+
+.paddling { animation: hatch 0.9s ease-out, paddle 5s ease-in-out calc(var(--order) * -1.7s) infinite alternate; }
+
+@keyframes hatch { from { scale: 0; rotate: -120deg; } }
+@keyframes paddle { from { transform: translateY(-14px) rotate(-7deg); } to { transform: translateY(14px) rotate(7deg); } }
+
 @keyframes spread {
   from { transform: scale(0.3); opacity: 0.35; }
   to { transform: none; opacity: 0; }
 }
 
 @media (prefers-reduced-motion: reduce) {
-  .ripple { animation: none; }
+  .ripple, .paddling { animation: none; }
 }

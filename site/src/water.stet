@@ -1,7 +1,11 @@
 // The pool as it's drawn, and aiming at the guest with a pointer.
-import ./creature { Creature, GuestFace }
+import ./beads { RoundBead }
+import ./clock { Number }
+import ./creature { ChildFace, Creature, GuestFace }
+import ./figure { Figure }
 import ./host
-import ./pool { Move }
+import ./shapes { polar }
+import ./star { Star }
 import ./words
 
 pub view Water() {
@@ -20,7 +24,7 @@ pub view Water() {
     class.aiming={host.held is not none}
     viewBox="-400 -400 800 800"
     role="img"
-    aria-label="The guest, whose numbers run {words.spaced(host.pool.guest.ring)}"
+    aria-label={words.scene(host.pool)}
     on.pointermove={if not event.touch { aim_at(event) }}
     on.pointerdown={
       before = host.aim
@@ -33,11 +37,45 @@ pub view Water() {
     <g class="guest">
       <Creature figure={@figure}><GuestFace is_eager={host.held is not none}/></Creature>
     </g>
+    if host.planned is some(:offer(wedge, at)) {
+      <Seam
+        angle={@figure.middle_of(at, 0)}
+        radius={@figure.radius}
+        numbers={host.pool.numbers_of(wedge)}
+      />
+    }
+    for i, relative in host.pool.relatives key i { <Relative star={relative} corner={i}/> }
   </svg>
 }
 
 fn aim_at(event: PointerEvent) {
   host.aim_toward((event.x - event.width / 2.0).atan2(event.height / 2.0 - event.y).to_degrees())
+}
+
+// Marks where a wedge would go in, and shows its numbers in the order that they'd lie.
+view Seam(angle: F64, radius: F64, numbers: [Number]) {
+  live orbit = radius + 95.0
+  live spacing = (43.0 / @orbit).to_degrees()
+
+  <g class="seam">
+    <path d="M {polar(radius * 0.4, angle).text()} L {polar(@orbit - 24.0, angle).text()}"/>
+    for i, number in numbers key i {
+      offset = F64(i) - F64(numbers.size - 1) / 2.0
+      <RoundBead number={number} at={polar(@orbit, angle + offset * @spacing)} radius={21.0}/>
+    }
+  </g>
+}
+
+// Relatives live in the corners, clockwise from the top left.
+view Relative(star: Star, corner: Int) {
+  live figure = Figure.miniature(star)
+  live home = polar(452.0, 90.0 * F64(corner) - 45.0)
+
+  <g class="relative" transform="translate({@home.text()}) scale({100.0 / @figure.reach()})">
+    <g class="paddling" style.--order={corner}>
+      <Creature figure={@figure}><ChildFace/></Creature>
+    </g>
+  </g>
 }
 
 view Ripples() {

@@ -26,3 +26,9 @@ pub fn plan(pool: Pool, move: Move) -> Text {
     :release(_) => "Set free, the wedge {spaced(wound.added)} will close into a ring."
   }
 }
+
+// The pool's picture, for someone who can't see it.
+pub fn scene(pool: Pool) -> Text {
+  relatives = pool.relatives.map(relative => " A relative's numbers run {spaced(relative.ring)}.")
+  "The guest's numbers run {spaced(pool.guest.ring)}." + relatives.join("")
+}

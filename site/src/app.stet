@@ -1,7 +1,9 @@
 // The page's frame.
 import site
+import widgets/shortcuts
 import widgets/tooltips
-import ./controls { Controls }
+import ./controls { Controls, Rewind }
+import ./keys
 import ./pool { Food }
 import ./supplies { Larder, Tray }
 import ./water { Water }
@@ -9,7 +11,13 @@ import ./water { Water }
 const config = site.Config { base: "./" }
 
 view Page() {
-  <div class="page dark">
+  var listener = shortcuts.Listener()
+  live commands = keys.commands(Food.all)
+
+  <div
+    class="page dark"
+    on.keydown={if @listener.press(event, @commands) is some(id) { keys.run(id) }}
+  >
     <header class="masthead">
       <h1>"The Seven-Armed Guest"</h1>
     </header>
@@ -19,6 +27,7 @@ view Page() {
         <Controls/>
       </div>
       <div class="bench">
+        <Rewind/>
         <Larder menu={Food.all}/>
         <Tray/>
       </div>

@@ -73,3 +73,42 @@ test "the wedge that's set free becomes a relative, and the other stays on the t
   tab.click("Wedge 1 2")
   expect prompt(tab).starts_with("The wedge 1 2 will go between")
 }
+
+test "Undo, Redo and Start over bring back the guest, the tray and the count" {
+  tab = open_tab("/")
+  expect tab.is_disabled("Undo") and tab.is_disabled("Start over")
+  feed(tab, "Roe", "4")
+  offer(tab, "4", "4 and 5")
+  twins = "5 6 7 8 9 10 11 12 13 14 1 2 3 4 4"
+  expect guest(tab) == twins and tab.is_visible("2 moves")
+
+  tab.click("Undo")
+  expect tray(tab) == "4" and tab.count(css(".guest .arm")) == 7 and tab.is_visible("1 move")
+  tab.click("Redo")
+  expect guest(tab) == twins and tray(tab) == ""
+  tab.click("Start over")
+  expect guest(tab) == "1 2 3 4 5 6 7 8 9 10 11 12 13 14" and tab.is_visible("0 moves")
+  tab.click("Undo")
+  expect guest(tab) == twins
+}
+
+test "undoing the meal takes its wedge out of the hand" {
+  tab = open_tab("/")
+  feed(tab, "Roe", "4")
+  tab.click("Wedge 4")
+  expect tab.is_visible("Offer here")
+  tab.click("Undo")
+  expect not tab.is_visible("Offer here") and tab.count(css(".seam")) == 0
+}
+
+test "the keyboard alone can feed, flip, offer, set free and undo" {
+  tab = open_tab("/")
+  for key in ["3", "right", "enter", "w", "f"] { tab.press(key) }
+  expect tray(tab) == "2 1 14"
+  tab.press("enter")
+  expect tab.is_visible("2 moves") and tab.count(css(".guest .arm")) > 7
+  for key in ["control+z", "w", "s"] { tab.press(key) }
+  expect tab.texts(css(".relative .numeral")) == ["14", "1", "2", "1"]
+  for key in ["8", "escape", "enter", "w", "f", "s"] { tab.press(key) }
+  expect tab.is_visible("2 moves")
+}

@@ -4,3 +4,6 @@
 .prompt.refused { color: #ffb4a2; }
 .buttons { display: flex; flex-wrap: wrap; justify-content: center; gap: 0.3rem; }
 [aria-disabled="true"] { opacity: 0.45; cursor: not-allowed; }
+
+.rewind { display: flex; align-items: center; gap: 0.15rem; padding-inline-start: 0.8rem; }
+.moves { margin-inline-end: auto; font-family: var(--font-heading); font-size: 1.1rem; }

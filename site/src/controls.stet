@@ -49,6 +49,30 @@ fn prompt() -> Text {
   "Pick a food from the larder. The guest sheds a wedge wherever it's fed."
 }
 
+pub view Rewind() {
+  <div class="rewind">
+    <span class="moves">{host.visit.moves.size.with_noun("move", "moves")}</span>
+    <IconButton
+      label="Undo"
+      icon={icons.undo_2}
+      disabled={not host.history.can_undo()}
+      on.click={host.undo()}
+    />
+    <IconButton
+      label="Redo"
+      icon={icons.redo_2}
+      disabled={not host.history.can_redo()}
+      on.click={host.redo()}
+    />
+    <IconButton
+      label="Start over"
+      icon={icons.rotate_ccw}
+      disabled={host.visit.moves.is_empty()}
+      on.click={host.start_over()}
+    />
+  </div>
+}
+
 pub view IconButton(label: Str, icon: icons.Drawing, ...button) {
   <button class="icon ghost" aria-label={label} data-tip={label} ...><Icon name={icon}/></button>
 }

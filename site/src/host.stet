@@ -1,9 +1,12 @@
 // The state of the pool and of the host's hand, and everything that changes them.
+import extra/undo { History }
 import ./figure { Figure }
 import ./hand { Held }
-import ./pool { Move, Pool }
+import ./pool { Move }
+import ./visit { Visit }
 
-pub var pool = Pool {}
+pub var visit = Visit {}
+pub var history = History<Visit>.new()
 pub var held: Held? = none
 
 // The place in the guest's ring that the hand points at.
@@ -12,6 +15,7 @@ pub var aim = 0
 // While the host's pointer is on "Set it free", the page previews that move in place of an offer.
 var is_eyeing_nursery = false
 
+pub live pool = @visit.pool
 pub live figure = Figure.of(@pool.guest)
 
 pub live planned: Move? = match @held {
@@ -57,6 +61,24 @@ pub fn set_free() {
 
 // If the guest refuses, the host keeps hold of the gift, and `refusal` says why.
 fn play(move: Move) {
-  @pool.play(move) catch _ { return }
+  before = copy @visit
+  @visit.play(move) catch _ { return }
+  @history.record(before)
   put_down()
+}
+
+// What's held may not exist in another pool, so these three all empty the hand.
+pub fn undo() {
+  put_down()
+  @history.undo(edit @visit)
+}
+
+pub fn redo() {
+  put_down()
+  @history.redo(edit @visit)
+}
+
+pub fn start_over() {
+  put_down()
+  @history.change(edit @visit, visit => visit = Visit {})
 }

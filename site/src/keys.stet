@@ -1,0 +1,54 @@
+// The keyboard's shortcuts.
+import widgets/shortcuts { Command }
+import ./host
+import ./pool { Food, Wedge }
+
+pub type Shortcut =
+  | take_food(Food)
+  | next_wedge
+  | aim(Int)
+  | flip
+  | set_free
+  | put_down
+  | undo
+  | redo
+
+pub fn commands(menu: [Food]) -> List<Command<Shortcut>> {
+  var list = List<Command<Shortcut>>()
+  for food in menu {
+    list.push(Command { id: :take_food(food), label: food.label, keys: "{food.wedge_size}" })
+  }
+
+  list + [
+    Command { id: :next_wedge, label: "Pick up the next wedge", keys: "w" },
+    Command { id: :aim(-1), label: "Aim counterclockwise", keys: "left" },
+    Command { id: :aim(1), label: "Aim clockwise", keys: "right" },
+    Command { id: :flip, label: "Flip the wedge", keys: "f" },
+    Command { id: :set_free, label: "Set the wedge free", keys: "s" },
+    Command { id: :put_down, label: "Put it down", keys: "escape" },
+    Command { id: :undo, label: "Undo", keys: "mod+z" },
+    Command { id: :redo, label: "Redo", keys: "mod+shift+z" },
+  ]
+}
+
+pub fn run(shortcut: Shortcut) {
+  match shortcut {
+    :take_food(food) => host.pick_up(:food(food))
+    :next_wedge => take_next_wedge()
+    :aim(steps) => host.nudge_aim(steps)
+    :flip => host.flip()
+    :set_free => host.set_free()
+    :put_down => host.put_down()
+    :undo => host.undo()
+    :redo => host.redo()
+  }
+
+  // Enter then gives whatever is held.
+  if host.held is not none { Window.focus("give") }
+}
+
+fn take_next_wedge() {
+  if host.pool.tray.is_empty() { return }
+  slot = if host.held is some(:wedge(wedge)) { wedge.slot + 1 } else { 0 }
+  host.pick_up(:wedge(Wedge { slot: slot % host.pool.tray.size }))
+}

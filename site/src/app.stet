@@ -3,6 +3,7 @@ import site
 import widgets/shortcuts
 import widgets/tooltips
 import ./controls { Controls, Rewind }
+import ./dial { HealingClock }
 import ./keys
 import ./pool { Food }
 import ./supplies { Larder, Tray }
@@ -30,6 +31,7 @@ view Page() {
         <Rewind/>
         <Larder menu={Food.all}/>
         <Tray/>
+        <HealingClock/>
       </div>
     </main>
     <tooltips.Tooltips/>

@@ -1,5 +1,5 @@
 // The sentences that describe a body or a move.
-import ./clock { Number }
+import ./clock { Number, clock_size, is_tie, missing_between, shorter_way }
 import ./pool { Move, Pool, Refusal, fewest_numbers, most_numbers }
 
 pub fn spaced(numbers: [Number]) -> Text { numbers.map(number => "{number}").join(" ") }
@@ -31,4 +31,20 @@ pub fn plan(pool: Pool, move: Move) -> Text {
 pub fn scene(pool: Pool) -> Text {
   relatives = pool.relatives.map(relative => " A relative's numbers run {spaced(relative.ring)}.")
   "The guest's numbers run {spaced(pool.guest.ring)}." + relatives.join("")
+}
+
+// Why two numbers that touch heal the way that they do.
+pub fn reason(from: Number, to: Number) -> Text {
+  way = shorter_way(from, to)
+  (steps, other_steps) = (way.abs(), clock_size - way.abs())
+  if steps == 0 { return "They're alike." }
+  if steps == 1 { return "They follow smoothly." }
+  if is_tie(from, to) { return "It's {steps} steps either way. A tie counts up." }
+  if way > 0 { return "Up is {steps} steps, and down is {other_steps}." }
+  "Down is {steps} steps, and up is {other_steps}."
+}
+
+pub fn outcome(from: Number, to: Number) -> Text {
+  grown = missing_between(from, to)
+  if grown.is_empty() { "Nothing grows" } else { "Grows {spaced(grown)}" }
 }

@@ -1,0 +1,38 @@
+import test_tabs { BrowserTab, css, open_tab }
+import ./helpers { aim_until, feed }
+
+with test_tabs
+
+fn captions(tab: BrowserTab) -> List<Text> { tab.texts(css(".healing :is(h2, h3, .join p)")) }
+
+test "the clock previews a meal, and then explains it" {
+  tab = open_tab("/")
+  tab.click("Fish")
+  aim_until(tab, "shed 1 2 3 4 5 6 7 8.")
+  join: List<Text> = ["14 meets 9", "Down is 5 steps, and up is 9.", "Grows 13 12 11 10"]
+  expect captions(tab) == ["How it will heal"] + join
+  expect tab.texts(css(".dial .touching")) == ["9", "14"]
+  expect tab.texts(css(".dial .grown")) == ["10", "11", "12", "13"]
+  tab.click("Feed here")
+  expect captions(tab) == ["How it healed"] + join
+}
+
+test "a tie is called a tie, and its arrow goes clockwise" {
+  tab = open_tab("/")
+  feed(tab, "Conch", "1 2 3 4 5 6")
+  expect captions(tab)[1..]
+    == ["14 meets 7", "It's 7 steps either way. A tie counts up.", "Grows 1 2 3 4 5 6"]
+  expect tab.attribute(css(".dial .shorter"), "d") == "M 0.0 -50.0 A 50 50 0 0 1 7.0 49.5"
+}
+
+test "an offer has a dial for each end of the wedge, and flipping changes both" {
+  tab = open_tab("/")
+  feed(tab, "Shrimp", "3 4 5")
+  tab.click("Wedge 3 4 5")
+  aim_until(tab, "between 5 and 6.")
+  expect tab.texts(css(".healing h3")) == ["5 meets 3", "5 meets 6"]
+  expect tab.texts(css(".healing .outcome")) == ["Grows 4", "Nothing grows"]
+  tab.click("Flip")
+  expect tab.texts(css(".healing h3")) == ["5 meets 5", "3 meets 6"]
+  expect tab.texts(css(".healing .reason")) == ["They're alike.", "Up is 3 steps, and down is 11."]
+}

@@ -36,3 +36,11 @@ main {
 .panel { padding: 0.7rem 0.8rem 0.8rem; border: 1px solid var(--line); border-radius: 14px; background: rgb(6 23 31 / 0.55); }
 .panel h2 { margin: 0 0 0.45rem; font-family: var(--font-heading); font-size: 1.1rem; font-weight: 500; }
 .aside { margin: 0; font-size: 0.9rem; color: var(--dim); }
+
+/* One tide moves every arm in the pool, so an arm that's redrawn in a new place doesn't jump. */
+@property --tide { syntax: "<angle>"; inherits: true; initial-value: 0deg; }
+@keyframes tide { to { --tide: 360deg; } }
+
+@media (prefers-reduced-motion: no-preference) {
+  .stage .pool { animation: tide 8s linear infinite; }
+}

@@ -112,3 +112,17 @@ test "the keyboard alone can feed, flip, offer, set free and undo" {
   for key in ["8", "escape", "enter", "w", "f", "s"] { tab.press(key) }
   expect tab.is_visible("2 moves")
 }
+
+test "Undo, or picking something up, cuts the healing short and shows the true body" {
+  tab = open_tab("/")
+  feed(tab, "Fish", "1 2 3 4 5 6 7 8")
+  wait(300ms)
+  expect tab.count(css(".guest .numeral")) == 18
+  tab.click("Undo")
+  expect tab.count(css(".guest .numeral")) == 14
+  expect guest(tab) == "1 2 3 4 5 6 7 8 9 10 11 12 13 14"
+
+  feed(tab, "Fish", "1 2 3 4 5 6 7 8")
+  tab.click("Wedge 1 2 3 4 5 6 7 8")
+  expect tab.count(css(".guest .numeral")) == 10
+}

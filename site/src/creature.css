@@ -2,8 +2,8 @@
 .flesh.web { fill: oklch(0.86 0.085 var(--hue)); stroke: oklch(0.86 0.085 var(--hue)); }
 .numeral { fill: var(--ink); font-weight: 700; text-anchor: middle; dominant-baseline: central; }
 
-/* A skew leaves the arm's base where it is, so the arm sways without coming loose. */
-.arm { animation: sway 4.6s ease-in-out calc(var(--number) * -1.37s) infinite alternate; }
+/* A skew leaves the arm's base where it is, so the arm sways with the tide without coming loose. */
+.arm { transform: skewX(calc(sin(var(--tide) + var(--number) * 77deg) * 3.5deg)); }
 .skin { fill: oklch(0.78 0.135 var(--hue)); }
 .ridge { fill: oklch(0.86 0.1 var(--hue)); }
 .spots { fill: oklch(0.98 0.03 var(--hue)); }
@@ -28,9 +28,8 @@
 .monocle { fill: none; stroke: #c08a1e; stroke-width: 2.4; stroke-linecap: round; }
 .bow { fill: #1d3557; stroke: #fff6e4; stroke-width: 1.2; stroke-linejoin: round; }
 
-@keyframes sway { from { transform: skewX(-3.5deg); } to { transform: skewX(3.5deg); } }
 @keyframes blink { 0%, 94%, 100% { transform: none; } 97% { transform: scaleY(0.1); } }
 
 @media (prefers-reduced-motion: reduce) {
-  .arm, .eye { animation: none; }
+  .eye { animation: none; }
 }

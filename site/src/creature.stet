@@ -7,7 +7,11 @@ import ./star { Curl }
 pub view Creature(figure: Figure, children: view()) {
   <g class="creature">
     for i, slice in figure.slices key i {
-      <g style.--number={slice.number} transform="rotate({slice.middle()})">
+      <g
+        style.--number={slice.number}
+        opacity={slice.opacity}
+        transform="translate({slice.drift.text()}) rotate({slice.middle()})"
+      >
         <g class="slice" class.loose={slice.is_loose}><Flesh figure={figure} slice={slice}/></g>
       </g>
     }
@@ -21,7 +25,7 @@ pub view Creature(figure: Figure, children: view()) {
 view Flesh(figure: Figure, slice: Slice) {
   live is_web = slice.curl is none
   live dip = if @is_web { min(figure.radius * slice.width() / 260.0, 9.0) } else { 0.0 }
-  live size = figure.numeral_size() * if @is_web { 0.82 } else { 1.0 }
+  live size = figure.numeral_size() * slice.presence.sqrt() * if @is_web { 0.82 } else { 1.0 }
 
   <path class="flesh" class.web={@is_web} d={sector(figure.radius, slice.width(), @dip)}/>
   if slice.curl is some(curl) { <Arm figure={figure} slice={slice} curl={curl}/> }
@@ -37,7 +41,7 @@ view Flesh(figure: Figure, slice: Slice) {
 view Arm(figure: Figure, slice: Slice, curl: Curl) {
   // In a tiny star, one slice may be most of the body, and its arm is narrower than that.
   live corner = polar(figure.radius, min(slice.width() / 2.0, 34.0))
-  live joints = spine(figure.arm_length(), @corner.x, slice.bend)
+  live joints = spine(figure.arm_length() * slice.growth, @corner.x, slice.bend)
 
   <g transform="translate(0 {@corner.y})">
     <g class="arm {curl.name}" data-arm="{slice.number} {curl.name}">

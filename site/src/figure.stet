@@ -1,16 +1,22 @@
 // Where each number of a star goes in its picture. Angles are in degrees, clockwise from the top.
 import ./clock { Number, clock_size }
+import ./shapes { Point }
 import ./star { Curl, Star, bears_arm, turned }
 
 // One number's share of the body. `curl` is none unless it has an arm.
 pub data Slice {
   number: Number,
   curl: Curl?,
-  bend: F64,            // This goes from -1 for a mirrored arm to 1 for a plain one.
-  presence: F64 = 1.0,  // This is how much of its full width the slice takes up.
-  is_loose: Bool = false,
+  bend: F64,  // This goes from -1 for a mirrored arm to 1 for a plain one.
   from: F64 = 0.0,
   to: F64 = 0.0,
+  is_loose: Bool = false,
+
+  // The rest change only while the star heals.
+  presence: F64 = 1.0,  // This is how much of its full width the slice takes up.
+  growth: F64 = 1.0,    // This is how much of its full length the arm has.
+  opacity: F64 = 1.0,
+  drift: Point = Point {},
 }
 
 pub fn Slice.middle(self) -> F64 { (@from + @to) / 2.0 }

@@ -1,8 +1,13 @@
 // Steps and questions that the page's tests share.
-import test_tabs { BrowserTab, css }
+import test_tabs { BrowserTab, css, wait }
 
-// The guest's numbers as they're drawn, clockwise from the start of its ring.
-pub fn guest(tab: BrowserTab) -> Text { tab.texts(css(".guest .numeral")).join(" ") }
+pub fn wait_to_heal() { wait(4s) }
+
+// The guest's numbers as they're drawn once it has healed, clockwise from the start of its ring.
+pub fn guest(tab: BrowserTab) -> Text {
+  wait_to_heal()
+  tab.texts(css(".guest .numeral")).join(" ")
+}
 
 pub fn prompt(tab: BrowserTab) -> Text { tab.texts(css(".prompt")).join("") }
 

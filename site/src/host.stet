@@ -3,6 +3,7 @@ import extra/undo { History }
 import ./figure { Figure }
 import ./hand { Held }
 import ./pool { Move }
+import ./regrowth { Regrowth }
 import ./visit { Visit }
 
 pub var visit = Visit {}
@@ -14,6 +15,9 @@ pub var aim = 0
 
 // While the host's pointer is on "Set it free", the page previews that move in place of an offer.
 var is_eyeing_nursery = false
+
+// What's drawn in place of the guest while a move plays out.
+pub var healing_figure: Figure? = none
 
 pub live pool = @visit.pool
 pub live figure = Figure.of(@pool.guest)
@@ -31,6 +35,7 @@ pub fn is_holding(thing: Held) -> Bool { @held == thing or @held == thing.flippe
 
 pub fn pick_up(thing: Held) {
   if is_holding(thing) { return }
+  skip_healing()
   @held = thing
   @is_eyeing_nursery = false
   aim_toward(0.0)
@@ -65,20 +70,49 @@ fn play(move: Move) {
   @visit.play(move) catch _ { return }
   @history.record(before)
   put_down()
+  if move is :feed(_, at) | :offer(_, at) {
+    show_healing(Regrowth(before.pool.guest, at, before.pool.wound(move), @pool.guest))
+  }
 }
 
-// What's held may not exist in another pool, so these three all empty the hand.
-pub fn undo() {
+action show_healing(regrowth: Regrowth) {
+  restart if running
+
+  if Window.matches_media("(prefers-reduced-motion: reduce)") { return }
+  @healing_figure = regrowth.figure_at(0.0)
+  start = await Window.next_frame()
+  var seconds = 0.0
+  while seconds < regrowth.duration() {
+    @healing_figure = regrowth.figure_at(seconds)
+    seconds = (await Window.next_frame() - start) / 1000.0
+  }
+
+  @healing_figure = none
+}
+
+// Nobody has to wait for the animation, since whatever they do next cuts it short.
+fn skip_healing() {
+  show_healing.stop()
+  @healing_figure = none
+}
+
+// What's held or healing may not exist in another pool.
+fn prepare_to_rewind() {
   put_down()
+  skip_healing()
+}
+
+pub fn undo() {
+  prepare_to_rewind()
   @history.undo(edit @visit)
 }
 
 pub fn redo() {
-  put_down()
+  prepare_to_rewind()
   @history.redo(edit @visit)
 }
 
 pub fn start_over() {
-  put_down()
+  prepare_to_rewind()
   @history.change(edit @visit, visit => visit = Visit {})
 }

@@ -15,7 +15,7 @@ pub view Water() {
   live figure = if host.planned is some(:feed(food, at)) {
     host.figure.loosened(at, food.wedge_size)
   } else {
-    host.figure
+    host.healing_figure else host.figure
   }
 
   <svg

@@ -40,7 +40,7 @@ view Flesh(figure: Figure, slice: Slice) {
 
 view Arm(figure: Figure, slice: Slice, curl: Curl) {
   // In a tiny star, one slice may be most of the body, and its arm is narrower than that.
-  live corner = polar(figure.radius, min(slice.width() / 2.0, 34.0))
+  live corner = polar(figure.radius, min(slice.width() / 2.0, 27.0))
   live joints = spine(figure.arm_length() * slice.growth, @corner.x, slice.bend)
 
   <g transform="translate(0 {@corner.y})">

@@ -53,7 +53,7 @@ pub fn spine(length: F64, base: F64, bend: F64) -> List<Joint> {
   joints
 }
 
-// A point beyond a joint, or behind it if `share` is negative, which rounds off an outline's end.
+// A point beyond a joint, which rounds off an outline's tip.
 fn Joint.ahead(self, share: F64) -> Point { @at + polar(@girth * share, @heading) }
 
 // Out along one side of an arm, round its tip and back, at a share of its width.
@@ -67,7 +67,7 @@ pub fn arm_outline(joints: [Joint]) -> Text { "M {curve(sides(joints, 1.0))}" }
 
 // The stripe down an arm's middle, which is round at both ends.
 pub fn ridge(joints: [Joint]) -> Text {
-  heel = joints[2].ahead(-0.85)
+  heel = joints[1].at * 0.7
   across = Point { x: joints[2].girth * 0.58 }
   "M {curve([heel, heel - across] + sides(joints[2..], 0.58) + [heel + across, heel])}"
 }

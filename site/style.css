@@ -7,6 +7,7 @@
   --gold: #f0c36a;
   --dim: #a3c0c7;
   --line: rgb(160 225 230 / 0.18);
+  --pearl: radial-gradient(circle at 35% 30%, white, #f1e6f2 45%, #b9c4dc);
   --font-heading: "Iowan Old Style", "Palatino Linotype", Palatino, Georgia, "Liberation Serif", serif;
   --radius: 10px;
 }
@@ -15,9 +16,6 @@
 [style*="--number"] { --hue: calc(var(--number) * 360 / 14 + 25); }
 
 .page { min-height: 100dvh; background: radial-gradient(ellipse at 50% 40%, #0e3a48, #06171f 80%); color: #e9f4f4; }
-
-.masthead { display: flex; flex-wrap: wrap; align-items: center; gap: 0.5rem 1.25rem; padding: 0.7rem 1.25rem; }
-.masthead h1 { margin: 0; font-size: 1.5rem; font-weight: 500; color: var(--gold); }
 
 main {
   display: grid;

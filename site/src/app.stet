@@ -2,10 +2,12 @@
 import site
 import widgets/shortcuts
 import widgets/tooltips
+import ./calendar
 import ./controls { Controls, Rewind }
 import ./dial { HealingClock }
+import ./invitation { Invitation }
 import ./keys
-import ./pool { Food }
+import ./masthead { Masthead }
 import ./supplies { Larder, Tray }
 import ./water { Water }
 
@@ -13,23 +15,22 @@ const config = site.Config { base: "./" }
 
 view Page() {
   var listener = shortcuts.Listener()
-  live commands = keys.commands(Food.all)
+  live commands = keys.commands(calendar.menu)
 
   <div
     class="page dark"
     on.keydown={if @listener.press(event, @commands) is some(id) { keys.run(id) }}
   >
-    <header class="masthead">
-      <h1>"The Seven-Armed Guest"</h1>
-    </header>
+    <Masthead/>
     <main>
+      <Invitation/>
       <div class="stage">
         <Water/>
         <Controls/>
       </div>
       <div class="bench">
         <Rewind/>
-        <Larder menu={Food.all}/>
+        <Larder menu={calendar.menu}/>
         <Tray/>
         <HealingClock/>
       </div>

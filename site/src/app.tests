@@ -1,23 +1,23 @@
-import test_tabs { css, open_tab, wait }
-import ./helpers { feed, guest, offer, prompt, tray }
+import test_tabs { css, wait }
+import ./helpers { feed, guest, offer, open_day_off, prompt, tray }
 
 with test_tabs
 
 test "the guest arrives with fourteen numbers and seven plain arms" {
-  tab = open_tab("/")
+  tab = open_day_off()
   expect guest(tab) == "1 2 3 4 5 6 7 8 9 10 11 12 13 14"
   expect tab.count(css(".guest .arm")) == 7 and tab.count(css(".guest .arm.plain")) == 7
 }
 
 test "a guest that's left alone never changes" {
-  tab = open_tab("/")
+  tab = open_day_off()
   feed(tab, "Fish", "1 2 3 4 5 6 7 8")
   wait(10m)
   expect guest(tab) == "9 10 11 12 13 14 13 12 11 10"
 }
 
 test "the wedge that a meal would loosen is named and lit" {
-  tab = open_tab("/")
+  tab = open_day_off()
   tab.click("Shrimp")
   expect prompt(tab) == "Fed here, the guest will shed 13 14 1."
   expect tab.texts(css(".loose .numeral")) == ["1", "13", "14"]
@@ -28,7 +28,7 @@ test "the wedge that a meal would loosen is named and lit" {
 }
 
 test "a meal that's too large is refused, with the reason" {
-  tab = open_tab("/")
+  tab = open_day_off()
   feed(tab, "Fish", "1 2 3 4 5 6 7 8")
   feed(tab, "Fish", "9 10 11 12 13 14 13 12")
   tab.click("Roe")
@@ -38,7 +38,7 @@ test "a meal that's too large is refused, with the reason" {
 }
 
 test "a shed wedge goes to the tray, and offering it elsewhere grows extra arms" {
-  tab = open_tab("/")
+  tab = open_day_off()
   feed(tab, "Shrimp", "3 4 5")
   expect tray(tab) == "3 4 5"
   offer(tab, "3 4 5", "7 and 8")
@@ -48,7 +48,7 @@ test "a shed wedge goes to the tray, and offering it elsewhere grows extra arms"
 }
 
 test "a flipped wedge is shown and offered backward, and lies as it did once it's put down" {
-  tab = open_tab("/")
+  tab = open_day_off()
   feed(tab, "Shrimp", "3 4 5")
   tab.click("Wedge 3 4 5")
   tab.click("Flip")
@@ -60,7 +60,7 @@ test "a flipped wedge is shown and offered backward, and lies as it did once it'
 }
 
 test "the wedge that's set free becomes a relative, and the other stays on the tray" {
-  tab = open_tab("/")
+  tab = open_day_off()
   feed(tab, "Snail", "1 2")
   feed(tab, "Worm", "7 8 9 10")
   tab.click("Wedge 7 8 9 10")
@@ -75,7 +75,7 @@ test "the wedge that's set free becomes a relative, and the other stays on the t
 }
 
 test "Undo, Redo and Start over bring back the guest, the tray and the count" {
-  tab = open_tab("/")
+  tab = open_day_off()
   expect tab.is_disabled("Undo") and tab.is_disabled("Start over")
   feed(tab, "Roe", "4")
   offer(tab, "4", "4 and 5")
@@ -93,7 +93,7 @@ test "Undo, Redo and Start over bring back the guest, the tray and the count" {
 }
 
 test "undoing the meal takes its wedge out of the hand" {
-  tab = open_tab("/")
+  tab = open_day_off()
   feed(tab, "Roe", "4")
   tab.click("Wedge 4")
   expect tab.is_visible("Offer here")
@@ -102,7 +102,7 @@ test "undoing the meal takes its wedge out of the hand" {
 }
 
 test "the keyboard alone can feed, flip, offer, set free and undo" {
-  tab = open_tab("/")
+  tab = open_day_off()
   for key in ["3", "right", "enter", "w", "f"] { tab.press(key) }
   expect tray(tab) == "2 1 14"
   tab.press("enter")
@@ -114,7 +114,7 @@ test "the keyboard alone can feed, flip, offer, set free and undo" {
 }
 
 test "Undo, or picking something up, cuts the healing short and shows the true body" {
-  tab = open_tab("/")
+  tab = open_day_off()
   feed(tab, "Fish", "1 2 3 4 5 6 7 8")
   wait(300ms)
   expect tab.count(css(".guest .numeral")) == 18

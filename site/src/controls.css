@@ -2,7 +2,9 @@
 .controls { display: grid; justify-items: center; align-content: start; gap: 0.4rem; min-height: 5rem; outline: none; }
 .prompt { margin: 0; text-align: center; font-size: 1.05rem; }
 .prompt.refused { color: #ffb4a2; }
-.buttons { display: flex; flex-wrap: wrap; justify-content: center; gap: 0.3rem; }
+.prompt.spoken { font: italic 1.15rem/1.25 var(--font-heading); }
+.verdict { margin: 0 0.6rem; color: var(--gold); font-weight: 600; }
+.buttons { display: flex; align-items: center; flex-wrap: wrap; justify-content: center; gap: 0.3rem; }
 [aria-disabled="true"] { opacity: 0.45; cursor: not-allowed; }
 
 .rewind { display: flex; align-items: center; gap: 0.15rem; padding-inline-start: 0.8rem; }

@@ -1,13 +1,24 @@
 // The bar under the pool, which says what's about to happen and has the buttons to do it.
 import icons { Icon }
+import ./calendar
+import ./ceremony { Ceremony }
 import ./host
 import ./words
 
 pub view Controls() {
   <div class="controls" tabindex="-1">
-    <p class="prompt" class.refused={host.refusal is not none} role="status">{prompt()}</p>
+    <p
+      class="prompt"
+      class.spoken={calendar.is_celebrating}
+      class.refused={host.refusal is not none}
+      role="status"
+    >
+      {prompt()}
+    </p>
     <div class="buttons">
-      if host.held is not none {
+      if calendar.is_celebrating and calendar.ceremony is some(ceremony) {
+        <Onward ceremony={ceremony}/>
+      } else if host.held is not none {
         <IconButton
           label="Aim counterclockwise"
           icon={icons.chevron_left}
@@ -29,6 +40,15 @@ pub view Controls() {
   </div>
 }
 
+view Onward(ceremony: Ceremony) {
+  live moves = host.visit.moves.size
+
+  <p class="verdict">{words.verdict(@moves, fewest: ceremony.way.size)}</p>
+  <button class="primary" autofocus on.click={calendar.go_to(calendar.following)}>
+    if calendar.following == :day_off { "Take a day off" } else { "Next ceremony" }
+  </button>
+}
+
 view WedgeButtons() {
   <button on.click={host.flip()}><Icon name={icons.arrow_left_right}/>"Flip"</button>
   <button
@@ -45,6 +65,11 @@ view WedgeButtons() {
 
 fn prompt() -> Text {
   if host.planned is some(move) { return words.plan(host.pool, move) }
+  if host.healing_figure is not none { return "The guest is healing…" }
+  if calendar.is_celebrating and calendar.ceremony is some(ceremony) {
+    return "“{ceremony.thanks}”"
+  }
+
   if not host.pool.tray.is_empty() { return "Pick up a wedge from the tray, or another food." }
   "Pick a food from the larder. The guest sheds a wedge wherever it's fed."
 }

@@ -1,12 +1,12 @@
-import test_tabs { BrowserTab, css, open_tab }
-import ./helpers { aim_until, feed }
+import test_tabs { BrowserTab, css }
+import ./helpers { aim_until, feed, open_day_off }
 
 with test_tabs
 
 fn captions(tab: BrowserTab) -> List<Text> { tab.texts(css(".healing :is(h2, h3, .join p)")) }
 
 test "the clock previews a meal, and then explains it" {
-  tab = open_tab("/")
+  tab = open_day_off()
   tab.click("Fish")
   aim_until(tab, "shed 1 2 3 4 5 6 7 8.")
   join: List<Text> = ["14 meets 9", "Down is 5 steps, and up is 9.", "Grows 13 12 11 10"]
@@ -18,7 +18,7 @@ test "the clock previews a meal, and then explains it" {
 }
 
 test "a tie is called a tie, and its arrow goes clockwise" {
-  tab = open_tab("/")
+  tab = open_day_off()
   feed(tab, "Conch", "1 2 3 4 5 6")
   expect captions(tab)[1..]
     == ["14 meets 7", "It's 7 steps either way. A tie counts up.", "Grows 1 2 3 4 5 6"]
@@ -26,7 +26,7 @@ test "a tie is called a tie, and its arrow goes clockwise" {
 }
 
 test "an offer has a dial for each end of the wedge, and flipping changes both" {
-  tab = open_tab("/")
+  tab = open_day_off()
   feed(tab, "Shrimp", "3 4 5")
   tab.click("Wedge 3 4 5")
   aim_until(tab, "between 5 and 6.")

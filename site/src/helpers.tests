@@ -1,5 +1,12 @@
 // Steps and questions that the page's tests share.
-import test_tabs { BrowserTab, css, wait }
+import test_tabs { BrowserTab, css, open_tab, wait }
+
+// On a day off, the whole larder is open.
+pub fn open_day_off() -> BrowserTab {
+  tab = open_tab("/")
+  tab.click("Day off")
+  tab
+}
 
 pub fn wait_to_heal() { wait(4s) }
 

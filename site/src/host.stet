@@ -1,5 +1,6 @@
 // The state of the pool and of the host's hand, and everything that changes them.
 import extra/undo { History }
+import ./calendar
 import ./figure { Figure }
 import ./hand { Held }
 import ./pool { Move }
@@ -70,6 +71,7 @@ fn play(move: Move) {
   @visit.play(move) catch _ { return }
   @history.record(before)
   put_down()
+  calendar.record_if_met()
   if move is :feed(_, at) | :offer(_, at) {
     show_healing(Regrowth(before.pool.guest, at, before.pool.wound(move), @pool.guest))
   }
@@ -115,4 +117,10 @@ pub fn redo() {
 pub fn start_over() {
   prepare_to_rewind()
   @history.change(edit @visit, visit => visit = Visit {})
+}
+
+pub fn begin(visit: Visit) {
+  prepare_to_rewind()
+  @visit = visit
+  @history.clear()
 }

@@ -15,6 +15,10 @@
 
 .paddling { animation: hatch 0.9s ease-out, paddle 5s ease-in-out calc(var(--order) * -1.7s) infinite alternate; }
 
+.halo { fill: rgb(240 195 106 / 0.1); stroke: var(--gold); stroke-width: 4; }
+.bubble { fill: oklch(0.88 0.12 var(--hue)); opacity: 0; animation: burst 2.2s ease-out calc(var(--order) * 45ms) 2; }
+
+@keyframes burst { from { translate: 0 -70px; opacity: 1; } 70% { opacity: 0.9; } to { translate: 0 -390px; opacity: 0; } }
 @keyframes hatch { from { scale: 0; rotate: -120deg; } }
 @keyframes paddle { from { transform: translateY(-14px) rotate(-7deg); } to { transform: translateY(14px) rotate(7deg); } }
 
@@ -24,5 +28,5 @@
 }
 
 @media (prefers-reduced-motion: reduce) {
-  .ripple, .paddling { animation: none; }
+  .ripple, .paddling, .bubble { animation: none; }
 }

@@ -1,5 +1,6 @@
 // The pool as it's drawn, and aiming at the guest with a pointer.
 import ./beads { RoundBead }
+import ./calendar
 import ./clock { Number }
 import ./creature { ChildFace, Creature, GuestFace }
 import ./figure { Figure }
@@ -34,6 +35,7 @@ pub view Water() {
     on.click={if not @is_only_aiming { host.give() }}
   >
     <Ripples/>
+    if calendar.is_celebrating { <Fanfare/> }
     <g class="guest">
       <Creature figure={@figure}><GuestFace is_eager={host.held is not none}/></Creature>
     </g>
@@ -86,4 +88,15 @@ view Ripples() {
   </radialGradient>
   <circle class="water" r="392" fill="url(#glow)"/>
   for i in 0..3 { <circle class="ripple" style.--order={i} r="392"/> }
+}
+
+view Fanfare() {
+  <g class="fanfare">
+    <circle class="halo" r="392"/>
+    for i in 0..42 {
+      <g transform="rotate({F64(i) * 137.5})">
+        <circle class="bubble" style.--number={i % 14} style.--order={i} r={5 + i % 4 * 2}/>
+      </g>
+    }
+  </g>
 }

@@ -1,10 +1,10 @@
-import test_tabs { css, open_blank_tab, open_tab }
-import ./helpers { guest, prompt }
+import test_tabs { css, open_blank_tab }
+import ./helpers { guest, open_day_off, prompt }
 
 with test_tabs
 
 test "a mouse aims by hovering, and a double click feeds only once" {
-  tab = open_tab("/")
+  tab = open_day_off()
   tab.click("Fish")
   tab.point_at(css(".pool"), 300.0, 0.0)
   expect prompt(tab) == "Fed here, the guest will shed 14 1 2 3 4 5 6 7."
@@ -20,6 +20,7 @@ test "a finger aims with its first tap, and feeds with its second" {
   tab = open_blank_tab()
   tab.add_touch_screen()
   tab.visit("/")
+  tab.tap("Day off")
   tab.tap("Shrimp")
   tab.finger_down(css(".pool"), 0.0, 240.0)
   tab.finger_up()

@@ -48,3 +48,8 @@ pub fn outcome(from: Number, to: Number) -> Text {
   grown = missing_between(from, to)
   if grown.is_empty() { "Nothing grows" } else { "Grows {spaced(grown)}" }
 }
+
+pub fn verdict(moves: Int, fewest: Int) -> Text {
+  taken = "Done in {moves.with_noun("move", "moves")}."
+  if moves <= fewest { "{taken} The pearl is yours!" } else { "{taken} A pearl takes {fewest}." }
+}

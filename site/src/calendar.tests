@@ -1,0 +1,105 @@
+import test_tabs { BrowserTab, css, open_tab }
+import ./helpers { feed, guest, offer, prompt, tray, wait_to_heal }
+
+with test_tabs
+
+fn title(tab: BrowserTab) -> Text { tab.texts(css("#wish-title")).join("") }
+
+fn verdict(tab: BrowserTab) -> Text { tab.texts(css(".verdict")).join("") }
+
+fn hold_the_keepsake(tab: BrowserTab) {
+  feed(tab, "Shrimp", "3 4 5")
+  tab.click("Wedge 3 4 5")
+  tab.click("Set free")
+}
+
+test "the first ceremony is held, and leads on to the second with a fresh guest" {
+  tab = open_tab("/")
+  expect title(tab) == "The Keepsake" and tab.texts(css(".larder b")) == ["Shrimp"]
+  expect tab.texts(css("figcaption")) == ["The guest matches", "A relative"]
+  hold_the_keepsake(tab)
+  expect tab.texts(css("figcaption")) == ["The guest matches", "A relative matches"]
+  expect verdict(tab) == "Done in 2 moves. The pearl is yours!"
+
+  tab.click("Next ceremony")
+  expect title(tab) == "The Double Handshake" and verdict(tab) == ""
+  expect tab.count(css(".relative")) == 0 and tab.is_disabled("Undo")
+}
+
+test "the card lists the arms that are wanted and the arms that there are" {
+  tab = open_tab("/")
+  tab.click("Tea in a Small Room")
+  expect tab.texts(css(".tally h3")) == ["The guest wants 5 arms", "It has 7 arms"]
+  expect tab.texts(css(".wanted li")) == ["14", "2", "2 mirrored", "14 mirrored", "12 straight"]
+  expect tab.texts(css(".portrait .numeral")).join(" ") == "12 13 14 1 2 3 2 1 14 13"
+  expect tab.texts(css(".prize")) == ["A pearl for doing it in 1 move"]
+  feed(tab, "Fish", "1 2 3 4 5 6 7 8")
+  wait_to_heal()
+  expect tab.texts(css(".present li")) == ["14 straight", "12 mirrored", "10 mirrored", "10", "12"]
+  expect verdict(tab) == ""
+}
+
+test "the guest celebrates only once it has healed, and stops if the move is undone" {
+  tab = open_tab("/")
+  tab.click("The Double Handshake")
+  feed(tab, "Roe", "2")
+  offer(tab, "2", "1 and 2")
+  expect prompt(tab) == "The guest is healing…" and verdict(tab) == ""
+  wait_to_heal()
+  expect verdict(tab) == "Done in 2 moves. The pearl is yours!"
+  tab.click("Undo")
+  expect verdict(tab) == "" and tab.is_visible("The Double Handshake, pearl won")
+}
+
+test "a slow way earns no pearl, and never takes one away" {
+  tab = open_tab("/")
+  feed(tab, "Shrimp", "7 8 9")
+  hold_the_keepsake(tab)
+  expect verdict(tab) == "Done in 3 moves. A pearl takes 2."
+  expect tab.is_visible("The Keepsake, held")
+  tab.click("Start over")
+  hold_the_keepsake(tab)
+  tab.click("Start over")
+  feed(tab, "Shrimp", "7 8 9")
+  hold_the_keepsake(tab)
+  expect tab.is_visible("The Keepsake, pearl won")
+}
+
+test "two tabs keep each other's pearls, and a reload opens the first ceremony not held" {
+  (one, other) = (open_tab("/"), open_tab("/"))
+  other.click("The Double Handshake")
+  feed(other, "Roe", "2")
+  hold_the_keepsake(one)
+  offer(other, "2", "1 and 2")
+  one.reload()
+  expect title(one) == "The Three Toasts" and one.count(css(".date.pearl")) == 2
+}
+
+test "a record that can't be read counts as none" {
+  tab = open_tab("/")
+  tab.store(:local, "seven-armed-guest.record", "[oops")
+  tab.reload()
+  hold_the_keepsake(tab)
+  expect tab.is_visible("The Keepsake, pearl won")
+}
+
+test "a food that's in hand, or off the menu, can't be used in another ceremony" {
+  tab = open_tab("/")
+  tab.click("Shrimp")
+  tab.click("The Double Handshake")
+  tab.press("8")
+  expect not tab.is_visible("Feed here")
+  tab.press("1")
+  expect tab.is_visible("Feed here")
+}
+
+test "a day off is kept while the host is away, and choosing it again changes nothing" {
+  tab = open_tab("/")
+  tab.click("Day off")
+  feed(tab, "Fish", "1 2 3 4 5 6 7 8")
+  tab.click("Day off")
+  tab.click("The Farewell")
+  expect guest(tab) == "1 2 3 4 5 6 7 8 9 10 11 12 13 14"
+  tab.click("Day off")
+  expect guest(tab) == "9 10 11 12 13 14 13 12 11 10" and tray(tab) == "1 2 3 4 5 6 7 8"
+}

@@ -1,0 +1,24 @@
+.invitation {
+  grid-area: wish;
+  display: grid;
+  gap: 0.7rem;
+  padding: 1.1rem;
+  border-radius: 14px;
+  background: linear-gradient(#fbf3df, #f3e5c6);
+  color: var(--ink);
+  outline: 1px solid #c9a45a;
+  outline-offset: -6px;
+}
+
+p { margin: 0; }
+h2 { margin: 0.1rem 0 0.35rem; font: 600 1.45rem/1.15 var(--font-heading); }
+.kicker { color: #7d5a14; font-size: 0.72rem; font-weight: 700; letter-spacing: 0.1em; text-transform: uppercase; }
+.story { font: italic 1.05rem/1.3 var(--font-heading); }
+
+.portraits { display: flex; flex-wrap: wrap; justify-content: center; gap: 0.4rem; --portrait-width: min(86%, 29dvh); }
+.portraits.family { --portrait-width: calc(50% - 0.2rem); }
+.tally { display: grid; gap: 0.45rem; }
+
+footer { display: grid; gap: 0.5rem; padding-top: 0.6rem; border-top: 1px solid #d9c391; }
+.prize { display: flex; align-items: center; gap: 0.45rem; font-size: 0.9rem; }
+.pearl { width: 1rem; height: 1rem; border-radius: 50%; background: var(--pearl); box-shadow: 0 1px 2px rgb(0 0 0 / 0.45); }

@@ -1,0 +1,53 @@
+// The card on which the guest says what it wants.
+import ./calendar
+import ./ceremony { Ceremony, has_relative }
+import ./host
+import ./portrait { ArmRow, Portrait }
+import ./program { program }
+
+pub view Invitation() {
+  <section class="invitation light" aria-labelledby="wish-title">
+    if calendar.ceremony is some(ceremony) { <Wish ceremony={ceremony}/> } else { <DayOff/> }
+  </section>
+}
+
+view Wish(ceremony: Ceremony) {
+  <header>
+    if calendar.occasion is :official(index) {
+      <p class="kicker">"Ceremony {index + 1} of {program.size}"</p>
+    }
+    <h2 id="wish-title">{ceremony.title}</h2>
+    <p class="story">"“{ceremony.story}”"</p>
+  </header>
+  <div class="portraits" class.family={not ceremony.relatives.is_empty()}>
+    <Portrait
+      star={ceremony.guest}
+      is_guest={true}
+      is_met={host.pool.guest.looks_like(ceremony.guest)}
+    />
+    for i, relative in ceremony.relatives key i {
+      <Portrait star={relative} is_guest={false} is_met={has_relative(host.pool, relative)}/>
+    }
+  </div>
+  <div class="tally">
+    <ArmRow class="wanted" label="The guest wants" star={ceremony.guest}/>
+    <ArmRow class="present" label="It has" star={host.pool.guest}/>
+  </div>
+  <footer>
+    <p class="prize">
+      <span class="pearl"></span>
+      "A pearl for doing it in {ceremony.way.size.with_noun("move", "moves")}"
+    </p>
+  </footer>
+}
+
+view DayOff() {
+  <header>
+    <p class="kicker">"No ceremony today"</p>
+    <h2 id="wish-title">"A Day Off"</h2>
+    <p class="story">
+      "“Nobody is watching, and the whole larder is open. Make me into something that I've never been.”"
+    </p>
+  </header>
+  <div class="tally"><ArmRow class="present" label="It has" star={host.pool.guest}/></div>
+}

@@ -1,0 +1,22 @@
+.masthead { display: flex; flex-wrap: wrap; align-items: center; justify-content: space-between; gap: 0.5rem 1rem; max-width: 104rem; margin: 0 auto; padding: 0.7rem 1.25rem; }
+h1 { margin: 0; font-size: 1.6rem; font-weight: 500; color: var(--gold); }
+nav, .extras { display: flex; align-items: center; gap: 0.35rem; }
+
+.date {
+  display: grid;
+  place-items: center;
+  width: 2rem;
+  height: 2rem;
+  padding: 0;
+  border: 1px solid var(--line);
+  border-radius: 50%;
+  color: var(--dim);
+  font-size: 0.85rem;
+  font-weight: 600;
+  cursor: pointer;
+}
+
+.date:hover { border-color: var(--gold); }
+.date.held { border-color: var(--gold); background: rgb(240 195 106 / 0.2); color: var(--gold); }
+.date.pearl { border-color: transparent; background: var(--pearl); color: var(--ink); }
+[aria-current="true"] { box-shadow: 0 0 0 2px #081d26, 0 0 0 4px var(--gold); }

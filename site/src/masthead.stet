@@ -1,0 +1,39 @@
+// The title, and the way from one occasion to another.
+import ./calendar { Occasion }
+import ./honors { Honor }
+import ./program { program }
+
+table remark(honor: Honor) -> Str {
+  :not_held => ""
+  :held     => ", held"
+  :pearl    => ", pearl won"
+}
+
+pub view Masthead() {
+  <header class="masthead">
+    <h1>"The Seven-Armed Guest"</h1>
+    <nav aria-label="Ceremonies">
+      for index, ceremony in program key index {
+        honor = honors.honor_for(ceremony)
+        label = "{ceremony.title}{remark(honor)}"
+        <Stop
+          occasion={:official(index)}
+          class="plain date {honor.name}"
+          aria-label={label}
+          data-tip={label}
+        >
+          "{index + 1}"
+        </Stop>
+      }
+    </nav>
+    <div class="extras">
+      <Stop occasion={:day_off} class="ghost">"Day off"</Stop>
+    </div>
+  </header>
+}
+
+view Stop(occasion: Occasion, children: view(), ...button) {
+  <button aria-current={calendar.occasion == occasion} on.click={calendar.go_to(occasion)} ...>
+    children()
+  </button>
+}

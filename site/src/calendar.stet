@@ -25,7 +25,7 @@ pub live is_met = @ceremony?.is_met_by(host.pool) else false
 pub live is_celebrating = @is_met and host.healing_figure is none and host.held is none
 
 fn first_not_held() -> Occasion {
-  found = program.find_where(ceremony => honors.honor_for(ceremony) == :not_held)
+  found = program.find_where(ceremony => honors.best_for(ceremony) == :not_held)
   if found is some(index) { :official(index) } else { :day_off }
 }
 
@@ -41,8 +41,8 @@ pub live following: Occasion = match @occasion {
   else => :day_off
 }
 
-pub fn record_if_met() {
-  if @is_met and @occasion is :official(index) {
-    honors.record(program[index], host.visit.moves.size)
+pub fn record_honor() {
+  if @occasion is :official(index) {
+    honors.record(program[index], program[index].honor_for(host.visit))
   }
 }

@@ -103,3 +103,41 @@ test "a day off is kept while the host is away, and choosing it again changes no
   tab.click("Day off")
   expect guest(tab) == "9 10 11 12 13 14 13 12 11 10" and tray(tab) == "1 2 3 4 5 6 7 8"
 }
+
+test "a hint is hidden until it's asked for, and hidden again in the next ceremony" {
+  tab = open_tab("/")
+  expect not tab.is_visible(css(".hint"))
+  tab.click("Ask for a hint")
+  expect tab.has_text(css(".hint"), "Feed the shrimp at 4") and tab.is_visible(css(".hint"))
+  tab.click("The Double Handshake")
+  expect not tab.is_visible(css(".hint"))
+}
+
+test "the guest can show the way through every ceremony, which earns no pearls" {
+  tab = open_tab("/")
+  tab.set_frame_rate(4)
+  for moves in [2, 2, 2, 1, 2, 2, 2, 2, 3, 4, 4, 4] {
+    tab.click("Ask for a hint")
+    for _ in 0..moves { tab.click("Show me a move") }
+    wait_to_heal()
+    expect verdict(tab).ends_with("Start over and do it unaided for the pearl.")
+    expect tab.texts(css(".present li")) == tab.texts(css(".wanted li"))
+    tab.click(css(".controls .primary"))
+  }
+
+  expect title(tab) == "A Day Off"
+  expect tab.count(css(".date.held")) == 12 and tab.count(css(".date.pearl")) == 0
+}
+
+test "showing a move takes back only the moves that left the way, and can be undone" {
+  tab = open_tab("/")
+  tab.click("The Double Handshake")
+  feed(tab, "Roe", "2")
+  feed(tab, "Roe", "9")
+  tab.click("Ask for a hint")
+  tab.click("Go back and show me a move")
+  expect guest(tab) == "3 4 5 6 7 8 9 10 11 12 13 14 1 2 2" and tab.is_visible("2 moves")
+  tab.click("Undo")
+  tab.click("Undo")
+  expect tray(tab) == "2 9"
+}

@@ -1,6 +1,8 @@
 // A body that the guest asks for, and whether the pool has it.
+import json { Json }
 import ./pool { Food, Move, Pool }
 import ./star { Star }
+import ./visit { Visit }
 
 pub data Ceremony {
   title: Text,
@@ -22,4 +24,13 @@ pub fn Ceremony.is_met_by(self, pool: Pool) -> Bool {
 
 pub fn has_relative(pool: Pool, wanted: Star) -> Bool {
   pool.relatives.any(relative => relative.looks_like(wanted))
+}
+
+// These are in order, from least to best.
+pub type Honor = not_held | held | pearl
+Honor is Json
+
+pub fn Ceremony.honor_for(self, visit: Visit) -> Honor {
+  if not @is_met_by(visit.pool) { return :not_held }
+  if visit.moves.size <= @way.size and not visit.was_helped { :pearl } else { :held }
 }

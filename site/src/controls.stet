@@ -41,9 +41,7 @@ pub view Controls() {
 }
 
 view Onward(ceremony: Ceremony) {
-  live moves = host.visit.moves.size
-
-  <p class="verdict">{words.verdict(@moves, fewest: ceremony.way.size)}</p>
+  <p class="verdict">{words.verdict(ceremony, host.visit)}</p>
   <button class="primary" autofocus on.click={calendar.go_to(calendar.following)}>
     if calendar.following == :day_off { "Take a day off" } else { "Next ceremony" }
   </button>

@@ -38,7 +38,6 @@ pub fn pick_up(thing: Held) {
   if is_holding(thing) { return }
   skip_healing()
   @held = thing
-  @is_eyeing_nursery = false
   aim_toward(0.0)
 }
 
@@ -49,6 +48,7 @@ pub fn flip() { @held = @held?.flipped() }
 pub fn eye_nursery(is_eyeing: Bool) { @is_eyeing_nursery = is_eyeing }
 
 pub fn aim_toward(angle: F64) {
+  @is_eyeing_nursery = false
   if @held is some(thing) { @aim = @figure.place_near(angle, thing.span()) }
 }
 
@@ -71,10 +71,20 @@ fn play(move: Move) {
   @visit.play(move) catch _ { return }
   @history.record(before)
   put_down()
-  calendar.record_if_met()
+  calendar.record_honor()
   if move is :feed(_, at) | :offer(_, at) {
     show_healing(Regrowth(before.pool.guest, at, before.pool.wound(move), @pool.guest))
   }
+}
+
+// The guest makes the next move of its own way, after taking back any moves that left that way.
+pub fn show_a_move(way: [Move]) {
+  steps = @visit.steps_along(way)
+  move = way.get(steps) else return
+  prepare_to_rewind()
+  if steps < @visit.moves.size { @history.record(@visit) }
+  @visit = Visit { ..Visit.after(way[..steps]), was_helped: true }
+  play(move)
 }
 
 action show_healing(regrowth: Regrowth) {

@@ -22,3 +22,8 @@ h2 { margin: 0.1rem 0 0.35rem; font: 600 1.45rem/1.15 var(--font-heading); }
 footer { display: grid; gap: 0.5rem; padding-top: 0.6rem; border-top: 1px solid #d9c391; }
 .prize { display: flex; align-items: center; gap: 0.45rem; font-size: 0.9rem; }
 .pearl { width: 1rem; height: 1rem; border-radius: 50%; background: var(--pearl); box-shadow: 0 1px 2px rgb(0 0 0 / 0.45); }
+
+details { padding: 0; border: 0; background: none; }
+summary { padding: 0; color: #6b4a0c; font-size: 0.9rem; font-weight: 600; }
+.hint { margin: 0.3rem 0 0.5rem; font: italic 1rem/1.25 var(--font-heading); }
+button { border-color: #c9a45a; background: #fffaf0; color: var(--ink); }

@@ -38,7 +38,24 @@ view Wish(ceremony: Ceremony) {
       <span class="pearl"></span>
       "A pearl for doing it in {ceremony.way.size.with_noun("move", "moves")}"
     </p>
+    if not calendar.is_met { <Help key={calendar.occasion} ceremony={ceremony}/> }
   </footer>
+}
+
+view Help(ceremony: Ceremony) {
+  live steps = host.visit.steps_along(ceremony.way)
+
+  <details>
+    <summary>"Ask for a hint"</summary>
+    <p class="hint">"“{ceremony.hint}”"</p>
+    <button
+      class="small"
+      disabled={@steps == ceremony.way.size}
+      on.click={host.show_a_move(ceremony.way)}
+    >
+      if @steps < host.visit.moves.size { "Go back and show me a move" } else { "Show me a move" }
+    </button>
+  </details>
 }
 
 view DayOff() {

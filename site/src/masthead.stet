@@ -1,6 +1,7 @@
 // The title, and the way from one occasion to another.
 import ./calendar { Occasion }
-import ./honors { Honor }
+import ./ceremony { Honor }
+import ./honors
 import ./program { program }
 
 table remark(honor: Honor) -> Str {
@@ -14,7 +15,7 @@ pub view Masthead() {
     <h1>"The Seven-Armed Guest"</h1>
     <nav aria-label="Ceremonies">
       for index, ceremony in program key index {
-        honor = honors.honor_for(ceremony)
+        honor = honors.best_for(ceremony)
         label = "{ceremony.title}{remark(honor)}"
         <Stop
           occasion={:official(index)}

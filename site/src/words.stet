@@ -1,6 +1,8 @@
 // The sentences that describe a body or a move.
+import ./ceremony { Ceremony }
 import ./clock { Number, clock_size, is_tie, missing_between, shorter_way }
 import ./pool { Move, Pool, Refusal, fewest_numbers, most_numbers }
+import ./visit { Visit }
 
 pub fn spaced(numbers: [Number]) -> Text { numbers.map(number => "{number}").join(" ") }
 
@@ -49,7 +51,9 @@ pub fn outcome(from: Number, to: Number) -> Text {
   if grown.is_empty() { "Nothing grows" } else { "Grows {spaced(grown)}" }
 }
 
-pub fn verdict(moves: Int, fewest: Int) -> Text {
-  taken = "Done in {moves.with_noun("move", "moves")}."
-  if moves <= fewest { "{taken} The pearl is yours!" } else { "{taken} A pearl takes {fewest}." }
+pub fn verdict(ceremony: Ceremony, visit: Visit) -> Text {
+  taken = "Done in {visit.moves.size.with_noun("move", "moves")}."
+  if ceremony.honor_for(visit) == :pearl { return "{taken} The pearl is yours!" }
+  if visit.was_helped { return "{taken} Start over and do it unaided for the pearl." }
+  "{taken} A pearl takes {ceremony.way.size}."
 }

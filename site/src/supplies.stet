@@ -1,9 +1,9 @@
 // What the host can pick up.
 import icons { Icon }
 import ./beads { Beads }
-import ./hand { Held }
 import ./host
 import ./pool { Food, Wedge }
+import ./supply { Supply }
 import ./words
 
 table icon_of(food: Food) -> icons.Drawing {
@@ -47,18 +47,4 @@ pub view Tray() {
       }
     </div>
   </section>
-}
-
-view Supply(thing: Held, label: Str, children: view()) {
-  <button
-    class="plain supply"
-    aria-label={label}
-    aria-pressed={host.is_holding(thing)}
-    on.click={
-      host.pick_up(thing)
-      Window.focus("give")
-    }
-  >
-    children()
-  </button>
 }

@@ -1,4 +1,5 @@
 // The pool as it's drawn, and aiming at the guest with a pointer.
+import page
 import ./beads { RoundBead }
 import ./calendar
 import ./clock { Number }
@@ -50,8 +51,14 @@ pub view Water() {
   </svg>
 }
 
-fn aim_at(event: PointerEvent) {
-  host.aim_toward((event.x - event.width / 2.0).atan2(event.height / 2.0 - event.y).to_degrees())
+// Returns false, and leaves the aim alone, if the pointer isn't over the pool.
+pub fn aim_at(event: PointerEvent) -> ignorable Bool {
+  box = page.rect("#pool") else return false
+  x = (event.client_x - box.x) / box.width - 0.5
+  y = (event.client_y - box.y) / box.height - 0.5
+  if x.abs() > 0.5 or y.abs() > 0.5 { return false }
+  host.aim_toward(x.atan2(-y).to_degrees())
+  true
 }
 
 // Marks where a wedge would go in, and shows its numbers in the order that they'd lie.

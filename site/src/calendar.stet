@@ -2,11 +2,12 @@
 import ./ceremony { Ceremony }
 import ./honors
 import ./host
-import ./pool { Food }
+import ./pool { Food, Move }
 import ./program { program }
 import ./visit { Visit }
+import ./whims
 
-pub type Occasion = official(index: Int) | day_off
+pub type Occasion = official(index: Int) | whim(way: List<Move>) | day_off
 
 pub var occasion = first_not_held()
 
@@ -15,6 +16,8 @@ var day_off_visit = Visit {}
 
 pub live ceremony: Ceremony? = match @occasion {
   :official(index) => program[index]
+  :whim(way) =>
+    whims.ceremony_for(way, "A Passing Whim", "I dreamed that I looked like this. Indulge me?")
   :day_off => none
 }
 
@@ -36,9 +39,18 @@ pub fn go_to(next: Occasion) {
   host.begin(if next == :day_off { @day_off_visit } else { Visit {} })
 }
 
-pub live following: Occasion = match @occasion {
-  :official(index) if index + 1 < program.size => :official(index + 1)
-  else => :day_off
+pub fn indulge_a_whim() { go_to(:whim(whims.random_way(Random.below(1_000_000_000)))) }
+
+// After the last ceremony, the guest's whims go on for ever.
+pub live next_official: Int? = if @occasion is :official(index) and index + 1 < program.size {
+  index + 1
+} else {
+  none
+}
+
+pub fn go_on() {
+  if @next_official is some(index) { go_to(:official(index)) } else { indulge_a_whim() }
+  Window.focus("wish-title")
 }
 
 pub fn record_honor() {

@@ -125,7 +125,7 @@ test "the guest can show the way through every ceremony, which earns no pearls" 
     tab.click(css(".controls .primary"))
   }
 
-  expect title(tab) == "A Day Off"
+  expect title(tab) == "A Passing Whim"
   expect tab.count(css(".date.held")) == 12 and tab.count(css(".date.pearl")) == 0
 }
 
@@ -140,4 +140,17 @@ test "showing a move takes back only the moves that left the way, and can be und
   tab.click("Undo")
   tab.click("Undo")
   expect tray(tab) == "2 9"
+}
+
+test "a whim can be met, earns nothing, and leads to another" {
+  tab = open_tab("/")
+  tab.click("New whim")
+  wanted = tab.texts(css(".portrait .numeral"))
+  tab.click("Ask for a hint")
+  while tab.is_visible("Show me a move") { tab.click("Show me a move") }
+  wait_to_heal()
+  expect tab.texts(css(".present li")) == tab.texts(css(".wanted li"))
+  expect verdict(tab).ends_with(" moves.") and tab.count(css(".date.not_held")) == 12
+  tab.click("Indulge a whim")
+  expect tab.texts(css(".portrait .numeral")) != wanted and tab.is_visible("0 moves")
 }

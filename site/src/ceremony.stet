@@ -13,8 +13,9 @@ pub data Ceremony {
   guest: Star,
   relatives: List<Star> = [],
 
-  // One way to do it. The guest gives a pearl for doing it in no more moves than this.
+  // One way to do it. If there's a pearl, it goes to a host who takes no more moves than this.
   way: List<Move>,
+  has_pearl: Bool = true,
 }
 
 // Only the arms count. Spare wedges and extra relatives don't matter.
@@ -32,5 +33,5 @@ Honor is Json
 
 pub fn Ceremony.honor_for(self, visit: Visit) -> Honor {
   if not @is_met_by(visit.pool) { return :not_held }
-  if visit.moves.size <= @way.size and not visit.was_helped { :pearl } else { :held }
+  if @has_pearl and visit.moves.size <= @way.size and not visit.was_helped { :pearl } else { :held }
 }

@@ -42,8 +42,8 @@ pub view Controls() {
 
 view Onward(ceremony: Ceremony) {
   <p class="verdict">{words.verdict(ceremony, host.visit)}</p>
-  <button class="primary" autofocus on.click={calendar.go_to(calendar.following)}>
-    if calendar.following == :day_off { "Take a day off" } else { "Next ceremony" }
+  <button class="primary" autofocus on.click={calendar.go_on()}>
+    if calendar.next_official is none { "Indulge a whim" } else { "Next ceremony" }
   </button>
 }
 

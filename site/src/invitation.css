@@ -11,7 +11,7 @@
 }
 
 p { margin: 0; }
-h2 { margin: 0.1rem 0 0.35rem; font: 600 1.45rem/1.15 var(--font-heading); }
+h2 { margin: 0.1rem 0 0.35rem; font: 600 1.45rem/1.15 var(--font-heading); outline: none; scroll-margin-top: 8rem; }
 .kicker { color: #7d5a14; font-size: 0.72rem; font-weight: 700; letter-spacing: 0.1em; text-transform: uppercase; }
 .story { font: italic 1.05rem/1.3 var(--font-heading); }
 

@@ -16,7 +16,7 @@ view Wish(ceremony: Ceremony) {
     if calendar.occasion is :official(index) {
       <p class="kicker">"Ceremony {index + 1} of {program.size}"</p>
     }
-    <h2 id="wish-title">{ceremony.title}</h2>
+    <h2 id="wish-title" tabindex="-1">{ceremony.title}</h2>
     <p class="story">"“{ceremony.story}”"</p>
   </header>
   <div class="portraits" class.family={not ceremony.relatives.is_empty()}>
@@ -34,9 +34,13 @@ view Wish(ceremony: Ceremony) {
     <ArmRow class="present" label="It has" star={host.pool.guest}/>
   </div>
   <footer>
+    moves = ceremony.way.size.with_noun("move", "moves")
     <p class="prize">
-      <span class="pearl"></span>
-      "A pearl for doing it in {ceremony.way.size.with_noun("move", "moves")}"
+      if ceremony.has_pearl {
+        <span class="pearl"></span>"A pearl for doing it in {moves}"
+      } else {
+        "It can be done in {moves}"
+      }
     </p>
     if not calendar.is_met { <Help key={calendar.occasion} ceremony={ceremony}/> }
   </footer>
@@ -61,7 +65,7 @@ view Help(ceremony: Ceremony) {
 view DayOff() {
   <header>
     <p class="kicker">"No ceremony today"</p>
-    <h2 id="wish-title">"A Day Off"</h2>
+    <h2 id="wish-title" tabindex="-1">"A Day Off"</h2>
     <p class="story">
       "“Nobody is watching, and the whole larder is open. Make me into something that I've never been.”"
     </p>

@@ -28,6 +28,13 @@ pub view Masthead() {
       }
     </nav>
     <div class="extras">
+      <button
+        class="ghost"
+        aria-current={calendar.occasion is :whim(_)}
+        on.click={calendar.indulge_a_whim()}
+      >
+        "New whim"
+      </button>
       <Stop occasion={:day_off} class="ghost">"Day off"</Stop>
     </div>
   </header>

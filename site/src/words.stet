@@ -53,6 +53,7 @@ pub fn outcome(from: Number, to: Number) -> Text {
 
 pub fn verdict(ceremony: Ceremony, visit: Visit) -> Text {
   taken = "Done in {visit.moves.size.with_noun("move", "moves")}."
+  if not ceremony.has_pearl { return taken }
   if ceremony.honor_for(visit) == :pearl { return "{taken} The pearl is yours!" }
   if visit.was_helped { return "{taken} Start over and do it unaided for the pearl." }
   "{taken} A pearl takes {ceremony.way.size}."

@@ -1,0 +1,64 @@
+// Ceremonies that aren't on the program. Each asks for whatever some moves happen to make.
+import random { Rng }
+import ./ceremony { Ceremony }
+import ./pool { Food, Move, Pool, Wedge }
+import ./star { Star }
+import ./words
+
+// A larger body is more chore than puzzle.
+const most_arms = 14
+
+// This is none if the moves can't be made, or if they leave nothing to wish for.
+pub fn ceremony_for(way: [Move], title: Str, story: Str) -> Ceremony? {
+  pool = Pool.after(way) catch _ { return none }
+  first = try way.first()
+  ceremony = Ceremony {
+    title,
+    story,
+    hint: "I would begin by shedding {words.spaced(Pool {}.wound(first).shed)}.",
+    thanks: "Exactly what I had in mind, though I only had it there a moment.",
+    menu: Food.all.filter(food => way.any(move => move is :feed(eaten, _) and eaten == food)),
+    guest: pool.guest,
+    relatives: one_of_each(pool.relatives),
+    way,
+    has_pearl: false,
+  }
+
+  if ceremony.is_met_by(Pool {}) { none } else { ceremony }
+}
+
+fn one_of_each(stars: [Star]) -> List<Star> {
+  var kinds = List<Star>()
+  for star in stars {
+    if not kinds.any(kind => kind.looks_like(star)) { kinds.push(star) }
+  }
+
+  kinds
+}
+
+// Two or three moves that make a body worth asking for, and don't make it before the last.
+pub fn random_way(seed: Int) -> List<Move> {
+  var rng = random.new(seed)
+  loop {
+    var way = List<Move>(), pool = Pool {}
+    for _ in 0..2 + rng.below(2) {
+      move = random_move(pool, edit rng)
+      pool.play(move) catch _ { break }
+      way.push(move)
+    }
+
+    ceremony = ceremony_for(way, "", "") else continue
+    is_early = ceremony.is_met_by(Pool.after(way[..way.size - 1]) catch _ { continue })
+    if way.size >= 2 and not is_early and pool.guest.arms().size <= most_arms { return way }
+  }
+}
+
+fn random_move(pool: Pool, edit rng: Rng) -> Move {
+  at = rng.below(pool.guest.size())
+  if pool.tray.is_empty() or rng.chance(0.25) {
+    return :feed(Food.all[rng.below(Food.all.size)], at)
+  }
+
+  wedge = Wedge { slot: rng.below(pool.tray.size), is_flipped: rng.chance(0.5) }
+  if rng.chance(0.15) { :release(wedge) } else { :offer(wedge, at) }
+}

@@ -28,7 +28,6 @@ main {
 }
 
 .stage { grid-area: stage; position: relative; display: grid; gap: 0.4rem; }
-.stage .pool { max-width: max(100dvh - 10.5rem, 22rem); margin: 0 auto; }
 .bench { grid-area: bench; display: grid; gap: 0.7rem; }
 
 .panel { padding: 0.7rem 0.8rem 0.8rem; border: 1px solid var(--line); border-radius: 14px; background: rgb(6 23 31 / 0.55); }

@@ -1,6 +1,7 @@
 // The page's frame.
 import site
 import widgets/shortcuts
+import widgets/toasts
 import widgets/tooltips
 import ./calendar
 import ./controls { Controls, Rewind }
@@ -35,6 +36,7 @@ view Page() {
         <HealingClock/>
       </div>
     </main>
+    <toasts.ToastList/>
     <tooltips.Tooltips/>
   </div>
 }

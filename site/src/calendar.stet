@@ -1,15 +1,22 @@
 // Which occasion the host is preparing for.
+import router
+import widgets/toasts
 import ./ceremony { Ceremony }
 import ./honors
 import ./host
+import ./link
 import ./pool { Food, Move }
 import ./program { program }
 import ./visit { Visit }
 import ./whims
 
-pub type Occasion = official(index: Int) | whim(way: List<Move>) | day_off
+pub type Occasion =
+  | official(index: Int)
+  | whim(way: List<Move>)
+  | challenge(way: List<Move>)
+  | day_off
 
-pub var occasion = first_not_held()
+pub var occasion = linked_challenge() else first_not_held()
 
 // The body that was made on a day off is still there when the host comes back to it.
 var day_off_visit = Visit {}
@@ -18,6 +25,11 @@ pub live ceremony: Ceremony? = match @occasion {
   :official(index) => program[index]
   :whim(way) =>
     whims.ceremony_for(way, "A Passing Whim", "I dreamed that I looked like this. Indulge me?")
+  :challenge(way) => whims.ceremony_for(
+    way,
+    "A Friend's Challenge",
+    "Another host once made me look like this. Can you?",
+  )
   :day_off => none
 }
 
@@ -27,6 +39,18 @@ pub live is_met = @ceremony?.is_met_by(host.pool) else false
 // The guest doesn't celebrate until it has finished healing.
 pub live is_celebrating = @is_met and host.healing_figure is none and host.held is none
 
+fn linked_challenge() -> Occasion? {
+  way = try link.decode(try router.query("wish"))
+  if whims.ceremony_for(way, "", "") is none { none } else { :challenge(way) }
+}
+
+task report_damaged_link {
+  if router.query("wish") is not none and @occasion is not :challenge(_) {
+    toasts.show("That challenge link is damaged, so here is a ceremony instead.", kind: :warning)
+    router.replace("?")
+  }
+}
+
 fn first_not_held() -> Occasion {
   found = program.find_where(ceremony => honors.best_for(ceremony) == :not_held)
   if found is some(index) { :official(index) } else { :day_off }
@@ -35,6 +59,9 @@ fn first_not_held() -> Occasion {
 pub fn go_to(next: Occasion) {
   if next == @occasion { return }
   if @occasion == :day_off { @day_off_visit = host.visit }
+
+  // Once the host has moved on, a reload shouldn't bring the challenge back.
+  if @occasion is :challenge(_) { router.replace("?") }
   @occasion = next
   host.begin(if next == :day_off { @day_off_visit } else { Visit {} })
 }

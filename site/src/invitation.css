@@ -26,4 +26,5 @@ footer { display: grid; gap: 0.5rem; padding-top: 0.6rem; border-top: 1px solid 
 details { padding: 0; border: 0; background: none; }
 summary { padding: 0; color: #6b4a0c; font-size: 0.9rem; font-weight: 600; }
 .hint { margin: 0.3rem 0 0.5rem; font: italic 1rem/1.25 var(--font-heading); }
-button { border-color: #c9a45a; background: #fffaf0; color: var(--ink); }
+footer :global(button) { border-color: #c9a45a; background: #fffaf0; color: var(--ink); }
+footer :global(.about) { margin: 0; font-size: 0.9rem; }

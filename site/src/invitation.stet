@@ -4,6 +4,7 @@ import ./ceremony { Ceremony, has_relative }
 import ./host
 import ./portrait { ArmRow, Portrait }
 import ./program { program }
+import ./share { Share }
 
 pub view Invitation() {
   <section class="invitation light" aria-labelledby="wish-title">
@@ -71,4 +72,5 @@ view DayOff() {
     </p>
   </header>
   <div class="tally"><ArmRow class="present" label="It has" star={host.pool.guest}/></div>
+  <footer><Share/></footer>
 }

@@ -1,5 +1,6 @@
-.pool { display: block; width: 100%; overflow: visible; user-select: none; -webkit-tap-highlight-color: transparent; }
-.pool.aiming { cursor: pointer; touch-action: manipulation; }
+.surface { width: 100%; max-width: max(100dvh - 11rem, 22rem); margin: 0 auto; user-select: none; -webkit-tap-highlight-color: transparent; }
+.pool { display: block; width: 100%; overflow: visible; }
+.surface.aiming { cursor: pointer; touch-action: manipulation; }
 
 .water { stroke: rgb(160 225 230 / 0.2); stroke-width: 1.5; }
 

@@ -6,14 +6,32 @@ import ./clock { Number }
 import ./creature { ChildFace, Creature, GuestFace }
 import ./figure { Figure }
 import ./host
-import ./shapes { polar }
+import ./shapes { Point, polar }
 import ./star { Star }
 import ./words
 
+// Pointing here is a shortcut, since the buttons under the pool can do all that it does.
 pub view Water() {
   // A finger can't hover, so its first tap only aims, and a second tap there gives.
   var is_only_aiming = false
 
+  <div
+    class="surface"
+    class.aiming={host.held is not none}
+    role="presentation"
+    on.pointermove={if not event.touch { aim_at(event) }}
+    on.pointerdown={
+      before = host.aim
+      aim_at(event)
+      @is_only_aiming = event.touch and host.aim != before
+    }
+    on.click={if not @is_only_aiming and point_in_pool(event) is not none { host.give() }}
+  >
+    <Picture/>
+  </div>
+}
+
+view Picture() {
   live figure = if host.planned is some(:feed(food, at)) {
     host.figure.loosened(at, food.wedge_size)
   } else {
@@ -23,17 +41,9 @@ pub view Water() {
   <svg
     id="pool"
     class="pool"
-    class.aiming={host.held is not none}
     viewBox="-400 -400 800 800"
     role="img"
     aria-label={words.scene(host.pool)}
-    on.pointermove={if not event.touch { aim_at(event) }}
-    on.pointerdown={
-      before = host.aim
-      aim_at(event)
-      @is_only_aiming = event.touch and host.aim != before
-    }
-    on.click={if not @is_only_aiming { host.give() }}
   >
     <Ripples/>
     if calendar.is_celebrating { <Fanfare/> }
@@ -51,14 +61,16 @@ pub view Water() {
   </svg>
 }
 
-// Returns false, and leaves the aim alone, if the pointer isn't over the pool.
-pub fn aim_at(event: PointerEvent) -> ignorable Bool {
-  box = page.rect("#pool") else return false
+// Where the pointer is, from the middle of the pool. It's none if that's outside the picture.
+pub fn point_in_pool(event: PointerEvent) -> Point? {
+  box = try page.rect("#pool")
   x = (event.client_x - box.x) / box.width - 0.5
   y = (event.client_y - box.y) / box.height - 0.5
-  if x.abs() > 0.5 or y.abs() > 0.5 { return false }
-  host.aim_toward(x.atan2(-y).to_degrees())
-  true
+  if x.abs() <= 0.5 and y.abs() <= 0.5 { Point { x, y } } else { none }
+}
+
+pub fn aim_at(event: PointerEvent) {
+  if point_in_pool(event) is some(point) { host.aim_toward(point.x.atan2(-point.y).to_degrees()) }
 }
 
 // Marks where a wedge would go in, and shows its numbers in the order that they'd lie.

@@ -126,3 +126,13 @@ test "Undo, or picking something up, cuts the healing short and shows the true b
   tab.click("Wedge 1 2 3 4 5 6 7 8")
   expect tab.count(css(".guest .numeral")) == 10
 }
+
+test "the handbook states the rule for ties, and keys do nothing to the guest behind it" {
+  tab = open_day_off()
+  tab.click("Handbook")
+  expect tab.texts(css("dialog .outcome")) == ["Grows 5 4 3", "Grows 9 10 11 12 13 14"]
+  expect tab.has_text(css("dialog"), "Two numbers 7 apart are a tie.")
+  tab.press("8")
+  tab.press("escape")
+  expect tab.count(css("dialog")) == 0 and not tab.is_visible("Feed here")
+}

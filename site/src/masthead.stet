@@ -1,6 +1,7 @@
 // The title, and the way from one occasion to another.
 import ./calendar { Occasion }
 import ./ceremony { Honor }
+import ./handbook { Handbook }
 import ./honors
 import ./program { program }
 
@@ -11,6 +12,8 @@ table remark(honor: Honor) -> Str {
 }
 
 pub view Masthead() {
+  var is_reading = false
+
   <header class="masthead">
     <h1>"The Seven-Armed Guest"</h1>
     <nav aria-label="Ceremonies">
@@ -36,7 +39,9 @@ pub view Masthead() {
         "New whim"
       </button>
       <Stop occasion={:day_off} class="ghost">"Day off"</Stop>
+      <button class="ghost" on.click={@is_reading = true}>"Handbook"</button>
     </div>
+    if @is_reading { <Handbook on.close={@is_reading = false}/> }
   </header>
 }
 

@@ -136,3 +136,10 @@ test "the handbook states the rule for ties, and keys do nothing to the guest be
   tab.press("escape")
   expect tab.count(css("dialog")) == 0 and not tab.is_visible("Feed here")
 }
+
+test "turning the chimes off is remembered" {
+  tab = open_day_off()
+  tab.click("Turn the chimes off")
+  tab.reload()
+  expect tab.is_visible("Turn the chimes on")
+}

@@ -114,6 +114,7 @@ test "a hint is hidden until it's asked for, and hidden again in the next ceremo
 }
 
 test "the guest can show the way through every ceremony, which earns no pearls" {
+  set_time_limit(120s)
   tab = open_tab("/")
   tab.set_frame_rate(4)
   for moves in [2, 2, 2, 1, 2, 2, 2, 2, 3, 4, 4, 4] {

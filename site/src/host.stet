@@ -1,6 +1,7 @@
 // The state of the pool and of the host's hand, and everything that changes them.
 import extra/undo { History }
 import ./calendar
+import ./chimes
 import ./figure { Figure }
 import ./hand { Held }
 import ./pool { Move }
@@ -96,7 +97,14 @@ action show_healing(regrowth: Regrowth) {
   var seconds = 0.0
   while seconds < regrowth.duration() {
     @healing_figure = regrowth.figure_at(seconds)
-    seconds = (await Window.next_frame() - start) / 1000.0
+    later = (await Window.next_frame() - start) / 1000.0
+
+    // After a long gap between frames, only the newest number rings.
+    if regrowth.sprouts().last_where(((_, time)) => seconds < time <= later) is some((number, _)) {
+      chimes.ring(number)
+    }
+
+    seconds = later
   }
 
   @healing_figure = none

@@ -1,6 +1,9 @@
 // The title, and the way from one occasion to another.
+import icons
 import ./calendar { Occasion }
 import ./ceremony { Honor }
+import ./chimes
+import ./controls { IconButton }
 import ./handbook { Handbook }
 import ./honors
 import ./program { program }
@@ -40,6 +43,11 @@ pub view Masthead() {
       </button>
       <Stop occasion={:day_off} class="ghost">"Day off"</Stop>
       <button class="ghost" on.click={@is_reading = true}>"Handbook"</button>
+      <IconButton
+        label={if chimes.is_muted { "Turn the chimes on" } else { "Turn the chimes off" }}
+        icon={if chimes.is_muted { icons.volume_x } else { icons.volume_2 }}
+        on.click={chimes.toggle()}
+      />
     </div>
     if @is_reading { <Handbook on.close={@is_reading = false}/> }
   </header>

@@ -30,6 +30,10 @@ main {
 .stage { grid-area: stage; position: relative; display: grid; gap: 0.4rem; }
 .bench { grid-area: bench; display: grid; gap: 0.7rem; }
 
+/* The look's own gray would be out of place on the water. */
+.controls button:not(.primary, .ghost) { border-color: var(--line); background: rgb(255 255 255 / 0.1); }
+.controls button:not(.primary):hover, .page .ghost:enabled:hover { background: rgb(255 255 255 / 0.18); }
+
 .panel { padding: 0.7rem 0.8rem 0.8rem; border: 1px solid var(--line); border-radius: 14px; background: rgb(6 23 31 / 0.55); }
 .panel h2 { margin: 0 0 0.45rem; font-family: var(--font-heading); font-size: 1.1rem; font-weight: 500; }
 .aside { margin: 0; font-size: 0.9rem; color: var(--dim); }
@@ -40,4 +44,18 @@ main {
 
 @media (prefers-reduced-motion: no-preference) {
   .stage .pool { animation: tide 8s linear infinite; }
+}
+
+@media (max-width: 1120px) {
+  main { grid-template: "wish wish" "stage bench" / minmax(0, 1fr) 19rem; }
+}
+
+@media (max-width: 720px) {
+  main { grid-template: "wish" "stage" "bench" / minmax(0, 1fr); gap: 0.6rem; padding-inline: 0.7rem; }
+
+  /* The tray sits beside the larder when both fit, which keeps them on one screen with the pool. */
+  .bench { display: flex; flex-wrap: wrap; gap: 0.5rem; }
+  .bench > * { flex: 1 1 100%; }
+  .bench > .larder { flex: 1 1 auto; }
+  .bench > .tray { flex: 9 1 8rem; }
 }

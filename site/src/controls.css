@@ -1,11 +1,18 @@
 /* The bar keeps its height whatever it holds, so that the guest never shifts under the pointer. */
 .controls { display: grid; justify-items: center; align-content: start; gap: 0.4rem; min-height: 5rem; outline: none; }
-.prompt { margin: 0; text-align: center; font-size: 1.05rem; }
+.prompt { margin: 0; text-align: center; font-size: 1.05rem; text-wrap: balance; }
 .prompt.refused { color: #ffb4a2; }
 .prompt.spoken { font: italic 1.15rem/1.25 var(--font-heading); }
-.verdict { margin: 0 0.6rem; color: var(--gold); font-weight: 600; }
+.verdict { margin: 0 0.6rem; text-align: center; color: var(--gold); font-weight: 600; }
 .buttons { display: flex; align-items: center; flex-wrap: wrap; justify-content: center; gap: 0.3rem; }
 [aria-disabled="true"] { opacity: 0.45; cursor: not-allowed; }
 
 .rewind { display: flex; align-items: center; gap: 0.15rem; padding-inline-start: 0.8rem; }
 .moves { margin-inline-end: auto; font-family: var(--font-heading); font-size: 1.1rem; }
+
+@media (max-width: 720px) {
+  .prompt { min-height: 2.6em; font-size: 0.95rem; line-height: 1.3; }
+  .buttons { gap: 0.2rem; }
+  .buttons button:not(.icon) { padding-inline: 0.6rem; }
+  .buttons button:not(.icon) :global(svg) { display: none; }
+}

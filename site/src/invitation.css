@@ -28,3 +28,20 @@ summary { padding: 0; color: #6b4a0c; font-size: 0.9rem; font-weight: 600; }
 .hint { margin: 0.3rem 0 0.5rem; font: italic 1rem/1.25 var(--font-heading); }
 footer :global(button) { border-color: #c9a45a; background: #fffaf0; color: var(--ink); }
 footer :global(.about) { margin: 0; font-size: 0.9rem; }
+
+/* When the card is above the pool, the portraits go beside the words. */
+@media (max-width: 1120px) {
+  .invitation { grid-template-columns: minmax(0, 1fr) auto; gap: 0.5rem 0.8rem; padding: 0.9rem; }
+  .invitation > * { grid-column: 1; }
+  .invitation > .portraits { grid-area: 1 / 2 / span 3; align-content: start; --portrait-width: 13rem; }
+  .invitation > .portraits.family { --portrait-width: 9rem; }
+  .tally { display: flex; flex-wrap: wrap; gap: 0.3rem 1.5rem; }
+}
+
+@media (max-width: 720px) {
+  .invitation > .portraits { grid-area: 1 / 2; --portrait-width: 9.5rem; }
+  .invitation > .portraits.family { grid-area: auto / 1 / auto / -1; --portrait-width: 6.5rem; }
+  .invitation > :is(.tally, footer) { grid-column: 1 / -1; }
+  h2 { font-size: 1.25rem; }
+  .story { font-size: 0.98rem; }
+}

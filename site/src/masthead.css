@@ -20,3 +20,14 @@ nav, .extras { display: flex; align-items: center; gap: 0.35rem; }
 .date.held { border-color: var(--gold); background: rgb(240 195 106 / 0.2); color: var(--gold); }
 .date.pearl { border-color: transparent; background: var(--pearl); color: var(--ink); }
 [aria-current="true"] { box-shadow: 0 0 0 2px #081d26, 0 0 0 4px var(--gold); }
+
+@media (max-width: 1120px) {
+  nav { order: 1; flex-basis: 100%; justify-content: center; }
+}
+
+@media (max-width: 720px) {
+  .masthead { justify-content: center; gap: 0.3rem; padding-inline: 0.7rem; }
+  h1 { flex-basis: 100%; text-align: center; }
+  nav { gap: 0.2rem; }
+  .date { flex: 0 1 2rem; width: auto; min-width: 0; height: auto; min-height: 0; aspect-ratio: 1; font-size: 0.78rem; }
+}

@@ -159,3 +159,11 @@ test "the page fits a phone, a tablet and a laptop, even with a full tray" {
   tab.click("The Family Portrait")
   expect not tab.overflows_horizontally(css("html"))
 }
+
+test "clicking about at random never breaks the page" {
+  set_time_limit(120s)
+  tab = open_day_off()
+  tab.set_frame_rate(4)
+  tab.click("Turn the chimes off")
+  tab.run_random_steps(150)
+}

@@ -1,5 +1,5 @@
-/* The bar keeps its height whatever it holds, so that the guest never shifts under the pointer. */
-.controls { display: grid; justify-items: center; align-content: start; gap: 0.4rem; min-height: 5rem; outline: none; }
+/* The bar keeps room for its buttons, so that the larder below it doesn't jump on a phone. */
+.controls { display: grid; justify-items: center; align-content: start; gap: 0.4rem; min-height: 6rem; outline: none; }
 .prompt { margin: 0; text-align: center; font-size: 1.05rem; text-wrap: balance; }
 .prompt.refused { color: #ffb4a2; }
 .prompt.spoken { font: italic 1.15rem/1.25 var(--font-heading); }
@@ -11,8 +11,12 @@
 .moves { margin-inline-end: auto; font-family: var(--font-heading); font-size: 1.1rem; }
 
 @media (max-width: 720px) {
+  .controls { min-height: 7rem; }
   .prompt { min-height: 2.6em; font-size: 0.95rem; line-height: 1.3; }
   .buttons { gap: 0.2rem; }
   .buttons button:not(.icon) { padding-inline: 0.6rem; }
   .buttons button:not(.icon) :global(svg) { display: none; }
 }
+
+@media (hover: hover) { .for-touch { display: none; } }
+@media (hover: none) { .for-mouse { display: none; } }

@@ -37,12 +37,18 @@ pub view Controls() {
         <IconButton label="Put it down" icon={icons.x} on.click={host.put_down()}/>
       }
     </div>
+    if host.held is not none {
+      <p class="aside for-mouse">"Point at the guest to aim, and click to give."</p>
+      <p class="aside for-touch">"Tap the guest to aim, and tap there again to give."</p>
+    }
   </div>
 }
 
 view Onward(ceremony: Ceremony) {
   <p class="verdict">{words.verdict(ceremony, host.visit)}</p>
-  <button class="primary" autofocus on.click={calendar.go_on()}>
+
+  // This appears where the last move's button was, so it ignores the second half of a double click.
+  <button class="primary" autofocus on.click={if event.click_count <= 1 { calendar.go_on() }}>
     if calendar.next_official is none { "Indulge a whim" } else { "Next ceremony" }
   </button>
 }
@@ -51,7 +57,7 @@ view WedgeButtons() {
   <button on.click={host.flip()}><Icon name={icons.arrow_left_right}/>"Flip"</button>
   <button
     on.click={host.set_free()}
-    on.pointerenter={host.eye_nursery(true)}
+    on.pointermove={host.eye_nursery(true)}
     on.pointerleave={host.eye_nursery(false)}
     on.focus={host.eye_nursery(true)}
     on.blur={host.eye_nursery(false)}

@@ -40,7 +40,6 @@ pub view Join(from: Number, to: Number) {
 }
 
 view Dial(from: Number, to: Number) {
-  live grown = missing_between(from, to)
   live way = shorter_way(from, to)
 
   <svg class="dial" viewBox="-100 -100 200 200" aria-hidden="true">
@@ -55,21 +54,18 @@ view Dial(from: Number, to: Number) {
     }
     for number in 1..=clock_size {
       <RoundBead
-        class={
-          if number == from or number == to {
-            "touching"
-          } else if @grown.has(number) {
-            "grown"
-          } else {
-            "idle"
-          }
-        }
+        class={part_played(Number(number), from, to)}
         number={number}
         at={polar(80.0, angle_of(number))}
         radius={16.0}
       />
     }
   </svg>
+}
+
+fn part_played(number: Number, from: Number, to: Number) -> Literal {
+  if number == from or number == to { return "touching" }
+  if missing_between(from, to).has(number) { "grown" } else { "idle" }
 }
 
 fn angle_of(number: Int) -> F64 { F64(number % clock_size) * 360.0 / F64(clock_size) }

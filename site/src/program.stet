@@ -9,7 +9,7 @@ const flipped_wedge = Wedge { slot: 0, is_flipped: true }
 pub const program: List<Ceremony> = [
   Ceremony {
     title: "The Keepsake",
-    story: "A guest should bring its host a present. Help me make you a little cousin, from my arm number 4.",
+    story: "I am the ambassador, and I shed when I'm fed. Let me make my host a present: a little cousin, from my arm number 4.",
     hint: "Feed the shrimp at 4, so that I shed 3 4 5. Then pick that wedge up, and set it free.",
     thanks: "Its 5 touched its 3, so it grew a second 4 between them. I grew back just as I was.",
     menu: [:shrimp],

@@ -11,7 +11,7 @@ pub view Share() {
 
   <p class="about">
     if @is_worth_sharing {
-      "Could a friend work out how you did it? Your link shows them only the result."
+      "Could a friend work out how you did it? Send them this shape as a ceremony."
     } else {
       "Change the guest, or give it a relative, and you can challenge a friend to match it."
     }

@@ -16,7 +16,11 @@ table icon_of(food: Food) -> icons.Drawing {
 }
 
 pub view Larder(menu: [Food]) {
-  <section class="panel larder" aria-labelledby="larder-title">
+  <section
+    class="panel larder"
+    class.beckoning={host.held is none and host.visit.moves.is_empty()}
+    aria-labelledby="larder-title"
+  >
     <h2 id="larder-title">"Larder"</h2>
     <div class="shelf">
       for food in menu {

@@ -1,4 +1,4 @@
-import test_tabs { css, wait }
+import test_tabs { css, open_tab, wait }
 import ./helpers { feed, guest, offer, open_day_off, prompt, tray }
 
 with test_tabs
@@ -138,13 +138,14 @@ test "the handbook states the rule for ties, and keys do nothing to the guest be
 }
 
 test "turning the chimes off is remembered" {
-  tab = open_day_off()
+  tab = open_tab("/")
   tab.click("Turn the chimes off")
   tab.reload()
   expect tab.is_visible("Turn the chimes on")
 }
 
 test "the page fits a phone, a tablet and a laptop, even with a full tray" {
+  set_time_limit(120s)
   tab = open_day_off()
   tab.resize(each(360, 800, 1140), 800)
   for _ in 0..6 {
@@ -164,6 +165,5 @@ test "clicking about at random never breaks the page" {
   set_time_limit(120s)
   tab = open_day_off()
   tab.set_frame_rate(4)
-  tab.click("Turn the chimes off")
   tab.run_random_steps(150)
 }

@@ -14,6 +14,8 @@ pub fn count_on(from: Number, steps: Int) -> Number {
 
 // Whether two numbers follow smoothly, which they do if they're alike or side by side on the clock.
 pub fn follows(a: Number, b: Number) -> Bool {
+  claim result == (b == a or b == count_on(a, 1) or b == count_on(a, -1))
+
   (a - b).abs() <= 1 or (a - b).abs() == clock_size - 1
 }
 
@@ -24,7 +26,11 @@ pub spec fn is_smooth(run: [Number]) -> Bool {
 // How many steps apart two numbers are, whichever way is shorter.
 pub spec fn distance(a: Number, b: Number) -> Int { min((a - b).abs(), clock_size - (a - b).abs()) }
 
-pub fn is_tie(a: Number, b: Number) -> Bool { (a - b).abs() == clock_size / 2 }
+pub fn is_tie(a: Number, b: Number) -> Bool {
+  claim result == (count_on(a, 7) == b and count_on(a, -7) == b)
+
+  (a - b).abs() == clock_size / 2
+}
 
 // The steps from one number to another by the shorter way, which are negative if that way counts
 // down. In a tie, it counts up.

@@ -1,9 +1,10 @@
 // Steps and questions that the page's tests share.
 import test_tabs { BrowserTab, css, open_tab, wait }
 
-// On a day off, the whole larder is open.
+// On a day off, the whole larder is open. Without sound, most tests can use the simulated browser.
 pub fn open_day_off() -> BrowserTab {
   tab = open_tab("/")
+  tab.click("Turn the chimes off")
   tab.click("Day off")
   tab
 }

@@ -47,6 +47,11 @@ pub fn Pool.holds(self, wedge: Wedge) -> Bool { 0 <= wedge.slot < @tray.size }
 
 pub fn Pool.numbers_of(self, wedge: Wedge) -> List<Number> {
   require @holds(wedge)
+  spec shed = @tray[wedge.slot]
+  claim result.size == shed.size
+  claim every i in 0..shed.size {
+    result[i] == shed[if wedge.is_flipped { shed.size - 1 - i } else { i }]
+  }
 
   if wedge.is_flipped { @tray[wedge.slot].reversed() } else { @tray[wedge.slot] }
 }
@@ -113,8 +118,9 @@ pub fn Pool.play(edit self, move: Move) {
     @tray == (old @tray)[..wedge.slot] + (old @tray)[wedge.slot + 1..]
   }
 
-  // The guest never wastes away.
+  // The guest never wastes away, and an offered wedge always makes it larger.
   claim @guest.size() >= min(old @guest.size(), fewest_numbers)
+  claim if succeeds and move is :offer(_, _) { @guest.size() > old @guest.size() }
 
   if @refusal(move) is some(refusal) { fail refusal }
   wound = @wound(move)

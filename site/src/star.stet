@@ -1,5 +1,5 @@
 // A star's body: a ring of numbers that has healed, and the arms that grow on it.
-import ./clock { Number, follows, is_smooth, missing_between, shorter_way }
+import ./clock { Number, count_on, follows, is_smooth, missing_between, shorter_way }
 
 // Numbers in a row, read clockwise. In a ring, the last one touches the first.
 pub type Run = List<Number> where it.size > 0
@@ -28,6 +28,7 @@ pub spec fn healed(ring: [Number], count: Int) -> [Number] {
 pub fn Star.new(touching: Run) -> Star {
   claim result.ring == healed(touching, touching.size)
   claim if is_smooth_ring(touching) { result.ring == touching }
+  claim result.ring.size >= touching.size
 
   var ring = List<Number>()
   for place, number in touching {
@@ -58,6 +59,13 @@ pub data Arm { number: Number, curl: Curl }
 pub fn bears_arm(number: Number) -> Bool { number % 2 == 0 }
 
 pub fn curl_between(before: Number, number: Number, after: Number) -> Curl {
+  claim if follows(before, number) and follows(number, after) {
+    (result == :straight) == (before == after)
+  }
+
+  claim if before == count_on(number, -1) and after == count_on(number, 1) { result == :plain }
+  claim if before == count_on(number, 1) and after == count_on(number, -1) { result == :mirrored }
+
   rise = shorter_way(before, number) + shorter_way(number, after)
   if rise > 0 { :plain } else if rise < 0 { :mirrored } else { :straight }
 }
@@ -88,6 +96,8 @@ pub fn Star.arms(self) -> List<Arm> {
 // The same items in the same order round a ring, beginning at another of them.
 pub fn turned<T: Copy>(items: [T], start: Int) -> List<T> {
   require 0 <= start <= items.size
+  claim result.size == items.size
+  claim every i in 0..items.size { identical(result[i], items[(start + i) % items.size]) }
 
   items[start..] + items[..start]
 }

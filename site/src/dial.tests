@@ -13,6 +13,7 @@ test "the clock previews a meal, and then explains it" {
   expect captions(tab) == ["How it will heal"] + join
   expect tab.texts(css(".dial .touching")) == ["9", "14"]
   expect tab.texts(css(".dial .grown")) == ["10", "11", "12", "13"]
+  expect tab.attribute(css(".dial .shorter"), "d") == "M 0.0 -50.0 A 50 50 0 0 0 -43.0 25.4"
   tab.click("Feed here")
   expect captions(tab) == ["How it healed"] + join
 }

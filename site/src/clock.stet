@@ -62,6 +62,7 @@ pub proof fn no_way_is_shorter(run: [Number]) {
   require run.size >= 2 and is_smooth(run)
   claim run.size - 2 >= missing_between(run[0], run[run.size - 1]).size
 
+  // Each smooth step goes at most one place round the clock, so a short run can't get far.
   ends_are_near(run)
 }
 

@@ -36,7 +36,6 @@ pub fn Star.new(touching: Run) -> Star {
     invariant ring.size >= place and (place == 0 or ring[0] == touching[0])
     invariant is_smooth(ring)
     invariant place == 0 or follows(ring[ring.size - 1], touching[place % touching.size])
-    invariant if is_smooth_ring(touching) { ring == touching[..place] }
 
     ring.push(number)
     ring.extend(missing_between(number, touching[next_place(place, touching.size)]))

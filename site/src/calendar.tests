@@ -139,8 +139,16 @@ test "showing a move takes back only the moves that left the way, and can be und
   tab.click("Go back and show me a move")
   expect guest(tab) == "3 4 5 6 7 8 9 10 11 12 13 14 1 2 2" and tab.is_visible("2 moves")
   tab.click("Undo")
-  tab.click("Undo")
   expect tray(tab) == "2 9"
+}
+
+test "undoing a shown move leaves the pearl still to be won" {
+  tab = open_tab("/")
+  tab.click("Ask for a hint")
+  tab.click("Show me a move")
+  tab.click("Undo")
+  hold_the_keepsake(tab)
+  expect verdict(tab) == "Done in 2 moves. The pearl is yours!"
 }
 
 test "a whim can be met, earns nothing, and leads to another" {

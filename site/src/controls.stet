@@ -74,7 +74,10 @@ fn prompt() -> Text {
     return "“{ceremony.thanks}”"
   }
 
-  if not host.pool.tray.is_empty() { return "Pick up a wedge from the tray, or another food." }
+  if not host.pool.tray.is_empty() {
+    return "Pick up a wedge from the tray, to offer it back or set it free as a relative."
+  }
+
   "Pick a food from the larder. The guest sheds a wedge wherever it's fed."
 }
 

@@ -15,7 +15,7 @@ pub var held: Held? = none
 // The place in the guest's ring that the hand points at.
 pub var aim = 0
 
-// While the host's pointer is on "Set it free", the page previews that move in place of an offer.
+// While the host's pointer is on "Set free", the page previews that move in place of an offer.
 var is_eyeing_nursery = false
 
 // What's drawn in place of the guest while a move plays out.
@@ -59,23 +59,11 @@ pub fn nudge_aim(steps: Int) {
 }
 
 pub fn give() {
-  if @held is some(thing) { play(thing.move_at(@aim)) }
+  if @held is some(thing) { play(@visit, thing.move_at(@aim)) }
 }
 
 pub fn set_free() {
-  if @held is some(:wedge(wedge)) { play(:release(wedge)) }
-}
-
-// If the guest refuses, the host keeps hold of the gift, and `refusal` says why.
-fn play(move: Move) {
-  before = copy @visit
-  @visit.play(move) catch _ { return }
-  @history.record(before)
-  put_down()
-  calendar.record_honor()
-  if move is :feed(_, at) | :offer(_, at) {
-    show_healing(Regrowth(before.pool.guest, at, before.pool.wound(move), @pool.guest))
-  }
+  if @held is some(:wedge(wedge)) { play(@visit, :release(wedge)) }
 }
 
 // The guest makes the next move of its own way, after taking back any moves that left that way.
@@ -83,9 +71,21 @@ pub fn show_a_move(way: [Move]) {
   steps = @visit.steps_along(way)
   move = way.get(steps) else return
   prepare_to_rewind()
-  if steps < @visit.moves.size { @history.record(@visit) }
-  @visit = Visit { ..Visit.after(way[..steps]), was_helped: true }
-  play(move)
+  play(Visit { ..Visit.after(way[..steps]), was_helped: true }, move)
+}
+
+// If the guest refuses, the host keeps hold of the gift, and `refusal` says why.
+fn play(start: Visit, move: Move) {
+  var next = start
+  next.play(move) catch _ { return }
+  put_down()
+  if move is :feed(_, at) | :offer(_, at) {
+    show_healing(Regrowth(start.pool.guest, at, start.pool.wound(move), next.pool.guest))
+  }
+
+  @history.record(@visit)
+  @visit = next
+  calendar.record_honor()
 }
 
 action show_healing(regrowth: Regrowth) {

@@ -25,7 +25,9 @@ test "a friend who opens the link is asked for the same body, and can make it" {
 }
 
 test "a damaged link says so, and opens the first ceremony" {
-  tab = open_tab("/?wish={each("fish", "fish.99", "free.0", "fish.0-fish.0-fish.0", "roe.1")}")
+  tab = open_tab(
+    "/?wish={each("fish", "fish.99", "fish.9223372036854775807", "free.0", "fish.0-fish.0-fish.0", "roe.1")}"
+  )
   expect tab.texts(css("#wish-title")) == ["The Keepsake"]
   expect tab.is_visible("That challenge link is damaged, so here is a ceremony instead.")
 }

@@ -1,7 +1,7 @@
 // A body that the guest asks for, and whether the pool has it.
 import json { Json }
 import ./pool { Food, Move, Pool }
-import ./star { Star }
+import ./star { Star, are_alike }
 import ./visit { Visit }
 
 pub data Ceremony {
@@ -19,11 +19,21 @@ pub data Ceremony {
 }
 
 // Only the arms count. Spare wedges and extra relatives don't matter.
+pub spec fn is_portrayed(ceremony: Ceremony, pool: Pool) -> Bool {
+  are_alike(pool.guest, ceremony.guest) and every wanted in ceremony.relatives {
+    any relative in pool.relatives { are_alike(relative, wanted) }
+  }
+}
+
 pub fn Ceremony.is_met_by(self, pool: Pool) -> Bool {
+  claim result == is_portrayed(self, pool)
+
   pool.guest.looks_like(@guest) and @relatives.all(wanted => has_relative(pool, wanted))
 }
 
 pub fn has_relative(pool: Pool, wanted: Star) -> Bool {
+  claim result == any relative in pool.relatives { are_alike(relative, wanted) }
+
   pool.relatives.any(relative => relative.looks_like(wanted))
 }
 
@@ -32,6 +42,13 @@ pub type Honor = not_held | held | pearl
 Honor is Json
 
 pub fn Ceremony.honor_for(self, visit: Visit) -> Honor {
+  claim (result != :not_held) == is_portrayed(self, visit.pool)
+  claim if visit.was_helped or visit.moves.size > @way.size or not @has_pearl {
+    result != :pearl
+  } else {
+    result != :held
+  }
+
   if not @is_met_by(visit.pool) { return :not_held }
   if @has_pearl and visit.moves.size <= @way.size and not visit.was_helped { :pearl } else { :held }
 }

@@ -1,7 +1,7 @@
 // Where each number of a star goes in its picture. Angles are in degrees, clockwise from the top.
 import ./clock { Number, clock_size }
 import ./shapes { Point }
-import ./star { Curl, Star, bears_arm, turned }
+import ./star { Curl, Star, bears_arm, curl_at, turned }
 
 // One number's share of the body. `curl` is none unless it has an arm.
 pub data Slice {
@@ -38,6 +38,11 @@ pub data Figure { slices: List<Slice>, radius: F64, largest_numeral: F64 = 26.0 
 
 // Shares a full turn among the slices, with the first one beginning at `start`.
 pub fn Figure.new(take slices: List<Slice>, start: F64) -> Figure {
+  claim result.slices.size == slices.size
+  claim every i in 0..slices.size {
+    result.slices[i].number == slices[i].number and result.slices[i].curl == slices[i].curl
+  }
+
   total = slices.sum(slice => slice.weight())
   var angle = start
   for edit slice in slices {
@@ -51,6 +56,12 @@ pub fn Figure.new(take slices: List<Slice>, start: F64) -> Figure {
 
 // A star at rest, with a slice for each place in its ring.
 pub fn Figure.of(star: Star) -> Figure {
+  claim result.slices.size == star.ring.size
+  claim every place, slice in result.slices {
+    slice.number == star.ring[place]
+      and slice.curl == if slice.number % 2 == 0 { some(curl_at(star.ring, place)) } else { none }
+  }
+
   slices = List.filled_by(star.size(), place => {
     curl = star.arm_at(place)?.curl
     Slice { number: star.ring[place], curl, bend: bend_of(curl) }

@@ -45,7 +45,11 @@ pub fn Star.new(touching: Run) -> Star {
 }
 
 // The guest as it arrives, with each number once.
-pub fn Star.ambassador() -> Star { Star([1, 2, 3, 4, 5, 6, 7, 8, 9, 10, 11, 12, 13, 14]) }
+pub fn Star.ambassador() -> Star {
+  claim result.ring.size == 14 and every i in 0..14 { result.ring[i] == i + 1 }
+
+  Star([1, 2, 3, 4, 5, 6, 7, 8, 9, 10, 11, 12, 13, 14])
+}
 
 pub fn Star.size(self) -> Int { @ring.size }
 
@@ -56,6 +60,26 @@ pub type Curl = plain | mirrored | straight
 pub data Arm { number: Number, curl: Curl }
 
 pub fn bears_arm(number: Number) -> Bool { number % 2 == 0 }
+
+// The curl that the rules give to the arm at a place in a smooth ring. Beside its twin, an arm goes
+// by its other neighbor.
+pub spec fn curl_at(ring: [Number], place: Int) -> Curl {
+  require 0 <= place < ring.size
+
+  before = ring[if place == 0 { ring.size - 1 } else { place - 1 }]
+  after = ring[if place == ring.size - 1 { 0 } else { place + 1 }]
+  if before == after { return :straight }
+  counts_up = before == count_on(ring[place], -1) or after == count_on(ring[place], 1)
+  if counts_up { :plain } else { :mirrored }
+}
+
+// An arm for each even number among a ring's first `count`.
+pub spec fn arms_of(ring: [Number], count: Int) -> [Arm] {
+  if count <= 0 or count > ring.size { return [] }
+  number = ring[count - 1]
+  if number % 2 == 1 { return arms_of(ring, count - 1) }
+  arms_of(ring, count - 1) + [Arm { number, curl: curl_at(ring, count - 1) }]
+}
 
 pub fn curl_between(before: Number, number: Number, after: Number) -> Curl {
   claim if follows(before, number) and follows(number, after) {
@@ -72,7 +96,9 @@ pub fn curl_between(before: Number, number: Number, after: Number) -> Curl {
 pub fn Star.arm_at(self, place: Int) -> Arm? {
   require 0 <= place < @ring.size
   claim (result is not none) == (@ring[place] is 2 | 4 | 6 | 8 | 10 | 12 | 14)
-  claim if result is some(arm) { arm.number == @ring[place] }
+  claim if result is some(arm) {
+    arm.number == @ring[place] and arm.curl == curl_at(@ring, place)
+  }
 
   number = @ring[place]
   if not bears_arm(number) { return none }
@@ -83,9 +109,12 @@ pub fn Star.arm_at(self, place: Int) -> Arm? {
 // The arms in clockwise order.
 pub fn Star.arms(self) -> List<Arm> {
   claim result.map(arm => arm.number) == @ring.filter(number => number % 2 == 0)
+  claim result == arms_of(@ring, @ring.size)
 
   var arms = List<Arm>()
   for place in 0..@ring.size {
+    invariant arms == arms_of(@ring, place)
+
     if @arm_at(place) is some(arm) { arms.push(arm) }
   }
 
@@ -101,8 +130,23 @@ pub fn turned<T: Copy>(items: [T], start: Int) -> List<T> {
   items[start..] + items[..start]
 }
 
-// Whether two stars have the same arms in the same order, however each of them is turned.
+// Whether two stars have the same arms, with the same curls and in the same order, however each of
+// them is turned.
+pub spec fn are_alike(one: Star, other: Star) -> Bool {
+  mine = arms_of(one.ring, one.ring.size)
+  theirs = arms_of(other.ring, other.ring.size)
+  any start in 0..=mine.size { mine[start..] + mine[..start] == theirs }
+}
+
 pub fn Star.looks_like(self, other: Star) -> Bool {
+  claim result == are_alike(self, other)
+
+  // A host who has made the very body is never told no, and one who is an arm short never yes.
+  claim if @ring == other.ring { result }
+  claim if result {
+    @ring.count(number => number % 2 == 0) == other.ring.count(number => number % 2 == 0)
+  }
+
   (mine, theirs) = (@arms(), other.arms())
   for start in 0..=mine.size {
     if turned(mine, start) == theirs { return true }

@@ -46,3 +46,19 @@ test "a star looks like itself turned, and not like its reflection or a part of 
 test "the order of the arms matters" {
   expect not Star([2, 6, 3, 4]).looks_like(Star([2, 4, 3, 6]))
 }
+
+test "each curl matters, even when the arms have the same numbers" {
+  twins = Star([1, 2, 2, 8])
+  expect arm_names(twins).starts_with("2 plain, 2 plain, 4 plain")
+  doubled_back = Star([1, 2, 1, 2, 8])
+  expect arm_names(doubled_back).starts_with("2 straight, 2 plain, 4 plain")
+  expect not doubled_back.looks_like(twins) and not twins.looks_like(doubled_back)
+
+  expect arm_names(Star([2, 2, 2, 1])) == "2 plain, 2 straight, 2 mirrored"
+  expect not Star([2, 2, 2, 1]).looks_like(Star([2, 2, 2, 3]))
+}
+
+test "a star looks like itself wherever its ring begins" (touching: Run, turn: u8) {
+  star = Star(touching)
+  expect star.looks_like(Star(turned(star.ring, Int(turn) % star.size())))
+}

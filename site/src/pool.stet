@@ -1,6 +1,6 @@
 // The guest's pool, and the three things that a host can do there.
-import ./clock { Number }
-import ./star { Run, Star, healed, turned }
+import ./clock { Number, is_smooth, no_way_is_shorter }
+import ./star { Run, Star, healed, is_smooth_ring, turned }
 
 // The guest won't shed so much that it has fewer numbers than this.
 pub const fewest_numbers = 2
@@ -27,7 +27,23 @@ pub type Move = feed(food: Food, at: Int) | offer(wedge: Wedge, at: Int) | relea
 
 pub type Refusal = too_small | too_large | tray_full | not_there
 
-pub data Pool { guest: Star = Star.ambassador(), tray: List<Run> = [], relatives: List<Star> = [] }
+// Only this file can make or change a Pool, so the limits hold for every pool on the page. Claims
+// give the README's numbers and not the constants, so that a slip in one of those is caught too.
+pub type Pool {
+  pub readonly guest: Star = Star.ambassador(),
+  pub readonly tray: List<Run> = [],
+  pub readonly relatives: List<Star> = [],
+}
+  claim 2 <= @guest.ring.size <= 56
+  claim @tray.size <= 6
+  claim @relatives.size <= 4
+
+// The pool on the guest's arrival.
+pub fn Pool.new() -> Pool {
+  claim result.guest == Star.ambassador() and result.tray.is_empty() and result.relatives.is_empty()
+
+  Pool {}
+}
 
 // What a move leaves to heal. `kept` runs clockwise from one side of the wound round to the other.
 pub data Wound { kept: List<Number> = [], shed: List<Number> = [], added: List<Number> = [] }
@@ -56,8 +72,28 @@ pub fn Pool.numbers_of(self, wedge: Wedge) -> List<Number> {
   if wedge.is_flipped { @tray[wedge.slot].reversed() } else { @tray[wedge.slot] }
 }
 
+// The README's reasons for turning a move down. There are no others.
+spec fn rightful_refusal(pool: Pool, move: Move) -> Refusal? {
+  ring = pool.guest.ring
+  if move is :feed(_, at) | :offer(_, at) and (at < 0 or at >= ring.size) { return :not_there }
+  if move is :offer(wedge, _) | :release(wedge)
+      and (wedge.slot < 0 or wedge.slot >= pool.tray.size) {
+    return :not_there
+  }
+
+  match move {
+    :feed(food, _) if ring.size < food.wedge_size + 2 => :too_small
+    :feed(_, _) if pool.tray.size == 6 => :tray_full
+    :offer(wedge, at) if closed_up(ring[at..] + ring[..at] + pool.numbers_of(wedge)).size > 56 =>
+      :too_large
+    else => none
+  }
+}
+
 // Says why the guest would turn a move down, if it would.
 pub fn Pool.refusal(self, move: Move) -> Refusal? {
+  claim result == rightful_refusal(self, move)
+
   match move {
     :feed(food, at) => {
       if not (0 <= at < @guest.size()) { return :not_there }
@@ -87,7 +123,25 @@ pub fn Pool.wound(self, move: Move) -> Wound {
 
 pub spec fn closed_up(touching: [Number]) -> [Number] { healed(touching, touching.size) }
 
+// What's kept is smooth, so only the wound grows anything. The shed wedge was one smooth way across
+// that wound, and healing finds none longer.
+proof fn regrows_no_more_than_it_shed(ring: [Number], shed: Int) {
+  require is_smooth_ring(ring) and 0 < shed < ring.size
+  claim closed_up(ring[shed..]).size <= ring.size
+
+  nothing_grows_within(ring[shed..], ring.size - shed - 1)
+  no_way_is_shorter([ring[ring.size - 1]] + ring[..=shed])
+}
+
+proof fn nothing_grows_within(run: [Number], count: Int) {
+  require is_smooth(run) and 0 <= count < run.size
+  claim healed(run, count).size == count
+
+  if count > 0 { nothing_grows_within(run, count - 1) }
+}
+
 pub fn Pool.play(edit self, move: Move) {
+  claim never panics
   claim fails == ((old self).refusal(move) is not none)
   claim if fails { identical(self, old self) }
 
@@ -113,20 +167,28 @@ pub fn Pool.play(edit self, move: Move) {
       and @guest == old @guest
   }
 
+  // The others stay as they are, except that the eldest of four makes room.
+  claim if succeeds and move is :release(_) {
+    @relatives[..@relatives.size - 1]
+      == (old @relatives)[if old @relatives.size == 4 { 1 } else { 0 }..]
+  }
+
   // A wedge can be used only once, and using it costs no other.
   claim if succeeds and move is :offer(wedge, _) | :release(wedge) {
     @tray == (old @tray)[..wedge.slot] + (old @tray)[wedge.slot + 1..]
   }
 
-  // The guest never wastes away, and an offered wedge always makes it larger.
+  // The guest never wastes away, a meal never makes it larger, and an offered wedge always does.
   claim @guest.size() >= min(old @guest.size(), fewest_numbers)
+  claim if move is :feed(_, _) { @guest.size() <= old @guest.size() }
   claim if succeeds and move is :offer(_, _) { @guest.size() > old @guest.size() }
 
   if @refusal(move) is some(refusal) { fail refusal }
   wound = @wound(move)
   grown = Star(wound.touching())
   match move {
-    :feed(_, _) => {
+    :feed(food, at) => {
+      proof regrows_no_more_than_it_shed(turned(@guest.ring, at), food.wedge_size)
       @tray.push(wound.shed)
       @guest = grown
     }
@@ -146,7 +208,7 @@ pub fn Pool.play(edit self, move: Move) {
 
 // The pool after some moves, made from the guest's arrival.
 pub fn Pool.after(moves: [Move]) -> Pool {
-  var pool = Pool {}
+  var pool = Pool()
   for move in moves { pool.play(move) }
   pool
 }

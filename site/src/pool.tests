@@ -56,6 +56,19 @@ test "the guest grows to 56 numbers and no further" {
   expect pool.refusal(:offer(Wedge { slot: 1 }, 0)) == :too_large
 }
 
+test "an offer is judged by its size once it has healed" {
+  // Only 44 or 45 numbers would touch, and then two ties would grow twelve more.
+  tie = Move.offer(first, 0)
+  expect Pool { guest: Star([1, 8, 1, 8, 1, 8, 1]), tray: [[8]] }.refusal(tie) is none
+  expect Pool { guest: Star([1, 8, 1, 8, 1, 8, 1, 1]), tray: [[8]] }.refusal(tie) == :too_large
+}
+
+test "a full nursery is no reason to refuse a meal or an offer" {
+  pool = Pool { tray: [[3]], relatives: List.filled(4, Star([2])) }
+  for food in Food.all { expect pool.refusal(:feed(food, 0)) is none }
+  expect pool.refusal(:offer(first, 0)) is none
+}
+
 test "a move at a place or with a wedge that isn't there is refused" {
   expect Pool.after([:feed(:roe, 14)]) fails Refusal.not_there
   expect Pool.after([:release(first)]) fails Refusal.not_there

@@ -40,21 +40,28 @@ fn can_meet_within(ceremony: Ceremony, pool: Pool, moves_left: Int) -> Bool {
 test "no ceremony can be met in fewer moves than its way takes" {
   set_time_limit(120s)
   for ceremony in program {
-    expect not can_meet_within(ceremony, Pool {}, ceremony.way.size - 1)
+    expect not can_meet_within(ceremony, Pool(), ceremony.way.size - 1)
   }
 }
 
 test "the search finds a way when there is one" {
   for ceremony in program.filter(ceremony => ceremony.way.size <= 2) {
-    expect can_meet_within(ceremony, Pool {}, ceremony.way.size)
+    expect can_meet_within(ceremony, Pool(), ceremony.way.size)
   }
 }
 
 test "a ceremony needs its relatives as well as its guest, and allows extra ones" {
   keepsake = program[0]
-  expect not keepsake.is_met_by(Pool { relatives: [Star([5, 6, 7])] })
-  expect not keepsake.is_met_by(Pool { guest: Star([1, 7]), relatives: [Star([3, 4, 5])] })
-  expect keepsake.is_met_by(Pool { relatives: [Star([5, 6, 7]), Star([5, 4, 3])] })
+  other_cousin = Pool.after([:feed(:shrimp, 4), :release(wedge)])
+  expect other_cousin.relatives == [Star([5, 6, 7])] and not keepsake.is_met_by(other_cousin)
+
+  shrunken = Pool.after([:feed(:shrimp, 2), :release(wedge), :feed(:fish, 2)])
+  expect shrunken.guest == Star([2, 7]) and shrunken.relatives == [Star([3, 4, 5])]
+  expect not keepsake.is_met_by(shrunken)
+
+  both =
+    Pool.after([:feed(:shrimp, 4), :release(wedge), :feed(:shrimp, 9), :release(flipped_wedge)])
+  expect both.relatives == [Star([5, 6, 7]), Star([5, 4, 3])] and keepsake.is_met_by(both)
 }
 
 test "the ceremonies have different titles, since progress is saved under them" {

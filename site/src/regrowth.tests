@@ -21,7 +21,7 @@ fn is_same_picture(a: [Slice], b: [Slice]) -> Bool {
 }
 
 test "the wedge leaves, the wound closes, and the missing numbers grow in order" {
-  regrowth = regrowth_of(Pool {}, :feed(:fish, 0), 0)
+  regrowth = regrowth_of(Pool(), :feed(:fish, 0), 0)
   expect numbers_at(regrowth, 0.95) == [9, 10, 11, 12, 13, 14]
   expect numbers_at(regrowth, 1.2) == [9, 10, 11, 12, 13, 14, 13, 12]
 }
@@ -35,7 +35,7 @@ test "an offered wedge is in place before anything grows" {
 test "the animation starts at the old picture and ends at the new" (
   steps: List<(Food, u8, Bool, Bool)>,
 ) {
-  var pool = Pool {}
+  var pool = Pool()
   for (food, place, is_offer, is_flipped) in steps[..min(steps.size, 8)] {
     at = Int(place) % pool.guest.size()
     move = if is_offer {

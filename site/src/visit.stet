@@ -2,7 +2,7 @@
 import ./pool { Move, Pool, Wound }
 
 pub data Visit {
-  pool: Pool = Pool {},
+  pool: Pool = Pool(),
   moves: List<Move> = [],
   last_wound: Wound? = none,
   was_helped: Bool = false,

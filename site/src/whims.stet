@@ -15,7 +15,7 @@ pub fn ceremony_for(way: [Move], title: Str, story: Str) -> Ceremony? {
   ceremony = Ceremony {
     title,
     story,
-    hint: "I would begin by shedding {words.spaced(Pool {}.wound(first).shed)}.",
+    hint: "I would begin by shedding {words.spaced(Pool().wound(first).shed)}.",
     thanks: "Exactly what I had in mind, though I only had it there a moment.",
     menu: Food.all.filter(food => way.any(move => move is :feed(eaten, _) and eaten == food)),
     guest: pool.guest,
@@ -24,7 +24,7 @@ pub fn ceremony_for(way: [Move], title: Str, story: Str) -> Ceremony? {
     has_pearl: false,
   }
 
-  if ceremony.is_met_by(Pool {}) { none } else { ceremony }
+  if ceremony.is_met_by(Pool()) { none } else { ceremony }
 }
 
 fn one_of_each(stars: [Star]) -> List<Star> {
@@ -40,7 +40,7 @@ fn one_of_each(stars: [Star]) -> List<Star> {
 pub fn random_way(seed: Int) -> List<Move> {
   var rng = random.new(seed)
   loop {
-    var way = List<Move>(), pool = Pool {}
+    var way = List<Move>(), pool = Pool()
     for _ in 0..2 + rng.below(2) {
       move = random_move(pool, edit rng)
       pool.play(move) catch _ { break }

@@ -2,7 +2,7 @@ test "a whim can be met by its way, from its menu, and not by doing nothing" (se
   way = random_way(seed)
   ceremony = ceremony_for(way, "", "") else panic("the way makes no ceremony")
   expect 2 <= way.size <= 3
-  expect ceremony.is_met_by(Pool.after(way)) and not ceremony.is_met_by(Pool {})
+  expect ceremony.is_met_by(Pool.after(way)) and not ceremony.is_met_by(Pool())
   for move in way {
     if move is :feed(food, _) { expect ceremony.menu.has(food) }
   }

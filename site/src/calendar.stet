@@ -19,7 +19,7 @@ pub type Occasion =
 pub var occasion = linked_challenge() else first_not_held()
 
 // The body that was made on a day off is still there when the host comes back to it.
-var day_off_visit = Visit {}
+var day_off_visit = Visit()
 
 pub live ceremony: Ceremony? = match @occasion {
   :official(index) => program[index]
@@ -63,7 +63,7 @@ pub fn go_to(next: Occasion) {
   // Once the host has moved on, a reload shouldn't bring the challenge back.
   if @occasion is :challenge(_) { router.replace("?") }
   @occasion = next
-  host.begin(if next == :day_off { @day_off_visit } else { Visit {} })
+  host.begin(if next == :day_off { @day_off_visit } else { Visit() })
 }
 
 pub fn indulge_a_whim() { go_to(:whim(whims.random_way(Random.below(1_000_000_000)))) }

@@ -37,3 +37,24 @@ test "an offer has a dial for each end of the wedge, and flipping changes both" 
   expect tab.texts(css(".healing h3")) == ["5 meets 5", "3 meets 6"]
   expect tab.texts(css(".healing .reason")) == ["They're alike.", "Up is 3 steps, and down is 11."]
 }
+
+fn meetings(tab: BrowserTab) -> List<Text> { tab.texts(css(".healing :is(h2, h3)")) }
+
+test "the clock explains a wedge that's set free, and follows Undo, Redo and Start over" {
+  tab = open_day_off()
+  feed(tab, "Worm", "7 8 9 10")
+  expect meetings(tab) == ["How it healed", "6 meets 11"]
+  tab.click("Wedge 7 8 9 10")
+  tab.hover("Set free")
+  expect meetings(tab) == ["How it will heal", "10 meets 7"]
+  tab.click("Set free")
+  expect captions(tab)
+    == ["How it healed", "10 meets 7", "Down is 3 steps, and up is 11.", "Grows 9 8"]
+
+  tab.click("Undo")
+  expect meetings(tab) == ["How it healed", "6 meets 11"]
+  tab.click("Redo")
+  expect meetings(tab) == ["How it healed", "10 meets 7"]
+  tab.click("Start over")
+  expect meetings(tab) == ["How it heals", "12 meets 3"]
+}

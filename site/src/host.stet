@@ -8,7 +8,7 @@ import ./pool { Move }
 import ./regrowth { Regrowth }
 import ./visit { Visit }
 
-pub var visit = Visit {}
+pub var visit = Visit()
 pub var history = History<Visit>.new()
 pub var held: Held? = none
 
@@ -71,7 +71,7 @@ pub fn show_a_move(way: [Move]) {
   steps = @visit.steps_along(way)
   move = way.get(steps) else return
   prepare_to_rewind()
-  play(Visit { ..Visit.after(way[..steps]), was_helped: true }, move)
+  play(Visit.helped_through(way[..steps]), move)
 }
 
 // If the guest refuses, the host keeps hold of the gift, and `refusal` says why.
@@ -134,7 +134,7 @@ pub fn redo() {
 
 pub fn start_over() {
   prepare_to_rewind()
-  @history.change(edit @visit, visit => visit = Visit {})
+  @history.change(edit @visit, visit => visit = Visit())
 }
 
 pub fn begin(visit: Visit) {

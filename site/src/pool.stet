@@ -53,13 +53,22 @@ pub fn Wound.touching(self) -> List<Number> { @kept + @added }
 
 // The pairs of numbers that are brought together, each in clockwise order.
 pub fn Wound.joins(self) -> List<(Number, Number)> {
+  claim match (@kept, @added) {
+    ([], run) | (run, []) => result == [(run[run.size - 1], run[0])]
+    (kept, added) => result == [(kept[kept.size - 1], added[0]), (added[added.size - 1], kept[0])]
+  }
+
   ring = @touching()
   closing = (ring[ring.size - 1], ring[0])
   if @kept.is_empty() or @added.is_empty() { return [closing] }
   [(@kept[@kept.size - 1], @added[0]), closing]
 }
 
-pub fn Pool.holds(self, wedge: Wedge) -> Bool { 0 <= wedge.slot < @tray.size }
+pub fn Pool.holds(self, wedge: Wedge) -> Bool {
+  claim result == (@tray.get(wedge.slot) is not none)
+
+  0 <= wedge.slot < @tray.size
+}
 
 pub fn Pool.numbers_of(self, wedge: Wedge) -> List<Number> {
   require @holds(wedge)
@@ -111,6 +120,17 @@ pub fn Pool.refusal(self, move: Move) -> Refusal? {
 }
 
 pub fn Pool.wound(self, move: Move) -> Wound {
+  claim match move {
+    :feed(food, at) => result.shed + result.kept == turned(@guest.ring, at)
+      and result.shed.size == food.wedge_size
+      and result.added.is_empty()
+    :offer(wedge, at) => result.kept == turned(@guest.ring, at)
+      and result.added == @numbers_of(wedge)
+      and result.shed.is_empty()
+    :release(wedge) =>
+      result.added == @numbers_of(wedge) and result.kept.is_empty() and result.shed.is_empty()
+  }
+
   match move {
     :feed(food, at) => {
       ring = turned(@guest.ring, at)
@@ -179,9 +199,9 @@ pub fn Pool.play(edit self, move: Move) {
   }
 
   // The guest never wastes away, a meal never makes it larger, and an offered wedge always does.
-  claim @guest.size() >= min(old @guest.size(), fewest_numbers)
-  claim if move is :feed(_, _) { @guest.size() <= old @guest.size() }
-  claim if succeeds and move is :offer(_, _) { @guest.size() > old @guest.size() }
+  claim @guest.ring.size >= min(old @guest.ring.size, fewest_numbers)
+  claim if move is :feed(_, _) { @guest.ring.size <= old @guest.ring.size }
+  claim if succeeds and move is :offer(_, _) { @guest.ring.size > old @guest.ring.size }
 
   if @refusal(move) is some(refusal) { fail refusal }
   wound = @wound(move)
@@ -206,9 +226,31 @@ pub fn Pool.play(edit self, move: Move) {
   }
 }
 
-// The pool after some moves, made from the guest's arrival.
+// The pool that `play` would leave, or none if it would refuse. Claims can't call `play` itself.
+pub fn Pool.then(self, move: Move) -> Pool? {
+  claim never panics
+  claim (result is none) == (@refusal(move) is not none)
+
+  var next = self
+  next.play(move) catch _ { return none }
+  next
+}
+
+// The pool that some moves make from the guest's arrival, or none if one of them is refused.
+pub spec fn outcome_of(moves: [Move]) -> Pool? {
+  move = moves.last() else return Pool()
+  (try outcome_of(moves[..moves.size - 1])).then(move)
+}
+
 pub fn Pool.after(moves: [Move]) -> Pool {
+  claim if succeeds { identical(outcome_of(moves), some(result)) }
+
   var pool = Pool()
-  for move in moves { pool.play(move) }
+  for done, move in moves {
+    invariant identical(outcome_of(moves[..done]), some(pool))
+
+    pool.play(move)
+  }
+
   pool
 }

@@ -1,15 +1,39 @@
 // One attempt at a shape: the pool, and how it came to be so. This is what Undo goes back through.
-import ./pool { Move, Pool, Wound }
+import ./pool { Move, Pool, Wound, outcome_of }
 
-pub data Visit {
-  pool: Pool = Pool(),
-  moves: List<Move> = [],
-  last_wound: Wound? = none,
-  was_helped: Bool = false,
+// Only this file can make or change a Visit.
+pub type Visit {
+  pub readonly pool: Pool = Pool(),
+  pub readonly moves: List<Move> = [],
+  pub readonly last_wound: Wound? = none,
+  pub readonly was_helped: Bool = false,
+}
+  // The pool is just what the counted moves make of it, however many there are.
+  claim identical(outcome_of(@moves), some(@pool))
+  // The wound that the healing clock explains is the last move's.
+  claim identical(@last_wound, last_wound_of(@moves))
+  // Going on with an attempt never hides that the guest helped with it.
+  claim every method {
+    if old @was_helped { @was_helped }
+  }
+
+spec fn last_wound_of(moves: [Move]) -> Wound? {
+  move = try moves.last()
+  (try outcome_of(moves[..moves.size - 1])).wound(move)
+}
+
+pub fn Visit.new() -> Visit {
+  claim result.moves.is_empty() and not result.was_helped
+
+  Visit {}
 }
 
 pub fn Visit.play(edit self, move: Move) {
+  claim never panics
+  claim fails == ((old @pool).refusal(move) is not none)
   claim if fails { identical(self, old self) } else { @moves == old @moves + [move] }
+  claim if succeeds { identical(some(@pool), (old @pool).then(move)) }
+  claim @was_helped == old @was_helped
 
   before = copy @pool
   @pool.play(move)
@@ -20,14 +44,18 @@ pub fn Visit.play(edit self, move: Move) {
 // How many of the moves so far are the first moves of `way`.
 pub fn Visit.steps_along(self, way: [Move]) -> Int {
   claim 0 <= result <= min(@moves.size, way.size) and @moves[..result] == way[..result]
+  claim result == min(@moves.size, way.size) or @moves[result] != way[result]
 
   var steps = 0
   while steps < min(@moves.size, way.size) and @moves[steps] == way[steps] { steps += 1 }
   steps
 }
 
-pub fn Visit.after(moves: [Move]) -> Visit {
-  var visit = Visit {}
+// An attempt in which the guest has helped, and whose moves so far are these.
+pub fn Visit.helped_through(moves: [Move]) -> Visit {
+  claim if succeeds { result.moves == moves and result.was_helped }
+
+  var visit = Visit { was_helped: true }
   for move in moves { visit.play(move) }
   visit
 }

@@ -163,3 +163,26 @@ test "a whim can be met, earns nothing, and leads to another" {
   tab.click("Indulge a whim")
   expect tab.texts(css(".portrait .numeral")) != wanted and tab.is_visible("0 moves")
 }
+
+test "a shown move still costs the pearl after Undo and Redo, or after Start over and Undo" {
+  tab = open_tab("/")
+  tab.click("Turn the chimes off")
+  tab.click("Ask for a hint")
+  tab.click("Show me a move")
+  for button in each(["Undo", "Redo"], ["Start over", "Undo"]) { tab.click(button) }
+  tab.click("Wedge 3 4 5")
+  tab.click("Set free")
+  wait_to_heal()
+  expect verdict(tab) == "Done in 2 moves. Start over and do it unaided for the pearl."
+  expect tab.is_visible("The Keepsake, held")
+}
+
+test "starting over after a shown move leaves the pearl still to be won" {
+  tab = open_tab("/")
+  tab.click("Turn the chimes off")
+  tab.click("Ask for a hint")
+  tab.click("Show me a move")
+  tab.click("Start over")
+  hold_the_keepsake(tab)
+  expect verdict(tab) == "Done in 2 moves. The pearl is yours!"
+}

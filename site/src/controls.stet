@@ -87,13 +87,13 @@ pub view Rewind() {
     <IconButton
       label="Undo"
       icon={icons.undo_2}
-      disabled={not host.history.can_undo()}
+      disabled={not host.timeline.can_undo()}
       on.click={host.undo()}
     />
     <IconButton
       label="Redo"
       icon={icons.redo_2}
-      disabled={not host.history.can_redo()}
+      disabled={not host.timeline.can_redo()}
       on.click={host.redo()}
     />
     <IconButton

@@ -1,15 +1,14 @@
 // The state of the pool and of the host's hand, and everything that changes them.
-import extra/undo { History }
 import ./calendar
 import ./chimes
 import ./figure { Figure }
 import ./hand { Held }
-import ./pool { Move }
+import ./pool { Move, Pool }
 import ./regrowth { Regrowth }
+import ./timeline { Timeline }
 import ./visit { Visit }
 
-pub var visit = Visit()
-pub var history = History<Visit>.new()
+pub var timeline = Timeline(Visit())
 pub var held: Held? = none
 
 // The place in the guest's ring that the hand points at.
@@ -21,6 +20,7 @@ var is_eyeing_nursery = false
 // What's drawn in place of the guest while a move plays out.
 pub var healing_figure: Figure? = none
 
+pub live visit = @timeline.visit
 pub live pool = @visit.pool
 pub live figure = Figure.of(@pool.guest)
 
@@ -59,11 +59,11 @@ pub fn nudge_aim(steps: Int) {
 }
 
 pub fn give() {
-  if @held is some(thing) { play(@visit, thing.move_at(@aim)) }
+  if @held is some(thing) { play(thing.move_at(@aim)) }
 }
 
 pub fn set_free() {
-  if @held is some(:wedge(wedge)) { play(@visit, :release(wedge)) }
+  if @held is some(:wedge(wedge)) { play(:release(wedge)) }
 }
 
 // The guest makes the next move of its own way, after taking back any moves that left that way.
@@ -71,20 +71,23 @@ pub fn show_a_move(way: [Move]) {
   steps = @visit.steps_along(way)
   move = way.get(steps) else return
   prepare_to_rewind()
-  play(Visit.helped_through(way[..steps]), move)
+  @timeline.show(way[..=steps])
+  follow_through(Pool.after(way[..steps]), move)
 }
 
 // If the guest refuses, the host keeps hold of the gift, and `refusal` says why.
-fn play(start: Visit, move: Move) {
-  var next = start
-  next.play(move) catch _ { return }
+fn play(move: Move) {
+  before = copy @pool
+  @timeline.play(move) catch _ { return }
+  follow_through(before, move)
+}
+
+fn follow_through(before: Pool, move: Move) {
   put_down()
   if move is :feed(_, at) | :offer(_, at) {
-    show_healing(Regrowth(start.pool.guest, at, start.pool.wound(move), next.pool.guest))
+    show_healing(Regrowth(before.guest, at, before.wound(move), @pool.guest))
   }
 
-  @history.record(@visit)
-  @visit = next
   calendar.record_honor()
 }
 
@@ -124,21 +127,20 @@ fn prepare_to_rewind() {
 
 pub fn undo() {
   prepare_to_rewind()
-  @history.undo(edit @visit)
+  @timeline.undo()
 }
 
 pub fn redo() {
   prepare_to_rewind()
-  @history.redo(edit @visit)
+  @timeline.redo()
 }
 
 pub fn start_over() {
   prepare_to_rewind()
-  @history.change(edit @visit, visit => visit = Visit())
+  @timeline.start_over()
 }
 
 pub fn begin(visit: Visit) {
   prepare_to_rewind()
-  @visit = visit
-  @history.clear()
+  @timeline = Timeline(visit)
 }

@@ -9,10 +9,15 @@ import ./dial { HealingClock }
 import ./invitation { Invitation }
 import ./keys
 import ./masthead { Masthead }
+import ./stage
 import ./supplies { Larder, Tray }
 import ./water { Water }
 
 const config = site.Config { base: "./" }
+
+// The guest never changes by itself. Each change follows a click or a key, in the same handler or
+// in an action that it started. No claim can name `sleep`, so only tests see a change that's late.
+claim before stage.change(_) { stage.heed called or shortcuts.Listener.press called }
 
 view Page() {
   var listener = shortcuts.Listener()

@@ -16,6 +16,23 @@ test "a guest that's left alone never changes" {
   expect guest(tab) == "9 10 11 12 13 14 13 12 11 10"
 }
 
+test "nothing changes while the host only holds something, or looks away" {
+  tab = open_day_off()
+  feed(tab, "Shrimp", "3 4 5")
+  feed(tab, "Roe", "4")
+  offer(tab, "4", "4 and 5")
+  feed(tab, "Snail", "9 10")
+  tab.click("Wedge 9 10")
+  tab.click("Set free")
+  tab.click(each("Fish", "Wedge 3 4 5", "Handbook"))
+  before = tab.screen()
+  wait(1h)
+  tab.hide()
+  wait(24h)
+  tab.show()
+  expect guest(tab) == "11 12 13 14 1 2 3 4 4 5 6 7 8 9 10" and tab.screen() == before
+}
+
 test "the wedge that a meal would loosen is named and lit" {
   tab = open_day_off()
   tab.click("Shrimp")

@@ -3,6 +3,7 @@ import icons { Icon }
 import ./calendar
 import ./ceremony { Ceremony }
 import ./host
+import ./stage
 import ./words
 
 pub view Controls() {
@@ -28,7 +29,10 @@ pub view Controls() {
           id="give"
           class="primary"
           aria-disabled={host.refusal is not none}
-          on.click={host.give()}
+          on.click={
+            stage.heed(event)
+            host.give()
+          }
         >
           if host.held is some(:food(_)) { "Feed here" } else { "Offer here" }
         </button>
@@ -48,7 +52,14 @@ view Onward(ceremony: Ceremony) {
   <p class="verdict">{words.verdict(ceremony, host.visit)}</p>
 
   // This appears where the last move's button was, so it ignores the second half of a double click.
-  <button class="primary" autofocus on.click={if event.click_count <= 1 { calendar.go_on() }}>
+  <button
+    class="primary"
+    autofocus
+    on.click={
+      stage.heed(event)
+      if event.click_count <= 1 { calendar.go_on() }
+    }
+  >
     if calendar.next_official is none { "Indulge a whim" } else { "Next ceremony" }
   </button>
 }
@@ -56,7 +67,10 @@ view Onward(ceremony: Ceremony) {
 view WedgeButtons() {
   <button on.click={host.flip()}><Icon name={icons.arrow_left_right}/>"Flip"</button>
   <button
-    on.click={host.set_free()}
+    on.click={
+      stage.heed(event)
+      host.set_free()
+    }
     on.pointermove={host.eye_nursery(true)}
     on.pointerleave={host.eye_nursery(false)}
     on.focus={host.eye_nursery(true)}
@@ -87,20 +101,29 @@ pub view Rewind() {
     <IconButton
       label="Undo"
       icon={icons.undo_2}
-      disabled={not host.timeline.can_undo()}
-      on.click={host.undo()}
+      disabled={not stage.timeline.can_undo()}
+      on.click={
+        stage.heed(event)
+        host.undo()
+      }
     />
     <IconButton
       label="Redo"
       icon={icons.redo_2}
-      disabled={not host.timeline.can_redo()}
-      on.click={host.redo()}
+      disabled={not stage.timeline.can_redo()}
+      on.click={
+        stage.heed(event)
+        host.redo()
+      }
     />
     <IconButton
       label="Start over"
       icon={icons.rotate_ccw}
       disabled={host.visit.moves.is_empty()}
-      on.click={host.start_over()}
+      on.click={
+        stage.heed(event)
+        host.start_over()
+      }
     />
   </div>
 }

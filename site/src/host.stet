@@ -5,10 +5,10 @@ import ./figure { Figure }
 import ./hand { Held }
 import ./pool { Move, Pool }
 import ./regrowth { Regrowth }
+import ./stage
 import ./timeline { Timeline }
 import ./visit { Visit }
 
-pub var timeline = Timeline(Visit())
 pub var held: Held? = none
 
 // The place in the guest's ring that the hand points at.
@@ -20,7 +20,10 @@ var is_eyeing_nursery = false
 // What's drawn in place of the guest while a move plays out.
 pub var healing_figure: Figure? = none
 
-pub live visit = @timeline.visit
+// Once the animation is over or cut short, the true guest is drawn again.
+tested claim @healing_figure is none or show_healing.running
+
+pub live visit = stage.timeline.visit
 pub live pool = @visit.pool
 pub live figure = Figure.of(@pool.guest)
 
@@ -71,14 +74,14 @@ pub fn show_a_move(way: [Move]) {
   steps = @visit.steps_along(way)
   move = way.get(steps) else return
   prepare_to_rewind()
-  @timeline.show(way[..=steps])
+  stage.change(it => it.show(way[..=steps]))
   follow_through(Pool.after(way[..steps]), move)
 }
 
 // If the guest refuses, the host keeps hold of the gift, and `refusal` says why.
 fn play(move: Move) {
   before = copy @pool
-  @timeline.play(move) catch _ { return }
+  stage.change(it => it.play(move)) catch _ { return }
   follow_through(before, move)
 }
 
@@ -93,6 +96,9 @@ fn follow_through(before: Pool, move: Move) {
 
 action show_healing(regrowth: Regrowth) {
   restart if running
+
+  // This only draws a move that has already been made.
+  claim never uses stage.change
 
   if Window.matches_media("(prefers-reduced-motion: reduce)") { return }
   @healing_figure = regrowth.figure_at(0.0)
@@ -127,20 +133,20 @@ fn prepare_to_rewind() {
 
 pub fn undo() {
   prepare_to_rewind()
-  @timeline.undo()
+  stage.change(it => it.undo())
 }
 
 pub fn redo() {
   prepare_to_rewind()
-  @timeline.redo()
+  stage.change(it => it.redo())
 }
 
 pub fn start_over() {
   prepare_to_rewind()
-  @timeline.start_over()
+  stage.change(it => it.start_over())
 }
 
 pub fn begin(visit: Visit) {
   prepare_to_rewind()
-  @timeline = Timeline(visit)
+  stage.change(it => it = Timeline(visit))
 }

@@ -5,6 +5,7 @@ import ./host
 import ./portrait { ArmRow, Portrait }
 import ./program { program }
 import ./share { Share }
+import ./stage
 
 pub view Invitation() {
   <section class="invitation light" aria-labelledby="wish-title">
@@ -56,7 +57,10 @@ view Help(ceremony: Ceremony) {
     <button
       class="small"
       disabled={@steps == ceremony.way.size}
-      on.click={host.show_a_move(ceremony.way)}
+      on.click={
+        stage.heed(event)
+        host.show_a_move(ceremony.way)
+      }
     >
       if @steps < host.visit.moves.size { "Go back and show me a move" } else { "Show me a move" }
     </button>

@@ -7,6 +7,7 @@ import ./controls { IconButton }
 import ./handbook { Handbook }
 import ./honors
 import ./program { program }
+import ./stage
 
 table remark(honor: Honor) -> Str {
   :not_held => ""
@@ -37,7 +38,10 @@ pub view Masthead() {
       <button
         class="ghost"
         aria-current={calendar.occasion is :whim(_)}
-        on.click={calendar.indulge_a_whim()}
+        on.click={
+          stage.heed(event)
+          calendar.indulge_a_whim()
+        }
       >
         "New whim"
       </button>
@@ -54,7 +58,14 @@ pub view Masthead() {
 }
 
 view Stop(occasion: Occasion, children: view(), ...button) {
-  <button aria-current={calendar.occasion == occasion} on.click={calendar.go_to(occasion)} ...>
+  <button
+    aria-current={calendar.occasion == occasion}
+    on.click={
+      stage.heed(event)
+      calendar.go_to(occasion)
+    }
+    ...
+  >
     children()
   </button>
 }

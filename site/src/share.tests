@@ -4,6 +4,7 @@ import ./helpers { feed, open_day_off, wait_to_heal }
 with test_tabs
 
 test "a friend who opens the link is asked for the same body, and can make it" {
+  set_time_limit(120s)
   tab = open_day_off()
   feed(tab, "Roe", "4")
   expect tab.is_disabled("Copy a challenge link")

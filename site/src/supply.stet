@@ -2,6 +2,7 @@
 import ./hand { Held }
 import ./host
 import ./shapes { Point }
+import ./stage
 import ./water
 
 // A press that moves fewer pixels than this is still a click.
@@ -45,9 +46,10 @@ pub view Supply(thing: Held, label: Str, children: view()) {
       @was_dragged = false
     }
     on.pointermove={move(event)}
-    on.pointerup={let_go(
-      is_over_pool: @grip is :carried(_) and water.point_in_pool(event) is not none
-    )}
+    on.pointerup={
+      stage.heed(event)
+      let_go(is_over_pool: @grip is :carried(_) and water.point_in_pool(event) is not none)
+    }
     on.pointercancel={let_go(is_over_pool: false)}
     on.click={
       if @was_dragged and event.click_count > 0 { return }

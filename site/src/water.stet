@@ -7,6 +7,7 @@ import ./creature { ChildFace, Creature, GuestFace }
 import ./figure { Figure }
 import ./host
 import ./shapes { Point, polar }
+import ./stage
 import ./star { Star }
 import ./words
 
@@ -25,7 +26,10 @@ pub view Water() {
       aim_at(event)
       @is_only_aiming = event.touch and host.aim != before
     }
-    on.click={if not @is_only_aiming and point_in_pool(event) is not none { host.give() }}
+    on.click={
+      stage.heed(event)
+      if not @is_only_aiming and point_in_pool(event) is not none { host.give() }
+    }
   >
     <Picture/>
   </div>

@@ -1,0 +1,12 @@
+// The timeline that's on the page. Only a var's own file can change it, so the claim in app.stet
+// about `change` covers all that can happen to the guest. Add nothing else here.
+import ./timeline { Timeline }
+import ./visit { Visit }
+
+pub var timeline = Timeline(Visit())
+
+pub fn change<E>(make_change: fn(edit Timeline) fails E) fails E { make_change(edit @timeline) }
+
+// A handler calls this to show that the host has clicked, tapped or dropped something. It's only
+// for that claim, and takes the event because work that starts by itself doesn't have one.
+pub fn heed(_press: PointerEvent) {}

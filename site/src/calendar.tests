@@ -186,3 +186,14 @@ test "starting over after a shown move leaves the pearl still to be won" {
   hold_the_keepsake(tab)
   expect verdict(tab) == "Done in 2 moves. The pearl is yours!"
 }
+
+test "a tab that missed another's pearl doesn't take it away" {
+  tab = open_tab("/")
+  tab.click("Turn the chimes off")
+  pearl = `{"best":{"The Keepsake":"pearl"}}`
+  tab.store(:local, "seven-armed-guest.record", pearl, is_heard: false)
+  feed(tab, "Shrimp", "7 8 9")
+  hold_the_keepsake(tab)
+  expect verdict(tab) == "Done in 3 moves. A pearl takes 2."
+  expect tab.stored(:local, "seven-armed-guest.record") == pearl
+}

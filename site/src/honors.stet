@@ -7,12 +7,25 @@ import ./ceremony { Ceremony, Honor }
 data Record { best: Map<Text, Honor> = Map() }
 Record is Json
 
-live saved = storage.slot("seven-armed-guest.record", Record {})
+fn Record.honor_of(self, title: Str) -> Honor { @best.get(title) else :not_held }
 
-pub fn best_for(ceremony: Ceremony) -> Honor {
-  @saved.value.best.get(ceremony.title) else :not_held
+fn Record.raise(edit self, title: Str, honor: Honor) {
+  claim Int(@best.get(title) else :not_held)
+    == max(Int((old @best).get(title) else :not_held), Int(honor))
+
+  // No honor is ever lost or lowered.
+  claim every other, earned in old @best {
+    @best.get(other) is some(kept) and Int(kept) >= Int(earned)
+  }
+
+  if Int(honor) > Int(@honor_of(title)) { @best[title] = honor }
 }
 
+live saved = storage.slot("seven-armed-guest.record", Record {})
+
+pub fn best_for(ceremony: Ceremony) -> Honor { @saved.value.honor_of(ceremony.title) }
+
 pub fn record(ceremony: Ceremony, honor: Honor) {
-  if Int(honor) > Int(best_for(ceremony)) { @saved.change(it => it.best[ceremony.title] = honor) }
+  // This tab may have missed another's save, so only the newest record can say what's better.
+  if honor != :not_held { @saved.change(it => it.raise(ceremony.title, honor)) }
 }

@@ -19,6 +19,9 @@ const config = site.Config { base: "./" }
 // in an action that it started. No claim can name `sleep`, so only tests see a change that's late.
 claim before stage.change(_) { stage.heed called or shortcuts.Listener.press called }
 
+// The second half of a double click never leaves a celebration, however slow it is.
+claim before calendar.go_on() { any stage.heed(press) returned _ { press.click_count <= 1 } }
+
 view Page() {
   var listener = shortcuts.Listener()
   live commands = keys.commands(calendar.menu)

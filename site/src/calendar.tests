@@ -197,3 +197,31 @@ test "a tab that missed another's pearl doesn't take it away" {
   expect verdict(tab) == "Done in 3 moves. A pearl takes 2."
   expect tab.stored(:local, "seven-armed-guest.record") == pearl
 }
+
+// Stet's runtime drops a press as quick as this one too, so app.stet has a claim for the page's own
+// guard.
+test "the second half of a double click doesn't skip the celebration, and a click or Enter goes on" {
+  set_time_limit(120s)
+  tab = open_tab("/")
+  hold_the_keepsake(tab)
+  onward = tab.bounding_box("Next ceremony")
+  tab.click("Undo")
+  tab.click("Wedge 3 4 5")
+
+  // The test only means something if the pointer is where both buttons are drawn in turn.
+  free = tab.bounding_box("Set free")
+  expect free.overlaps(onward)
+  x = (max(free.x, onward.x) + min(free.x + free.width, onward.x + onward.width)) / 2.0
+  y = (max(free.y, onward.y) + min(free.y + free.height, onward.y + onward.height)) / 2.0
+  tab.point_at("Set free", x - free.x, y - free.y)
+  tab.double_click("Set free")
+  expect title(tab) == "The Keepsake" and verdict(tab) == "Done in 2 moves. The pearl is yours!"
+
+  if each(true, false) {
+    tab.click("Next ceremony")
+  } else {
+    tab.press_in("Next ceremony", "enter")
+  }
+
+  expect title(tab) == "The Double Handshake"
+}

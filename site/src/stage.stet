@@ -8,5 +8,5 @@ pub var timeline = Timeline(Visit())
 pub fn change<E>(make_change: fn(edit Timeline) fails E) fails E { make_change(edit @timeline) }
 
 // A handler calls this to show that the host has clicked, tapped or dropped something. It's only
-// for that claim, and takes the event because work that starts by itself doesn't have one.
+// for claims, and takes the event because work that starts by itself doesn't have one.
 pub fn heed(_press: PointerEvent) {}

@@ -20,7 +20,9 @@ const config = site.Config { base: "./" }
 claim before stage.change(_) { stage.heed called or shortcuts.Listener.press called }
 
 // The second half of a double click never leaves a celebration, however slow it is.
-claim before calendar.go_on() { any stage.heed(press) returned _ { press.click_count <= 1 } }
+claim before calendar.go_on() {
+  any stage.heed(press) returned _ { press.click_count <= 1 }
+}
 
 view Page() {
   var listener = shortcuts.Listener()

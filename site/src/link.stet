@@ -13,6 +13,8 @@ fn encode_move(move: Move) -> Text {
 
 // This only reads the text. The moves may still be ones that the guest would refuse.
 pub fn decode(text: Str) -> List<Move>? {
+  claim never panics
+
   var moves = List<Move>()
   for part in text.split('-') { moves.push(try decode_move(part)) }
   moves

@@ -13,3 +13,13 @@ test "links keep their spelling, so that old ones go on working" {
 test "text that isn't moves is refused" {
   expect decode(each("", "-", "cake.2", "roe", "roe.x", "roe.1-", "offer.1", "free.1.2")) is none
 }
+
+test "any moves that a host could make read back as they were" (steps: List<(Food, u8, u8, Bool)>) {
+  var moves: List<Move> = [:feed(:roe, 0)]
+  for (food, slot, at, is_flipped) in steps {
+    wedge = Wedge { slot, is_flipped }
+    moves += [:feed(food, at), :offer(wedge, at), :release(wedge)]
+  }
+
+  expect decode(encode(moves)) == moves
+}

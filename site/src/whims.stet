@@ -1,8 +1,8 @@
 // Ceremonies that aren't on the program. Each asks for whatever some moves happen to make.
 import random { Rng }
-import ./ceremony { Ceremony }
-import ./pool { Food, Move, Pool, Wedge }
-import ./star { Star }
+import ./ceremony { Ceremony, is_portrayed }
+import ./pool { Food, Move, Pool, Wedge, outcome_of }
+import ./star { Star, are_alike }
 import ./words
 
 // A larger body is more chore than puzzle.
@@ -10,6 +10,19 @@ const most_arms = 14
 
 // This is none if the moves can't be made, or if they leave nothing to wish for.
 pub fn ceremony_for(way: [Move], title: Str, story: Str) -> Ceremony? {
+  // The guest never asks for what its own way doesn't make, or from food that isn't on the menu.
+  claim if result is some(ceremony) {
+    ceremony.way == way and outcome_of(way) is some(pool) and is_portrayed(ceremony, pool)
+  }
+
+  claim if result is some(ceremony) {
+    every move in way {
+      if move is :feed(food, _) { ceremony.menu.has(food) }
+    }
+  }
+
+  claim if result is some(ceremony) { not is_portrayed(ceremony, Pool()) }
+
   pool = Pool.after(way) catch _ { return none }
   first = try way.first()
   ceremony = Ceremony {
@@ -28,6 +41,14 @@ pub fn ceremony_for(way: [Move], title: Str, story: Str) -> Ceremony? {
 }
 
 fn one_of_each(stars: [Star]) -> List<Star> {
+  claim every kind in result {
+    any star in stars { are_alike(star, kind) }
+  }
+
+  claim every star in stars {
+    any kind in result { are_alike(kind, star) or are_alike(star, kind) }
+  }
+
   var kinds = List<Star>()
   for star in stars {
     if not kinds.any(kind => kind.looks_like(star)) { kinds.push(star) }

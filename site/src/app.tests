@@ -184,3 +184,18 @@ test "clicking about at random never breaks the page" {
   tab.set_frame_rate(4)
   tab.run_random_steps(150)
 }
+
+test "a reload starts the body afresh" {
+  tab = open_day_off()
+  feed(tab, "Fish", "1 2 3 4 5 6 7 8")
+  tab.reload()
+  tab.click("Day off")
+  expect guest(tab) == "1 2 3 4 5 6 7 8 9 10 11 12 13 14" and tray(tab) == ""
+}
+
+test "with reduced motion, the healed guest is drawn at once" {
+  tab = open_day_off()
+  tab.set_reduced_motion(true)
+  feed(tab, "Fish", "1 2 3 4 5 6 7 8")
+  expect tab.texts(css(".guest .numeral")).join(" ") == "9 10 11 12 13 14 13 12 11 10"
+}

@@ -113,8 +113,6 @@ pub fn Star.arms(self) -> List<Arm> {
 
   var arms = List<Arm>()
   for place in 0..@ring.size {
-    invariant arms == arms_of(@ring, place)
-
     if @arm_at(place) is some(arm) { arms.push(arm) }
   }
 

@@ -104,3 +104,43 @@ test "an aimed wedge is marked at its seam, with its numbers in clockwise order"
   expect bearing(tab, css(".seam text", text: "11")) < 80.0
   expect bearing(tab, css(".seam text", text: "13")) > 92.0
 }
+
+fn hold_a_wedge() -> BrowserTab {
+  tab = open_day_off()
+  feed(tab, "Shrimp", "3 4 5")
+  tab.click("Wedge 3 4 5")
+  tab
+}
+
+test "while the mouse previews setting a wedge free, Enter sets it free" {
+  tab = hold_a_wedge()
+  tab.hover("Set free")
+  expect prompt(tab) == "Set free, the wedge 3 4 5 will close into a ring."
+  tab.press("enter")
+  expect tab.texts(css(".relative .numeral")) == ["3", "4", "5", "4"]
+}
+
+test "once the mouse has aimed a wedge, Enter offers it, though Set free had the focus" {
+  tab = hold_a_wedge()
+  tab.focus("Set free")
+  tab.point_at(css(".pool"), 240.0, 10.0)
+  expect prompt(tab) == "The wedge 3 4 5 will go between 3 and 4."
+  tab.press("enter")
+  expect guest(tab) == "4 5 6 7 8 9 10 11 12 13 14 1 2 3 3 4 5"
+}
+
+test "if a key has aimed away from a resting mouse, a click aims back before it gives" {
+  tab = open_day_off()
+  tab.point_at(css(".pool"), 0.0, 240.0)
+  tab.press("3")
+  expect prompt(tab) == "Fed here, the guest will shed 13 14 1."
+  click_in_place(tab)
+  expect prompt(tab) == "Fed here, the guest will shed 6 7 8."
+  click_in_place(tab)
+  expect tray(tab) == "6 7 8"
+}
+
+fn click_in_place(tab: BrowserTab) {
+  tab.pointer_down()
+  tab.pointer_up()
+}

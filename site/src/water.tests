@@ -144,3 +144,54 @@ fn click_in_place(tab: BrowserTab) {
   tab.pointer_down()
   tab.pointer_up()
 }
+
+// Things that a host can do with a wedge in hand, short of using it.
+type Gesture = hover_guest | hover_set_free | hover_away | focus_set_free | focus_give | turn | flip
+
+fn Gesture.make(self, tab: BrowserTab) {
+  match self {
+    :hover_guest => tab.point_at(css(".pool"), 240.0, 10.0)
+    :hover_set_free => tab.hover("Set free")
+    :hover_away => tab.hover(css("h1"))
+    :focus_set_free => tab.focus("Set free")
+    :focus_give => tab.focus("Offer here")
+    :turn => tab.press("right")
+    :flip => tab.press("f")
+  }
+}
+
+// The healing clock has one join for a wedge that's set free, and two for one that's offered.
+fn joins(tab: BrowserTab) -> List<Text> { tab.texts(css(".healing h3")) }
+
+test "however the mouse and the keys are mixed, the move that's made is the one previewed" {
+  set_time_limit(120s)
+  tab = open_day_off()
+  tab.set_reduced_motion(true)
+  feed(tab, "Shrimp", "3 4 5")
+  first = Gesture.all[each(0..Gesture.all.size)]
+  for second in Gesture.all {
+    last_hover = [first, second].last_where(it => it.name.starts_with("hover"))
+    is_on_guest = last_hover is none | some(:hover_guest)
+    for is_click in [false, true] {
+      if is_click and not is_on_guest { continue }
+      Gesture.hover_guest.make(tab)
+      tab.press("w")
+      first.make(tab)
+      second.make(tab)
+      expect tab.is_visible("1 move")
+
+      var previewed = joins(tab)
+      if is_click { click_in_place(tab) } else { tab.press("enter") }
+
+      // A click may only bring the aim back to the mouse, and then the next one has to give.
+      if is_click and tab.is_visible("1 move") {
+        expect joins(tab) != previewed
+        previewed = joins(tab)
+        click_in_place(tab)
+      }
+
+      expect tab.is_visible("2 moves") and joins(tab) == previewed
+      tab.press("control+z")
+    }
+  }
+}

@@ -67,12 +67,13 @@ view Onward(ceremony: Ceremony) {
 view WedgeButtons() {
   <button on.click={host.flip()}><Icon name={icons.arrow_left_right}/>"Flip"</button>
   <button
+    id="set-free"
     on.click={
       stage.heed(event)
       host.set_free()
     }
-    on.pointermove={host.eye_nursery(true)}
-    on.pointerleave={host.eye_nursery(false)}
+    on.pointermove={host.point_at_nursery(true)}
+    on.pointerleave={host.point_at_nursery(false)}
     on.focus={host.eye_nursery(true)}
     on.blur={host.eye_nursery(false)}
   >

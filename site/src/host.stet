@@ -14,7 +14,7 @@ pub var held: Held? = none
 // The place in the guest's ring that the hand points at.
 pub var aim = 0
 
-// While the host's pointer is on "Set free", the page previews that move in place of an offer.
+// While "Set free" has the focus, the page previews that move in place of an offer.
 var is_eyeing_nursery = false
 
 // What's drawn in place of the guest while a move plays out.
@@ -45,14 +45,24 @@ pub fn pick_up(thing: Held) {
   aim_toward(0.0)
 }
 
-pub fn put_down() { @held = none }
+pub fn put_down() {
+  @held = none
+  @is_eyeing_nursery = false
+}
 
 pub fn flip() { @held = @held?.flipped() }
 
 pub fn eye_nursery(is_eyeing: Bool) { @is_eyeing_nursery = is_eyeing }
 
+// Enter presses the button that has the focus, so a pointer takes the focus along with the preview.
+pub fn point_at_nursery(is_pointing: Bool) {
+  if is_pointing == @is_eyeing_nursery { return }
+  eye_nursery(is_pointing)
+  Window.focus(if is_pointing { "set-free" } else { "give" })
+}
+
 pub fn aim_toward(angle: F64) {
-  @is_eyeing_nursery = false
+  point_at_nursery(false)
   if @held is some(thing) { @aim = @figure.place_near(angle, thing.span()) }
 }
 

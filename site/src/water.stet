@@ -13,7 +13,8 @@ import ./words
 
 // Pointing here is a shortcut, since the buttons under the pool can do all that it does.
 pub view Water() {
-  // A finger can't hover, so its first tap only aims, and a second tap there gives.
+  // A press gives only if its move is already previewed. A mouse usually sees to that by hovering.
+  // Otherwise the first press only aims, and a second one there gives.
   var is_only_aiming = false
 
   <div
@@ -22,9 +23,9 @@ pub view Water() {
     role="presentation"
     on.pointermove={if not event.touch { aim_at(event) }}
     on.pointerdown={
-      before = host.aim
+      previewed = host.planned
       aim_at(event)
-      @is_only_aiming = event.touch and host.aim != before
+      @is_only_aiming = host.planned != previewed
     }
     on.click={
       stage.heed(event)

@@ -16,18 +16,34 @@ test "a mouse aims by hovering, and a double click feeds only once" {
   expect guest(tab) == "8 9 10 11 12 13 12 11 10 9"
 }
 
-test "a finger aims with its first tap, and feeds with its second" {
+fn open_touch_screen() -> BrowserTab {
   tab = open_blank_tab()
   tab.add_touch_screen()
   tab.visit("/")
   tab.tap("Day off")
+  tab
+}
+
+fn tap_guest(tab: BrowserTab, degrees: F64) {
+  point = polar(240.0, degrees)
+  tab.finger_down(css(".pool"), point.x, point.y)
+  tab.finger_up()
+}
+
+test "a finger aims with its first tap, and feeds with its second" {
+  tab = open_touch_screen()
   tab.tap("Shrimp")
-  tab.finger_down(css(".pool"), 0.0, 240.0)
-  tab.finger_up()
+  tap_guest(tab, 180.0)
   expect prompt(tab) == "Fed here, the guest will shed 6 7 8."
-  tab.finger_down(css(".pool"), 0.0, 240.0)
-  tab.finger_up()
+  tap_guest(tab, 180.0)
   expect guest(tab) == "9 10 11 12 13 14 1 2 3 4 5 6 7 8"
+}
+
+test "a first tap at the top, where the aim starts, only aims too" {
+  tab = open_touch_screen()
+  tab.tap("Shrimp")
+  tap_guest(tab, 0.0)
+  expect prompt(tab) == "Fed here, the guest will shed 13 14 1."
 }
 
 fn start_dragging(tab: BrowserTab, supply: Str) {

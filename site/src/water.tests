@@ -46,6 +46,25 @@ test "a first tap at the top, where the aim starts, only aims too" {
   expect prompt(tab) == "Fed here, the guest will shed 13 14 1."
 }
 
+test "on any side of the guest, the first tap with a food or a wedge aims, and the second gives" {
+  set_time_limit(120s)
+  tab = open_touch_screen()
+  tab.set_reduced_motion(true)
+  tab.tap("Shrimp")
+  tab.tap("Feed here")
+  supply = each("Roe", "Wedge 13 14 1")
+
+  // The top comes last, so that an aim left over from the last thing held would show too.
+  for degrees in [85.0, 175.0, 265.0, 355.0] {
+    tab.tap(supply)
+    tap_guest(tab, degrees)
+    expect tab.is_visible("1 move")
+    tap_guest(tab, degrees)
+    expect tab.is_visible("2 moves")
+    tab.tap("Undo")
+  }
+}
+
 fn start_dragging(tab: BrowserTab, supply: Str) {
   tab.hover(supply)
   tab.pointer_down()

@@ -12,7 +12,10 @@ import ./visit { Visit }
 pub var held: Held? = none
 
 // The place in the guest's ring that the hand points at.
-pub var aim = 0
+var aim = 0
+
+// This is false while the aim is still where picking something up left it.
+pub var has_aimed = false
 
 // While "Set free" has the focus, the page previews that move in place of an offer.
 var is_eyeing_nursery = false
@@ -43,6 +46,7 @@ pub fn pick_up(thing: Held) {
   skip_healing()
   @held = thing
   aim_toward(0.0)
+  @has_aimed = false
 }
 
 pub fn put_down() {
@@ -63,11 +67,13 @@ pub fn point_at_nursery(is_pointing: Bool) {
 
 pub fn aim_toward(angle: F64) {
   point_at_nursery(false)
+  @has_aimed = true
   if @held is some(thing) { @aim = @figure.place_near(angle, thing.span()) }
 }
 
 pub fn nudge_aim(steps: Int) {
   @aim = (@aim + steps).floor_mod(@pool.guest.size())
+  @has_aimed = true
   @is_eyeing_nursery = false
 }
 

@@ -13,8 +13,8 @@ import ./words
 
 // Pointing here is a shortcut, since the buttons under the pool can do all that it does.
 pub view Water() {
-  // A press gives only if its move is already previewed. A mouse usually sees to that by hovering.
-  // Otherwise the first press only aims, and a second one there gives.
+  // A press gives only if its move is already previewed, and otherwise it only aims. A mouse
+  // previews by hovering. A finger can't, so its first tap aims, and a second tap there gives.
   var is_only_aiming = false
 
   <div
@@ -24,8 +24,9 @@ pub view Water() {
     on.pointermove={if not event.touch { aim_at(event) }}
     on.pointerdown={
       previewed = host.planned
+      is_first_tap = event.touch and not host.has_aimed
       aim_at(event)
-      @is_only_aiming = host.planned != previewed
+      @is_only_aiming = is_first_tap or host.planned != previewed
     }
     on.click={
       stage.heed(event)

@@ -185,11 +185,19 @@ test "clicking about at random never breaks the page" {
   tab.run_random_steps(150)
 }
 
-test "a reload starts the body afresh" {
+test "a reload keeps the body that was made on a day off" {
   tab = open_day_off()
   feed(tab, "Fish", "1 2 3 4 5 6 7 8")
   tab.reload()
   tab.click("Day off")
+  expect guest(tab) == "9 10 11 12 13 14 13 12 11 10" and tray(tab) == "1 2 3 4 5 6 7 8"
+}
+
+test "a reload starts a ceremony afresh" {
+  tab = open_day_off()
+  tab.click("The Keepsake")
+  feed(tab, "Shrimp", "3 4 5")
+  tab.reload()
   expect guest(tab) == "1 2 3 4 5 6 7 8 9 10 11 12 13 14" and tray(tab) == ""
 }
 

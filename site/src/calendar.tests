@@ -1,5 +1,5 @@
 import test_tabs { BrowserTab, css, open_tab }
-import ./helpers { feed, guest, offer, prompt, tray, wait_to_heal }
+import ./helpers { feed, guest, offer, open_day_off, prompt, tray, wait_to_heal }
 
 with test_tabs
 
@@ -102,6 +102,16 @@ test "a day off is kept while the host is away, and choosing it again changes no
   expect guest(tab) == "1 2 3 4 5 6 7 8 9 10 11 12 13 14"
   tab.click("Day off")
   expect guest(tab) == "9 10 11 12 13 14 13 12 11 10" and tray(tab) == "1 2 3 4 5 6 7 8"
+}
+
+test "Undo can still bring back a day off's body after the host has been away" {
+  tab = open_day_off()
+  feed(tab, "Fish", "1 2 3 4 5 6 7 8")
+  tab.click("Start over")
+  tab.click("The Farewell")
+  tab.click("Day off")
+  tab.press("control+z")
+  expect guest(tab) == "9 10 11 12 13 14 13 12 11 10"
 }
 
 test "a hint is hidden until it's asked for, and hidden again in the next ceremony" {

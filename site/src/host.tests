@@ -18,6 +18,8 @@ type Step =
   | undo
   | redo
   | start_over
+  | visit_a_ceremony
+  | reload
 
 // The model shares no rule with the page, so that one slip can't change both.
 type Model {
@@ -173,6 +175,20 @@ fn Session.take_step(edit self, tab: BrowserTab, step: Step) {
       tab.click("Start over")
       @go_on(Model {})
     }
+    :visit_a_ceremony => {
+      tab.click("The Keepsake")
+      for key in ["3", "enter"] { tab.press(key) }
+      tab.click("Day off")
+    }
+    :reload => {
+      tab.reload()
+      tab.set_frame_rate(1)
+      tab.click("Day off")
+
+      // The body comes back, and Undo still goes through the moves that made it.
+      @models = @models[@now - next.moves..=@now]
+      @now = next.moves
+    }
     else => {
       is_made = make_move(tab, edit next, step) catch refused {
         expect prompt(tab).contains(refused.reason)
@@ -217,11 +233,11 @@ test "it still agrees through a long visit, which reaches every limit" {
   // The tray is filled, and five of its wedges become relatives.
   for i in 0..7 { steps.push(:feed(Food.all[i % 5], i)) }
   for i in 0..5 { steps.push(:set_free(i, i % 2 == 1)) }
-  steps += [:undo, :undo, :undo, :redo, :redo, :redo, :feed(:fish, 1)]
+  steps += [:undo, :undo, :undo, :visit_a_ceremony, :redo, :redo, :redo, :feed(:fish, 1)]
 
   // Wedges are offered far from home until the guest is too large for more.
   for i in 0..8 { steps += [:offer(i % 2, i % 3 == 0, 6), :feed(:snail, 0)] }
-  steps += [:start_over, :undo, :undo, :feed(:conch, 2), :redo]
+  steps += [:start_over, :undo, :undo, :feed(:conch, 2), :redo, :reload, :undo, :redo]
 
   session = play_through(steps)
   expect session.refusals.size == 3

@@ -2,24 +2,23 @@
 import router
 import widgets/toasts
 import ./ceremony { Ceremony }
+import ./day_off
 import ./honors
 import ./host
-import ./link
-import ./pool { Food, Move }
+import ./occasions { Occasion }
+import ./pool { Food }
 import ./program { program }
-import ./visit { Visit }
+import ./stage
 import ./whims
 
-pub type Occasion =
-  | official(index: Int)
-  | whim(way: List<Move>)
-  | challenge(way: List<Move>)
-  | day_off
+pub var occasion = occasions.opening
 
-pub var occasion = linked_challenge() else first_not_held()
+task save_day_off {
+  run while @occasion == :day_off
+  restart on host.visit.moves
 
-// The body that was made on a day off is still there when the host comes back to it.
-var day_off_visit = Visit()
+  day_off.save(host.visit.moves)
+}
 
 pub live ceremony: Ceremony? = match @occasion {
   :official(index) => program[index]
@@ -39,11 +38,6 @@ pub live is_met = @ceremony?.is_met_by(host.pool) else false
 // The guest doesn't celebrate until it has finished healing.
 pub live is_celebrating = @is_met and host.healing_figure is none and host.held is none
 
-fn linked_challenge() -> Occasion? {
-  way = try link.decode(try router.query("wish"))
-  if whims.ceremony_for(way, "", "") is none { none } else { :challenge(way) }
-}
-
 task report_damaged_link {
   if router.query("wish") is not none and @occasion is not :challenge(_) {
     toasts.show("That challenge link is damaged, so here is a ceremony instead.", kind: :warning)
@@ -51,19 +45,14 @@ task report_damaged_link {
   }
 }
 
-fn first_not_held() -> Occasion {
-  found = program.find_where(ceremony => honors.best_for(ceremony) == :not_held)
-  if found is some(index) { :official(index) } else { :day_off }
-}
-
 pub fn go_to(next: Occasion) {
   if next == @occasion { return }
-  if @occasion == :day_off { @day_off_visit = host.visit }
+  if @occasion == :day_off { day_off.leave(stage.timeline) }
 
   // Once the host has moved on, a reload shouldn't bring the challenge back.
   if @occasion is :challenge(_) { router.replace("?") }
   @occasion = next
-  host.begin(if next == :day_off { @day_off_visit } else { Visit() })
+  host.begin(occasions.timeline_for(next))
 }
 
 pub fn indulge_a_whim() { go_to(:whim(whims.random_way(Random.below(1_000_000_000)))) }

@@ -7,7 +7,6 @@ import ./pool { Move, Pool }
 import ./regrowth { Regrowth }
 import ./stage
 import ./timeline { Timeline }
-import ./visit { Visit }
 
 pub var held: Held? = none
 
@@ -162,7 +161,7 @@ pub fn start_over() {
   stage.change(it => it.start_over())
 }
 
-pub fn begin(visit: Visit) {
+pub fn begin(timeline: Timeline) {
   prepare_to_rewind()
-  stage.change(it => it = Timeline(visit))
+  stage.change(it => it = timeline)
 }

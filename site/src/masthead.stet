@@ -1,11 +1,12 @@
 // The title, and the way from one occasion to another.
 import icons
-import ./calendar { Occasion }
+import ./calendar
 import ./ceremony { Honor }
 import ./chimes
 import ./controls { IconButton }
 import ./handbook { Handbook }
 import ./honors
+import ./occasions { Occasion }
 import ./program { program }
 import ./stage
 

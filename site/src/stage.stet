@@ -1,9 +1,9 @@
 // The timeline that's on the page. Only a var's own file can change it, so the claim in app.stet
 // about `change` covers all that can happen to the guest. Add nothing else here.
+import ./occasions
 import ./timeline { Timeline }
-import ./visit { Visit }
 
-pub var timeline = Timeline(Visit())
+pub var timeline = occasions.timeline_for(occasions.opening)
 
 pub fn change<E>(make_change: fn(edit Timeline) fails E) fails E { make_change(edit @timeline) }
 

@@ -1,0 +1,35 @@
+// What the host makes on a day off, which is kept while they're away and after the page is closed.
+import storage
+import ./link
+import ./pool { Move }
+import ./timeline { Timeline }
+import ./visit { Visit }
+
+// The moves that make the newest body from any tab, spelled as in a link.
+live saved = storage.slot("seven-armed-guest.day-off", "")
+
+// This tab's own day off as the host left it, with its Undo and Redo.
+var left = Timeline(Visit())
+
+pub fn save(moves: [Move]) {
+  text = link.encode(moves)
+  if text != @saved.value { @saved.set(text) }
+}
+
+pub fn leave(timeline: Timeline) { @left = timeline }
+
+// If the saved body isn't this tab's, it's made again on top, so that Undo leads back to this
+// tab's.
+pub fn resume() -> Timeline {
+  var timeline = @left
+  if link.decode(@saved.value) is some(moves) and moves != timeline.visit.moves {
+    timeline.start_over()
+
+    // Saved text may be damaged, and then the host gets as much of it as makes sense.
+    for move in moves {
+      timeline.play(move) catch _ { break }
+    }
+  }
+
+  timeline
+}

@@ -152,6 +152,18 @@ test "showing a move takes back only the moves that left the way, and can be und
   expect tray(tab) == "2 9"
 }
 
+test "a host who has played on past the end of the way can still be shown a move" {
+  tab = open_tab("/")
+  tab.click("Turn the chimes off")
+  tab.click("Tea in a Small Room")
+  feed(tab, "Fish", "4 5 6 7 8 9 10 11")
+  feed(tab, "Fish", "12 13 14 1 2 3 2 1")
+  tab.click("Ask for a hint")
+  expect tab.is_enabled("Go back and show me a move")
+  tab.click("Go back and show me a move")
+  expect guest(tab) == "12 13 14 1 2 3 2 1 14 13" and tab.is_visible("1 move")
+}
+
 test "undoing a shown move leaves the pearl still to be won" {
   tab = open_tab("/")
   tab.click("Ask for a hint")

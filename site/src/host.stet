@@ -86,11 +86,10 @@ pub fn set_free() {
 
 // The guest makes the next move of its own way, after taking back any moves that left that way.
 pub fn show_a_move(way: [Move]) {
-  steps = @visit.steps_along(way)
-  move = way.get(steps) else return
+  shown = @visit.after_showing(way) else return
   prepare_to_rewind()
-  stage.change(it => it.show(way[..=steps]))
-  follow_through(Pool.after(way[..steps]), move)
+  stage.change(it => it.show(shown))
+  follow_through(Pool.after(shown[..shown.size - 1]), shown[shown.size - 1])
 }
 
 // If the guest refuses, the host keeps hold of the gift, and `refusal` says why.

@@ -56,7 +56,7 @@ view Help(ceremony: Ceremony) {
     <p class="hint">"“{ceremony.hint}”"</p>
     <button
       class="small"
-      disabled={@steps == ceremony.way.size}
+      disabled={host.visit.after_showing(ceremony.way) is none}
       on.click={
         stage.heed(event)
         host.show_a_move(ceremony.way)

@@ -51,6 +51,27 @@ pub fn Visit.steps_along(self, way: [Move]) -> Int {
   steps
 }
 
+// The moves that the attempt has once the guest has shown one of `way`, or none if it can't show
+// any.
+pub fn Visit.after_showing(self, way: [Move]) -> List<Move>? {
+  // Whatever the host has done, there's a move to show.
+  claim (result is none) == way.is_empty()
+
+  // It's one move of the way, made after moves of the host's own. None of those is taken back
+  // unless it left the way, or has to be shown again because it ended it.
+  claim if result is some(shown) {
+    kept = shown.size - 1
+    0 <= kept < way.size
+      and kept <= @moves.size
+      and shown == way[..=kept]
+      and @moves[..kept] == way[..kept]
+      and (kept == @moves.size or @moves[kept] != way[kept] or shown == way)
+  }
+
+  steps = @steps_along(way)
+  if steps == way.size { none } else { way[..=steps] }
+}
+
 // An attempt in which the guest has helped, and whose moves so far are these.
 pub fn Visit.helped_through(moves: [Move]) -> Visit {
   claim if succeeds { result.moves == moves and result.was_helped }

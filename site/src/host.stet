@@ -84,9 +84,10 @@ pub fn set_free() {
   if @held is some(:wedge(wedge)) { play(:release(wedge)) }
 }
 
-// The guest makes the next move of its own way, after taking back any moves that left that way.
+// The guest makes the next move of its own way, after taking back any moves that left that way. If
+// the host has gone past its end, the guest makes the last move again.
 pub fn show_a_move(way: [Move]) {
-  shown = @visit.after_showing(way) else return
+  shown = @visit.after_showing(way)
   prepare_to_rewind()
   stage.change(it => it.show(shown))
   follow_through(Pool.after(shown[..shown.size - 1]), shown[shown.size - 1])

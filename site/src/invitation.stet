@@ -49,20 +49,19 @@ view Wish(ceremony: Ceremony) {
 }
 
 view Help(ceremony: Ceremony) {
-  live steps = host.visit.steps_along(ceremony.way)
+  live goes_back = host.visit.after_showing(ceremony.way).size <= host.visit.moves.size
 
   <details>
     <summary>"Ask for a hint"</summary>
     <p class="hint">"“{ceremony.hint}”"</p>
     <button
       class="small"
-      disabled={host.visit.after_showing(ceremony.way) is none}
       on.click={
         stage.heed(event)
         host.show_a_move(ceremony.way)
       }
     >
-      if @steps < host.visit.moves.size { "Go back and show me a move" } else { "Show me a move" }
+      if @goes_back { "Go back and show me a move" } else { "Show me a move" }
     </button>
   </details>
 }

@@ -42,7 +42,7 @@ pub fn Visit.play(edit self, move: Move) {
 }
 
 // How many of the moves so far are the first moves of `way`.
-pub fn Visit.steps_along(self, way: [Move]) -> Int {
+fn Visit.steps_along(self, way: [Move]) -> Int {
   claim 0 <= result <= min(@moves.size, way.size) and @moves[..result] == way[..result]
   claim result == min(@moves.size, way.size) or @moves[result] != way[result]
 
@@ -51,25 +51,19 @@ pub fn Visit.steps_along(self, way: [Move]) -> Int {
   steps
 }
 
-// The moves that the attempt has once the guest has shown one of `way`, or none if it can't show
-// any.
-pub fn Visit.after_showing(self, way: [Move]) -> List<Move>? {
-  // Whatever the host has done, there's a move to show.
-  claim (result is none) == way.is_empty()
+// The moves that the attempt has once the guest has shown one of `way`.
+pub fn Visit.after_showing(self, way: [Move]) -> List<Move> {
+  require not way.is_empty()
 
-  // It's one move of the way, made after moves of the host's own. None of those is taken back
-  // unless it left the way, or has to be shown again because it ended it.
-  claim if result is some(shown) {
-    kept = shown.size - 1
-    0 <= kept < way.size
-      and kept <= @moves.size
-      and shown == way[..=kept]
-      and @moves[..kept] == way[..kept]
-      and (kept == @moves.size or @moves[kept] != way[kept] or shown == way)
-  }
+  // Whatever the host has done, it ends with one move of the way, made after moves of the host's.
+  claim never panics
+  claim 1 <= result.size <= min(way.size, @moves.size + 1) and result == way[..result.size]
+  claim @moves[..result.size - 1] == way[..result.size - 1]
 
-  steps = @steps_along(way)
-  if steps == way.size { none } else { way[..=steps] }
+  // A move that the host has already found isn't shown again, unless it's the way's last.
+  claim result.size > @moves.size or @moves[..result.size] != result or result == way
+
+  way[..min(@steps_along(way) + 1, way.size)]
 }
 
 // An attempt in which the guest has helped, and whose moves so far are these.

@@ -91,6 +91,17 @@ test "the wedge that's set free becomes a relative, and the other stays on the t
   expect prompt(tab).starts_with("The wedge 1 2 will go between")
 }
 
+test "the host is told before a fifth relative sends the eldest away" {
+  tab = open_day_off()
+  for _ in 0..4 {
+    for key in ["1", "enter", "w", "s"] { tab.press(key) }
+  }
+
+  feed(tab, "Snail", "1 2")
+  tab.click("Wedge 1 2")
+  expect tab.texts(css(".farewell")) == ["If you set it free, the eldest relative will leave."]
+}
+
 test "Undo, Redo and Start over bring back the guest, the tray and the count" {
   tab = open_day_off()
   expect tab.is_disabled("Undo") and tab.is_disabled("Start over")

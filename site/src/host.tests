@@ -142,8 +142,13 @@ fn make_move(tab: BrowserTab, edit model: Model, step: Step) -> Bool {
     }
     :set_free(slot, is_flipped) if not model.wedges.is_empty() => {
       wedge = pick_wedge(tab, edit model, slot, is_flipped)
+      was_warned = tab.count(css(".farewell")) > 0
+      relatives = model.relatives.size
       tab.click("Set free")
       model.set_free(wedge)
+
+      // The host is warned exactly when the birth costs another relative.
+      expect was_warned == (model.relatives.size == relatives)
     }
     else => return false
   }

@@ -1,7 +1,7 @@
 /* The bar keeps room for its buttons, so that the larder below it doesn't jump on a phone. */
 .controls { display: grid; justify-items: center; align-content: start; gap: 0.4rem; min-height: 6rem; outline: none; }
 .prompt { margin: 0; text-align: center; font-size: 1.05rem; text-wrap: balance; }
-.prompt.refused { color: #ffb4a2; }
+.prompt.refused, .controls .farewell { color: #ffb4a2; }
 .prompt.spoken { font: italic 1.15rem/1.25 var(--font-heading); }
 .verdict { margin: 0 0.6rem; text-align: center; color: var(--gold); font-weight: 600; }
 .buttons { display: flex; align-items: center; flex-wrap: wrap; justify-content: center; gap: 0.3rem; }

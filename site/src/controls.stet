@@ -3,6 +3,7 @@ import icons { Icon }
 import ./calendar
 import ./ceremony { Ceremony }
 import ./host
+import ./pool { nursery_room }
 import ./stage
 import ./words
 
@@ -41,6 +42,9 @@ pub view Controls() {
         <IconButton label="Put it down" icon={icons.x} on.click={host.put_down()}/>
       }
     </div>
+    if host.held is some(:wedge(_)) and host.pool.relatives.size == nursery_room {
+      <p class="aside farewell">"If you set it free, the eldest relative will leave."</p>
+    }
     if host.held is not none {
       <p class="aside for-mouse">"Point at the guest to aim, and click to give."</p>
       <p class="aside for-touch">"Tap the guest to aim, and tap there again to give."</p>

@@ -1,4 +1,4 @@
-import test_tabs
+import test_tabs { css, open_blank_tab }
 import ./helpers { feed, open_day_off }
 
 with test_tabs
@@ -12,4 +12,34 @@ test "Set free stays where it is when its preview takes two lines" {
   tab.focus("Set free")
   expect helpers.prompt(tab) == "Set free, the wedge 7 8 9 10 11 12 13 14 will close into a ring."
   expect tab.bounding_box("Set free") == before
+}
+
+test "at any width, the buttons stay put from the shortest prompt to the longest" {
+  set_time_limit(120s)
+  tab = open_blank_tab()
+
+  // The guest has 56 numbers, and the tray has a wedge of one and a wedge of six.
+  doubling = "snail.0-offer.0.6"
+  tab.store(
+    :local,
+    "seven-armed-guest.day-off",
+    "\"{doubling}-{doubling}-{doubling}-roe.0-conch.0\"",
+  )
+  tab.resize(each(320, 390, 730, 900, 1130, 1280), 1400)
+  tab.visit("/")
+  tab.click("Day off")
+
+  var heights = List<F64>(), prompts = Set<Text>()
+  for key in ["1", "6", "w", "w"] {
+    tab.press(key)
+    heights.push(tab.bounding_box(css(".buttons")).y)
+    prompts.add(helpers.prompt(tab))
+    if key == "w" {
+      tab.focus("Set free")
+      heights.push(tab.bounding_box(css(".buttons")).y)
+    }
+  }
+
+  expect prompts.has("That would heal to more than 56 numbers, which is too many to carry.")
+  expect heights.min() == heights.max()
 }

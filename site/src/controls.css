@@ -1,6 +1,8 @@
 /* The bar keeps room for its buttons, so that the larder below it doesn't jump on a phone. */
 .controls { display: grid; justify-items: center; align-content: start; gap: 0.4rem; min-height: 6rem; outline: none; }
-.prompt { margin: 0; text-align: center; font-size: 1.05rem; text-wrap: balance; }
+
+/* The prompt keeps room for two lines, so that a longer one never moves a button from under the mouse. */
+.prompt { display: grid; align-items: center; min-height: 2.6em; margin: 0; text-align: center; font-size: 1.05rem; line-height: 1.3; text-wrap: balance; }
 .prompt.refused, .controls .farewell { color: #ffb4a2; }
 .prompt.spoken { font: italic 1.15rem/1.25 var(--font-heading); }
 .verdict { margin: 0 0.6rem; text-align: center; color: var(--gold); font-weight: 600; }
@@ -12,7 +14,7 @@
 
 @media (max-width: 720px) {
   .controls { min-height: 7rem; }
-  .prompt { min-height: 2.6em; font-size: 0.95rem; line-height: 1.3; }
+  .prompt { font-size: 0.95rem; }
   .buttons { gap: 0.2rem; }
   .buttons button:not(.icon) { padding-inline: 0.6rem; }
   .buttons button:not(.icon) :global(svg) { display: none; }

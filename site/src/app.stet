@@ -15,9 +15,12 @@ import ./water { Water }
 
 const config = site.Config { base: "./" }
 
-// The guest never changes by itself. Each change follows a click or a key, in the same handler or
-// in an action that it started. No claim can name `sleep`, so only tests see a change that's late.
-claim before stage.change(_) { stage.heed called or shortcuts.Listener.press called }
+// The guest never changes by itself. Each change follows a click or a shortcut, in the same handler
+// or in an action that it started. No claim can name `sleep`, so only tests see a change that's
+// late.
+claim before stage.change(_) {
+  stage.heed called or shortcuts.Listener.press<keys.Shortcut> returned some(_)
+}
 
 // The second half of a double click never leaves a celebration, however slow it is.
 claim before calendar.go_on() {

@@ -36,12 +36,14 @@ pub table bend_of(curl: Curl?) -> F64 {
 
 pub data Figure { slices: List<Slice>, radius: F64, largest_numeral: F64 = 26.0 }
 
+spec fn is_same_flesh(one: Slice, other: Slice) -> Bool {
+  one.number == other.number and one.curl == other.curl and identical(one.bend, other.bend)
+}
+
 // Shares a full turn among the slices, with the first one beginning at `start`.
 pub fn Figure.new(take slices: List<Slice>, start: F64) -> Figure {
   claim result.slices.size == slices.size
-  claim every i in 0..slices.size {
-    result.slices[i].number == slices[i].number and result.slices[i].curl == slices[i].curl
-  }
+  claim every i in 0..slices.size { is_same_flesh(result.slices[i], slices[i]) }
 
   total = slices.sum(slice => slice.weight())
   var angle = start
@@ -62,6 +64,15 @@ pub fn Figure.of(star: Star) -> Figure {
       and slice.curl == if slice.number % 2 == 0 { some(curl_at(star.ring, place)) } else { none }
   }
 
+  // An arm's outline is drawn from its bend, so that has to agree with its curl.
+  claim every slice in result.slices {
+    match slice.curl {
+      some(:plain) => slice.bend > 0.0
+      some(:mirrored) => slice.bend < 0.0
+      else => slice.bend == 0.0
+    }
+  }
+
   slices = List.filled_by(star.size(), place => {
     curl = star.arm_at(place)?.curl
     Slice { number: star.ring[place], curl, bend: bend_of(curl) }
@@ -72,6 +83,8 @@ pub fn Figure.of(star: Star) -> Figure {
 
 // A stouter star, whose numbers can still be read when it's drawn small.
 pub fn Figure.miniature(star: Star) -> Figure {
+  claim identical(result.slices, Figure.of(star).slices)
+
   figure = Figure.of(star)
   Figure { ..figure, radius: 85.0 + figure.radius * 0.68, largest_numeral: 50.0 }
 }
@@ -120,6 +133,9 @@ pub fn turn_between(from: F64, to: F64) -> F64 { (to - from + 180.0).floor_mod(3
 
 // Marks the slices that a meal would loosen.
 pub fn Figure.loosened(self, start: Int, span: Int) -> Figure {
+  claim result.slices.size == @slices.size
+  claim every i in 0..@slices.size { is_same_flesh(result.slices[i], @slices[i]) }
+
   var marked = self
   for i in 0..min(span, @slices.size) { marked.slices[(start + i) % @slices.size].is_loose = true }
   marked

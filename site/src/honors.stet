@@ -13,6 +13,12 @@ fn Record.raise(edit self, title: Str, honor: Honor) {
   claim Int(@best.get(title) else :not_held)
     == max(Int((old @best).get(title) else :not_held), Int(honor))
 
+  // Holding one ceremony earns nothing for another.
+  claim every other: Text { other == title or @best.get(other) == (old @best).get(other) }
+
+  // A pearl stays a pearl, however the honors are numbered.
+  claim if honor == :pearl or (old @best).get(title) == :pearl { @best.get(title) == :pearl }
+
   // No honor is ever lost or lowered.
   claim every other, earned in old @best {
     @best.get(other) is some(kept) and Int(kept) >= Int(earned)

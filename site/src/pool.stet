@@ -242,13 +242,23 @@ pub spec fn outcome_of(moves: [Move]) -> Pool? {
   (try outcome_of(moves[..moves.size - 1])).then(move)
 }
 
+// Once a move is refused, no later one makes up for it.
+pub proof fn refusal_is_final(moves: [Move], count: Int) {
+  require 0 <= count <= moves.size
+  claim if outcome_of(moves[..count]) is none { outcome_of(moves) is none }
+
+  if count < moves.size { refusal_is_final(moves[..moves.size - 1], count) }
+}
+
 pub fn Pool.after(moves: [Move]) -> Pool {
+  claim fails == (outcome_of(moves) is none)
   claim if succeeds { identical(outcome_of(moves), some(result)) }
 
   var pool = Pool()
   for done, move in moves {
     invariant identical(outcome_of(moves[..done]), some(pool))
 
+    proof refusal_is_final(moves, done + 1)
     pool.play(move)
   }
 

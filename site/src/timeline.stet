@@ -1,6 +1,6 @@
 // The visit that's on the page, with those that Undo and Redo lead to.
 import extra/undo { History }
-import ./pool { Move }
+import ./pool { Move, outcome_of }
 import ./visit { Visit }
 
 pub type Timeline { pub readonly visit: Visit, history: History<Visit> }
@@ -29,6 +29,7 @@ pub fn Timeline.play(edit self, move: Move) {
 
 // The guest makes these moves itself, in place of the host's.
 pub fn Timeline.show(edit self, moves: [Move]) {
+  claim fails == (outcome_of(moves) is none)
   claim if succeeds {
     @visit.moves == moves and @visit.was_helped and is_one_step(old self, self)
   }

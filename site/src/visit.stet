@@ -1,5 +1,5 @@
 // One attempt at a shape: the pool, and how it came to be so. This is what Undo goes back through.
-import ./pool { Move, Pool, Wound, outcome_of }
+import ./pool { Move, Pool, Wound, outcome_of, refusal_is_final }
 
 // Only this file can make or change a Visit.
 pub type Visit {
@@ -68,9 +68,14 @@ pub fn Visit.after_showing(self, way: [Move]) -> List<Move> {
 
 // An attempt in which the guest has helped, and whose moves so far are these.
 pub fn Visit.helped_through(moves: [Move]) -> Visit {
+  claim fails == (outcome_of(moves) is none)
   claim if succeeds { result.moves == moves and result.was_helped }
 
   var visit = Visit { was_helped: true }
-  for move in moves { visit.play(move) }
+  for done, move in moves {
+    proof refusal_is_final(moves, done + 1)
+    visit.play(move)
+  }
+
   visit
 }

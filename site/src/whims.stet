@@ -23,6 +23,18 @@ pub fn ceremony_for(way: [Move], title: Str, story: Str) -> Ceremony? {
 
   claim if result is some(ceremony) { not is_portrayed(ceremony, Pool()) }
 
+  // It asks for all that the moves made: the guest, and every kind of relative.
+  claim if result is some(ceremony) and outcome_of(way) is some(pool) {
+    ceremony.guest == pool.guest and every born in pool.relatives {
+      any wanted in ceremony.relatives { are_alike(wanted, born) or are_alike(born, wanted) }
+    }
+  }
+
+  // Moves that change the guest's arms or leave a relative always make a ceremony.
+  claim if outcome_of(way) is some(pool) and not way.is_empty() {
+    (result is none) == (pool.relatives.is_empty() and are_alike(Pool().guest, pool.guest))
+  }
+
   pool = Pool.after(way) catch _ { return none }
   first = try way.first()
   ceremony = Ceremony {

@@ -13,6 +13,7 @@ import ./whims
 
 pub var occasion = occasions.opening
 
+// This watches the moves, so that Undo, Redo and Start over are saved too.
 task save_day_off {
   run while @occasion == :day_off
   restart on host.visit.moves

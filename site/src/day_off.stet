@@ -18,8 +18,7 @@ pub fn save(moves: [Move]) {
 
 pub fn leave(timeline: Timeline) { @left = timeline }
 
-// If the saved body isn't this tab's, it's made again on top, so that Undo leads back to this
-// tab's.
+// A body that was saved elsewhere is made again on top, so that Undo leads back to this tab's own.
 pub fn resume() -> Timeline {
   var timeline = @left
   if link.decode(@saved.value) is some(moves) and moves != timeline.visit.moves {

@@ -1,4 +1,4 @@
-import test_tabs { BrowserTab, css, open_tab }
+import test_tabs { BrowserTab, css, open_tab, wait }
 import ./helpers { feed, guest, offer, open_day_off, prompt, tray, wait_to_heal }
 
 with test_tabs
@@ -245,5 +245,19 @@ test "the second half of a double click doesn't skip the celebration, and a clic
     tab.press_in("Next ceremony", "enter")
   }
 
+  expect title(tab) == "The Double Handshake"
+}
+
+test "a second Enter just after the winning one doesn't skip the celebration, and a later one goes on" {
+  tab = open_tab("/")
+  tab.click("Turn the chimes off")
+  feed(tab, "Shrimp", "3 4 5")
+  tab.click("Wedge 3 4 5")
+  tab.press_in("Set free", "enter")
+  wait(150ms)
+  tab.press("enter")
+  expect title(tab) == "The Keepsake" and verdict(tab) == "Done in 2 moves. The pearl is yours!"
+  wait(1s)
+  tab.press("enter")
   expect title(tab) == "The Double Handshake"
 }

@@ -1,5 +1,5 @@
 import test_tabs { BrowserTab, css, open_tab, wait }
-import ./helpers { feed, guest, offer, open_day_off, prompt, tray, wait_to_heal }
+import ./helpers { aim_until, feed, guest, offer, open_day_off, prompt, tray, wait_to_heal }
 
 with test_tabs
 
@@ -260,4 +260,74 @@ test "a second Enter just after the winning one doesn't skip the celebration, an
   wait(1s)
   tab.press("enter")
   expect title(tab) == "The Double Handshake"
+}
+
+// Every way in which one press can bring on the celebration.
+type Win = set_free | s_key | meal | offer | shown_move | undo | redo | put_down
+
+fn Win.make(self, tab: BrowserTab) {
+  if self is :set_free | :s_key {
+    feed(tab, "Shrimp", "3 4 5")
+    tab.click("Wedge 3 4 5")
+  } else if self is :undo | :redo | :put_down {
+    hold_the_keepsake(tab)
+    tab.click(if self == :redo { "Undo" } else { "Shrimp" })
+    if self == :undo { feed(tab, "Shrimp", "7 8 9") }
+    wait(5s)
+  }
+
+  match self {
+    :set_free => tab.press_in("Set free", "enter")
+    :s_key => tab.press("s")
+    :meal => {
+      tab.click("Tea in a Small Room")
+      tab.click("Fish")
+      aim_until(tab, "shed 4 5 6 7 8 9 10 11.")
+      tab.press_in("Feed here", "enter")
+    }
+    :offer => {
+      tab.click("The Double Handshake")
+      feed(tab, "Roe", "2")
+      tab.click("Wedge 2")
+      aim_until(tab, "between 1 and 2.")
+      tab.press_in("Offer here", "enter")
+    }
+    :shown_move => {
+      tab.click("Ask for a hint")
+      for _ in 0..2 { tab.press_in("Show me a move", "enter") }
+    }
+    :undo => tab.press("control+z")
+    :redo => tab.press_in("Redo", "enter")
+    :put_down => tab.press_in("Put it down", "enter")
+  }
+}
+
+test "however the celebration comes, no key leaves it for half a second, and then Enter does" {
+  set_time_limit(120s)
+  tab = open_tab("/")
+  tab.set_reduced_motion(true)
+  Win.all[each(0..Win.all.size)].make(tab)
+  won = (title(tab), verdict(tab))
+  expect verdict(tab) != ""
+  for pause in [0ms, 150ms, 300ms] {
+    wait(pause)
+    for key in ["enter", "space"] { tab.press(key) }
+    expect (title(tab), verdict(tab)) == won
+  }
+
+  wait(100ms)
+  tab.press("enter")
+  expect title(tab) != won.0
+}
+
+test "an Enter that's held down from the winning move doesn't leave the celebration" {
+  tab = open_tab("/")
+  tab.click("Turn the chimes off")
+  feed(tab, "Shrimp", "3 4 5")
+  tab.click("Wedge 3 4 5")
+  tab.focus("Set free")
+  tab.key_down("enter")
+  wait(600ms)
+  tab.key_repeat("enter")
+  expect title(tab) == "The Keepsake" and verdict(tab) == "Done in 2 moves. The pearl is yours!"
 }

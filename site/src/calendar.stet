@@ -39,6 +39,16 @@ pub live is_met = @ceremony?.is_met_by(host.pool) else false
 // The guest doesn't celebrate until it has finished healing.
 pub live is_celebrating = @is_met and host.healing_figure is none and host.held is none
 
+// This runs for half a second after the press that wins, while another may be on its way.
+task take_a_breath {
+  run while @is_met and host.held is none
+  restart on host.visit.moves
+
+  await sleep(500ms)
+}
+
+pub fn has_just_won() -> Bool { take_a_breath.running }
+
 task report_damaged_link {
   if router.query("wish") is not none and @occasion is not :challenge(_) {
     toasts.show("That challenge link is damaged, so here is a ceremony instead.", kind: :warning)

@@ -242,6 +242,7 @@ test "the second half of a double click doesn't skip the celebration, and a clic
   if each(true, false) {
     tab.click("Next ceremony")
   } else {
+    wait(1s)
     tab.press_in("Next ceremony", "enter")
   }
 

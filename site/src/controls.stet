@@ -55,13 +55,15 @@ pub view Controls() {
 view Onward(ceremony: Ceremony) {
   <p class="verdict">{words.verdict(ceremony, host.visit)}</p>
 
-  // This appears where the last move's button was, so it ignores the second half of a double click.
+  // This appears where the last move's button was, and takes the focus from it. So it ignores the
+  // second half of a double click, and a key that comes too soon. A key's click has a count of 0.
   <button
     class="primary"
     autofocus
     on.click={
       stage.heed(event)
-      if event.click_count <= 1 { calendar.go_on() }
+      is_too_soon = event.click_count == 0 and calendar.has_just_won()
+      if event.click_count <= 1 and not is_too_soon { calendar.go_on() }
     }
   >
     if calendar.next_official is none { "Indulge a whim" } else { "Next ceremony" }

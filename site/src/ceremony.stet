@@ -43,12 +43,12 @@ Honor is Json
 
 pub fn Ceremony.honor_for(self, visit: Visit) -> Honor {
   claim (result != :not_held) == is_portrayed(self, visit.pool)
-  claim if visit.was_helped or visit.moves.size > @way.size or not @has_pearl {
+  claim if visit.was_helped() or visit.moves.size > @way.size or not @has_pearl {
     result != :pearl
   } else {
     result != :held
   }
 
   if not @is_met_by(visit.pool) { return :not_held }
-  if @has_pearl and visit.moves.size <= @way.size and not visit.was_helped { :pearl } else { :held }
+  if @has_pearl and visit.moves.size <= @way.size and not visit.was_helped() { :pearl } else { :held }
 }

@@ -19,7 +19,7 @@ pub fn Timeline.can_redo(self) -> Bool { @history.can_redo() }
 pub fn Timeline.play(edit self, move: Move) {
   claim fails == ((old @visit.pool).refusal(move) is not none)
   claim if fails { identical(self, old self) } else { @visit.moves == old @visit.moves + [move] }
-  claim @visit.was_helped == old @visit.was_helped
+  claim @visit.was_helped() == (old @visit).was_helped()
   claim if succeeds { is_one_step(old self, self) }
 
   var next = @visit
@@ -27,18 +27,22 @@ pub fn Timeline.play(edit self, move: Move) {
   @step_to(next)
 }
 
-// The guest makes these moves itself, in place of the host's.
+// The guest puts these moves in place of the host's, and the last is the one that it shows.
 pub fn Timeline.show(edit self, moves: [Move]) {
+  require not moves.is_empty()
   claim fails == (outcome_of(moves) is none)
   claim if succeeds {
-    @visit.moves == moves and @visit.was_helped and is_one_step(old self, self)
+    @visit.moves == moves and @visit.was_helped() and is_one_step(old self, self)
   }
 
-  @step_to(Visit.helped_through(moves))
+  // A move that was shown earlier never comes to count as the host's own.
+  claim @visit.unaided_moves <= old @visit.unaided_moves
+
+  @step_to(Visit.helped_through(moves, min(@visit.unaided_moves, moves.size - 1)))
 }
 
 pub fn Timeline.start_over(edit self) {
-  claim @visit.moves.is_empty() and not @visit.was_helped
+  claim @visit.moves.is_empty() and not @visit.was_helped()
   claim if not old @visit.moves.is_empty() { is_one_step(old self, self) }
 
   @history.change(edit @visit, visit => visit = Visit())

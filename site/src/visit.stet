@@ -6,15 +6,18 @@ pub type Visit {
   pub readonly pool: Pool = Pool(),
   pub readonly moves: List<Move> = [],
   pub readonly last_wound: Wound? = none,
-  pub readonly was_helped: Bool = false,
+
+  // How many of the moves were made before the guest first showed one.
+  pub readonly unaided_moves: Int = 0,
 }
+  claim 0 <= @unaided_moves <= @moves.size
   // The pool is just what the counted moves make of it, however many there are.
   claim identical(outcome_of(@moves), some(@pool))
   // The wound that the healing clock explains is the last move's.
   claim identical(@last_wound, last_wound_of(@moves))
   // Going on with an attempt never hides that the guest helped with it.
   claim every method {
-    if old @was_helped { @was_helped }
+    if (old self).was_helped() { @was_helped() }
   }
 
 spec fn last_wound_of(moves: [Move]) -> Wound? {
@@ -23,20 +26,24 @@ spec fn last_wound_of(moves: [Move]) -> Wound? {
 }
 
 pub fn Visit.new() -> Visit {
-  claim result.moves.is_empty() and not result.was_helped
+  claim result.moves.is_empty() and not result.was_helped()
 
   Visit {}
 }
+
+pub fn Visit.was_helped(self) -> Bool { @unaided_moves < @moves.size }
 
 pub fn Visit.play(edit self, move: Move) {
   claim never panics
   claim fails == ((old @pool).refusal(move) is not none)
   claim if fails { identical(self, old self) } else { @moves == old @moves + [move] }
   claim if succeeds { identical(some(@pool), (old @pool).then(move)) }
-  claim @was_helped == old @was_helped
+  claim @was_helped() == (old self).was_helped()
+  claim if @was_helped() { @unaided_moves == old @unaided_moves }
 
   before = copy @pool
   @pool.play(move)
+  if @unaided_moves == @moves.size { @unaided_moves += 1 }
   @moves.push(move)
   @last_wound = before.wound(move)
 }
@@ -66,16 +73,17 @@ pub fn Visit.after_showing(self, way: [Move]) -> List<Move> {
   way[..min(@steps_along(way) + 1, way.size)]
 }
 
-// An attempt in which the guest has helped, and whose moves so far are these.
-pub fn Visit.helped_through(moves: [Move]) -> Visit {
+// An attempt whose moves so far are these, in which the guest helped after `unaided_moves` of them.
+pub fn Visit.helped_through(moves: [Move], unaided_moves: Int) -> Visit {
+  require 0 <= unaided_moves < moves.size
   claim fails == (outcome_of(moves) is none)
-  claim if succeeds { result.moves == moves and result.was_helped }
+  claim if succeeds { result.moves == moves and result.unaided_moves == unaided_moves }
 
-  var visit = Visit { was_helped: true }
+  var visit = Visit {}
   for done, move in moves {
     proof refusal_is_final(moves, done + 1)
     visit.play(move)
   }
 
-  visit
+  Visit { ..visit, unaided_moves }
 }

@@ -55,6 +55,6 @@ pub fn verdict(ceremony: Ceremony, visit: Visit) -> Text {
   taken = "Done in {visit.moves.size.with_noun("move", "moves")}."
   if not ceremony.has_pearl { return taken }
   if ceremony.honor_for(visit) == :pearl { return "{taken} The pearl is yours!" }
-  if visit.was_helped { return "{taken} Start over and do it unaided for the pearl." }
+  if visit.was_helped() { return "{taken} Start over and do it unaided for the pearl." }
   "{taken} A pearl takes {ceremony.way.size}."
 }

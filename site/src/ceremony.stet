@@ -31,6 +31,10 @@ pub fn Ceremony.is_met_by(self, pool: Pool) -> Bool {
   pool.guest.looks_like(@guest) and @relatives.all(wanted => has_relative(pool, wanted))
 }
 
+pub fn Ceremony.serves(self, move: Move) -> Bool {
+  if move is :feed(food, _) { @menu.has(food) } else { true }
+}
+
 pub fn has_relative(pool: Pool, wanted: Star) -> Bool {
   claim result == any relative in pool.relatives { are_alike(relative, wanted) }
 
@@ -50,5 +54,9 @@ pub fn Ceremony.honor_for(self, visit: Visit) -> Honor {
   }
 
   if not @is_met_by(visit.pool) { return :not_held }
-  if @has_pearl and visit.moves.size <= @way.size and not visit.was_helped() { :pearl } else { :held }
+  if @has_pearl and visit.moves.size <= @way.size and not visit.was_helped() {
+    :pearl
+  } else {
+    :held
+  }
 }

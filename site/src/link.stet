@@ -20,6 +20,15 @@ pub fn decode(text: Str) -> List<Move>? {
   moves
 }
 
+// The moves before the first that can't be read, for a save that may be damaged.
+pub fn salvage(text: Str) -> List<Move> {
+  claim never panics
+
+  var moves = List<Move>()
+  for part in text.split('-') { moves.push(decode_move(part) else break) }
+  moves
+}
+
 fn decode_move(text: Str) -> Move? {
   match text.split('.').list() {
     [verb, slot, at] if verb is "offer" | "flip" => {

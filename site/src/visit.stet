@@ -77,7 +77,9 @@ pub fn Visit.after_showing(self, way: [Move]) -> List<Move> {
 pub fn Visit.helped_through(moves: [Move], unaided_moves: Int) -> Visit {
   require 0 <= unaided_moves < moves.size
   claim fails == (outcome_of(moves) is none)
-  claim if succeeds { result.moves == moves and result.unaided_moves == unaided_moves }
+  claim if succeeds {
+    result.moves == moves and result.unaided_moves == unaided_moves
+  }
 
   var visit = Visit {}
   for done, move in moves {

@@ -204,12 +204,12 @@ test "a reload keeps the body that was made on a day off" {
   expect guest(tab) == "9 10 11 12 13 14 13 12 11 10" and tray(tab) == "1 2 3 4 5 6 7 8"
 }
 
-test "a reload starts a ceremony afresh" {
+test "a reload keeps the attempt at the ceremony that the page opens on" {
   tab = open_day_off()
   tab.click("The Keepsake")
   feed(tab, "Shrimp", "3 4 5")
   tab.reload()
-  expect guest(tab) == "1 2 3 4 5 6 7 8 9 10 11 12 13 14" and tray(tab) == ""
+  expect guest(tab) == "6 7 8 9 10 11 12 13 14 1 2 3 4 5" and tray(tab) == "3 4 5"
 }
 
 test "with reduced motion, the healed guest is drawn at once" {

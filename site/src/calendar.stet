@@ -1,6 +1,7 @@
 // Which occasion the host is preparing for.
 import router
 import widgets/toasts
+import ./attempts
 import ./ceremony { Ceremony }
 import ./day_off
 import ./honors
@@ -19,6 +20,13 @@ task save_day_off {
   restart on host.visit.moves
 
   day_off.save(host.visit.moves)
+}
+
+task save_attempt {
+  run while @occasion is :official(index)
+  restart on host.visit.moves, host.visit.unaided_moves
+
+  attempts.save(program[index], host.visit)
 }
 
 pub live ceremony: Ceremony? = match @occasion {
@@ -63,6 +71,7 @@ pub fn go_to(next: Occasion) {
   // Once the host has moved on, a reload shouldn't bring the challenge back.
   if @occasion is :challenge(_) { router.replace("?") }
   @occasion = next
+  attempts.catch_up()
   host.begin(occasions.timeline_for(next))
 }
 

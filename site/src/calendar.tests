@@ -1,11 +1,7 @@
 import test_tabs { BrowserTab, css, open_tab, wait }
-import ./helpers { aim_until, feed, guest, offer, open_day_off, prompt, tray, wait_to_heal }
+import ./helpers { aim_until, feed, guest, offer, open_day_off, prompt, title, tray, verdict, wait_to_heal }
 
 with test_tabs
-
-fn title(tab: BrowserTab) -> Text { tab.texts(css("#wish-title")).join("") }
-
-fn verdict(tab: BrowserTab) -> Text { tab.texts(css(".verdict")).join("") }
 
 fn hold_the_keepsake(tab: BrowserTab) {
   feed(tab, "Shrimp", "3 4 5")

@@ -1,10 +1,16 @@
 // Steps and questions that the page's tests share.
 import test_tabs { BrowserTab, css, open_tab, wait }
 
-// On a day off, the whole larder is open. Without sound, most tests can use the simulated browser.
-pub fn open_day_off() -> BrowserTab {
-  tab = open_tab("/")
+// Without sound, most tests can use the simulated browser.
+pub fn open_quietly(address: Str = "/") -> BrowserTab {
+  tab = open_tab(address)
   tab.click("Turn the chimes off")
+  tab
+}
+
+// On a day off, the whole larder is open.
+pub fn open_day_off() -> BrowserTab {
+  tab = open_quietly()
   tab.click("Day off")
   tab
 }
@@ -18,6 +24,10 @@ pub fn guest(tab: BrowserTab) -> Text {
 }
 
 pub fn prompt(tab: BrowserTab) -> Text { tab.texts(css(".prompt")).join("") }
+
+pub fn title(tab: BrowserTab) -> Text { tab.texts(css("#wish-title")).join("") }
+
+pub fn verdict(tab: BrowserTab) -> Text { tab.texts(css(".verdict")).join("") }
 
 // Turns the aim until the prompt has some words in it.
 pub fn aim_until(tab: BrowserTab, words: Str) {

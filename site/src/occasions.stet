@@ -1,5 +1,6 @@
 // The kinds of occasion, the one that the page opens on, and how each of them begins.
 import router
+import ./attempts
 import ./day_off
 import ./honors
 import ./link
@@ -27,7 +28,11 @@ fn first_not_held() -> Occasion {
   if found is some(index) { :official(index) } else { :day_off }
 }
 
-// Each occasion begins with a fresh guest, except that a day off goes on from where it was.
+// A ceremony or a day off goes on from where it was left.
 pub fn timeline_for(occasion: Occasion) -> Timeline {
-  if occasion == :day_off { day_off.resume() } else { Timeline(Visit()) }
+  match occasion {
+    :official(index) => attempts.resume(program[index])
+    :whim(_) | :challenge(_) => Timeline(Visit())
+    :day_off => day_off.resume()
+  }
 }

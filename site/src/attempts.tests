@@ -1,0 +1,145 @@
+import test_tabs { BrowserTab, css, open_blank_tab, open_tab, wait }
+import ./helpers { feed, guest, offer, open_quietly, title, tray, verdict, wait_to_heal }
+
+with test_tabs
+
+const storage_key = "seven-armed-guest.attempts"
+const arrival = "1 2 3 4 5 6 7 8 9 10 11 12 13 14"
+const no_pearl = "Done in 2 moves. Start over and do it unaided for the pearl."
+const pearl = "Done in 2 moves. The pearl is yours!"
+
+fn moves(tab: BrowserTab) -> Text { tab.texts(css(".moves")).join("") }
+
+test "an attempt outlasts leaving and a reload, and starts afresh once its wish is met" {
+  tab = open_quietly()
+  tab.click("The Three Toasts")
+  feed(tab, "Shrimp", "5 6 7")
+  tab.click("The Keepsake")
+  expect moves(tab) == "0 moves"
+  for reloads in [false, true] {
+    if reloads { tab.reload() }
+    expect title(tab) == "The Keepsake"
+    tab.click("The Three Toasts")
+    expect moves(tab) == "1 move" and tray(tab) == "5 6 7" and tab.is_enabled("Undo")
+  }
+
+  offer(tab, "5 6 7", "7 and 8")
+  wait_to_heal()
+  expect verdict(tab) == pearl
+  if each(true, false) { tab.reload() } else { tab.click("The Keepsake") }
+  tab.click("The Three Toasts, pearl won")
+  expect moves(tab) == "0 moves" and guest(tab) == arrival and tab.is_disabled("Undo")
+}
+
+test "a helped attempt comes back helped, and starting over takes the help back" {
+  tab = open_quietly()
+  tab.click("The Three Toasts")
+  tab.click("Ask for a hint")
+  tab.click("Show me a move")
+  tab.reload()
+  tab.click("The Three Toasts")
+  offer(tab, "5 6 7", "7 and 8")
+  wait_to_heal()
+  expect verdict(tab) == no_pearl and tab.is_visible("The Three Toasts, held")
+
+  tab.click("Start over")
+  feed(tab, "Shrimp", "5 6 7")
+  offer(tab, "5 6 7", "7 and 8")
+  wait_to_heal()
+  expect verdict(tab) == pearl and tab.is_visible("The Three Toasts, pearl won")
+}
+
+test "after a reload, only undoing the shown move takes the help back" {
+  tab = open_quietly()
+  tab.click("Ask for a hint")
+  tab.click("Show me a move")
+  feed(tab, "Shrimp", "7 8 9")
+  tab.reload()
+  tab.click("Undo")
+  undoes_it = each(false, true)
+  if undoes_it {
+    tab.click("Undo")
+    feed(tab, "Shrimp", "3 4 5")
+  }
+
+  for key in ["w", "s"] { tab.press(key) }
+  expect verdict(tab) == if undoes_it { pearl } else { no_pearl }
+}
+
+fn open_with_save(text: Str) -> BrowserTab {
+  tab = open_blank_tab()
+  tab.store(:local, "seven-armed-guest.muted", "true")
+  tab.store(:local, storage_key, text)
+  tab.visit("/")
+  tab
+}
+
+test "a damaged save gives the moves before the first that the ceremony wouldn't allow" {
+  tab = open_with_save(`{"The Keepsake":{"moves":"shrimp.2-fish.0-free.0","unaided_moves":3}}`)
+  expect title(tab) == "The Keepsake" and moves(tab) == "1 move" and tray(tab) == "3 4 5"
+  expect tab.count(css(".relative")) == 0 and tab.count(css(".date.not_held")) == 12
+}
+
+test "a save that has lost its count of unaided moves wins no pearl" {
+  tab = open_with_save(`{"The Keepsake":{"moves":"shrimp.2"}}`)
+  for key in ["w", "s"] { tab.press(key) }
+  expect verdict(tab) == no_pearl
+}
+
+test "a save that can't be read counts as none, and the next attempt is kept" {
+  tab = open_with_save("[oops")
+  expect moves(tab) == "0 moves"
+  feed(tab, "Shrimp", "3 4 5")
+  tab.reload()
+  expect tray(tab) == "3 4 5"
+}
+
+test "between tabs, the last change to each attempt wins, and none changes the guest on show" {
+  (one, other) = (open_quietly(), open_tab("/"))
+  feed(one, "Shrimp", "3 4 5")
+  wait(1m)
+  expect guest(other) == arrival and moves(other) == "0 moves"
+  feed(other, "Shrimp", "7 8 9")
+  other.click("The Double Handshake")
+  feed(other, "Roe", "9")
+  expect tray(one) == "3 4 5"
+
+  // Neither a Redo with nothing to redo nor leaving is a change.
+  one.press("control+shift+z")
+  one.click("The Double Handshake")
+  expect tray(one) == "9"
+  one.click("Start over")
+  one.click("The Keepsake")
+  expect tray(one) == "7 8 9"
+
+  other.reload()
+  expect tray(other) == "7 8 9"
+  other.click("The Double Handshake")
+  expect moves(other) == "0 moves"
+}
+
+test "a tab that missed another's save neither loses it nor overlooks it" {
+  tab = open_quietly()
+  text = `{"The Three Toasts":{"moves":"shrimp.4","unaided_moves":1}}`
+  tab.store(:local, storage_key, text, is_heard: false)
+  if each(true, false) { feed(tab, "Shrimp", "3 4 5") }
+  tab.click("The Three Toasts")
+  expect tray(tab) == "5 6 7"
+}
+
+test "if storage is full, the host is told, and attempts still outlast leaving" {
+  notice = "Your changes couldn't be saved on this device."
+  tab = open_quietly()
+  feed(tab, "Shrimp", "3 4 5")
+  tab.set_storage_full(true)
+  tab.click("The Double Handshake")
+  expect not tab.is_visible(notice)
+  feed(tab, "Roe", "9")
+  expect tab.is_visible(notice)
+  tab.click("The Keepsake")
+  feed(tab, "Shrimp", "7 8 9")
+  tab.click("The Double Handshake")
+  expect tray(tab) == "9"
+  tab.click("The Keepsake")
+  expect tray(tab) == "3 4 5 7 8 9"
+}

@@ -143,3 +143,94 @@ test "if storage is full, the host is told, and attempts still outlast leaving" 
   tab.click("The Keepsake")
   expect tray(tab) == "3 4 5 7 8 9"
 }
+
+fn wanted(tab: BrowserTab) -> Text { tab.texts(css(".wanted h3")).join("") }
+
+fn portraits(tab: BrowserTab) -> List<Text> { tab.texts(css(".portrait .numeral")) }
+
+fn feed_anything(tab: BrowserTab) {
+  tab.click(css(".larder .supply:first-child"))
+  tab.click("Feed here")
+}
+
+test "a challenge comes back by its button or its link, until another link replaces it" {
+  nine_arms = "/?wish=shrimp.4-offer.0.0"
+  tab = open_quietly(nine_arms)
+  feed(tab, "Shrimp", "5 6 7")
+  tab.click("The Keepsake")
+  tab.reload()
+  expect title(tab) == "The Keepsake" and not tab.is_visible("Last whim")
+  tab.click("Last challenge")
+  expect wanted(tab) == "The guest wants 9 arms" and moves(tab) == "1 move" and tray(tab) == "5 6 7"
+
+  // A damaged link replaces nothing.
+  for address in ["/?wish=fish.99", nine_arms] { tab.visit(address) }
+  expect wanted(tab) == "The guest wants 9 arms" and moves(tab) == "1 move" and tray(tab) == "5 6 7"
+
+  tab.visit("/?wish=fish.0")
+  expect wanted(tab) == "The guest wants 5 arms" and moves(tab) == "0 moves" and tray(tab) == ""
+  tab.visit("/")
+  tab.click("Last challenge")
+  expect wanted(tab) == "The guest wants 5 arms"
+  tab.visit(nine_arms)
+  expect moves(tab) == "0 moves"
+}
+
+test "a whim comes back after a ceremony and a reload, until a new one replaces it" {
+  tab = open_quietly()
+  expect not tab.is_visible("Last whim") and not tab.is_visible("Last challenge")
+  tab.click("New whim")
+  first = portraits(tab)
+  feed_anything(tab)
+  tab.click("The Keepsake")
+  tab.reload()
+  expect title(tab) == "The Keepsake"
+  tab.click("Last whim")
+  expect title(tab) == "A Passing Whim" and portraits(tab) == first and moves(tab) == "1 move"
+  expect tab.texts(css("[aria-current=true]")) == ["Last whim"]
+
+  tab.click("New whim")
+  second = portraits(tab)
+  expect second != first and moves(tab) == "0 moves"
+  tab.reload()
+  tab.click("Last whim")
+  expect portraits(tab) == second and moves(tab) == "0 moves"
+}
+
+test "a challenge that's left met can be tried again, and a whim with its wish is kept apart" {
+  tab = open_with_save(`{"whim":{"wish":"fish.0","moves":"fish.5","unaided_moves":1}}`)
+  tab.visit("/?wish=fish.0")
+  expect moves(tab) == "0 moves"
+  feed(tab, "Fish", "1 2 3 4 5 6 7 8")
+  tab.click("Last whim")
+  expect tray(tab) == "6 7 8 9 10 11 12 13"
+  tab.click("Last challenge")
+  expect title(tab) == "A Friend's Challenge" and moves(tab) == "0 moves"
+}
+
+test "a move in a whim that another tab has replaced brings that whim back with it" {
+  (one, other) = (open_quietly(), open_tab("/"))
+  one.click("New whim")
+  first = portraits(one)
+  other.click("New whim")
+  expect portraits(one) == first and portraits(other) != first
+  feed_anything(one)
+  other.click("Last whim")
+  expect portraits(other) == first and moves(other) == "1 move"
+}
+
+test "there's no way back to a wish that's damaged" {
+  wish = each("", "cake.1", "fish.99", "roe.1")
+  tab = open_with_save("\{\"whim\":\{\"wish\":\"{wish}\"},\"challenge\":\{\"wish\":\"fish.0\"}}")
+  expect not tab.is_visible("Last whim") and tab.is_visible("Last challenge")
+}
+
+test "on a laptop, the ways back don't move the pool" {
+  set_time_limit(120s)
+  (plain, tab) = (open_tab("/", browser: "other"), open_tab("/?wish=fish.0"))
+  tab.click("New whim")
+  for width in [1121, 1260, 1261, 1366] {
+    for window in [plain, tab] { window.resize(width, 768) }
+    expect tab.bounding_box(css(".pool")) == plain.bounding_box(css(".pool"))
+  }
+}

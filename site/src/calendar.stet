@@ -2,7 +2,6 @@
 import router
 import widgets/toasts
 import ./attempts
-import ./ceremony { Ceremony }
 import ./day_off
 import ./honors
 import ./host
@@ -22,25 +21,14 @@ task save_day_off {
   day_off.save(host.visit.moves)
 }
 
+// This also runs on arrival, which is when a new whim or challenge replaces the last.
 task save_attempt {
-  run while @occasion is :official(index)
-  restart on host.visit.moves, host.visit.unaided_moves
+  restart on @occasion, host.visit.moves, host.visit.unaided_moves
 
-  attempts.save(program[index], host.visit)
+  attempts.save(@occasion, host.visit)
 }
 
-pub live ceremony: Ceremony? = match @occasion {
-  :official(index) => program[index]
-  :whim(way) =>
-    whims.ceremony_for(way, "A Passing Whim", "I dreamed that I looked like this. Indulge me?")
-  :challenge(way) => whims.ceremony_for(
-    way,
-    "A Friend's Challenge",
-    "Another host once made me look like this. Can you?",
-  )
-  :day_off => none
-}
-
+pub live ceremony = @occasion.ceremony()
 pub live menu = @ceremony?.menu else Food.all.map(food => food)
 pub live is_met = @ceremony?.is_met_by(host.pool) else false
 
@@ -75,7 +63,14 @@ pub fn go_to(next: Occasion) {
   host.begin(occasions.timeline_for(next))
 }
 
-pub fn indulge_a_whim() { go_to(:whim(whims.random_way(Random.below(1_000_000_000)))) }
+// A new whim is never the one that's kept, which would come back with its moves.
+pub fn indulge_a_whim() {
+  attempts.catch_up()
+  loop {
+    whim = Occasion.whim(whims.random_way(Random.below(1_000_000_000)))
+    if whim != @occasion and whim != attempts.last_whim { return go_to(whim) }
+  }
+}
 
 // After the last ceremony, the guest's whims go on for ever.
 pub live next_official: Int? = if @occasion is :official(index) and index + 1 < program.size {

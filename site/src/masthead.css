@@ -21,6 +21,17 @@ nav, .extras { display: flex; align-items: center; gap: 0.35rem; }
 .date.pearl { border-color: transparent; background: var(--pearl); color: var(--ink); }
 [aria-current="true"] { box-shadow: 0 0 0 2px #081d26, 0 0 0 4px var(--gold); }
 
+/* The ways back to a whim and a challenge have to fit without pushing the pool down a row. */
+.extras:has(.way-back) { flex-wrap: wrap; justify-content: center; gap: 0.2rem; }
+.extras:has(.way-back) :global(button:not(.icon)) { padding-inline: 0.5rem; }
+
+@media (min-width: 1121px) and (max-width: 1260px) {
+  .masthead:has(.way-back) { column-gap: 0.5rem; }
+  .masthead:has(.way-back) h1 { font-size: 1.3rem; }
+  .masthead:has(.way-back) nav { gap: 0.15rem; }
+  .masthead:has(.way-back) .date { width: 1.75rem; height: 1.75rem; min-height: 0; }
+}
+
 @media (max-width: 1120px) {
   nav { order: 1; flex-basis: 100%; justify-content: center; }
 }

@@ -1,5 +1,6 @@
 // The title, and the way from one occasion to another.
 import icons
+import ./attempts
 import ./calendar
 import ./ceremony { Honor }
 import ./chimes
@@ -36,9 +37,15 @@ pub view Masthead() {
       }
     </nav>
     <div class="extras">
+      // These come first, so that "New whim" stays under the mouse when one of them appears.
+      if attempts.last_challenge is some(challenge) {
+        <Stop occasion={challenge} class="ghost way-back">"Last challenge"</Stop>
+      }
+      if attempts.last_whim is some(whim) {
+        <Stop occasion={whim} class="ghost way-back">"Last whim"</Stop>
+      }
       <button
         class="ghost"
-        aria-current={calendar.occasion is :whim(_)}
         on.click={
           stage.heed(event)
           calendar.indulge_a_whim()

@@ -1,6 +1,7 @@
 // The kinds of occasion, the one that the page opens on, and how each of them begins.
 import router
 import ./attempts
+import ./ceremony { Ceremony }
 import ./day_off
 import ./honors
 import ./link
@@ -16,11 +17,28 @@ pub type Occasion =
   | challenge(way: List<Move>)
   | day_off
 
+pub fn Occasion.ceremony(self) -> Ceremony? {
+  match self {
+    :official(index) => program[index]
+    :whim(way) =>
+      whims.ceremony_for(way, "A Passing Whim", "I dreamed that I looked like this. Indulge me?")
+    :challenge(way) => whims.ceremony_for(
+      way,
+      "A Friend's Challenge",
+      "Another host once made me look like this. Can you?",
+    )
+    :day_off => none
+  }
+}
+
 pub var opening = linked_challenge() else first_not_held()
 
-fn linked_challenge() -> Occasion? {
-  way = try link.decode(try router.query("wish"))
-  if whims.ceremony_for(way, "", "") is none { none } else { :challenge(way) }
+fn linked_challenge() -> Occasion? { :challenge(try way_in(try router.query("wish"))) }
+
+// The moves that a link or a save spells, if they make something to wish for.
+pub fn way_in(text: Str) -> List<Move>? {
+  way = try link.decode(text)
+  if whims.ceremony_for(way, "", "") is none { none } else { way }
 }
 
 fn first_not_held() -> Occasion {
@@ -28,11 +46,8 @@ fn first_not_held() -> Occasion {
   if found is some(index) { :official(index) } else { :day_off }
 }
 
-// A ceremony or a day off goes on from where it was left.
+// Each occasion goes on from where it was left.
 pub fn timeline_for(occasion: Occasion) -> Timeline {
-  match occasion {
-    :official(index) => attempts.resume(program[index])
-    :whim(_) | :challenge(_) => Timeline(Visit())
-    :day_off => day_off.resume()
-  }
+  if occasion == :day_off { return day_off.resume() }
+  attempts.resume(occasion) else Timeline(Visit())
 }

@@ -1,5 +1,7 @@
 import test_tabs { BrowserTab, css, open_blank_tab, open_tab, wait }
-import ./helpers { feed, guest, offer, open_quietly, title, tray, verdict, wait_to_heal }
+import ./helpers {
+  Scene, feed, guest, offer, open_quietly, scene, title, tray, verdict, wait_to_heal,
+}
 
 with test_tabs
 
@@ -233,4 +235,86 @@ test "on a laptop, the ways back don't move the pool" {
     for window in [plain, tab] { window.resize(width, 768) }
     expect tab.bounding_box(css(".pool")) == plain.bounding_box(css(".pool"))
   }
+}
+
+// All of these serve shrimp.
+table Place | button: Str {
+  keepsake  | css("nav :nth-child(1)")
+  toasts    | css("nav :nth-child(3)")
+  whim      | "Last whim"
+  challenge | "Last challenge"
+  day_off   | "Day off"
+}
+
+type Step = press(Press) | show_a_move | go_to(Place) | reload | switch_tabs
+
+table Press | keys: Str {
+  feed      | "3 enter"
+  offer     | "w enter"
+  set_free  | "w s"
+  undo      | "control+z"
+  redo      | "control+shift+z"
+}
+
+// The model only remembers what the page last showed after a change, in whichever tab.
+type Memory { scenes: Map<Place, Scene> = Map(), places: List<Place> = [:keepsake, :keepsake] }
+
+fn expect_back(tab: BrowserTab, memory: Memory, place: Place) {
+  shown = scene(tab)
+  if memory.scenes.get(place) is some(left) {
+    expect shown == left
+  } else {
+    expect guest(tab) == arrival and shown.moves == "0 moves" and shown.tray == ""
+  }
+}
+
+fn play_in_two_tabs(steps: [Step]) {
+  wish = `{"wish":"shrimp.4-offer.0.0"}`
+  tabs = [open_with_save("\{\"whim\":{wish},\"challenge\":{wish}}"), open_tab("/")]
+  for tab in tabs { tab.set_frame_rate(1) }
+  var memory = Memory {}, front = 0
+  for step in steps {
+    (tab, place) = (tabs[front], memory.places[front])
+    (before, behind) = (scene(tab), scene(tabs[1 - front]))
+    var arrived: Place? = none
+    match step {
+      :press(press) => for key in press.keys.split(' ') { tab.press(key) }
+      :show_a_move => if tab.is_visible("Ask for a hint") {
+        if not tab.is_visible(css(".hint")) { tab.click("Ask for a hint") }
+        tab.click(css("details button"))
+      }
+      :go_to(next) => {
+        tab.click(next.button)
+        if next != place { arrived = next }
+      }
+      :reload => {
+        tab.reload()
+        tab.set_frame_rate(1)
+        if title(tab) != "The Keepsake" { tab.click(Place.keepsake.button) }
+        arrived = :keepsake
+      }
+      :switch_tabs => {}
+    }
+
+    tab.press("escape")
+    wait_to_heal()
+    expect scene(tabs[1 - front]) == behind
+    if arrived is some(next) {
+      expect_back(tab, memory, next)
+      memory.places[front] = next
+    } else if verdict(tab) != "" and scene(tab) != before {
+      _ = memory.scenes.swap_remove(place)
+    } else if scene(tab) != before {
+      memory.scenes[place] = scene(tab)
+    }
+
+    if step == :switch_tabs { front = 1 - front }
+  }
+}
+
+type FewSteps = List<Step> where it.size <= 14
+
+test "in two tabs, each occasion comes back as it was last changed" (steps: FewSteps) {
+  set_time_limit(120s)
+  play_in_two_tabs(steps)
 }

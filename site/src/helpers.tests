@@ -54,3 +54,15 @@ pub fn offer(tab: BrowserTab, wedge: Str, seam: Str, is_flipped: Bool = false) {
 }
 
 pub fn tray(tab: BrowserTab) -> Text { tab.texts(css(".tray .bead")).join(" ") }
+
+// All that a move, Undo or a change of occasion would alter. It doesn't wait for the healing.
+pub data Scene { title: Text, pool: Text, tray: Text, moves: Text }
+
+pub fn scene(tab: BrowserTab) -> Scene {
+  Scene {
+    title: title(tab),
+    pool: tab.name_of(css(".pool")),
+    tray: tray(tab),
+    moves: tab.texts(css(".moves")).join(""),
+  }
+}

@@ -74,3 +74,17 @@ test "if storage is full, the host is told, and the body still outlasts a visit 
   tab.click("Day off")
   expect guest(tab) == after_a_fish
 }
+
+test "another tab's Start over is the last change, and wins" {
+  one = open_day_off()
+  feed(one, "Fish", "1 2 3 4 5 6 7 8")
+  one.click("The Keepsake")
+  other = open_tab("/")
+  other.click("Day off")
+  other.click("Start over")
+
+  one.click("Day off")
+  expect guest(one) == arrival
+  one.click("Undo")
+  expect guest(one) == after_a_fish
+}

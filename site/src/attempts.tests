@@ -318,3 +318,15 @@ test "in two tabs, each occasion comes back as it was last changed" (steps: FewS
   set_time_limit(120s)
   play_in_two_tabs(steps)
 }
+
+test "in every occasion, another tab's last change wins, whether it leaves no moves, fewer or more" {
+  set_time_limit(120s)
+  place = Place.all[each(0..Place.all.size)]
+  away: Step = :go_to(if place == :keepsake { :toasts } else { :keepsake })
+  var steps: List<Step> = [:go_to(place), :press(:feed), :press(:feed), away]
+  for change in [Press.feed, :undo, :undo, :undo] {
+    steps += [:switch_tabs, :go_to(place), :press(change), away, :switch_tabs, :go_to(place), away]
+  }
+
+  play_in_two_tabs(steps)
+}

@@ -21,7 +21,8 @@ pub fn leave(timeline: Timeline) { @left = timeline }
 // A body that was saved elsewhere is made again on top, so that Undo leads back to this tab's own.
 pub fn resume() -> Timeline {
   var timeline = @left
-  if link.decode(@saved.value) is some(moves) and moves != timeline.visit.moves {
+  moves = link.salvage(@saved.value)
+  if moves != timeline.visit.moves {
     timeline.start_over()
 
     // Saved text may be damaged, and then the host gets as much of it as makes sense.

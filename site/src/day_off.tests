@@ -55,8 +55,12 @@ test "another tab's save never changes the guest that's on show" {
 }
 
 test "a damaged save gives as much of the body as makes sense" {
-  (text, body) =
-    each(("[oops", arrival), (`"cake.1"`, arrival), (`"fish.0-free.5-roe.0"`, after_a_fish))
+  (text, body) = each(
+    ("[oops", arrival),
+    (`"cake.1"`, arrival),
+    (`"fish.0-free.5-roe.0"`, after_a_fish),
+    (`"fish.0-cake.1-roe.0"`, after_a_fish),
+  )
   tab = open_blank_tab()
   tab.store(:local, key, text)
   tab.visit("/")

@@ -1,16 +1,13 @@
-import test_tabs { BrowserTab, css, open_blank_tab, open_tab, wait }
+import test_tabs { BrowserTab, css, open_tab, wait }
 import ./helpers {
-  Scene, feed, guest, offer, open_quietly, scene, title, tray, verdict, wait_to_heal,
+  Scene, feed, guest, moves, offer, open_quietly, open_with_save, scene, title, tray, verdict, wait_to_heal,
 }
 
 with test_tabs
 
-const storage_key = "seven-armed-guest.attempts"
 const arrival = "1 2 3 4 5 6 7 8 9 10 11 12 13 14"
 const no_pearl = "Done in 2 moves. Start over and do it unaided for the pearl."
 const pearl = "Done in 2 moves. The pearl is yours!"
-
-fn moves(tab: BrowserTab) -> Text { tab.texts(css(".moves")).join("") }
 
 test "an attempt outlasts leaving and a reload, and starts afresh once its wish is met" {
   tab = open_quietly()
@@ -68,14 +65,6 @@ test "after a reload, only undoing the shown move takes the help back" {
   expect verdict(tab) == if undoes_it { pearl } else { no_pearl }
 }
 
-fn open_with_save(text: Str) -> BrowserTab {
-  tab = open_blank_tab()
-  tab.store(:local, "seven-armed-guest.muted", "true")
-  tab.store(:local, storage_key, text)
-  tab.visit("/")
-  tab
-}
-
 test "a damaged save gives the moves before the first that the ceremony wouldn't allow" {
   tab = open_with_save(`{"The Keepsake":{"moves":"shrimp.2-fish.0-free.0","unaided_moves":3}}`)
   expect title(tab) == "The Keepsake" and moves(tab) == "1 move" and tray(tab) == "3 4 5"
@@ -123,7 +112,7 @@ test "between tabs, the last change to each attempt wins, and none changes the g
 test "a tab that missed another's save neither loses it nor overlooks it" {
   tab = open_quietly()
   text = `{"The Three Toasts":{"moves":"shrimp.4","unaided_moves":1}}`
-  tab.store(:local, storage_key, text, is_heard: false)
+  tab.store(:local, "seven-armed-guest.attempts", text, is_heard: false)
   if each(true, false) { feed(tab, "Shrimp", "3 4 5") }
   tab.click("The Three Toasts")
   expect tray(tab) == "5 6 7"

@@ -1,5 +1,5 @@
 // Steps and questions that the page's tests share.
-import test_tabs { BrowserTab, css, open_tab, wait }
+import test_tabs { BrowserTab, css, open_blank_tab, open_tab, wait }
 
 // Without sound, most tests can use the simulated browser.
 pub fn open_quietly(address: Str = "/") -> BrowserTab {
@@ -12,6 +12,16 @@ pub fn open_quietly(address: Str = "/") -> BrowserTab {
 pub fn open_day_off() -> BrowserTab {
   tab = open_quietly()
   tab.click("Day off")
+  tab
+}
+
+// `attempts` is the JSON that attempts.stet saves, and `day_off` is moves, spelled as in a link.
+pub fn open_with_save(attempts: Str, day_off: Str = "") -> BrowserTab {
+  tab = open_blank_tab()
+  tab.store(:local, "seven-armed-guest.muted", "true")
+  tab.store(:local, "seven-armed-guest.attempts", attempts)
+  tab.store(:local, "seven-armed-guest.day-off", "\"{day_off}\"")
+  tab.visit("/")
   tab
 }
 
@@ -55,6 +65,8 @@ pub fn offer(tab: BrowserTab, wedge: Str, seam: Str, is_flipped: Bool = false) {
 
 pub fn tray(tab: BrowserTab) -> Text { tab.texts(css(".tray .bead")).join(" ") }
 
+pub fn moves(tab: BrowserTab) -> Text { tab.texts(css(".moves")).join("") }
+
 // All that a move, Undo or a change of occasion would alter. It doesn't wait for the healing.
 pub data Scene { title: Text, pool: Text, tray: Text, moves: Text }
 
@@ -63,6 +75,6 @@ pub fn scene(tab: BrowserTab) -> Scene {
     title: title(tab),
     pool: tab.name_of(css(".pool")),
     tray: tray(tab),
-    moves: tab.texts(css(".moves")).join(""),
+    moves: moves(tab),
   }
 }

@@ -1,7 +1,8 @@
 // The guest changes only when the host does something. The claim in app.stet can't tell a hover
-// from a click, so these tests find every part of the page, and try it.
+// from a click, or see that a change is late. So these tests try every part of the page.
 import test_tabs { BrowserTab, css, wait }
-import ./helpers { guest, moves, open_day_off, open_with_save, scene, tray, verdict }
+import ./helpers { guest, moves, open_day_off, open_quietly, open_with_save, scene, tray, verdict }
+import ./keys
 
 with test_tabs
 
@@ -84,4 +85,87 @@ test "on a day off, carrying a fish over the healing clock and all the rest feed
 test "no hover changes the guest, over any part of the page" {
   set_time_limit(120s)
   hover_everywhere(Situation.all[each(0..Situation.all.size)].open())
+}
+
+test "a move that the guest has shown is still there two minutes later" {
+  tab = open_quietly()
+  tab.click("Tea in a Small Room")
+  tab.click("Ask for a hint")
+  tab.click("Show me a move")
+  wait(2m)
+  expect guest(tab) == "12 13 14 1 2 3 2 1 14 13" and moves(tab) == "1 move"
+}
+
+// A late change would only show if it found something to do. So this waits either where the host
+// is, or on a day off with a wedge in hand and moves to undo and to redo.
+fn expect_nothing_later(tab: BrowserTab, moves_on: Bool) {
+  if moves_on {
+    if tab.is_visible("Back to the guest") { tab.click("Back to the guest") }
+    tab.click("Day off")
+    for key in ["1", "enter", "1", "enter", "control+z", "w"] { tab.press(key) }
+  }
+
+  before = scene(tab)
+
+  // A tooltip keeps a timer going, which would make the wait slow.
+  if tab.count(css("[data-tip]:focus")) > 0 { tab.focus(css("#wish-title")) }
+
+  // One change might take another back, so this looks more than once.
+  for pause in [1s, 10s, 2m, 1h, 48h] {
+    wait(pause)
+    expect scene(tab) == before
+  }
+}
+
+test "no control changes the guest later" {
+  set_time_limit(120s)
+  (situation, area, start) = each(
+    (Situation.empty_handed, ".masthead", "nav :first-child"),
+    (:empty_handed, "main", "#wish-title"),
+    (:holding_food, ".controls", ".controls"),
+    (:holding_a_wedge, ".controls", ".controls"),
+    (:celebrating, ".controls", ".controls"),
+    (:reading, "dialog", "dialog .primary"),
+    (:day_off, ".invitation", "#wish-title"),
+  )
+  tab = situation.open()
+  controls = "{area} :is(button:enabled, summary, a, input, select)"
+
+  // The Tab key leads to each control in turn.
+  tab.focus(css(start))
+  if tab.count(css("{controls}:focus")) == 0 { tab.press("tab") }
+  for _ in 0..each(0..tab.count(css(controls))) { tab.press("tab") }
+  expect tab.count(css("{controls}:focus")) == 1
+  tab.press("enter")
+  expect_nothing_later(tab, moves_on: each(false, true))
+}
+
+test "no shortcut changes the guest later" {
+  set_time_limit(120s)
+  tab = Situation.holding_a_wedge.open()
+  commands = keys.commands([:shrimp])
+  tab.press(commands[each(0..commands.size)].keys.replace("mod", "control"))
+  expect_nothing_later(tab, moves_on: each(false, true))
+}
+
+test "no click on the guest, drag or return to the page changes the guest later" {
+  set_time_limit(120s)
+  tab = Situation.holding_a_wedge.open()
+  match each("click", "drag", "hide", "reload") {
+    "click" => tab.click(css(".pool"))
+    "drag" => tab.drag("Shrimp", css(".pool"))
+    "hide" => {
+      before = scene(tab)
+      tab.hide()
+      wait(1h)
+      tab.show()
+      expect scene(tab) == before
+    }
+    else => {
+      tab.reload()
+      tab.set_frame_rate(1)
+    }
+  }
+
+  expect_nothing_later(tab, moves_on: each(false, true))
 }

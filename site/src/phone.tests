@@ -1,5 +1,5 @@
 import test_tabs { BoundingBox, BrowserTab, css, open_blank_tab }
-import ./helpers { prompt }
+import ./helpers { prompt, title }
 
 with test_tabs
 
@@ -66,4 +66,97 @@ test "aiming a day off's second wedge shows the guest, the buttons and the joins
   aim_until(tab, "between 13 and 14.")
   expect outcomes(tab) == ["Grows 12 11 10", "Grows 13"]
   expect cut_off(tab, [css(".guest"), css(".buttons button"), css(".outcome")]) == []
+}
+
+const doubling = "snail.0-offer.0.6"
+const births = ["snail.0-free.0", "shrimp.1-free.0", "worm.0-free.0", "conch.0-free.0"]
+
+// A body that has been doubled to 28, 42 or 56 numbers, with relatives of different kinds.
+fn crowd(doublings: Int, relatives: Int) -> Text {
+  (List.filled(doublings, doubling) + births[..relatives]).join("-")
+}
+
+fn expect_wish_and_guest(tab: BrowserTab) {
+  expect cut_off(tab, [css(".guest"), css("#wish-title")]) == []
+  if title(tab) != "A Day Off" { expect cut_off(tab, [css(".portrait")]) == [] }
+  expect not tab.overflows_horizontally(css("html"))
+}
+
+fn expect_first_screen(tab: BrowserTab) {
+  expect_wish_and_guest(tab)
+  expect cut_off(tab, [css(".larder .supply")]) == []
+}
+
+// Picking it up starts from the foot of the page, as it may for a host who has read the story.
+fn expect_all_in_view(tab: BrowserTab, supply: Str) {
+  tab.scroll_by(css(".larder"), 0.0, 2000.0)
+  if supply.size == 1 { tab.press(supply) } else { tab.tap(supply) }
+  expect_wish_and_guest(tab)
+  expect cut_off(tab, [css(".prompt"), css(".buttons button"), css(".controls .aside")]) == []
+  if tab.count(css(".refused")) == 0 { expect cut_off(tab, [css(".outcome")]) == [] }
+  tab.tap("Put it down")
+}
+
+fn expect_playable(tab: BrowserTab) {
+  expect_first_screen(tab)
+  food = css(".larder .supply:last-child")
+  expect_all_in_view(tab, food)
+  for target in [food, "Feed here"] { tab.tap(target) }
+  expect_all_in_view(tab, css(".tray .supply:last-child"))
+  expect_all_in_view(tab, "w")
+}
+
+test "every ceremony can be played without scrolling, with both ways back on offer" {
+  set_time_limit(120s)
+  tab = open_phone("/?wish=fish.0")
+  tab.tap("New whim")
+  tab.tap(css("nav :nth-child({each(1..=12)})"))
+  expect_playable(tab)
+}
+
+test "so can a challenge with any number of arms and relatives" {
+  set_time_limit(120s)
+  (doublings, relatives) = each((1, 1), (3, 0), (3, 1), (3, 2), (1, 3), (3, 4))
+  tab = open_phone("/?wish={crowd(doublings, relatives)}")
+  expect tab.count(css(".portrait")) == relatives + 1
+  expect_playable(tab)
+}
+
+fn open_saved_day_off(moves: Str) -> BrowserTab {
+  tab = open_phone()
+  tab.store(:local, "seven-armed-guest.day-off", "\"{moves}\"")
+  tab.tap("Day off")
+  tab
+}
+
+test "so can a day off, with a full tray and a relative about to leave" {
+  set_time_limit(120s)
+  tab = open_saved_day_off(crowd(each(1, 3), 4) + "-conch.0".repeat(5))
+  expect_playable(tab)
+  expect tab.count(css(".tray .supply")) == 6 and tab.count(css(".relative")) == 4
+}
+
+// A numeral's box is about 1.15 times its font's size, and its digits fill 0.62 of that height.
+fn ink_of(box: BoundingBox) -> BoundingBox {
+  BoundingBox { ..box, y: box.y + box.height * 0.19, height: box.height * 0.62 }
+}
+
+test "the guest's numbers are large enough to read and clear of each other, however many it has" {
+  set_time_limit(120s)
+  (moves, count) = each(
+    ("fish.0-fish.0", 2),
+    ("roe.0", 14),
+    ("shrimp.2-offer.0.2", 22),
+    (crowd(1, 0), 28),
+    (crowd(1, 0) + "-roe.0-offer.0.0", 29),
+    (crowd(2, 0), 42),
+    (crowd(3, 0), 56),
+  )
+  tab = open_saved_day_off(moves)
+  boxes = tab.bounding_boxes(css(".guest .numeral"))
+  expect boxes.size == count
+  for i, box in boxes {
+    expect box.height >= 11.0
+    expect not boxes[..i].any(other => ink_of(other).overlaps(ink_of(box)))
+  }
 }

@@ -50,12 +50,33 @@ main {
   main { grid-template: "wish wish" "stage bench" / minmax(0, 1fr) 19rem; }
 }
 
+/* A phone's first screen has the wish, the pool and the larder. The rest of the card lies lower. */
 @media (max-width: 720px) {
-  main { grid-template: "wish" "stage" "bench" / minmax(0, 1fr); gap: 0.6rem; padding-inline: 0.7rem; }
+  main {
+    grid-template:
+      "title portraits"
+      "wanted portraits" 1fr
+      "stage stage"
+      "bench bench"
+      "kicker kicker"
+      "story story"
+      "spilled spilled"
+      "present present"
+      "footer footer"
+      / minmax(0, 1fr) auto;
+    gap: 0;
+    padding-inline: 0.6rem;
+  }
+
+  .stage { gap: 0; margin-top: 0.25rem; }
+  .panel { padding: 0.5rem 0.6rem; }
 
   /* The tray sits beside the larder when both fit, which keeps them on one screen with the pool. */
-  .bench { display: flex; flex-wrap: wrap; gap: 0.5rem; }
+  .bench { display: flex; flex-wrap: wrap; gap: 0.25rem; margin-bottom: 0.6rem; }
   .bench > * { flex: 1 1 100%; }
   .bench > .larder { flex: 1 1 auto; }
   .bench > .tray { flex: 9 1 8rem; }
+
+  /* These headings are left for screen readers. */
+  :is(.larder, .tray, .healing.ahead) > h2 { position: absolute; width: 1px; height: 1px; overflow: hidden; clip-path: inset(50%); }
 }

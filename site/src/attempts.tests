@@ -1,6 +1,7 @@
 import test_tabs { BrowserTab, css, open_tab, wait }
 import ./helpers {
-  Scene, feed, guest, moves, offer, open_quietly, open_with_save, scene, title, tray, verdict, wait_to_heal,
+  Scene, feed, guest, moves, offer, open_quietly, open_with_save, scene, title, tray, verdict,
+  wait_to_heal,
 }
 
 with test_tabs

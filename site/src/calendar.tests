@@ -1,5 +1,7 @@
 import test_tabs { BrowserTab, css, open_tab, wait }
-import ./helpers { aim_until, feed, guest, offer, open_day_off, prompt, title, tray, verdict, wait_to_heal }
+import ./helpers {
+  aim_until, feed, guest, offer, open_day_off, prompt, title, tray, verdict, wait_to_heal,
+}
 
 with test_tabs
 

@@ -1,4 +1,4 @@
-/* The bar keeps room for its buttons, so that the larder below it doesn't jump on a phone. */
+/* The bar keeps room for its buttons, except on a phone, where the larder has that room until they're needed. */
 .controls { display: grid; justify-items: center; align-content: start; gap: 0.4rem; min-height: 6rem; outline: none; }
 
 /* The prompt keeps room for two lines, so that a longer one never moves a button from under the mouse. */
@@ -13,8 +13,12 @@
 .moves { margin-inline-end: auto; font-family: var(--font-heading); font-size: 1.1rem; }
 
 @media (max-width: 720px) {
-  .controls { min-height: 7rem; }
-  .prompt { font-size: 0.95rem; }
+  .controls { gap: 0.2rem; min-height: 0; }
+  .prompt { font-size: 0.9rem; }
+  .prompt.spoken { font-size: 1rem; }
+  .controls .aside { margin-bottom: 0.1rem; font-size: 0.8rem; line-height: 1.2; }
+  .farewell ~ .aside { display: none; }
+  .rewind :global(button) { height: 2.2rem; min-height: 0; }
   .buttons { gap: 0.2rem; }
   .buttons button:not(.icon) { padding-inline: 0.6rem; }
   .buttons button:not(.icon) :global(svg) { display: none; }

@@ -13,3 +13,15 @@
 .arrowhead { fill: var(--gold); }
 .touching { --bead-fill: white; --bead-edge: white; }
 .idle { --bead-fill: transparent; --bead-edge: transparent; --bead-ink: #7f9ea6; }
+
+/* While something is held on a phone, only what each join will grow is shown, just under the buttons. */
+@media (max-width: 720px) {
+  .ahead { order: -1; display: flex; justify-content: space-evenly; padding: 0.15rem; text-align: center; }
+  .ahead .join { display: block; }
+  .ahead .join h3 { font-size: 0.8rem; line-height: 1.2; }
+  .ahead .outcome { margin: 0; }
+  .ahead :is(.dial, .reason, .aside) { display: none; }
+
+  /* An example there would pass for what a refused move grows. */
+  .ahead.example { visibility: hidden; }
+}

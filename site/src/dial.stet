@@ -12,7 +12,13 @@ pub view HealingClock() {
     none => host.visit.last_wound
   }
 
-  <section class="panel healing" aria-labelledby="healing-title">
+  <section
+    id="healing"
+    class="panel healing"
+    class.ahead={host.planned is not none}
+    class.example={@wound is none}
+    aria-labelledby="healing-title"
+  >
     if @wound is some(wound) {
       <h2 id="healing-title">
         if host.planned is none { "How it healed" } else { "How it will heal" }

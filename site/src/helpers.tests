@@ -71,10 +71,5 @@ pub fn moves(tab: BrowserTab) -> Text { tab.texts(css(".moves")).join("") }
 pub data Scene { title: Text, pool: Text, tray: Text, moves: Text }
 
 pub fn scene(tab: BrowserTab) -> Scene {
-  Scene {
-    title: title(tab),
-    pool: tab.name_of(css(".pool")),
-    tray: tray(tab),
-    moves: moves(tab),
-  }
+  Scene { title: title(tab), pool: tab.name_of(css(".pool")), tray: tray(tab), moves: moves(tab) }
 }

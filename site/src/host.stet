@@ -40,7 +40,16 @@ pub live refusal = if @planned is some(move) { @pool.refusal(move) } else { none
 // A wedge counts as held whichever way up it is.
 pub fn is_holding(thing: Held) -> Bool { @held == thing or @held == thing.flipped() }
 
+// A phone has room for the wish, the guest, the buttons and the joins, but only at the page's top.
+// If it's too short even there, the masthead gives way.
+fn bring_into_view(id: Str) {
+  if not Window.matches_media("(max-width: 720px)") { return }
+  Window.scroll("html", 0, 0)
+  Window.scroll_into_view(id)
+}
+
 pub fn pick_up(thing: Held) {
+  bring_into_view("healing")
   if is_holding(thing) { return }
   skip_healing()
   @held = thing
@@ -91,6 +100,7 @@ pub fn show_a_move(way: [Move]) {
   prepare_to_rewind()
   stage.change(it => it.show(shown))
   follow_through(Pool.after(shown[..shown.size - 1]), shown[shown.size - 1])
+  bring_into_view("pool")
 }
 
 // If the guest refuses, the host keeps hold of the gift, and `refusal` says why.

@@ -30,7 +30,7 @@ footer :global(button) { border-color: #c9a45a; background: #fffaf0; color: var(
 footer :global(.about) { margin: 0; font-size: 0.9rem; }
 
 /* When the card is above the pool, the portraits go beside the words. */
-@media (max-width: 1120px) {
+@media (min-width: 721px) and (max-width: 1120px) {
   .invitation { grid-template-columns: minmax(0, 1fr) auto; gap: 0.5rem 0.8rem; padding: 0.9rem; }
   .invitation > * { grid-column: 1; }
   .invitation > .portraits { grid-area: 1 / 2 / span 3; align-content: start; --portrait-width: 13rem; }
@@ -38,10 +38,26 @@ footer :global(.about) { margin: 0; font-size: 0.9rem; }
   .tally { display: flex; flex-wrap: wrap; gap: 0.3rem 1.5rem; }
 }
 
+/* On a phone the card is cut in two, and its parts take their places in main's grid. */
 @media (max-width: 720px) {
-  .invitation > .portraits { grid-area: 1 / 2; --portrait-width: 9.5rem; }
-  .invitation > .portraits.family { grid-area: auto / 1 / auto / -1; --portrait-width: 6.5rem; }
-  .invitation > :is(.tally, footer) { grid-column: 1 / -1; }
-  h2 { font-size: 1.25rem; }
-  .story { font-size: 0.98rem; }
+  .invitation, header, .tally { display: contents; }
+  .invitation::before, .invitation::after { content: ""; align-self: stretch; border-radius: 12px; background: linear-gradient(#fbf3df, #f3e5c6); }
+  .invitation::before { grid-area: title / title / wanted / portraits; }
+  .invitation::after { grid-area: kicker / kicker / footer / footer; z-index: 0; }
+  .kicker, .story, .tally > :global(*), footer { z-index: 1; margin: 0 0.7rem 0.5rem; }
+
+  h2 { grid-area: title; margin: 0.3rem 0 0.2rem 0.6rem; font-size: 1.05rem; }
+  .portraits, .portraits.family { grid-area: portraits; flex-wrap: nowrap; gap: 0.3rem; margin: 0.3rem 0.4rem 0.1rem; --portrait-width: 4.9rem; }
+  .portraits.family:has(> :global(:nth-child(3))) { --portrait-width: 4rem; }
+  .tally > :global(.wanted) { grid-area: wanted; margin: 0 0 0.2rem 0.6rem; }
+
+  .kicker { grid-area: kicker; margin-block: 0.7rem 0.2rem; }
+  .story { grid-area: story; font-size: 0.98rem; }
+  .story:first-of-type { margin-top: 0.7rem; }
+  .tally > :global(.present) { grid-area: present; }
+  footer { grid-area: footer; margin-bottom: 0.7rem; }
+
+  /* A row of arms that would make the top part taller goes in the lower one. */
+  .crowded .tally > :global(.wanted) { grid-area: spilled; margin: 0 0.7rem 0.5rem; }
+  .crowded .portraits.family:has(> :global(:nth-child(4))) { grid-area: wanted / 1 / wanted / -1; margin-top: 0; --portrait-width: 3.7rem; }
 }

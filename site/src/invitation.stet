@@ -7,8 +7,15 @@ import ./program { program }
 import ./share { Share }
 import ./stage
 
+// How many wanted arms a phone has room for, beside one portrait, two and three.
+const room_for_arms = [14, 10, 7]
+
 pub view Invitation() {
-  <section class="invitation light" aria-labelledby="wish-title">
+  live is_crowded = calendar.ceremony is some(ceremony)
+    and (ceremony.relatives.size >= room_for_arms.size
+      or ceremony.guest.arms().size > room_for_arms[ceremony.relatives.size])
+
+  <section class="invitation light" class.crowded={@is_crowded} aria-labelledby="wish-title">
     if calendar.ceremony is some(ceremony) { <Wish ceremony={ceremony}/> } else { <DayOff/> }
   </section>
 }

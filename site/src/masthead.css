@@ -36,9 +36,14 @@ nav, .extras { display: flex; align-items: center; gap: 0.35rem; }
   nav { order: 1; flex-basis: 100%; justify-content: center; }
 }
 
+/* A phone has three short rows: the title and its two helps, the ceremonies, and the other occasions. */
 @media (max-width: 720px) {
-  .masthead { justify-content: center; gap: 0.3rem; padding-inline: 0.7rem; }
-  h1 { flex-basis: 100%; text-align: center; }
+  .masthead { justify-content: center; gap: 0.15rem 0.3rem; padding: 0.1rem 0.6rem 0.25rem; }
+  h1 { flex: 1 1 50%; font-size: 1.15rem; }
   nav { gap: 0.2rem; }
   .date { flex: 0 1 2rem; width: auto; min-width: 0; height: auto; min-height: 0; aspect-ratio: 1; font-size: 0.78rem; }
+  .extras { display: contents; }
+  .extras > :global(button) { height: 1.9rem; min-height: 0; padding-block: 0; padding-inline: 0.5rem; font-size: 0.85rem; }
+  .extras > :global(.occasion) { order: 2; }
+  [aria-current="true"] { box-shadow: 0 0 0 2px var(--gold); }
 }

@@ -39,13 +39,13 @@ pub view Masthead() {
     <div class="extras">
       // These come first, so that "New whim" stays under the mouse when one of them appears.
       if attempts.last_challenge is some(challenge) {
-        <Stop occasion={challenge} class="ghost way-back">"Last challenge"</Stop>
+        <Stop occasion={challenge} class="ghost occasion way-back">"Last challenge"</Stop>
       }
       if attempts.last_whim is some(whim) {
-        <Stop occasion={whim} class="ghost way-back">"Last whim"</Stop>
+        <Stop occasion={whim} class="ghost occasion way-back">"Last whim"</Stop>
       }
       <button
-        class="ghost"
+        class="ghost occasion"
         on.click={
           stage.heed(event)
           calendar.indulge_a_whim()
@@ -53,7 +53,7 @@ pub view Masthead() {
       >
         "New whim"
       </button>
-      <Stop occasion={:day_off} class="ghost">"Day off"</Stop>
+      <Stop occasion={:day_off} class="ghost occasion">"Day off"</Stop>
       <button class="ghost" on.click={@is_reading = true}>"Handbook"</button>
       <IconButton
         label={if chimes.is_muted { "Turn the chimes on" } else { "Turn the chimes off" }}

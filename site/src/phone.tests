@@ -160,3 +160,28 @@ test "the guest's numbers are large enough to read and clear of each other, howe
     expect not boxes[..i].any(other => ink_of(other).overlaps(ink_of(box)))
   }
 }
+
+test "the hint lies lower, and a move that's shown brings the guest back into view" {
+  set_time_limit(120s)
+  tab = open_phone()
+  tab.tap("Ask for a hint")
+  for _ in 0..2 {
+    tab.tap("Show me a move")
+    expect_wish_and_guest(tab)
+  }
+
+  expect cut_off(tab, [css(".verdict"), "Next ceremony"]) == []
+}
+
+test "a finger can drag a wedge from low on the tray, though the page moves as it's picked up" {
+  set_time_limit(120s)
+  tab = open_saved_day_off("conch.0-conch.0-conch.0-worm.0")
+  tab.scroll_by(css(".larder"), 0.0, 300.0)
+  wedge = css(".tray .supply:last-child")
+  tab.finger_down(wedge, 10.0, 10.0)
+  tab.finger_move(wedge, 10.0, -10.0)
+  tab.finger_move(css(".pool"), 0.0, 240.0)
+  expect cut_off(tab, [css(".guest"), css(".outcome")]) == []
+  tab.finger_up()
+  expect tab.is_visible("5 moves") and tab.count(css(".tray .supply")) == 3
+}

@@ -7,3 +7,15 @@
 
 /* Until the first move, the larder shows where to begin. */
 .beckoning { border-color: var(--gold); box-shadow: 0 0 1.1rem rgb(240 195 106 / 0.22); }
+
+@media (max-width: 720px) {
+  .larder, .tray { padding: 0.2rem; }
+  .tray { display: grid; grid-template-columns: minmax(0, 1fr); align-content: center; }
+  .tray .aside { padding-inline: 0.4rem; font-size: 0.8rem; }
+  .shelf, .wedges { justify-content: center; gap: 0.2rem; }
+  .shelf > :global(.supply) { flex: 1 1 0; width: auto; min-width: 3.4rem; max-width: 5.45rem; padding: 0.2rem 0; font-size: 0.8rem; line-height: 1.15; }
+  .shelf small { font-size: 0.72rem; }
+  .shelf :global(svg) { width: 1.3rem; height: 1.3rem; margin-bottom: 0; }
+  .wedges > :global(.supply) { max-width: 100%; padding: 0.25rem 0.15rem; }
+  .wedges :global(.bead) { width: 1.18rem; font-size: 0.8rem; }
+}

@@ -31,3 +31,8 @@
 @media (prefers-reduced-motion: reduce) {
   .ripple, .paddling, .bubble { animation: none; }
 }
+
+/* The pool leaves room for the wish above it, and for the buttons and the joins below. */
+@media (max-width: 720px) {
+  .surface { max-width: max(100svh - 22.25rem, 15rem); }
+}

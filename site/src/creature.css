@@ -30,6 +30,14 @@
 
 @keyframes blink { 0%, 94%, 100% { transform: none; } 97% { transform: scaleY(0.1); } }
 
+.underlay { display: none; }
+
+@media (max-width: 720px) {
+  .numeral { font-size: var(--phone-size); translate: 0 var(--phone-inset); }
+  .underlay { display: inline; }
+  .crowded > :not(.underlay) .flesh { display: none; }
+}
+
 @media (prefers-reduced-motion: reduce) {
   .eye { animation: none; }
 }

@@ -5,15 +5,22 @@ import ./star { Curl }
 
 // The children are its face, which is drawn to a radius of 50.
 pub view Creature(figure: Figure, children: view()) {
-  <g class="creature">
-    for i, slice in figure.slices key i {
-      <g
-        style.--number={slice.number}
-        opacity={slice.opacity}
-        transform="translate({slice.drift.text()}) rotate({slice.middle()})"
-      >
-        <g class="slice" class.loose={slice.is_loose}><Flesh figure={figure} slice={slice}/></g>
+  <g class="creature" class.crowded={figure.is_crowded()}>
+    // On a phone this takes the place of each slice's own flesh, which would cover the edge of the
+    // numeral before it.
+    if figure.is_crowded() {
+      <g class="underlay">
+        for i, slice in figure.slices key i {
+          <InPlace slice={slice}><Flesh figure={figure} slice={slice}/></InPlace>
+        }
       </g>
+    }
+    for i, slice in figure.slices key i {
+      <InPlace slice={slice}>
+        <Flesh figure={figure} slice={slice}/>
+        if slice.curl is some(curl) { <Arm figure={figure} slice={slice} curl={curl}/> }
+        <Numeral figure={figure} slice={slice} place={i}/>
+      </InPlace>
     }
     <g transform="scale({min(figure.radius / 145.0, 1.4)})">
       <circle class="head" r="50"/>
@@ -22,16 +29,33 @@ pub view Creature(figure: Figure, children: view()) {
   </g>
 }
 
+view InPlace(slice: Slice, children: view()) {
+  <g
+    style.--number={slice.number}
+    opacity={slice.opacity}
+    transform="translate({slice.drift.text()}) rotate({slice.middle()})"
+  >
+    <g class="slice" class.loose={slice.is_loose}>children()</g>
+  </g>
+}
+
 view Flesh(figure: Figure, slice: Slice) {
   live is_web = slice.curl is none
   live dip = if @is_web { min(figure.radius * slice.width() / 260.0, 9.0) } else { 0.0 }
-  live size = figure.numeral_size() * slice.presence.sqrt() * if @is_web { 0.82 } else { 1.0 }
 
   <path class="flesh" class.web={@is_web} d={sector(figure.radius, slice.width(), @dip)}/>
-  if slice.curl is some(curl) { <Arm figure={figure} slice={slice} curl={curl}/> }
+}
+
+view Numeral(figure: Figure, slice: Slice, place: Int) {
+  live is_web = slice.curl is none
+  live size = figure.numeral_size() * slice.presence.sqrt() * if @is_web { 0.82 } else { 1.0 }
+  live growth = figure.phone_numeral_size(is_web: false) - figure.numeral_size()
+
   <text
     class="numeral"
     font-size={@size}
+    style.--phone-size="{figure.phone_numeral_size(@is_web) * slice.presence.sqrt()}px"
+    style.--phone-inset="{@growth * 0.72 + F64(figure.phone_ring(place)) * 32.0}px"
     transform="translate(0 {12.0 + figure.numeral_size() * 0.72 - figure.radius}) rotate({-slice.middle()})"
   >
     "{slice.number}"

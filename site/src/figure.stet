@@ -111,6 +111,21 @@ pub fn Figure.numeral_size(self) -> F64 {
   min(@largest_numeral, @radius * 3.0 / count)
 }
 
+// A phone draws the star at under half size, so its numerals are larger, however many there are.
+pub fn Figure.phone_numeral_size(self, is_web: Bool) -> F64 {
+  max(@numeral_size() * if is_web { 1.0 } else { 1.25 }, 26.0)
+}
+
+// Whether a phone's numerals are wider than their slices.
+pub fn Figure.is_crowded(self) -> Bool { @slices.count(slice => slice.presence > 0.5) > 22 }
+
+// Crowded numerals take turns in an outer ring, which is 0, and an inner one. If there's one over,
+// it has a third.
+pub fn Figure.phone_ring(self, place: Int) -> Int {
+  if not @is_crowded() { return 0 }
+  if place % 2 == 0 and place == @slices.size - 1 { 2 } else { (place + @slices[0].number) % 2 }
+}
+
 // The angle halfway along `span` slices. With a span of 0, it's the seam just before `start`.
 pub fn Figure.middle_of(self, start: Int, span: Int) -> F64 {
   covered = turned(@slices, start)[..min(span, @slices.size)].sum(slice => slice.width())

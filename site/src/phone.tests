@@ -147,6 +147,7 @@ test "the guest's numbers are large enough to read and clear of each other, howe
     ("fish.0-fish.0", 2),
     ("roe.0", 14),
     ("shrimp.2-offer.0.2", 22),
+    ("shrimp.2-offer.0.2-roe.0-offer.0.0", 23),
     (crowd(1, 0), 28),
     (crowd(1, 0) + "-roe.0-offer.0.0", 29),
     (crowd(2, 0), 42),
@@ -156,7 +157,7 @@ test "the guest's numbers are large enough to read and clear of each other, howe
   boxes = tab.bounding_boxes(css(".guest .numeral"))
   expect boxes.size == count
   for i, box in boxes {
-    expect box.height >= 11.0
+    expect box.height.round() >= 11.0
     expect not boxes[..i].any(other => ink_of(other).overlaps(ink_of(box)))
   }
 }

@@ -38,7 +38,7 @@ nav, .extras { display: flex; align-items: center; gap: 0.35rem; }
 
 /* A phone has three short rows: the title and its two helps, the ceremonies, and the other occasions. */
 @media (max-width: 720px) {
-  .masthead { justify-content: center; gap: 0.15rem 0.3rem; padding: 0.1rem 0.6rem 0.25rem; }
+  .masthead { justify-content: end; gap: 0.15rem 0.3rem; padding: 0.1rem 0.6rem 0.25rem; }
   h1 { flex: 1 1 50%; font-size: 1.15rem; }
   nav { gap: 0.2rem; }
   .date { flex: 0 1 2rem; width: auto; min-width: 0; height: auto; min-height: 0; aspect-ratio: 1; font-size: 0.78rem; }

@@ -116,7 +116,7 @@ test "every ceremony can be played without scrolling, with both ways back on off
 
 test "so can a challenge with any number of arms and relatives" {
   set_time_limit(120s)
-  (doublings, relatives) = each((1, 1), (3, 0), (3, 1), (3, 2), (1, 3), (3, 4))
+  (doublings, relatives) = each((0, 2), (1, 1), (3, 0), (3, 1), (3, 2), (1, 3), (3, 4))
   tab = open_phone("/?wish={crowd(doublings, relatives)}")
   expect tab.count(css(".portrait")) == relatives + 1
   expect_playable(tab)

@@ -16,8 +16,8 @@ import ./water { Water }
 const config = site.Config { base: "./" }
 
 // The guest never changes by itself. Each change follows a click or a shortcut, in the same handler
-// or in an action that it started. No claim can name `sleep`, so only tests see a change that's
-// late.
+// or in an action that it started. This can't tell a hover from a click, and no claim can name
+// `sleep`, so stage.tests looks for those.
 claim before stage.change(_) {
   stage.heed called or shortcuts.Listener.press<keys.Shortcut> returned some(_)
 }

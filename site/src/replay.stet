@@ -41,7 +41,8 @@ pub fn resumed(ceremony: Ceremony, moves: [Move], unaided_moves: Int) -> Timelin
   spec made = result.visit.moves
   claim never panics
   claim made.size <= moves.size and made == moves[..made.size] and is_on_the_menu(ceremony, made)
-  claim made.is_empty() or not is_portrayed(ceremony, result.visit.pool)
+  spec saved = replay(ceremony, moves, unaided_moves).visit
+  claim if is_portrayed(ceremony, saved.pool) { made.is_empty() } else { made == saved.moves }
 
   // However much of it comes back, a shown move is never passed off as the host's own.
   claim result.visit.unaided_moves <= max(unaided_moves, 0)

@@ -32,7 +32,7 @@ pub fn Ceremony.is_met_by(self, pool: Pool) -> Bool {
 }
 
 pub fn Ceremony.serves(self, move: Move) -> Bool {
-  if move is :feed(food, _) { @menu.has(food) } else { true }
+  if move is :feed(_, food, _) { @menu.has(food) } else { true }
 }
 
 pub fn has_relative(pool: Pool, wanted: Star) -> Bool {

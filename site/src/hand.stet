@@ -5,8 +5,8 @@ pub type Held = food(Food) | wedge(Wedge)
 
 pub fn Held.move_at(self, place: Int) -> Move {
   match self {
-    :food(food) => :feed(food, place)
-    :wedge(wedge) => :offer(wedge, place)
+    :food(food) => :feed(:guest, food, place)
+    :wedge(wedge) => :offer(:guest, wedge, place)
   }
 }
 

@@ -112,7 +112,7 @@ fn play(move: Move) {
 
 fn follow_through(before: Pool, move: Move) {
   put_down()
-  if move is :feed(_, at) | :offer(_, at) {
+  if move is :feed(_, _, at) | :offer(_, _, at) {
     show_healing(Regrowth(before.guest, at, before.wound(move), @pool.guest))
   }
 

@@ -1,14 +1,20 @@
-// Moves as text that fits in an address, such as "shrimp.2-offer.0.5-flipfree.1".
-import ./pool { Food, Move, Wedge }
+// Moves as text that fits in an address, such as "shrimp.2-offer.0.5-flipfree.1". A meal or an
+// offer is the guest's unless it ends with a relative's rank, as "roe.3_0" does.
+import ./pool { Body, Food, Move, Wedge }
 
 pub fn encode(moves: [Move]) -> Text { moves.map(encode_move).join("-") }
 
 fn encode_move(move: Move) -> Text {
   match move {
-    :feed(food, at) => "{food.name}.{at}"
-    :offer(wedge, at) => "{if wedge.is_flipped { "flip" } else { "offer" }}.{wedge.slot}.{at}"
+    :feed(body, food, at) => "{food.name}.{encode_place(body, at)}"
+    :offer(body, wedge, at) =>
+      "{if wedge.is_flipped { "flip" } else { "offer" }}.{wedge.slot}.{encode_place(body, at)}"
     :release(wedge) => "{if wedge.is_flipped { "flipfree" } else { "free" }}.{wedge.slot}"
   }
+}
+
+fn encode_place(body: Body, at: Int) -> Text {
+  if body is :relative(rank) { "{at}_{rank}" } else { "{at}" }
 }
 
 // This only reads the text. The moves may still be ones that the guest would refuse.
@@ -31,13 +37,23 @@ pub fn salvage(text: Str) -> List<Move> {
 
 fn decode_move(text: Str) -> Move? {
   match text.split('.').list() {
-    [verb, slot, at] if verb is "offer" | "flip" => {
-      :offer(Wedge { slot: try slot.to_int(), is_flipped: verb == "flip" }, try at.to_int())
+    [verb, slot, place] if verb is "offer" | "flip" => {
+      (body, at) = try decode_place(place)
+      :offer(body, Wedge { slot: try slot.to_int(), is_flipped: verb == "flip" }, at)
     }
     [verb, slot] if verb is "free" | "flipfree" => {
       :release(Wedge { slot: try slot.to_int(), is_flipped: verb == "flipfree" })
     }
-    [food, at] => :feed(try Food.from_name(food), try at.to_int())
+    [food, place] => {
+      (body, at) = try decode_place(place)
+      :feed(body, try Food.from_name(food), at)
+    }
     else => none
   }
+}
+
+fn decode_place(text: Str) -> (Body, Int)? {
+  (at, suffix) = text.cut('_')
+  body = if suffix is some(rank) { Body.relative(try rank.to_int()) } else { Body.guest }
+  (body, try at.to_int())
 }

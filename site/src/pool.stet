@@ -2,7 +2,7 @@
 import ./clock { Number, is_smooth, no_way_is_shorter }
 import ./star { Run, Star, healed, is_smooth_ring, turned }
 
-// The guest won't shed so much that it has fewer numbers than this.
+// No body will shed so much that it has fewer numbers than this.
 pub const fewest_numbers = 2
 
 // Past this many numbers, they'd be too small to read.
@@ -22,8 +22,19 @@ pub table Food | label: Str | wedge_size: Int {
 // One of the wedges on the tray, and which way up it's held.
 pub data Wedge { slot: Int, is_flipped: Bool = false }
 
+// A relative goes by its rank in age among those in the pool, and the eldest's is 0.
+pub type Body = guest | relative(rank: Int)
+
 // A meal loosens the wedge that begins `at` a place. An offered wedge goes in just before `at`.
-pub type Move = feed(food: Food, at: Int) | offer(wedge: Wedge, at: Int) | release(wedge: Wedge)
+pub type Move =
+  | feed(body: Body, food: Food, at: Int)
+  | offer(body: Body, wedge: Wedge, at: Int)
+  | release(wedge: Wedge)
+
+// The body that a meal or an offer is given to.
+pub fn Move.body(self) -> Body? {
+  if self is :feed(body, _, _) | :offer(body, _, _) { body } else { none }
+}
 
 pub type Refusal = too_small | too_large | tray_full | not_there
 
@@ -37,12 +48,30 @@ pub type Pool {
   claim 2 <= @guest.ring.size <= 56
   claim @tray.size <= 6
   claim @relatives.size <= 4
+  claim every wedge in @tray { wedge.size <= 8 }
+  claim every relative in @relatives { relative.ring.size <= 56 }
 
 // The pool on the guest's arrival.
 pub fn Pool.new() -> Pool {
   claim result.guest == Star.ambassador() and result.tray.is_empty() and result.relatives.is_empty()
 
   Pool {}
+}
+
+pub fn Pool.has(self, body: Body) -> Bool {
+  if body is :relative(rank) { 0 <= rank < @relatives.size } else { true }
+}
+
+pub fn Pool.star_of(self, body: Body) -> read Star {
+  require @has(body)
+  claim if body is :relative(rank) { result == @relatives[rank] } else { result == @guest }
+
+  if body is :relative(rank) { @relatives[rank] } else { @guest }
+}
+
+// The guest, and then the relatives from the eldest.
+pub fn Pool.bodies(self) -> List<Body> {
+  [Body.guest] + List.filled_by(@relatives.size, rank => Body.relative(rank))
 }
 
 // What a move leaves to heal. `kept` runs clockwise from one side of the wound round to the other.
@@ -83,34 +112,40 @@ pub fn Pool.numbers_of(self, wedge: Wedge) -> List<Number> {
 
 // The README's reasons for turning a move down. There are no others.
 spec fn rightful_refusal(pool: Pool, move: Move) -> Refusal? {
-  ring = pool.guest.ring
-  if move is :feed(_, at) | :offer(_, at) and (at < 0 or at >= ring.size) { return :not_there }
-  if move is :offer(wedge, _) | :release(wedge)
+  if move is :offer(_, wedge, _) | :release(wedge)
       and (wedge.slot < 0 or wedge.slot >= pool.tray.size) {
     return :not_there
   }
 
+  :feed(body, _, at) | :offer(body, _, at) = move else return none
+  if body is :relative(rank) and (rank < 0 or rank >= pool.relatives.size) { return :not_there }
+  ring = pool.star_of(body).ring
+  if at < 0 or at >= ring.size { return :not_there }
   match move {
-    :feed(food, _) if ring.size < food.wedge_size + 2 => :too_small
-    :feed(_, _) if pool.tray.size == 6 => :tray_full
-    :offer(wedge, at) if closed_up(ring[at..] + ring[..at] + pool.numbers_of(wedge)).size > 56 =>
+    :feed(_, food, _) if ring.size < food.wedge_size + 2 => :too_small
+    :feed(_, _, _) if pool.tray.size == 6 => :tray_full
+    :offer(_, wedge, _) if closed_up(ring[at..] + ring[..at] + pool.numbers_of(wedge)).size > 56 =>
       :too_large
     else => none
   }
 }
 
-// Says why the guest would turn a move down, if it would.
+fn Pool.has_place(self, body: Body, at: Int) -> Bool {
+  @has(body) and 0 <= at < @star_of(body).size()
+}
+
+// Says why a move would be turned down, if it would.
 pub fn Pool.refusal(self, move: Move) -> Refusal? {
   claim result == rightful_refusal(self, move)
 
   match move {
-    :feed(food, at) => {
-      if not (0 <= at < @guest.size()) { return :not_there }
-      if @guest.size() - food.wedge_size < fewest_numbers { return :too_small }
+    :feed(body, food, at) => {
+      if not @has_place(body, at) { return :not_there }
+      if @star_of(body).size() - food.wedge_size < fewest_numbers { return :too_small }
       if @tray.size >= tray_room { return :tray_full }
     }
-    :offer(wedge, at) => {
-      if not (@holds(wedge) and 0 <= at < @guest.size()) { return :not_there }
+    :offer(body, wedge, at) => {
+      if not (@holds(wedge) and @has_place(body, at)) { return :not_there }
       if Star(@wound(move).touching()).size() > most_numbers { return :too_large }
     }
     :release(wedge) => if not @holds(wedge) { return :not_there }
@@ -121,10 +156,10 @@ pub fn Pool.refusal(self, move: Move) -> Refusal? {
 
 pub fn Pool.wound(self, move: Move) -> Wound {
   claim match move {
-    :feed(food, at) => result.shed + result.kept == turned(@guest.ring, at)
+    :feed(body, food, at) => result.shed + result.kept == turned(@star_of(body).ring, at)
       and result.shed.size == food.wedge_size
       and result.added.is_empty()
-    :offer(wedge, at) => result.kept == turned(@guest.ring, at)
+    :offer(body, wedge, at) => result.kept == turned(@star_of(body).ring, at)
       and result.added == @numbers_of(wedge)
       and result.shed.is_empty()
     :release(wedge) =>
@@ -132,11 +167,14 @@ pub fn Pool.wound(self, move: Move) -> Wound {
   }
 
   match move {
-    :feed(food, at) => {
-      ring = turned(@guest.ring, at)
+    :feed(body, food, at) => {
+      ring = turned(@star_of(body).ring, at)
       Wound { kept: ring[food.wedge_size..], shed: ring[..food.wedge_size] }
     }
-    :offer(wedge, at) => Wound { kept: turned(@guest.ring, at), added: @numbers_of(wedge) }
+    :offer(body, wedge, at) => Wound {
+      kept: turned(@star_of(body).ring, at),
+      added: @numbers_of(wedge),
+    }
     :release(wedge) => Wound { added: @numbers_of(wedge) }
   }
 }
@@ -165,20 +203,28 @@ pub fn Pool.play(edit self, move: Move) {
   claim fails == ((old self).refusal(move) is not none)
   claim if fails { identical(self, old self) }
 
-  // A meal moves one wedge to the tray, and the rest of the guest closes up and heals.
-  claim if succeeds and move is :feed(food, at) {
-    ring = turned(old @guest.ring, at)
-    @guest.ring == closed_up(ring[food.wedge_size..])
+  // A meal moves one wedge to the tray, and the rest of the body closes up and heals.
+  claim if succeeds and move is :feed(body, food, at) {
+    ring = turned((old self).star_of(body).ring, at)
+    @star_of(body).ring == closed_up(ring[food.wedge_size..])
       and @tray.size == old @tray.size + 1
       and @tray[..old @tray.size] == old @tray
       and @tray[old @tray.size] == ring[..food.wedge_size]
-      and @relatives == old @relatives
   }
 
-  // An offered wedge joins the whole of the guest, and both joins heal.
-  claim if succeeds and move is :offer(wedge, at) {
-    @guest.ring == closed_up(turned(old @guest.ring, at) + (old self).numbers_of(wedge))
-      and @relatives == old @relatives
+  // An offered wedge joins the whole of the body, and both joins heal.
+  claim if succeeds and move is :offer(body, wedge, at) {
+    @star_of(body).ring
+      == closed_up(turned((old self).star_of(body).ring, at) + (old self).numbers_of(wedge))
+  }
+
+  // Neither of those touches another body, or changes which relative is the elder.
+  claim if move is :feed(body, _, _) | :offer(body, _, _) {
+    (body == :guest or @guest == old @guest)
+      and @relatives.size == old @relatives.size
+      and every rank in 0..@relatives.size {
+        body == :relative(rank) or @relatives[rank] == (old @relatives)[rank]
+      }
   }
 
   // A wedge that's set free heals by the same rule, and the guest isn't touched.
@@ -194,27 +240,32 @@ pub fn Pool.play(edit self, move: Move) {
   }
 
   // A wedge can be used only once, and using it costs no other.
-  claim if succeeds and move is :offer(wedge, _) | :release(wedge) {
+  claim if succeeds and move is :offer(_, wedge, _) | :release(wedge) {
     @tray == (old @tray)[..wedge.slot] + (old @tray)[wedge.slot + 1..]
   }
 
-  // The guest never wastes away, a meal never makes it larger, and an offered wedge always does.
+  // No body wastes away, a meal never makes one larger, and an offered wedge always does.
   claim @guest.ring.size >= min(old @guest.ring.size, fewest_numbers)
-  claim if move is :feed(_, _) { @guest.ring.size <= old @guest.ring.size }
-  claim if succeeds and move is :offer(_, _) { @guest.ring.size > old @guest.ring.size }
+  claim if succeeds and move is :feed(body, _, _) {
+    2 <= @star_of(body).ring.size <= (old self).star_of(body).ring.size
+  }
+
+  claim if succeeds and move is :offer(body, _, _) {
+    @star_of(body).ring.size > (old self).star_of(body).ring.size
+  }
 
   if @refusal(move) is some(refusal) { fail refusal }
   wound = @wound(move)
   grown = Star(wound.touching())
   match move {
-    :feed(food, at) => {
-      proof regrows_no_more_than_it_shed(turned(@guest.ring, at), food.wedge_size)
+    :feed(body, food, at) => {
+      proof regrows_no_more_than_it_shed(turned(@star_of(body).ring, at), food.wedge_size)
       @tray.push(wound.shed)
-      @guest = grown
+      if body is :relative(rank) { @relatives[rank] = grown } else { @guest = grown }
     }
-    :offer(wedge, _) => {
+    :offer(body, wedge, _) => {
       _ = @tray.remove(wedge.slot)
-      @guest = grown
+      if body is :relative(rank) { @relatives[rank] = grown } else { @guest = grown }
     }
     :release(wedge) => {
       _ = @tray.remove(wedge.slot)

@@ -15,7 +15,7 @@ pub const program: List<Ceremony> = [
     menu: [:shrimp],
     guest: Star.ambassador(),
     relatives: [Star([3, 4, 5])],
-    way: [:feed(:shrimp, 2), :release(wedge)],
+    way: [:feed(:guest, :shrimp, 2), :release(wedge)],
   },
   Ceremony {
     title: "The Double Handshake",
@@ -24,7 +24,7 @@ pub const program: List<Ceremony> = [
     thanks: "Nothing is missing between like numbers, so the twins sit side by side. Both mayors are delighted.",
     menu: [:roe],
     guest: Star([1, 2, 2, 8]),
-    way: [:feed(:roe, 1), :offer(wedge, 0)],
+    way: [:feed(:guest, :roe, 1), :offer(:guest, wedge, 0)],
   },
   Ceremony {
     title: "The Three Toasts",
@@ -33,7 +33,7 @@ pub const program: List<Ceremony> = [
     thanks: "Where my numbers run backward, my arms grow mirrored. To the dark between!",
     menu: [:shrimp],
     guest: Star([1, 7, 5, 11]),
-    way: [:feed(:shrimp, 4), :offer(wedge, 0)],
+    way: [:feed(:guest, :shrimp, 4), :offer(:guest, wedge, 0)],
   },
   Ceremony {
     title: "Tea in a Small Room",
@@ -42,7 +42,7 @@ pub const program: List<Ceremony> = [
     thanks: "I don't remember my shape, you see. I only ever take the shorter way.",
     menu: [:conch, :fish],
     guest: Star([12, 3]),
-    way: [:feed(:fish, 3)],
+    way: [:feed(:guest, :fish, 3)],
   },
   Ceremony {
     title: "The Long Bow",
@@ -51,7 +51,7 @@ pub const program: List<Ceremony> = [
     thanks: "A small wedge goes a long way, if it's far from home. Her Majesty is amused.",
     menu: [:snail, :worm],
     guest: Star([1, 6, 10, 4, 9]),
-    way: [:feed(:snail, 3), :offer(wedge, 5)],
+    way: [:feed(:guest, :snail, 3), :offer(:guest, wedge, 5)],
   },
   Ceremony {
     title: "The Grand Reception",
@@ -60,7 +60,7 @@ pub const program: List<Ceremony> = [
     thanks: "A tie counts up, and so my clock goes round twice. Next hand, please!",
     menu: [:roe, :snail],
     guest: Star([1, 8, 1, 8]),
-    way: [:feed(:snail, 0), :offer(wedge, 6)],
+    way: [:feed(:guest, :snail, 0), :offer(:guest, wedge, 6)],
   },
   Ceremony {
     title: "The Looking-Glass Waltz",
@@ -69,7 +69,7 @@ pub const program: List<Ceremony> = [
     thanks: "One step is all that lies between a tie and a long count down. Shall we?",
     menu: [:snail],
     guest: Star([1, 7, 13, 14, 8, 6]),
-    way: [:feed(:snail, 6), :offer(flipped_wedge, 6)],
+    way: [:feed(:guest, :snail, 6), :offer(:guest, flipped_wedge, 6)],
   },
   Ceremony {
     title: "The Vow of Modesty",
@@ -78,7 +78,7 @@ pub const program: List<Ceremony> = [
     thanks: "Numbers that follow smoothly have nothing to heal. I could stay like this for ever.",
     menu: [:shrimp, :conch, :fish],
     guest: Star([13, 14]),
-    way: [:feed(:fish, 0), :feed(:fish, 6)],
+    way: [:feed(:guest, :fish, 0), :feed(:guest, :fish, 6)],
   },
   Ceremony {
     title: "The Court of Mirrors",
@@ -87,7 +87,7 @@ pub const program: List<Ceremony> = [
     thanks: "Every number is there, and runs the other way. You thank, I say. Much very.",
     menu: [:worm, :fish],
     guest: Star([14, 9, 4]),
-    way: [:feed(:fish, 0), :feed(:fish, 0), :offer(flipped_wedge, 0)],
+    way: [:feed(:guest, :fish, 0), :feed(:guest, :fish, 0), :offer(:guest, flipped_wedge, 0)],
   },
   Ceremony {
     title: "The Family Portrait",
@@ -97,7 +97,7 @@ pub const program: List<Ceremony> = [
     menu: [:conch, :fish],
     guest: Star([6, 8]),
     relatives: [Star.ambassador(), Star([3, 6])],
-    way: [:feed(:fish, 8), :feed(:conch, 7), :release(wedge), :release(wedge)],
+    way: [:feed(:guest, :fish, 8), :feed(:guest, :conch, 7), :release(wedge), :release(wedge)],
   },
   Ceremony {
     title: "The Masked Ball",
@@ -106,7 +106,10 @@ pub const program: List<Ceremony> = [
     thanks: "No even numbers, and so no arms. I was taken for a cushion twice. A triumph!",
     menu: [:shrimp, :fish],
     guest: Star([11, 11]),
-    way: [:feed(:fish, 0), :feed(:shrimp, 3), :feed(:shrimp, 3), :feed(:shrimp, 1)],
+    way: [
+      :feed(:guest, :fish, 0), :feed(:guest, :shrimp, 3), :feed(:guest, :shrimp, 3),
+      :feed(:guest, :shrimp, 1),
+    ],
   },
   Ceremony {
     title: "The Farewell",
@@ -116,6 +119,11 @@ pub const program: List<Ceremony> = [
     menu: [:shrimp, :fish],
     guest: Star.ambassador(),
     relatives: [Star.ambassador()],
-    way: [:feed(:shrimp, 0), :offer(wedge, 12), :feed(:fish, 0), :release(wedge)],
+    way: [
+      :feed(:guest, :shrimp, 0),
+      :offer(:guest, wedge, 12),
+      :feed(:guest, :fish, 0),
+      :release(wedge),
+    ],
   },
 ]

@@ -1,24 +1,23 @@
-import ./pool { Move, Pool }
+import ./pool { Body, Move, Pool }
 
 test "each ceremony's way uses only its menu, and meets it" {
   for ceremony in program {
     expect ceremony.is_met_by(Pool.after(ceremony.way))
     for move in ceremony.way {
-      if move is :feed(food, _) { expect ceremony.menu.has(food) }
+      if move is :feed(_, food, _) { expect ceremony.menu.has(food) }
     }
   }
 }
 
 fn every_move(pool: Pool, ceremony: Ceremony) -> List<Move> {
   var moves = List<Move>()
-  for food in ceremony.menu {
-    for at in 0..pool.guest.size() { moves.push(:feed(food, at)) }
-  }
-
-  for slot in 0..pool.tray.size {
-    for is_flipped in [false, true] {
-      moves.push(:release(Wedge { slot, is_flipped }))
-      for at in 0..pool.guest.size() { moves.push(:offer(Wedge { slot, is_flipped }, at)) }
+  wedges = List.filled_by(2 * pool.tray.size, i => Wedge { slot: i / 2, is_flipped: i % 2 == 1 })
+  for held in wedges { moves.push(:release(held)) }
+  for i, star in [pool.guest] + pool.relatives {
+    body: Body = if i == 0 { :guest } else { :relative(i - 1) }
+    for at in 0..star.size() {
+      for food in ceremony.menu { moves.push(:feed(body, food, at)) }
+      for held in wedges { moves.push(:offer(body, held, at)) }
     }
   }
 
@@ -52,15 +51,19 @@ test "the search finds a way when there is one" {
 
 test "a ceremony needs its relatives as well as its guest, and allows extra ones" {
   keepsake = program[0]
-  other_cousin = Pool.after([:feed(:shrimp, 4), :release(wedge)])
+  other_cousin = Pool.after([:feed(:guest, :shrimp, 4), :release(wedge)])
   expect other_cousin.relatives == [Star([5, 6, 7])] and not keepsake.is_met_by(other_cousin)
 
-  shrunken = Pool.after([:feed(:shrimp, 2), :release(wedge), :feed(:fish, 2)])
+  shrunken = Pool.after([:feed(:guest, :shrimp, 2), :release(wedge), :feed(:guest, :fish, 2)])
   expect shrunken.guest == Star([2, 7]) and shrunken.relatives == [Star([3, 4, 5])]
   expect not keepsake.is_met_by(shrunken)
 
-  both =
-    Pool.after([:feed(:shrimp, 4), :release(wedge), :feed(:shrimp, 9), :release(flipped_wedge)])
+  both = Pool.after([
+    :feed(:guest, :shrimp, 4),
+    :release(wedge),
+    :feed(:guest, :shrimp, 9),
+    :release(flipped_wedge),
+  ])
   expect both.relatives == [Star([5, 6, 7]), Star([5, 4, 3])] and keepsake.is_met_by(both)
 }
 

@@ -21,13 +21,14 @@ fn is_same_picture(a: [Slice], b: [Slice]) -> Bool {
 }
 
 test "the wedge leaves, the wound closes, and the missing numbers grow in order" {
-  regrowth = regrowth_of(Pool(), :feed(:fish, 0), 0)
+  regrowth = regrowth_of(Pool(), :feed(:guest, :fish, 0), 0)
   expect numbers_at(regrowth, 0.95) == [9, 10, 11, 12, 13, 14]
   expect numbers_at(regrowth, 1.2) == [9, 10, 11, 12, 13, 14, 13, 12]
 }
 
 test "an offered wedge is in place before anything grows" {
-  regrowth = regrowth_of(Pool.after([:feed(:snail, 2)]), :offer(Wedge { slot: 0 }, 2), 2)
+  regrowth =
+    regrowth_of(Pool.after([:feed(:guest, :snail, 2)]), :offer(:guest, Wedge { slot: 0 }, 2), 2)
   expect numbers_at(regrowth, 0.95)[12..] == [5, 6, 3, 4]
   expect regrowth.sprouts().map(sprout => sprout.0) == [5, 4, 5, 6]
 }
@@ -39,9 +40,9 @@ test "the animation starts at the old picture and ends at the new" (
   for (food, place, is_offer, is_flipped) in steps[..min(steps.size, 8)] {
     at = Int(place) % pool.guest.size()
     move = if is_offer {
-      Move.offer(Wedge { slot: 0, is_flipped }, at)
+      Move.offer(:guest, Wedge { slot: 0, is_flipped }, at)
     } else {
-      Move.feed(food, at)
+      Move.feed(:guest, food, at)
     }
 
     if pool.refusal(move) is not none { continue }

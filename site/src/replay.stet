@@ -6,7 +6,7 @@ import ./visit { Visit }
 
 spec fn is_on_the_menu(ceremony: Ceremony, moves: [Move]) -> Bool {
   every move in moves {
-    if move is :feed(food, _) { ceremony.menu.has(food) }
+    if move is :feed(_, food, _) { ceremony.menu.has(food) }
   }
 }
 

@@ -38,7 +38,7 @@ pub view Water() {
 }
 
 view Picture() {
-  live figure = if host.planned is some(:feed(food, at)) {
+  live figure = if host.planned is some(:feed(_, food, at)) {
     host.figure.loosened(at, food.wedge_size)
   } else {
     host.healing_figure else host.figure
@@ -56,7 +56,7 @@ view Picture() {
     <g class="guest">
       <Creature figure={@figure}><GuestFace is_eager={host.held is not none}/></Creature>
     </g>
-    if host.planned is some(:offer(wedge, at)) {
+    if host.planned is some(:offer(_, wedge, at)) {
       <Seam
         angle={@figure.middle_of(at, 0)}
         radius={@figure.radius}

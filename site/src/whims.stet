@@ -17,7 +17,7 @@ pub fn ceremony_for(way: [Move], title: Str, story: Str) -> Ceremony? {
 
   claim if result is some(ceremony) {
     every move in way {
-      if move is :feed(food, _) { ceremony.menu.has(food) }
+      if move is :feed(_, food, _) { ceremony.menu.has(food) }
     }
   }
 
@@ -42,7 +42,7 @@ pub fn ceremony_for(way: [Move], title: Str, story: Str) -> Ceremony? {
     story,
     hint: "I would begin by shedding {words.spaced(Pool().wound(first).shed)}.",
     thanks: "Exactly what I had in mind, though I only had it there a moment.",
-    menu: Food.all.filter(food => way.any(move => move is :feed(eaten, _) and eaten == food)),
+    menu: Food.all.filter(food => way.any(move => move is :feed(_, eaten, _) and eaten == food)),
     guest: pool.guest,
     relatives: one_of_each(pool.relatives),
     way,
@@ -89,9 +89,9 @@ pub fn random_way(seed: Int) -> List<Move> {
 fn random_move(pool: Pool, edit rng: Rng) -> Move {
   at = rng.below(pool.guest.size())
   if pool.tray.is_empty() or rng.chance(0.25) {
-    return :feed(Food.all[rng.below(Food.all.size)], at)
+    return :feed(:guest, Food.all[rng.below(Food.all.size)], at)
   }
 
   wedge = Wedge { slot: rng.below(pool.tray.size), is_flipped: rng.chance(0.5) }
-  if rng.chance(0.15) { :release(wedge) } else { :offer(wedge, at) }
+  if rng.chance(0.15) { :release(wedge) } else { :offer(:guest, wedge, at) }
 }

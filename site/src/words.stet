@@ -20,8 +20,8 @@ pub fn plan(pool: Pool, move: Move) -> Text {
   if pool.refusal(move) is some(refusal) { return why_not(refusal) }
   wound = pool.wound(move)
   match move {
-    :feed(_, _) => "Fed here, the guest will shed {spaced(wound.shed)}."
-    :offer(_, _) => {
+    :feed(_, _, _) => "Fed here, the guest will shed {spaced(wound.shed)}."
+    :offer(_, _, _) => {
       (before, after) = (wound.kept[wound.kept.size - 1], wound.kept[0])
       "The wedge {spaced(wound.added)} will go between {before} and {after}."
     }

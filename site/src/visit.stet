@@ -49,7 +49,7 @@ pub fn Visit.play(edit self, move: Move) {
 }
 
 // How many of the moves so far are the first moves of `way`.
-fn Visit.steps_along(self, way: [Move]) -> Int {
+pub fn Visit.steps_along(self, way: [Move]) -> Int {
   claim 0 <= result <= min(@moves.size, way.size) and @moves[..result] == way[..result]
   claim result == min(@moves.size, way.size) or @moves[result] != way[result]
 

@@ -32,13 +32,14 @@ pub live ceremony = @occasion.ceremony()
 pub live menu = @ceremony?.menu else Food.all.map(food => food)
 pub live is_met = @ceremony?.is_met_by(host.pool) else false
 
-// The guest doesn't celebrate until it has finished healing.
+// The guest doesn't celebrate until the body in the middle has finished healing.
 pub live is_celebrating = @is_met and host.healing_figure is none and host.held is none
 
-// This runs for half a second after the press that wins, while another may be on its way.
+// This runs for half a second after the press that wins, while another may be on its way. Choosing
+// a body cuts the healing short, so it can bring on the celebration too.
 task take_a_breath {
   run while @is_met and host.held is none
-  restart on host.visit.moves
+  restart on host.visit.moves, host.chosen
 
   await sleep(500ms)
 }

@@ -10,9 +10,10 @@ const four = "roe.0-free.0-roe.0-free.0-roe.0-free.0-roe.0-free.0-roe.0"
 
 test "the chosen relative stays as its elder leaves and comes back, and goes if it's the eldest" {
   (before, after) = (visit_of(four), visit_of("{four}-free.0"))
-  expect before.pool.bodies().map(body => after_step(body, before, after))
+  bodies = [Body.guest, :relative(0), :relative(1), :relative(2), :relative(3)]
+  expect bodies.map(body => after_step(body, before, after))
     == [:guest, :guest, :relative(0), :relative(1), :relative(2)]
-  expect after.pool.bodies().map(body => after_undo(body, after, before))
+  expect bodies.map(body => after_undo(body, after, before))
     == [:guest, :relative(1), :relative(2), :relative(3), :guest]
 }
 

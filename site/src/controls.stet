@@ -46,8 +46,8 @@ pub view Controls() {
       <p class="aside farewell">"If you set it free, the eldest relative will leave."</p>
     }
     if host.held is not none {
-      <p class="aside for-mouse">"Point at the guest to aim, and click to give."</p>
-      <p class="aside for-touch">"Tap the guest to aim, and tap there again to give."</p>
+      <p class="aside for-mouse">"Point at the {words.noun(host.chosen)} to aim, and click to give."</p>
+      <p class="aside for-touch">"Tap the {words.noun(host.chosen)} to aim, and tap there again to give."</p>
     }
   </div>
 }
@@ -90,16 +90,18 @@ view WedgeButtons() {
 
 fn prompt() -> Text {
   if host.planned is some(move) { return words.plan(host.pool, move) }
-  if host.healing_figure is not none { return "The guest is healing…" }
+  noun = words.noun(host.chosen)
+  if host.healing_figure is not none { return "The {noun} is healing…" }
   if calendar.is_celebrating and calendar.ceremony is some(ceremony) {
     return "“{ceremony.thanks}”"
   }
 
-  if not host.pool.tray.is_empty() {
-    return "Pick up a wedge from the tray, to offer it back or set it free as a relative."
+  match (host.pool.tray.is_empty(), host.pool.relatives.is_empty()) {
+    (true, true) => "Pick a food from the larder. The guest sheds a wedge wherever it's fed."
+    (true, false) => "Pick a food for the {noun}, or choose another body from its corner."
+    (false, true) => "Pick up a wedge from the tray, to offer it back or set it free as a relative."
+    (false, false) => "Pick up a wedge from the tray, to offer it to the {noun} or set it free."
   }
-
-  "Pick a food from the larder. The guest sheds a wedge wherever it's fed."
 }
 
 pub view Rewind() {

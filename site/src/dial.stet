@@ -21,7 +21,11 @@ pub view HealingClock() {
   >
     if @wound is some(wound) {
       <h2 id="healing-title">
-        if host.planned is none { "How it healed" } else { "How it will heal" }
+        if host.planned is some(move) {
+          "How {words.patient(host.pool, move, host.chosen)} will heal"
+        } else if host.visit.moves.last() is some(move) {
+          "How {words.patient(host.pool, move, host.chosen)} healed"
+        }
       </h2>
       for i, (from, to) in wound.joins() key i { <Join from={from} to={to}/> }
     } else {

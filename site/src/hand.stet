@@ -1,16 +1,16 @@
 // What the host is holding, and the move that it would make.
-import ./pool { Food, Move, Wedge }
+import ./pool { Body, Food, Move, Wedge }
 
 pub type Held = food(Food) | wedge(Wedge)
 
-pub fn Held.move_at(self, place: Int) -> Move {
+pub fn Held.move_at(self, body: Body, place: Int) -> Move {
   match self {
-    :food(food) => :feed(:guest, food, place)
-    :wedge(wedge) => :offer(:guest, wedge, place)
+    :food(food) => :feed(body, food, place)
+    :wedge(wedge) => :offer(body, wedge, place)
   }
 }
 
-// How many of the guest's numbers it points at. A wedge goes between two, so it covers none.
+// How many of a body's numbers it points at. A wedge goes between two, so it covers none.
 pub fn Held.span(self) -> Int {
   if self is :food(food) { food.wedge_size } else { 0 }
 }

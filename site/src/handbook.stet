@@ -55,6 +55,11 @@ pub view Handbook(on.close) {
           <b>"set it free"</b>
           ", and its ends meet and heal into a small relative."
         </p>
+        <p>
+          <b>"Choose"</b>
+          " a body in a corner, by a click or a tap, and it comes to the middle. "
+          "A relative there is fed and grafted just as the guest is. Choosing isn't a move."
+        </p>
         <p>"A ceremony is held when the arms match the portrait's, in order and in curl."</p>
         <details>
           <summary>"Keyboard"</summary>

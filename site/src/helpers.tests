@@ -33,6 +33,21 @@ pub fn guest(tab: BrowserTab) -> Text {
   tab.texts(css(".guest .numeral")).join(" ")
 }
 
+// Whose body is in the middle, and its numbers once it has healed.
+pub fn middle(tab: BrowserTab) -> Text {
+  wait_to_heal()
+  whose = if tab.count(css(".middle.guest")) == 1 { "guest" } else { "relative" }
+  "{whose} {tab.texts(css(".middle .numeral")).join(" ")}"
+}
+
+// The numbers of the body in each corner, once it has healed.
+pub fn corners(tab: BrowserTab) -> List<Text> {
+  wait_to_heal()
+  List.filled_by(tab.count(css(".waiting")), i => {
+    tab.texts(css(".corners > :nth-child({i + 1}) .numeral")).join(" ")
+  })
+}
+
 pub fn prompt(tab: BrowserTab) -> Text { tab.texts(css(".prompt")).join("") }
 
 pub fn title(tab: BrowserTab) -> Text { tab.texts(css("#wish-title")).join("") }
@@ -55,12 +70,17 @@ pub fn feed(tab: BrowserTab, food: Str, wedge: Str) {
   tab.click("Feed here")
 }
 
-// `seam` names the numbers on either side, as in "6 and 7".
+// `seam` names the numbers on either side, as in "6 and 7", or "6 and 7 in the relative".
 pub fn offer(tab: BrowserTab, wedge: Str, seam: Str, is_flipped: Bool = false) {
   tab.click("Wedge {wedge}")
   if is_flipped { tab.click("Flip") }
   aim_until(tab, "between {seam}.")
   tab.click("Offer here")
+}
+
+pub fn set_free(tab: BrowserTab, wedge: Str) {
+  tab.click("Wedge {wedge}")
+  tab.click("Set free")
 }
 
 pub fn tray(tab: BrowserTab) -> Text { tab.texts(css(".tray .bead")).join(" ") }

@@ -1,16 +1,22 @@
 // The state of the pool and of the host's hand, and everything that changes them.
 import ./calendar
 import ./chimes
+import ./choice
 import ./figure { Figure }
 import ./hand { Held }
-import ./pool { Move, Pool }
+import ./pool { Body, Move, Pool }
 import ./regrowth { Regrowth }
 import ./stage
 import ./timeline { Timeline }
 
 pub var held: Held? = none
 
-// The place in the guest's ring that the hand points at.
+// The body in the middle, to which meals and offers go.
+pub var chosen = Body.guest
+
+tested claim @pool.has(@chosen)
+
+// The place in the chosen body's ring that the hand points at.
 var aim = 0
 
 // This is false while the aim is still where picking something up left it.
@@ -19,19 +25,20 @@ pub var has_aimed = false
 // While "Set free" has the focus, the page previews that move in place of an offer.
 var is_eyeing_nursery = false
 
-// What's drawn in place of the guest while a move plays out.
+// What's drawn in place of the chosen body while a move plays out.
 pub var healing_figure: Figure? = none
 
-// Once the animation is over or cut short, the true guest is drawn again.
+// Once the animation is over or cut short, the true body is drawn again.
 tested claim @healing_figure is none or show_healing.running
 
 pub live visit = stage.timeline.visit
 pub live pool = @visit.pool
-pub live figure = Figure.of(@pool.guest)
+live star = @pool.star_of(@chosen)
+pub live figure = Figure.of(@star)
 
 pub live planned: Move? = match @held {
   some(:wedge(wedge)) if @is_eyeing_nursery => :release(wedge)
-  some(thing) => thing.move_at(@aim)
+  some(thing) => thing.move_at(@chosen, @aim)
   none => none
 }
 
@@ -53,8 +60,22 @@ pub fn pick_up(thing: Held) {
   if is_holding(thing) { return }
   skip_healing()
   @held = thing
+  aim_afresh()
+}
+
+fn aim_afresh() {
   aim_toward(0.0)
   @has_aimed = false
+}
+
+pub fn choose(body: Body) {
+  // Choosing isn't a move, and changes no body.
+  claim never uses stage.change
+
+  if body == @chosen { return }
+  skip_healing()
+  @chosen = body
+  aim_afresh()
 }
 
 pub fn put_down() {
@@ -80,13 +101,13 @@ pub fn aim_toward(angle: F64) {
 }
 
 pub fn nudge_aim(steps: Int) {
-  @aim = (@aim + steps).floor_mod(@pool.guest.size())
+  @aim = (@aim + steps).floor_mod(@star.size())
   @has_aimed = true
   @is_eyeing_nursery = false
 }
 
 pub fn give() {
-  if @held is some(thing) { play(thing.move_at(@aim)) }
+  if @held is some(thing) { play(thing.move_at(@chosen, @aim)) }
 }
 
 pub fn set_free() {
@@ -98,22 +119,28 @@ pub fn set_free() {
 pub fn show_a_move(way: [Move]) {
   shown = @visit.after_showing(way)
   prepare_to_rewind()
-  stage.change(it => it.show(shown))
+  step(it => it.show(shown))
   follow_through(Pool.after(shown[..shown.size - 1]), shown[shown.size - 1])
   bring_into_view("pool")
 }
 
-// If the guest refuses, the host keeps hold of the gift, and `refusal` says why.
+fn step<E>(make_change: fn(edit Timeline) fails E) fails E {
+  before = copy @visit
+  stage.change(make_change)
+  @chosen = choice.after_step(@chosen, before, @visit)
+}
+
+// If the body refuses, the host keeps hold of the gift, and `refusal` says why.
 fn play(move: Move) {
   before = copy @pool
-  stage.change(it => it.play(move)) catch _ { return }
+  step(it => it.play(move)) catch _ { return }
   follow_through(before, move)
 }
 
 fn follow_through(before: Pool, move: Move) {
   put_down()
-  if move is :feed(_, _, at) | :offer(_, _, at) {
-    show_healing(Regrowth(before.guest, at, before.wound(move), @pool.guest))
+  if move is :feed(body, _, at) | :offer(body, _, at) {
+    show_healing(Regrowth(before.star_of(body), at, before.wound(move), @pool.star_of(body)))
   }
 
   calendar.record_honor()
@@ -158,20 +185,24 @@ fn prepare_to_rewind() {
 
 pub fn undo() {
   prepare_to_rewind()
+  if not stage.timeline.can_undo() { return }
+  before = copy @visit
   stage.change(it => it.undo())
+  @chosen = choice.after_undo(@chosen, before, @visit)
 }
 
 pub fn redo() {
   prepare_to_rewind()
-  stage.change(it => it.redo())
+  if stage.timeline.can_redo() { step(it => it.redo()) }
 }
 
 pub fn start_over() {
   prepare_to_rewind()
-  stage.change(it => it.start_over())
+  step(it => it.start_over())
 }
 
 pub fn begin(timeline: Timeline) {
   prepare_to_rewind()
   stage.change(it => it = timeline)
+  @chosen = :guest
 }

@@ -6,6 +6,7 @@ import ./pool { Food, Wedge }
 pub type Shortcut =
   | take_food(Food)
   | next_wedge
+  | next_body
   | aim(Int)
   | flip
   | set_free
@@ -21,6 +22,7 @@ pub fn commands(menu: [Food]) -> List<Command<Shortcut>> {
 
   list + [
     Command { id: :next_wedge, label: "Pick up the next wedge", keys: "w" },
+    Command { id: :next_body, label: "Bring the next body to the middle", keys: "b" },
     Command { id: :aim(-1), label: "Aim counterclockwise", keys: "left" },
     Command { id: :aim(1), label: "Aim clockwise", keys: "right" },
     Command { id: :flip, label: "Flip the wedge", keys: "f" },
@@ -35,6 +37,7 @@ pub fn run(shortcut: Shortcut) {
   match shortcut {
     :take_food(food) => host.pick_up(:food(food))
     :next_wedge => take_next_wedge()
+    :next_body => choose_next_body()
     :aim(steps) => host.nudge_aim(steps)
     :flip => host.flip()
     :set_free => host.set_free()
@@ -51,4 +54,9 @@ fn take_next_wedge() {
   if host.pool.tray.is_empty() { return }
   slot = if host.held is some(:wedge(wedge)) { wedge.slot + 1 } else { 0 }
   host.pick_up(:wedge(Wedge { slot: slot % host.pool.tray.size }))
+}
+
+fn choose_next_body() {
+  rank = if host.chosen is :relative(elder) { elder + 1 } else { 0 }
+  host.choose(if host.pool.has(:relative(rank)) { :relative(rank) } else { :guest })
 }

@@ -69,11 +69,6 @@ pub fn Pool.star_of(self, body: Body) -> read Star {
   if body is :relative(rank) { @relatives[rank] } else { @guest }
 }
 
-// The guest, and then the relatives from the eldest.
-pub fn Pool.bodies(self) -> List<Body> {
-  [Body.guest] + List.filled_by(@relatives.size, rank => Body.relative(rank))
-}
-
 // What a move leaves to heal. `kept` runs clockwise from one side of the wound round to the other.
 pub data Wound { kept: List<Number> = [], shed: List<Number> = [], added: List<Number> = [] }
 

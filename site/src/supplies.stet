@@ -38,7 +38,7 @@ pub view Tray() {
   <section class="panel tray" aria-labelledby="tray-title">
     <h2 id="tray-title">"Tray"</h2>
     if host.pool.tray.is_empty() {
-      <p class="aside">"Wedges that the guest sheds are kept here."</p>
+      <p class="aside">"Wedges that the {words.noun(host.chosen)} sheds are kept here."</p>
     }
     <div class="wedges">
       for slot in 0..host.pool.tray.size {

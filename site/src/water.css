@@ -12,7 +12,7 @@
 }
 
 .seam > path { stroke: white; stroke-width: 5; stroke-linecap: round; filter: drop-shadow(0 0 3px #06171f); }
-.pool:has(.seam) :global(.guest .arm) { opacity: 0.45; }
+.pool:has(.seam) :global(.middle .arm) { opacity: 0.45; }
 
 .paddling { animation: hatch 0.9s ease-out, paddle 5s ease-in-out calc(var(--order) * -1.7s) infinite alternate; }
 

@@ -1,4 +1,4 @@
-// The pool as it's drawn, and aiming at the guest with a pointer.
+// The pool as it's drawn, and aiming at the body in the middle with a pointer.
 import page
 import ./beads { RoundBead }
 import ./calendar
@@ -6,10 +6,18 @@ import ./clock { Number }
 import ./creature { ChildFace, Creature, GuestFace }
 import ./figure { Figure }
 import ./host
+import ./pool { Body }
 import ./shapes { Point, polar }
 import ./stage
-import ./star { Star }
 import ./words
+
+// The body in each corner. Each relative has its own, and lends it to the guest while it's chosen.
+live waiting = List.filled_by(host.pool.relatives.size, rank => {
+  if host.chosen == :relative(rank) { Body.guest } else { Body.relative(rank) }
+})
+
+// The corners go clockwise from the top left.
+fn home_of(corner: Int) -> Point { polar(452.0, 90.0 * F64(corner) - 45.0) }
 
 // Pointing here is a shortcut, since the buttons under the pool can do all that it does.
 pub view Water() {
@@ -49,12 +57,14 @@ view Picture() {
     class="pool"
     viewBox="-400 -400 800 800"
     role="img"
-    aria-label={words.scene(host.pool)}
+    aria-label={words.scene(host.pool, host.chosen)}
   >
     <Ripples/>
     if calendar.is_celebrating { <Fanfare/> }
-    <g class="guest">
-      <Creature figure={@figure}><GuestFace is_eager={host.held is not none}/></Creature>
+    <g class="middle" class.guest={host.chosen == :guest} class.relative={host.chosen != :guest}>
+      <Creature figure={@figure}>
+        if host.chosen == :guest { <GuestFace is_eager={host.held is not none}/> } else { <ChildFace/> }
+      </Creature>
     </g>
     if host.planned is some(:offer(_, wedge, at)) {
       <Seam
@@ -63,7 +73,9 @@ view Picture() {
         numbers={host.pool.numbers_of(wedge)}
       />
     }
-    for i, relative in host.pool.relatives key i { <Relative star={relative} corner={i}/> }
+    <g class="corners">
+      for corner, body in @waiting key corner { <Waiting body={body} corner={corner}/> }
+    </g>
   </svg>
 }
 
@@ -93,14 +105,17 @@ view Seam(angle: F64, radius: F64, numbers: [Number]) {
   </g>
 }
 
-// Relatives live in the corners, clockwise from the top left.
-view Relative(star: Star, corner: Int) {
-  live figure = Figure.miniature(star)
-  live home = polar(452.0, 90.0 * F64(corner) - 45.0)
+view Waiting(body: Body, corner: Int) {
+  live figure = Figure.miniature(host.pool.star_of(body))
 
-  <g class="relative" transform="translate({@home.text()}) scale({100.0 / @figure.reach()})">
+  <g
+    class="waiting"
+    class.guest={body == :guest}
+    class.relative={body != :guest}
+    transform="translate({home_of(corner).text()}) scale({100.0 / @figure.reach()})"
+  >
     <g class="paddling" style.--order={corner}>
-      <Creature figure={@figure}><ChildFace/></Creature>
+      <Creature figure={@figure}>if body == :guest { <GuestFace/> } else { <ChildFace/> }</Creature>
     </g>
   </g>
 }

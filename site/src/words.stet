@@ -1,38 +1,62 @@
 // The sentences that describe a body or a move.
 import ./ceremony { Ceremony }
 import ./clock { Number, clock_size, is_tie, missing_between, shorter_way }
-import ./pool { Move, Pool, Refusal, fewest_numbers, most_numbers }
+import ./pool { Body, Move, Pool, Refusal, fewest_numbers, most_numbers }
 import ./visit { Visit }
 
 pub fn spaced(numbers: [Number]) -> Text { numbers.map(number => "{number}").join(" ") }
 
-pub fn why_not(refusal: Refusal) -> Text {
+pub table noun(body: Body) -> Str {
+  :guest       => "guest"
+  :relative(_) => "relative"
+}
+
+fn why_not(pool: Pool, body: Body, refusal: Refusal) -> Text {
   match refusal {
-    :too_small => "The guest is too small for that meal. It has to keep {fewest_numbers} numbers."
-    :too_large => "That would heal to more than {most_numbers} numbers, which is too many to carry."
+    :too_small =>
+      "The {noun(body)} is too small for that meal. It has to keep {fewest_numbers} numbers."
+    :too_large => {
+      subject = if pool.relatives.is_empty() { "That" } else { "The {noun(body)}" }
+      "{subject} would heal to more than {most_numbers} numbers, which is too many to carry."
+    }
     :tray_full => "The tray is full. Offer a wedge back, or set one free."
     :not_there => "That isn't in the pool."
   }
 }
 
-// What a move is about to do, or why the guest would refuse it.
+// What a move is about to do, or why it would be refused. A guest that's alone may go unnamed.
 pub fn plan(pool: Pool, move: Move) -> Text {
-  if pool.refusal(move) is some(refusal) { return why_not(refusal) }
+  if pool.refusal(move) is some(refusal) { return why_not(pool, move.body() else :guest, refusal) }
   wound = pool.wound(move)
   match move {
-    :feed(_, _, _) => "Fed here, the guest will shed {spaced(wound.shed)}."
-    :offer(_, _, _) => {
+    :feed(body, _, _) => "Fed here, the {noun(body)} will shed {spaced(wound.shed)}."
+    :offer(body, _, _) => {
       (before, after) = (wound.kept[wound.kept.size - 1], wound.kept[0])
-      "The wedge {spaced(wound.added)} will go between {before} and {after}."
+      whose = if pool.relatives.is_empty() { "" } else { " in the {noun(body)}" }
+      "The wedge {spaced(wound.added)} will go between {before} and {after}{whose}."
     }
     :release(_) => "Set free, the wedge {spaced(wound.added)} will close into a ring."
   }
 }
 
+// What a move heals, which may not be the body that's in the middle now.
+pub fn patient(pool: Pool, move: Move, chosen: Body) -> Str {
+  match move.body() {
+    none => if chosen == :guest { "it" } else { "the wedge" }
+    some(:guest) => if pool.relatives.is_empty() { "it" } else { "the guest" }
+    some(relative) => if relative == chosen { "the relative" } else { "a relative" }
+  }
+}
+
 // The pool's picture, for someone who can't see it.
-pub fn scene(pool: Pool) -> Text {
-  relatives = pool.relatives.map(relative => " A relative's numbers run {spaced(relative.ring)}.")
-  "The guest's numbers run {spaced(pool.guest.ring)}." + relatives.join("")
+pub fn scene(pool: Pool, chosen: Body) -> Text {
+  var text = "The guest's numbers run {spaced(pool.guest.ring)}."
+  for rank, relative in pool.relatives {
+    whose = if chosen == :relative(rank) { "The chosen relative's" } else { "A relative's" }
+    text.add(" {whose} numbers run {spaced(relative.ring)}.")
+  }
+
+  text
 }
 
 // Why two numbers that touch heal the way that they do.

@@ -66,6 +66,7 @@ main {
       / minmax(0, 1fr) auto;
     gap: 0;
     padding-inline: 0.6rem;
+    overflow-x: clip; /* The pool's corners stand out a little past its sides. */
   }
 
   .stage { gap: 0; margin-top: 0.25rem; }

@@ -1,16 +1,11 @@
 // Choosing a body, and feeding and grafting a relative, on a day off.
-import test_tabs { BrowserTab, css, open_tab, wait }
+import test_tabs { BrowserTab, css, wait }
 import ./helpers {
-  corners, feed, guest, middle, moves, offer, open_day_off, open_with_save, prompt, set_free, tray,
+  corners, feed, guest, middle, moves, offer, open_day_off, open_day_off_after, prompt, set_free,
+  tray,
 }
 
 with test_tabs
-
-fn open_family(saved: Str) -> BrowserTab {
-  tab = open_with_save("\{}", day_off: saved)
-  tab.click("Day off")
-  tab
-}
 
 // Whether a ring, read from any of its numbers, runs 1 to 14.
 fn is_whole(ring: Str) -> Bool {
@@ -22,7 +17,7 @@ const three_relatives = "roe.1-free.0-snail.0-free.0-shrimp.0-free.0-snail.0"
 const their_guest = "10 11 12 13 14 1 2 3 4 5 6 7 8 9"
 
 test "B goes through the bodies, with the guest in the chosen one's corner and the wedge still held" {
-  tab = open_family(three_relatives)
+  tab = open_day_off_after(three_relatives)
   for key in ["w", "f", "b"] { tab.press(key) }
   expect middle(tab) == "relative 2" and corners(tab) == [their_guest, "3 4", "5 6 7 6"]
   expect prompt(tab) == "The wedge 9 8 will go between 2 and 2 in the relative."
@@ -43,7 +38,7 @@ test "B goes through the bodies, with the guest in the chosen one's corner and t
 fn heading(tab: BrowserTab) -> Text { tab.texts(css("#healing-title")).join("") }
 
 test "a relative is aimed at, heals and is spoken of as the guest is" {
-  tab = open_family(three_relatives)
+  tab = open_day_off_after(three_relatives)
   for key in ["b", "b", "b", "1", "left"] { tab.press(key) }
   expect prompt(tab) == "Fed here, the relative will shed 6."
     and tab.count(css(".middle .loose")) == 1
@@ -58,7 +53,7 @@ test "a relative is aimed at, heals and is spoken of as the guest is" {
 }
 
 test "choosing cuts the healing short, so that one body is never drawn as another" {
-  tab = open_family(three_relatives)
+  tab = open_day_off_after(three_relatives)
   for key in ["8", "enter"] { tab.press(key) }
   wait(300ms)
   tab.press("b")
@@ -133,7 +128,7 @@ test "the eldest by birth leaves, whatever has been done to it and whichever bod
 }
 
 test "Undo and Redo bring a meal's body to the middle, but only if there's one to undo or redo" {
-  tab = open_family("{three_relatives}-roe.0_2")
+  tab = open_day_off_after("{three_relatives}-roe.0_2")
   tab.press("control+shift+z")
   expect middle(tab) == "guest {their_guest}"
   tab.click("Undo")
@@ -145,7 +140,7 @@ test "Undo and Redo bring a meal's body to the middle, but only if there's one t
 }
 
 test "the guest returns on arrival, on Start over and when a birth is undone, and then stays" {
-  tab = open_family("roe.1-free.0")
+  tab = open_day_off_after("roe.1-free.0")
   tab.press("b")
   expect middle(tab) == "relative 2"
   for button in each(["The Keepsake", "Day off"], ["Start over", "Undo"], ["Undo", "Redo"]) {

@@ -25,6 +25,13 @@ pub fn open_with_save(attempts: Str, day_off: Str = "") -> BrowserTab {
   tab
 }
 
+// `moves` are spelled as in a link.
+pub fn open_day_off_after(moves: Str) -> BrowserTab {
+  tab = open_with_save("\{}", day_off: moves)
+  tab.click("Day off")
+  tab
+}
+
 pub fn wait_to_heal() { wait(4s) }
 
 // The guest's numbers as they're drawn once it has healed, clockwise from the start of its ring.
@@ -77,6 +84,9 @@ pub fn offer(tab: BrowserTab, wedge: Str, seam: Str, is_flipped: Bool = false) {
   aim_until(tab, "between {seam}.")
   tab.click("Offer here")
 }
+
+// The corners count from 1, clockwise from the top left.
+pub fn corner(number: Int) -> Text { css(".corner:nth-of-type({number})") }
 
 pub fn set_free(tab: BrowserTab, wedge: Str) {
   tab.click("Wedge {wedge}")

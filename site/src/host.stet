@@ -76,6 +76,9 @@ pub fn choose(body: Body) {
   skip_healing()
   @chosen = body
   aim_afresh()
+
+  // Enter then gives whatever is held.
+  if @held is not none { Window.focus("give") }
 }
 
 pub fn put_down() {

@@ -1,4 +1,4 @@
-// A food or a wedge, which is picked up by a click or carried to the guest by a drag.
+// A food or a wedge, which is picked up by a click or carried to the pool by a drag.
 import ./hand { Held }
 import ./host
 import ./shapes { Point }
@@ -29,11 +29,11 @@ pub view Supply(thing: Held, label: Str, children: view()) {
     }
   }
 
-  fn let_go(is_over_pool: Bool) {
+  // Returns whether the thing was being carried.
+  fn let_go() -> Bool {
     was_carried = @grip is :carried(_) and host.is_holding(thing)
     @grip = :loose
-    if not was_carried { return }
-    if is_over_pool { host.give() } else { host.put_down() }
+    was_carried
   }
 
   <button
@@ -48,9 +48,9 @@ pub view Supply(thing: Held, label: Str, children: view()) {
     on.pointermove={move(event)}
     on.pointerup={
       stage.heed(event)
-      let_go(is_over_pool: @grip is :carried(_) and water.point_in_pool(event) is not none)
+      if let_go() { water.drop_at(event) }
     }
-    on.pointercancel={let_go(is_over_pool: false)}
+    on.pointercancel={if let_go() { host.put_down() }}
     on.click={
       if @was_dragged and event.click_count > 0 { return }
       host.pick_up(thing)

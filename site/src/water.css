@@ -1,6 +1,12 @@
-.surface { width: 100%; max-width: max(100dvh - 11rem, 22rem); margin: 0 auto; user-select: none; -webkit-tap-highlight-color: transparent; }
+.basin { position: relative; width: 100%; max-width: max(100dvh - 11rem, 22rem); margin: 0 auto; user-select: none; -webkit-tap-highlight-color: transparent; }
 .pool { display: block; width: 100%; overflow: visible; }
 .surface.aiming { cursor: pointer; touch-action: manipulation; }
+
+.corner { position: absolute; aspect-ratio: 1; min-height: 0; padding: 0; translate: -50% -50%; border: 0; border-radius: 50%; background: none; cursor: pointer; touch-action: manipulation; }
+
+@media (hover: hover) {
+  .corner:hover { box-shadow: 0 0 0 2px var(--gold); }
+}
 
 .water { stroke: rgb(160 225 230 / 0.2); stroke-width: 1.5; }
 
@@ -34,5 +40,5 @@
 
 /* The pool leaves room for the wish above it, and for the buttons and the joins below. */
 @media (max-width: 720px) {
-  .surface { max-width: max(100svh - 22.25rem, 15rem); }
+  .basin { max-width: max(100svh - 22.25rem, 15rem); }
 }

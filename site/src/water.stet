@@ -1,4 +1,4 @@
-// The pool as it's drawn, and aiming at the body in the middle with a pointer.
+// The pool as it's drawn, and using a pointer to aim at the body in the middle or choose another.
 import page
 import ./beads { RoundBead }
 import ./calendar
@@ -11,6 +11,10 @@ import ./shapes { Point, polar }
 import ./stage
 import ./words
 
+// The picture is this many units wide, and a body in a corner reaches this far from its home.
+const pool_width = 800.0
+const corner_reach = 100.0
+
 // The body in each corner. Each relative has its own, and lends it to the guest while it's chosen.
 live waiting = List.filled_by(host.pool.relatives.size, rank => {
   if host.chosen == :relative(rank) { Body.guest } else { Body.relative(rank) }
@@ -19,8 +23,29 @@ live waiting = List.filled_by(host.pool.relatives.size, rank => {
 // The corners go clockwise from the top left.
 fn home_of(corner: Int) -> Point { polar(452.0, 90.0 * F64(corner) - 45.0) }
 
-// Pointing here is a shortcut, since the buttons under the pool can do all that it does.
 pub view Water() {
+  <div class="basin">
+    <Surface/>
+    for corner, body in @waiting key corner { <Corner body={body} home={home_of(corner)}/> }
+  </div>
+}
+
+// This lies over a waiting body, so a press there never reaches the surface.
+view Corner(body: Body, home: Point) {
+  claim never uses stage.change
+
+  <button
+    class="plain corner"
+    aria-label={words.choice_of(host.pool, body)}
+    style.left="{50.0 + 100.0 * home.x / pool_width}%"
+    style.top="{50.0 + 100.0 * home.y / pool_width}%"
+    style.width="{200.0 * corner_reach / pool_width}%"
+    on.click={host.choose(body)}
+  ></button>
+}
+
+// Pointing here is a shortcut, since the buttons under the pool can do all that it does.
+view Surface() {
   // A press gives only if its move is already previewed, and otherwise it only aims. A mouse
   // previews by hovering. A finger can't, so its first tap aims, and a second tap there gives.
   var is_only_aiming = false
@@ -38,7 +63,7 @@ pub view Water() {
     }
     on.click={
       stage.heed(event)
-      if not @is_only_aiming and point_in_pool(event) is not none { host.give() }
+      if not @is_only_aiming and spot_under(event) is :water(_) { host.give() }
     }
   >
     <Picture/>
@@ -63,7 +88,11 @@ view Picture() {
     if calendar.is_celebrating { <Fanfare/> }
     <g class="middle" class.guest={host.chosen == :guest} class.relative={host.chosen != :guest}>
       <Creature figure={@figure}>
-        if host.chosen == :guest { <GuestFace is_eager={host.held is not none}/> } else { <ChildFace/> }
+        if host.chosen == :guest {
+          <GuestFace is_eager={host.held is not none}/>
+        } else {
+          <ChildFace/>
+        }
       </Creature>
     </g>
     if host.planned is some(:offer(_, wedge, at)) {
@@ -79,16 +108,35 @@ view Picture() {
   </svg>
 }
 
-// Where the pointer is, from the middle of the pool. It's none if that's outside the picture.
-pub fn point_in_pool(event: PointerEvent) -> Point? {
-  box = try page.rect("#pool")
-  x = (event.client_x - box.x) / box.width - 0.5
-  y = (event.client_y - box.y) / box.height - 0.5
-  if x.abs() <= 0.5 and y.abs() <= 0.5 { Point { x, y } } else { none }
+type Spot = water(angle: F64) | corner(Body) | outside
+
+// A drag holds on to the pointer, so the corners' buttons don't hear of it.
+fn spot_under(event: PointerEvent) -> Spot {
+  box = page.rect("#pool") else return :outside
+  x = ((event.client_x - box.x) / box.width - 0.5) * pool_width
+  y = ((event.client_y - box.y) / box.height - 0.5) * pool_width
+  for corner, body in @waiting {
+    home = home_of(corner)
+    if (x - home.x).hypot(y - home.y) <= corner_reach { return :corner(body) }
+  }
+
+  if max(x.abs(), y.abs()) <= pool_width / 2.0 {
+    :water(x.atan2(-y).to_degrees())
+  } else {
+    :outside
+  }
 }
 
 pub fn aim_at(event: PointerEvent) {
-  if point_in_pool(event) is some(point) { host.aim_toward(point.x.atan2(-point.y).to_degrees()) }
+  if spot_under(event) is :water(angle) { host.aim_toward(angle) }
+}
+
+pub fn drop_at(event: PointerEvent) {
+  match spot_under(event) {
+    :water(_) => host.give()
+    :corner(body) => host.choose(body)
+    :outside => host.put_down()
+  }
 }
 
 // Marks where a wedge would go in, and shows its numbers in the order that they'd lie.
@@ -112,10 +160,12 @@ view Waiting(body: Body, corner: Int) {
     class="waiting"
     class.guest={body == :guest}
     class.relative={body != :guest}
-    transform="translate({home_of(corner).text()}) scale({100.0 / @figure.reach()})"
+    transform="translate({home_of(corner).text()}) scale({corner_reach / @figure.reach()})"
   >
     <g class="paddling" style.--order={corner}>
-      <Creature figure={@figure}>if body == :guest { <GuestFace/> } else { <ChildFace/> }</Creature>
+      <Creature figure={@figure}>
+        if body == :guest { <GuestFace/> } else { <ChildFace/> }
+      </Creature>
     </g>
   </g>
 }

@@ -1,5 +1,7 @@
 import test_tabs { BrowserTab, css, open_blank_tab }
-import ./helpers { aim_until, feed, guest, open_day_off, prompt, tray }
+import ./helpers {
+  aim_until, corner, feed, guest, middle, moves, open_day_off, open_day_off_after, prompt, tray,
+}
 
 with test_tabs
 
@@ -229,4 +231,68 @@ test "however the mouse and the keys are mixed, the move that's made is the one 
       tab.press("control+z")
     }
   }
+}
+
+// The relatives are 1 2, 3 4, 5 6 and 7 8, and 9 10 is on the tray.
+const four_pairs = "snail.0-free.0-".repeat(4) + "snail.0"
+const their_guest = "guest 11 12 13 14 1 2 3 4 5 6 7 8 9 10"
+
+type Press = click | tap | drop
+
+// Picks something up, and presses a point that's given in the picture's units.
+fn Press.make(self, tab: BrowserTab, supply: Str, at: Point) {
+  box = tab.bounding_box(css(".basin"))
+  (x, y) = ((at.x / 800.0 + 0.5) * box.width, (at.y / 800.0 + 0.5) * box.height)
+  if self == :drop { start_dragging(tab, supply) } else { tab.click(supply) }
+  if self == :tap {
+    tab.finger_down(css(".basin"), x, y)
+    tab.finger_up()
+  } else {
+    tab.point_at(css(".basin"), x, y)
+    if self == :click { tab.pointer_down() }
+    tab.pointer_up()
+  }
+}
+
+test "a click, tap or drop on a body in any corner only chooses it, and what's held stays held" {
+  set_time_limit(120s)
+  tab = open_day_off_after(four_pairs)
+  (press, supply) = (Press.all[each(0..Press.all.size)], each("Roe", "Wedge 9 10"))
+  tab.set_frame_rate(1)
+  for i, ring in ["1 2", "3 4", "5 6", "7 8"] {
+    // One press is on the body's face, and the other is by the tip of an arm.
+    for (distance, body) in [(452.0, "relative {ring}"), (362.0, their_guest)] {
+      press.make(tab, supply, polar(distance, 90.0 * F64(i) - 45.0))
+      expect middle(tab) == body and moves(tab) == "9 moves"
+      expect tab.attribute(supply, "aria-pressed") == "true" and tab.is_focused(css("#give"))
+    }
+  }
+}
+
+test "each corner's button lies over the body that it names" {
+  tab = open_day_off_after(four_pairs)
+  tab.click("Choose the relative 3 4")
+  for i, name in ["the relative 1 2", "the guest", "the relative 5 6", "the relative 7 8"] {
+    face = tab.bounding_box(css(".corners > :nth-child({i + 1}) .head"))
+    expect tab.name_of(corner(i + 1)) == "Choose {name}"
+    expect tab.bounding_box(corner(i + 1)).overlaps(face)
+  }
+}
+
+test "once a relative is chosen, a tap aims at it before another gives, and a drop gives" {
+  tab = open_day_off_after(four_pairs)
+  tab.click("Wedge 9 10")
+  if each(true, false) {
+    tap_guest(tab, 0.0)
+    tab.tap(corner(2))
+    for count in ["9 moves", "10 moves"] {
+      tap_guest(tab, 0.0)
+      expect moves(tab) == count
+    }
+  } else {
+    tab.click(corner(2))
+    Press.drop.make(tab, "Wedge 9 10", Point { y: -240.0 })
+  }
+
+  expect middle(tab) == "relative 3 4 5 6 7 8 9 10 11 12 13 14 1 2"
 }

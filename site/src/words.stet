@@ -59,6 +59,11 @@ pub fn scene(pool: Pool, chosen: Body) -> Text {
   text
 }
 
+pub fn choice_of(pool: Pool, body: Body) -> Text {
+  if body == :guest { return "Choose the guest" }
+  "Choose the relative {spaced(pool.star_of(body).ring)}"
+}
+
 // Why two numbers that touch heal the way that they do.
 pub fn reason(from: Number, to: Number) -> Text {
   way = shorter_way(from, to)

@@ -91,7 +91,7 @@ view WedgeButtons() {
 fn prompt() -> Text {
   if host.planned is some(move) { return words.plan(host.pool, move) }
   noun = words.noun(host.chosen)
-  if host.healing_figure is not none { return "The {noun} is healing…" }
+  if host.is_chosen_healing { return "The {noun} is healing…" }
   if calendar.is_celebrating and calendar.ceremony is some(ceremony) {
     return "“{ceremony.thanks}”"
   }

@@ -61,6 +61,28 @@ test "choosing cuts the healing short, so that one body is never drawn as anothe
   expect heading(tab) == "How the guest healed"
 }
 
+// A number that has yet to grow is drawn at no size.
+fn grown_so_far(tab: BrowserTab) -> Text {
+  tab.texts(css(".newborn .numeral:not([font-size='0'])")).join(" ")
+}
+
+test "a wedge that's set free is seen to grow in its own corner, until that's cut short" {
+  tab = open_day_off_after("{three_relatives}-worm.0")
+  for _ in 0..2 { tab.press("b") }
+  set_free(tab, "10 11 12 13")
+  wait(500ms)
+  expect grown_so_far(tab) == "10 11 12 13" and tab.texts(css(".middle .numeral")) == ["3", "4"]
+  wait(1s)
+  expect grown_so_far(tab) == "10 11 12 13 12 11"
+  match each("wait", "choose", "undo") {
+    "wait" => wait(1s)
+    "choose" => tab.click("Choose the relative 10 11 12 13 12 11")
+    else => tab.click("Undo")
+  }
+
+  expect grown_so_far(tab) == ""
+}
+
 test "a relative of one number can't be fed, and grows to 56 numbers and no further" {
   set_time_limit(120s)
   tab = open_day_off()

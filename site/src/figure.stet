@@ -40,8 +40,9 @@ spec fn is_same_flesh(one: Slice, other: Slice) -> Bool {
   one.number == other.number and one.curl == other.curl and identical(one.bend, other.bend)
 }
 
-// Shares a full turn among the slices, with the first one beginning at `start`.
-pub fn Figure.new(take slices: List<Slice>, start: F64) -> Figure {
+// Shares a turn among the slices, with the first one beginning at `start`. It's a full turn, except
+// in a wedge that hasn't closed yet.
+pub fn Figure.new(take slices: List<Slice>, start: F64, sweep: F64 = 360.0) -> Figure {
   claim result.slices.size == slices.size
   claim every i in 0..slices.size { is_same_flesh(result.slices[i], slices[i]) }
 
@@ -49,7 +50,7 @@ pub fn Figure.new(take slices: List<Slice>, start: F64) -> Figure {
   var angle = start
   for edit slice in slices {
     slice.from = angle
-    angle += 360.0 * slice.weight() / total
+    angle += sweep * slice.weight() / total
     slice.to = angle
   }
 
@@ -82,11 +83,10 @@ pub fn Figure.of(star: Star) -> Figure {
 }
 
 // A stouter star, whose numbers can still be read when it's drawn small.
-pub fn Figure.miniature(star: Star) -> Figure {
-  claim identical(result.slices, Figure.of(star).slices)
+pub fn Figure.miniature(self) -> Figure {
+  claim identical(result.slices, @slices)
 
-  figure = Figure.of(star)
-  Figure { ..figure, radius: 85.0 + figure.radius * 0.68, largest_numeral: 50.0 }
+  Figure { ..self, radius: 85.0 + @radius * 0.68, largest_numeral: 50.0 }
 }
 
 // The place that's drawn at the top, which is a 14 if there is one, as on a clock. It depends only

@@ -25,11 +25,19 @@ pub var has_aimed = false
 // While "Set free" has the focus, the page previews that move in place of an offer.
 var is_eyeing_nursery = false
 
-// What's drawn in place of the chosen body while a move plays out.
-pub var healing_figure: Figure? = none
+// What's drawn in place of a body while a move plays out.
+data Healing { body: Body, figure: Figure }
+
+var healing: Healing? = none
 
 // Once the animation is over or cut short, the true body is drawn again.
-tested claim @healing_figure is none or show_healing.running
+tested claim @healing is none or show_healing.running
+
+pub fn healing_figure(body: Body) -> Figure? {
+  if @healing is some(healing) and healing.body == body { healing.figure } else { none }
+}
+
+pub live is_chosen_healing = @healing?.body == @chosen
 
 pub live visit = stage.timeline.visit
 pub live pool = @visit.pool
@@ -142,25 +150,29 @@ fn play(move: Move) {
 
 fn follow_through(before: Pool, move: Move) {
   put_down()
+  wound = before.wound(move)
   if move is :feed(body, _, at) | :offer(body, _, at) {
-    show_healing(Regrowth(before.star_of(body), at, before.wound(move), @pool.star_of(body)))
+    show_healing(body, Regrowth(before.star_of(body), at, wound, @pool.star_of(body)))
+  } else {
+    newborn = Body.relative(@pool.relatives.size - 1)
+    show_healing(newborn, Regrowth.of_birth(wound.added.size, @pool.star_of(newborn)))
   }
 
   calendar.record_honor()
 }
 
-action show_healing(regrowth: Regrowth) {
+action show_healing(body: Body, regrowth: Regrowth) {
   restart if running
 
   // This only draws a move that has already been made.
   claim never uses stage.change
 
   if Window.matches_media("(prefers-reduced-motion: reduce)") { return }
-  @healing_figure = regrowth.figure_at(0.0)
+  @healing = Healing { body, figure: regrowth.figure_at(0.0) }
   start = await Window.next_frame()
   var seconds = 0.0
   while seconds < regrowth.duration() {
-    @healing_figure = regrowth.figure_at(seconds)
+    @healing = Healing { body, figure: regrowth.figure_at(seconds) }
     later = (await Window.next_frame() - start) / 1000.0
 
     // After a long gap between frames, only the newest number rings.
@@ -171,13 +183,13 @@ action show_healing(regrowth: Regrowth) {
     seconds = later
   }
 
-  @healing_figure = none
+  @healing = none
 }
 
 // Nobody has to wait for the animation, since whatever they do next cuts it short.
 fn skip_healing() {
   show_healing.stop()
-  @healing_figure = none
+  @healing = none
 }
 
 // What's held or healing may not exist in another pool.

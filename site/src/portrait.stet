@@ -7,7 +7,7 @@ import ./star { Arm, Star, turned }
 import ./words
 
 pub view Portrait(star: Star, is_guest: Bool, is_met: Bool) {
-  live figure = Figure.miniature(star)
+  live figure = Figure.of(star).miniature()
   live reach = @figure.reach() + 12.0
 
   <figure class="portrait" class.met={is_met}>

@@ -1,6 +1,6 @@
 // A move in slow motion. The pool has already changed, and this only decides what's drawn
 // meanwhile.
-import ./clock { Number, missing_between }
+import ./clock { Number, clock_size, missing_between }
 import ./figure { Figure, Slice, turn_between }
 import ./pool { Wound }
 import ./shapes { polar }
@@ -22,6 +22,9 @@ pub type Regrowth {
   kept_size: Int,
   first_angle: F64,
   last_angle: F64,
+
+  // How much of a turn the pieces take up at first.
+  first_sweep: F64 = 360.0,
 }
 
 // `at` is the place in `before` where the move was made.
@@ -53,6 +56,26 @@ pub fn Regrowth.new(before: Star, at: Int, wound: Wound, after: Star) -> Regrowt
   }
 }
 
+// A wedge that's set free starts as wide as it was in the ambassador, and bends round until its
+// ends touch.
+pub fn Regrowth.of_birth(wedge_size: Int, newborn: Star) -> Regrowth {
+  figure = Figure.of(newborn)
+  pieces = List.filled_by(newborn.size(), place => {
+    slice = figure.slices[place]
+    start = closing_time + F64(place - wedge_size) * number_interval
+    Piece { slice, fate: if place < wedge_size { :stays(slice.bend) } else { :grows(start) } }
+  })
+
+  angle = figure.middle_of(0, wedge_size)
+  Regrowth {
+    pieces,
+    kept_size: wedge_size,
+    first_angle: angle,
+    last_angle: angle,
+    first_sweep: 360.0 * F64(wedge_size) / F64(clock_size),
+  }
+}
+
 // Each new number, with the time at which it begins to grow.
 pub fn Regrowth.sprouts(self) -> List<(Number, F64)> {
   @pieces.filter_map(piece => if piece.fate is :grows(start) {
@@ -69,7 +92,8 @@ pub fn Regrowth.duration(self) -> F64 {
 pub fn Regrowth.figure_at(self, time: F64) -> Figure {
   angle = @first_angle + turn_between(@first_angle, @last_angle) * eased(time, 0.0, @duration())
   slices = @pieces.map(piece => piece.slice_at(time, wound_angle: angle + 180.0))
-  Figure(slices, angle - Figure(slices, 0.0).middle_of(0, @kept_size))
+  sweep = @first_sweep + (360.0 - @first_sweep) * eased(time, 0.35, closing_time - 0.05)
+  Figure(slices, angle - Figure(slices, 0.0, sweep: sweep).middle_of(0, @kept_size), sweep: sweep)
 }
 
 fn Piece.slice_at(self, time: F64, wound_angle: F64) -> Slice {

@@ -1,4 +1,5 @@
 import ./pool { Food, Move, Pool, Wedge }
+import ./star { Run }
 
 fn regrowth_of(before: Pool, move: Move, at: Int) -> Regrowth {
   var after = before
@@ -52,4 +53,20 @@ test "the animation starts at the old picture and ends at the new" (
     last = regrowth.figure_at(regrowth.duration())
     expect is_same_picture(showing(last), Figure.of(pool.guest).slices)
   }
+}
+
+test "a wedge that's set free starts open, closes, and only then grows its missing numbers" {
+  regrowth = Regrowth.of_birth(4, Star([3, 4, 5, 6]))
+  sweeps =
+    [0.0, 0.65, 0.95].map(time => regrowth.figure_at(time).slices.sum(slice => slice.width()))
+  expect sweeps.map(sweep => sweep.round()) == [103.0, 231.0, 360.0]
+  expect numbers_at(regrowth, 0.0) == [3, 4, 5, 6] and numbers_at(regrowth, 0.95) == [3, 4, 5, 6]
+  expect numbers_at(regrowth, 1.1) == [3, 4, 5, 6, 5]
+}
+
+test "a birth ends at the newborn's picture" (wedge: Run) {
+  newborn = Star(wedge[..min(wedge.size, 8)])
+  regrowth = Regrowth.of_birth(min(wedge.size, 8), newborn)
+  last = regrowth.figure_at(regrowth.duration())
+  expect is_same_picture(showing(last), Figure.of(newborn).slices)
 }

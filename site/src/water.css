@@ -20,7 +20,15 @@
 .seam > path { stroke: white; stroke-width: 5; stroke-linecap: round; filter: drop-shadow(0 0 3px #06171f); }
 .pool:has(.seam) :global(.middle .arm) { opacity: 0.45; }
 
-.paddling { animation: hatch 0.9s ease-out, paddle 5s ease-in-out calc(var(--order) * -1.7s) infinite alternate; }
+/* A newborn comes forward while it closes and grows, and its button with it. It's out of the way at once if something is picked up. */
+.basin:not(:has(.aiming)) :is(.cradle, .corner) { transition: scale 0.35s, translate 0.35s; }
+.newborn { --bearing: calc(var(--order) * 90deg - 45deg); scale: 1.8; }
+.cradle.newborn { translate: calc(sin(var(--bearing)) * -454px) calc(cos(var(--bearing)) * 454px); }
+.corner.newborn { translate: calc(sin(var(--bearing)) * -60% - 50%) calc(cos(var(--bearing)) * 60% - 50%); }
+.shade { fill: #0a2833; opacity: 0; transition: opacity 0.35s; }
+.newborn .shade { opacity: 0.85; }
+
+.paddling { animation: hatch 0.3s ease-out, paddle 5s ease-in-out calc(var(--order) * -1.7s) infinite alternate; }
 
 .halo { fill: rgb(240 195 106 / 0.1); stroke: var(--gold); stroke-width: 4; }
 .bubble { fill: oklch(0.88 0.12 var(--hue)); opacity: 0; animation: burst 2.2s ease-out calc(var(--order) * 45ms) 2; }

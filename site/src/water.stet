@@ -26,19 +26,23 @@ fn home_of(corner: Int) -> Point { polar(452.0, 90.0 * F64(corner) - 45.0) }
 pub view Water() {
   <div class="basin">
     <Surface/>
-    for corner, body in @waiting key corner { <Corner body={body} home={home_of(corner)}/> }
+    for corner, body in @waiting key corner { <Corner body={body} corner={corner}/> }
   </div>
 }
 
 // This lies over a waiting body, so a press there never reaches the surface.
-view Corner(body: Body, home: Point) {
+view Corner(body: Body, corner: Int) {
   claim never uses stage.change
+
+  live home = home_of(corner)
 
   <button
     class="plain corner"
+    class.newborn={host.healing_figure(body) is not none}
+    style.--order={corner}
     aria-label={words.choice_of(host.pool, body)}
-    style.left="{50.0 + 100.0 * home.x / pool_width}%"
-    style.top="{50.0 + 100.0 * home.y / pool_width}%"
+    style.left="{50.0 + 100.0 * @home.x / pool_width}%"
+    style.top="{50.0 + 100.0 * @home.y / pool_width}%"
     style.width="{200.0 * corner_reach / pool_width}%"
     on.click={host.choose(body)}
   ></button>
@@ -74,7 +78,7 @@ view Picture() {
   live figure = if host.planned is some(:feed(_, food, at)) {
     host.figure.loosened(at, food.wedge_size)
   } else {
-    host.healing_figure else host.figure
+    host.healing_figure(host.chosen) else host.figure
   }
 
   <svg
@@ -154,7 +158,9 @@ view Seam(angle: F64, radius: F64, numbers: [Number]) {
 }
 
 view Waiting(body: Body, corner: Int) {
-  live figure = Figure.miniature(host.pool.star_of(body))
+  live resting = Figure.of(host.pool.star_of(body))
+  live healing = host.healing_figure(body)
+  live figure = (@healing else @resting).miniature()
 
   <g
     class="waiting"
@@ -162,10 +168,13 @@ view Waiting(body: Body, corner: Int) {
     class.relative={body != :guest}
     transform="translate({home_of(corner).text()}) scale({corner_reach / @figure.reach()})"
   >
-    <g class="paddling" style.--order={corner}>
-      <Creature figure={@figure}>
-        if body == :guest { <GuestFace/> } else { <ChildFace/> }
-      </Creature>
+    <g class="cradle" class.newborn={@healing is not none} style.--order={corner}>
+      <circle class="shade" r={@figure.reach()}/>
+      <g class="paddling">
+        <Creature figure={@figure}>
+          if body == :guest { <GuestFace/> } else { <ChildFace/> }
+        </Creature>
+      </g>
     </g>
   </g>
 }

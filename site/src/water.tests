@@ -1,4 +1,4 @@
-import test_tabs { BrowserTab, css, open_blank_tab }
+import test_tabs { BrowserTab, css, open_blank_tab, wait }
 import ./helpers {
   aim_until, corner, feed, guest, middle, moves, open_day_off, open_day_off_after, prompt, tray,
 }
@@ -295,4 +295,14 @@ test "once a relative is chosen, a tap aims at it before another gives, and a dr
   }
 
   expect middle(tab) == "relative 3 4 5 6 7 8 9 10 11 12 13 14 1 2"
+}
+
+test "a newborn can be chosen where it's seen, while it has come forward to grow" {
+  tab = open_day_off_after(four_pairs)
+  for key in ["w", "s"] { tab.press(key) }
+  wait(600ms)
+  (face, basin) = (tab.bounding_box(css(".newborn .head")), tab.bounding_box(css(".basin")))
+  tab.point_at(css(".basin"), face.x + face.width - basin.x, face.y - basin.y)
+  click_in_place(tab)
+  expect middle(tab) == "relative 9 10"
 }

@@ -69,7 +69,7 @@ test "after a reload, only undoing the shown move takes the help back" {
 test "a damaged save gives the moves before the first that the ceremony wouldn't allow" {
   tab = open_with_save(`{"The Keepsake":{"moves":"shrimp.2-fish.0-free.0","unaided_moves":3}}`)
   expect title(tab) == "The Keepsake" and moves(tab) == "1 move" and tray(tab) == "3 4 5"
-  expect tab.count(css(".relative")) == 0 and tab.count(css(".date.not_held")) == 12
+  expect tab.count(css(".relative")) == 0 and tab.count(css(".date.not_held")) == 15
 }
 
 test "a save that has lost its count of unaided moves wins no pearl" {

@@ -125,7 +125,7 @@ test "the guest can show the way through every ceremony, which earns no pearls" 
   set_time_limit(120s)
   tab = open_tab("/")
   tab.set_frame_rate(4)
-  for moves in [2, 2, 2, 1, 2, 2, 2, 2, 3, 4, 4, 4] {
+  for moves in [2, 2, 2, 1, 2, 2, 2, 2, 3, 4, 4, 3, 4, 4, 4] {
     tab.click("Ask for a hint")
     for _ in 0..moves { tab.click("Show me a move") }
     wait_to_heal()
@@ -135,7 +135,7 @@ test "the guest can show the way through every ceremony, which earns no pearls" 
   }
 
   expect title(tab) == "A Passing Whim"
-  expect tab.count(css(".date.held")) == 12 and tab.count(css(".date.pearl")) == 0
+  expect tab.count(css(".date.held")) == 15 and tab.count(css(".date.pearl")) == 0
 }
 
 test "showing a move takes back only the moves that left the way, and can be undone" {
@@ -179,7 +179,7 @@ test "a whim can be met, earns nothing, and leads to another" {
   while tab.is_visible("Show me a move") { tab.click("Show me a move") }
   wait_to_heal()
   expect tab.texts(css(".present li")) == tab.texts(css(".wanted li"))
-  expect verdict(tab).ends_with(" moves.") and tab.count(css(".date.not_held")) == 12
+  expect verdict(tab).ends_with(" moves.") and tab.count(css(".date.not_held")) == 15
   tab.click("Indulge a whim")
   expect tab.texts(css(".portrait .numeral")) != wanted and tab.is_visible("0 moves")
 }

@@ -25,11 +25,17 @@ nav, .extras { display: flex; align-items: center; gap: 0.35rem; }
 .extras:has(.way-back) { flex-wrap: wrap; justify-content: center; gap: 0.2rem; }
 .extras:has(.way-back) :global(button:not(.icon)) { padding-inline: 0.5rem; }
 
+/* Where the row is short of room, the ceremonies close up, and then shrink. */
+@media (min-width: 1121px) {
+  .masthead { flex-wrap: nowrap; }
+  h1, .extras { flex: none; }
+  nav { flex: 0 1 35rem; justify-content: space-between; gap: 0.1rem; min-width: 0; }
+  .date { flex: 0 1 2rem; width: auto; min-width: 0; height: auto; min-height: 0; aspect-ratio: 1; }
+}
+
 @media (min-width: 1121px) and (max-width: 1260px) {
   .masthead:has(.way-back) { column-gap: 0.5rem; }
   .masthead:has(.way-back) h1 { font-size: 1.3rem; }
-  .masthead:has(.way-back) nav { gap: 0.15rem; }
-  .masthead:has(.way-back) .date { width: 1.75rem; height: 1.75rem; min-height: 0; }
 }
 
 @media (max-width: 1120px) {
@@ -40,7 +46,7 @@ nav, .extras { display: flex; align-items: center; gap: 0.35rem; }
 @media (max-width: 720px) {
   .masthead { justify-content: end; gap: 0.15rem 0.3rem; padding: 0.1rem 0.6rem 0.25rem; }
   h1 { flex: 1 1 50%; font-size: 1.15rem; }
-  nav { gap: 0.2rem; }
+  nav { flex-basis: calc(100% + 0.6rem); flex-shrink: 0; gap: 1px; margin-inline: -0.3rem; }
   .date { flex: 0 1 2rem; width: auto; min-width: 0; height: auto; min-height: 0; aspect-ratio: 1; font-size: 0.78rem; }
   .extras { display: contents; }
   .extras > :global(button) { height: 1.9rem; min-height: 0; padding-block: 0; padding-inline: 0.5rem; font-size: 0.85rem; }

@@ -110,7 +110,7 @@ test "every ceremony can be played without scrolling, with both ways back on off
   set_time_limit(120s)
   tab = open_phone("/?wish=fish.0")
   tab.tap("New whim")
-  tab.tap(css("nav :nth-child({each(1..=12)})"))
+  tab.tap(css("nav :nth-child({each(1..=15)})"))
   expect_playable(tab)
 }
 

@@ -1,10 +1,11 @@
-// The twelve ceremonies of the state visit. Each body is given by a few numbers that heal into it.
+// The fifteen ceremonies of the state visit. Each body is given by a few numbers that heal into it.
 import ./ceremony { Ceremony }
-import ./pool { Wedge }
+import ./pool { Body, Wedge }
 import ./star { Star }
 
 const wedge = Wedge { slot: 0 }
 const flipped_wedge = Wedge { slot: 0, is_flipped: true }
+const youngster = Body.relative(0)
 
 pub const program: List<Ceremony> = [
   Ceremony {
@@ -109,6 +110,46 @@ pub const program: List<Ceremony> = [
     way: [
       :feed(:guest, :fish, 0), :feed(:guest, :shrimp, 3), :feed(:guest, :shrimp, 3),
       :feed(:guest, :shrimp, 1),
+    ],
+  },
+  Ceremony {
+    title: "The First Haircut",
+    story: "Among my people, a parent is trimmed first, to show the youngster that it doesn't hurt.",
+    hint: "Have me shed 4 to 11, and set that free. Then choose the youngster, and let a fish take 11 round to 4.",
+    thanks: "Not one tear from either of us. It sheds and heals just as I do, you see.",
+    menu: [:fish],
+    guest: Star([12, 3]),
+    relatives: [Star([5, 10])],
+    way: [:feed(:guest, :fish, 3), :release(wedge), :feed(youngster, :fish, 7)],
+  },
+  Ceremony {
+    title: "The Mirror Twin",
+    story: "I have always wanted a twin who disagrees with me in everything. Leave me as I am, and raise me one.",
+    hint: "Set 1 2 free. Then offer it my 8 9, after its 1 and before its 2, whichever way up makes no ties.",
+    thanks: "Four numbers were all that it needed. It says that I'm the backward one.",
+    menu: [:snail],
+    guest: Star.ambassador(),
+    relatives: [Star([14, 9, 4])],
+    way: [
+      :feed(:guest, :snail, 0),
+      :release(wedge),
+      :feed(:guest, :snail, 5),
+      :offer(youngster, flipped_wedge, 1),
+    ],
+  },
+  Ceremony {
+    title: "The Heirloom",
+    story: "With us, heirlooms pass from the young to the old. I should like to wear a piece that only a child could grow.",
+    hint: "Set 3 4 5 6 free, and have it shed the corner 4 5 6 5. I'll wear that between my 6 and 7.",
+    thanks: "It has been in the family for nearly a minute. I shall treasure it.",
+    menu: [:worm],
+    guest: Star([1, 6, 4, 6, 5, 11]),
+    relatives: [Star([3, 4])],
+    way: [
+      :feed(:guest, :worm, 2),
+      :release(wedge),
+      :feed(youngster, :worm, 1),
+      :offer(:guest, wedge, 0),
     ],
   },
   Ceremony {

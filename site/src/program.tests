@@ -44,7 +44,8 @@ test "no ceremony can be met in fewer moves than its way takes" {
 }
 
 test "the search finds a way when there is one" {
-  for ceremony in program.filter(ceremony => ceremony.way.size <= 2) {
+  set_time_limit(120s)
+  for ceremony in program.filter(ceremony => ceremony.way.size <= 3) {
     expect can_meet_within(ceremony, Pool(), ceremony.way.size)
   }
 }
@@ -68,5 +69,21 @@ test "a ceremony needs its relatives as well as its guest, and allows extra ones
 }
 
 test "the ceremonies have different titles, since progress is saved under them" {
-  expect Set.of(program.map(ceremony => ceremony.title)).size == 12
+  expect Set.of(program.map(ceremony => ceremony.title)).size == 15
+}
+
+test "the three that raise a relative ask for these bodies, and come before The Farewell" {
+  expect program[11..].map(ceremony => (ceremony.title, ceremony.menu, ceremony.way.size)) == [
+    ("The First Haircut", [:fish], 3),
+    ("The Mirror Twin", [:snail], 4),
+    ("The Heirloom", [:worm], 4),
+    ("The Farewell", [:shrimp, :fish], 4),
+  ]
+  expect program[11..14].map(ceremony => ceremony.guest.ring) == [
+    [12, 13, 14, 1, 2, 3, 2, 1, 14, 13],
+    [1, 2, 3, 4, 5, 6, 7, 8, 9, 10, 11, 12, 13, 14],
+    [1, 2, 3, 4, 5, 6, 5, 4, 5, 6, 5, 6, 7, 8, 9, 10, 11, 12, 13, 14],
+  ]
+  expect program[11..14].flat_map(ceremony => ceremony.relatives.map(star => star.ring))
+    == [[5, 6, 7, 8, 9, 10, 9, 8, 7, 6], [14, 13, 12, 11, 10, 9, 8, 7, 6, 5, 4, 3, 2, 1], [3, 4]]
 }

@@ -62,6 +62,7 @@ main {
       "story story"
       "spilled spilled"
       "present present"
+      "kin kin"
       "footer footer"
       / minmax(0, 1fr) auto;
     gap: 0;

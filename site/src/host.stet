@@ -41,7 +41,7 @@ pub live is_chosen_healing = @healing?.body == @chosen
 
 pub live visit = stage.timeline.visit
 pub live pool = @visit.pool
-live star = @pool.star_of(@chosen)
+pub live star = @pool.star_of(@chosen)
 pub live figure = Figure.of(@star)
 
 pub live planned: Move? = match @held {

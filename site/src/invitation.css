@@ -18,6 +18,7 @@ h2 { margin: 0.1rem 0 0.35rem; font: 600 1.45rem/1.15 var(--font-heading); outli
 .portraits { display: flex; flex-wrap: wrap; justify-content: center; gap: 0.4rem; --portrait-width: min(86%, 29dvh); }
 .portraits.family { --portrait-width: calc(50% - 0.2rem); }
 .tally { display: grid; gap: 0.45rem; }
+.kin { display: contents; }
 
 footer { display: grid; gap: 0.5rem; padding-top: 0.6rem; border-top: 1px solid #d9c391; }
 .prize { display: flex; align-items: center; gap: 0.45rem; font-size: 0.9rem; }
@@ -55,6 +56,8 @@ footer :global(.about) { margin: 0; font-size: 0.9rem; }
   .story { grid-area: story; font-size: 0.98rem; }
   .story:first-of-type { margin-top: 0.7rem; }
   .tally > :global(.present) { grid-area: present; }
+  .kin { grid-area: kin; display: flex; flex-wrap: wrap; gap: 0.5rem 1.2rem; }
+  .kin:not(:has(> :global(*))) { display: none; }
   footer { grid-area: footer; margin-bottom: 0.7rem; }
 
   /* A row of arms that would make the top part taller goes in the lower one. */

@@ -6,6 +6,7 @@ import ./portrait { ArmRow, Portrait }
 import ./program { program }
 import ./share { Share }
 import ./stage
+import ./star { Star }
 
 // How many wanted arms a phone has room for, beside one portrait, two and three.
 const room_for_arms = [14, 10, 7]
@@ -40,7 +41,8 @@ view Wish(ceremony: Ceremony) {
   </div>
   <div class="tally">
     <ArmRow class="wanted" label="The guest wants" star={ceremony.guest}/>
-    <ArmRow class="present" label="It has" star={host.pool.guest}/>
+    <GuestRow/>
+    <RelativeRows wanted={ceremony.relatives}/>
   </div>
   <footer>
     moves = ceremony.way.size.with_noun("move", "moves")
@@ -53,6 +55,25 @@ view Wish(ceremony: Ceremony) {
     </p>
     if not calendar.is_met { <Help key={calendar.occasion} ceremony={ceremony}/> }
   </footer>
+}
+
+view GuestRow() {
+  live label = if host.chosen == :guest { "It has" } else { "The guest has" }
+
+  <ArmRow class="present" label={@label} star={host.pool.guest}/>
+}
+
+// The wanted relatives come in the order of their portraits, and then the one that's chosen.
+view RelativeRows(wanted: [Star]) {
+  <div class="kin">
+    for i, relative in wanted key i {
+      label = if i == 0 { "A relative wants" } else { "Another wants" }
+      <ArmRow class="wanted-kin" label={label} star={relative}/>
+    }
+    if host.chosen != :guest {
+      <ArmRow class="present-kin" label="This relative has" star={host.star}/>
+    }
+  </div>
 }
 
 view Help(ceremony: Ceremony) {
@@ -81,6 +102,6 @@ view DayOff() {
       "“Nobody is watching, and the whole larder is open. Make me into something that I've never been.”"
     </p>
   </header>
-  <div class="tally"><ArmRow class="present" label="It has" star={host.pool.guest}/></div>
+  <div class="tally"><GuestRow/><RelativeRows wanted={[]}/></div>
   <footer><Share/></footer>
 }

@@ -1,0 +1,40 @@
+import test_tabs { BrowserTab, css }
+import ./helpers { corner, feed, open_day_off_after, open_quietly, set_free }
+
+with test_tabs
+
+fn row(tab: BrowserTab, selector: Str) -> Text {
+  "{tab.texts(css("{selector} h3")).join("")}: {tab.texts(css("{selector} li")).join(", ")}"
+}
+
+const seven = "7 arms: 14, 2, 4, 6, 8, 10, 12"
+
+test "each wanted relative has a row of arms" {
+  tab = open_quietly()
+  tab.click("The Family Portrait")
+  expect tab.count(css(".wanted-kin")) == 2 and tab.count(css(".present-kin")) == 0
+  expect row(tab, ".wanted-kin:nth-child(1)") == "A relative wants {seven}"
+  expect row(tab, ".wanted-kin:nth-child(2)") == "Another wants 3 arms: 4, 6 straight, 4 mirrored"
+}
+
+test "the chosen relative's row follows it, and the guest's rows stay the guest's" {
+  tab = open_quietly()
+  tab.click("The Heirloom")
+  feed(tab, "Worm", "3 4 5 6")
+  set_free(tab, "3 4 5 6")
+  tab.click(corner(1))
+  expect row(tab, ".present-kin") == "This relative has 3 arms: 4, 6 straight, 4 mirrored"
+  feed(tab, "Worm", "4 5 6 5")
+  expect row(tab, ".present-kin") == "This relative has 1 arm: 4 straight"
+  expect row(tab, ".present") == "The guest has {seven}"
+  tab.click(corner(1))
+  expect tab.count(css(".present-kin")) == 0 and row(tab, ".present") == "It has {seven}"
+}
+
+test "on a day off, the chosen relative has its row too" {
+  tab = open_day_off_after("roe.1-free.0-roe.0-free.0")
+  for (number, arms) in [(1, "1 arm: 2 straight"), (2, "0 arms: ")] {
+    tab.click(corner(number))
+    expect row(tab, ".present-kin") == "This relative has {arms}"
+  }
+}

@@ -62,6 +62,7 @@ main {
       "story story"
       "spilled spilled"
       "present present"
+      "difference difference"
       "kin kin"
       "footer footer"
       / minmax(0, 1fr) auto;

@@ -19,6 +19,7 @@ h2 { margin: 0.1rem 0 0.35rem; font: 600 1.45rem/1.15 var(--font-heading); outli
 .portraits.family { --portrait-width: calc(50% - 0.2rem); }
 .tally { display: grid; gap: 0.45rem; }
 .kin { display: contents; }
+.difference { color: #6b4a0c; font-size: 0.85rem; font-weight: 600; line-height: 1.3; }
 
 footer { display: grid; gap: 0.5rem; padding-top: 0.6rem; border-top: 1px solid #d9c391; }
 .prize { display: flex; align-items: center; gap: 0.45rem; font-size: 0.9rem; }
@@ -37,6 +38,9 @@ footer :global(.about) { margin: 0; font-size: 0.9rem; }
   .invitation > .portraits { grid-area: 1 / 2 / span 3; align-content: start; --portrait-width: 13rem; }
   .invitation > .portraits.family { --portrait-width: 9rem; }
   .tally { display: flex; flex-wrap: wrap; gap: 0.3rem 1.5rem; }
+
+  /* This keeps to one line where it can, so that the pool below stays put as it changes. */
+  .difference { order: 1; flex-basis: 100%; display: flex; flex-wrap: wrap; column-gap: 0.6rem; }
 }
 
 /* On a phone the card is cut in two, and its parts take their places in main's grid. */
@@ -56,6 +60,7 @@ footer :global(.about) { margin: 0; font-size: 0.9rem; }
   .story { grid-area: story; font-size: 0.98rem; }
   .story:first-of-type { margin-top: 0.7rem; }
   .tally > :global(.present) { grid-area: present; }
+  .difference { grid-area: difference; }
   .kin { grid-area: kin; display: flex; flex-wrap: wrap; gap: 0.5rem 1.2rem; }
   .kin:not(:has(> :global(*))) { display: none; }
   footer { grid-area: footer; margin-bottom: 0.7rem; }

@@ -7,6 +7,7 @@ import ./program { program }
 import ./share { Share }
 import ./stage
 import ./star { Star }
+import ./words
 
 // How many wanted arms a phone has room for, beside one portrait, two and three.
 const room_for_arms = [14, 10, 7]
@@ -42,6 +43,9 @@ view Wish(ceremony: Ceremony) {
   <div class="tally">
     <ArmRow class="wanted" label="The guest wants" star={ceremony.guest}/>
     <GuestRow/>
+    <div class="difference">
+      for i, line in words.difference(host.pool.guest, ceremony.guest) key i { <p>{line}</p> }
+    </div>
     <RelativeRows wanted={ceremony.relatives}/>
   </div>
   <footer>

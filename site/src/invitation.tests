@@ -38,3 +38,26 @@ test "on a day off, the chosen relative has its row too" {
     expect row(tab, ".present-kin") == "This relative has {arms}"
   }
 }
+
+fn difference(tab: BrowserTab) -> Text { tab.texts(css(".difference p")).join(" ") }
+
+test "the card says which arms the guest lacks and which are spare, by number and curl" {
+  tab = open_quietly()
+  expect difference(tab) == "The guest matches its portrait."
+  tab.click("The Three Toasts")
+  expect difference(tab) == "Lacks: plain 6 and mirrored 6. Spare: none."
+  tab.click("Tea in a Small Room")
+  expect difference(tab) == "Lacks: mirrored 2, 14 and straight 12. Spare: plain 4, 6, 8, 10, 12."
+  tab.click("The Heirloom")
+  expect difference(tab) == "Lacks: straight 4, 6, 6. Spare: none."
+  tab.click("The Masked Ball")
+  expect difference(tab) == "Lacks: none. Spare: plain 2, 4, 6, 8, 10, 12, 14."
+}
+
+test "it speaks of the guest while a relative is chosen" {
+  tab = open_quietly()
+  feed(tab, "Shrimp", "5 6 7")
+  set_free(tab, "5 6 7")
+  tab.click(corner(1))
+  expect difference(tab) == "The guest matches its portrait."
+}

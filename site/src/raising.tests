@@ -85,6 +85,8 @@ test "The Heirloom is held by passing a relative's wedge to the guest, the right
   tab = open_ceremony("The Heirloom")
   pass_the_heirloom(tab, is_flipped: true)
   expect guest(tab) == "7 8 9 10 11 12 13 14 1 2 3 4 5 6 5 6 5 4 5 6" and verdict(tab) == ""
+  expect tab.texts(css(".present h3")) == ["It has 10 arms"]
+  expect tab.texts(css(".difference p")) == ["It has the right arms.", "Only their order is wrong."]
   tab.click("Undo")
   offer(tab, "4 5 6 5", "6 and 7 in the guest")
   expect guest(tab) == heir and verdict(tab) == "Done in 4 moves. The pearl is yours!"

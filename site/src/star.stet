@@ -152,3 +152,23 @@ pub fn Star.looks_like(self, other: Star) -> Bool {
 
   false
 }
+
+// The arms that this star has more of than the other, counting by number and curl.
+pub fn Star.arms_beyond(self, other: Star) -> List<Arm> {
+  spec mine = arms_of(@ring, @ring.size)
+  spec theirs = arms_of(other.ring, other.ring.size)
+  claim every kind: Arm {
+    result.count(arm => arm == kind)
+      == max(mine.count(arm => arm == kind) - theirs.count(arm => arm == kind), 0)
+  }
+
+  // A host whose guest matches is never told that an arm is lacking or spare.
+  claim if are_alike(self, other) or are_alike(other, self) { result.is_empty() }
+
+  var unmatched = @arms()
+  for arm in other.arms() {
+    if unmatched.find(arm) is some(at) { _ = unmatched.remove(at) }
+  }
+
+  unmatched
+}

@@ -2,6 +2,7 @@
 import ./ceremony { Ceremony }
 import ./clock { Number, clock_size, is_tie, missing_between, shorter_way }
 import ./pool { Body, Move, Pool, Refusal, fewest_numbers, most_numbers }
+import ./star { Arm, Curl, Star }
 import ./visit { Visit }
 
 pub fn spaced(numbers: [Number]) -> Text { numbers.map(number => "{number}").join(" ") }
@@ -62,6 +63,27 @@ pub fn scene(pool: Pool, chosen: Body) -> Text {
 pub fn choice_of(pool: Pool, body: Body) -> Text {
   if body == :guest { return "Choose the guest" }
   "Choose the relative {spaced(pool.star_of(body).ring)}"
+}
+
+// Arms by their curls, as in "mirrored 2, 14 and straight 12".
+fn listed(arms: [Arm]) -> Text {
+  groups = Curl.all.filter_map(curl => {
+    numbers = arms.filter(arm => arm.curl == curl).map(arm => arm.number).sorted()
+    if numbers.is_empty() { none } else { "{curl.name} {numbers.map(it => "{it}").join(", ")}" }
+  })
+
+  if groups.is_empty() { "none" } else { groups.join(" and ") }
+}
+
+// How the guest's arms differ from those that it wants, in a line or two.
+pub fn difference(guest: Star, wanted: Star) -> List<Text> {
+  if guest.looks_like(wanted) { return ["The guest matches its portrait."] }
+  (lacking, spare) = (wanted.arms_beyond(guest), guest.arms_beyond(wanted))
+  if lacking.is_empty() and spare.is_empty() {
+    return ["It has the right arms.", "Only their order is wrong."]
+  }
+
+  ["Lacks: {listed(lacking)}.", "Spare: {listed(spare)}."]
 }
 
 // Why two numbers that touch heal the way that they do.

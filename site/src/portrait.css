@@ -11,7 +11,7 @@ h3 { margin: 0 0 0.15rem; font-size: 0.85rem; font-weight: 600; }
 .arm-sign { position: relative; display: inline-grid; justify-items: center; width: 1.22rem; font-size: 0.72rem; font-weight: 700; line-height: 1.2; }
 .arm-sign svg { width: 1.45rem; margin: 0 -0.2rem; overflow: visible; fill: oklch(0.76 0.15 var(--hue)); stroke: oklch(0.48 0.12 var(--hue)); stroke-width: 1.3; }
 .arm-sign.mirrored svg { fill: oklch(0.36 0.1 var(--hue)); stroke: oklch(0.62 0.14 var(--hue)); }
-.arm-sign.straight svg { fill: white; }
+.arm-sign.straight svg { fill: oklch(0.56 0.16 var(--hue)); stroke: oklch(0.36 0.1 var(--hue)); }
 
 @media (max-width: 720px) {
   figcaption { margin-top: 0.1rem; font-size: 0.68rem; line-height: 1.2; white-space: nowrap; }

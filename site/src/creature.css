@@ -30,12 +30,10 @@
 
 @keyframes blink { 0%, 94%, 100% { transform: none; } 97% { transform: scaleY(0.1); } }
 
-.underlay { display: none; }
+.crowded .numeral { font-size: var(--large-size); translate: 0 var(--large-inset); }
 
 @media (max-width: 720px) {
-  .numeral { font-size: var(--phone-size); translate: 0 var(--phone-inset); }
-  .underlay { display: inline; }
-  .crowded > :not(.underlay) .flesh { display: none; }
+  .numeral { font-size: var(--large-size); translate: 0 var(--large-inset); }
 }
 
 @media (prefers-reduced-motion: reduce) {

@@ -6,10 +6,10 @@ import ./star { Curl }
 // The children are its face, which is drawn to a radius of 50.
 pub view Creature(figure: Figure, children: view()) {
   <g class="creature" class.crowded={figure.is_crowded()}>
-    // On a phone this takes the place of each slice's own flesh, which would cover the edge of the
-    // numeral before it.
+    // In a crowded star the flesh all goes underneath, or it would cover the edge of the numeral
+    // before it.
     if figure.is_crowded() {
-      <g class="underlay">
+      <g>
         for i, slice in figure.slices key i {
           <InPlace slice={slice}><Flesh figure={figure} slice={slice}/></InPlace>
         }
@@ -17,7 +17,7 @@ pub view Creature(figure: Figure, children: view()) {
     }
     for i, slice in figure.slices key i {
       <InPlace slice={slice}>
-        <Flesh figure={figure} slice={slice}/>
+        if not figure.is_crowded() { <Flesh figure={figure} slice={slice}/> }
         if slice.curl is some(curl) { <Arm figure={figure} slice={slice} curl={curl}/> }
         <Numeral figure={figure} slice={slice} place={i}/>
       </InPlace>
@@ -49,13 +49,13 @@ view Flesh(figure: Figure, slice: Slice) {
 view Numeral(figure: Figure, slice: Slice, place: Int) {
   live is_web = slice.curl is none
   live size = figure.numeral_size() * slice.presence.sqrt() * if @is_web { 0.82 } else { 1.0 }
-  live growth = figure.phone_numeral_size(is_web: false) - figure.numeral_size()
+  live growth = figure.large_numeral_size(is_web: false) - figure.numeral_size()
 
   <text
     class="numeral"
     font-size={@size}
-    style.--phone-size="{figure.phone_numeral_size(@is_web) * slice.presence.sqrt()}px"
-    style.--phone-inset="{@growth * 0.72 + F64(figure.phone_ring(place)) * 32.0}px"
+    style.--large-size="{figure.large_numeral_size(@is_web) * slice.presence.sqrt()}px"
+    style.--large-inset="{@growth * 0.72 + F64(figure.numeral_ring(place)) * 32.0}px"
     transform="translate(0 {12.0 + figure.numeral_size() * 0.72 - figure.radius}) rotate({-slice.middle()})"
   >
     "{slice.number}"

@@ -111,17 +111,17 @@ pub fn Figure.numeral_size(self) -> F64 {
   min(@largest_numeral, @radius * 3.0 / count)
 }
 
-// A phone draws the star at under half size, so its numerals are larger, however many there are.
-pub fn Figure.phone_numeral_size(self, is_web: Bool) -> F64 {
+// This is for a crowded star, and for any star on a phone, which draws it at under half size.
+pub fn Figure.large_numeral_size(self, is_web: Bool) -> F64 {
   max(@numeral_size() * if is_web { 1.0 } else { 1.25 }, 26.0)
 }
 
-// Whether a phone's numerals are wider than their slices.
+// Whether large numerals are wider than their slices.
 pub fn Figure.is_crowded(self) -> Bool { @slices.count(slice => slice.presence > 0.5) > 22 }
 
 // Crowded numerals take turns in an outer ring, which is 0, and an inner one. If there's one over,
 // it has a third.
-pub fn Figure.phone_ring(self, place: Int) -> Int {
+pub fn Figure.numeral_ring(self, place: Int) -> Int {
   if not @is_crowded() { return 0 }
   if place % 2 == 0 and place == @slices.size - 1 { 2 } else { (place + @slices[0].number) % 2 }
 }

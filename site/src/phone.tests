@@ -71,6 +71,10 @@ test "aiming a day off's second wedge shows the guest, the buttons and the joins
 const doubling = "snail.0-offer.0.6"
 const births = ["snail.0-free.0", "shrimp.1-free.0", "worm.0-free.0", "conch.0-free.0"]
 
+// An 8 that's set free is given a 1, and then three wedges that each add 14 numbers.
+const large_relative =
+  "roe.7-free.0-roe.6-offer.0.0_0-snail.13-offer.0.1_0" + "-snail.12-offer.0.0_0".repeat(2)
+
 // A body that has been doubled to 28, 42 or 56 numbers, with relatives of different kinds.
 fn crowd(doublings: Int, relatives: Int) -> Text {
   (List.filled(doublings, doubling) + births[..relatives]).join("-")
@@ -141,6 +145,17 @@ fn ink_of(box: BoundingBox) -> BoundingBox {
   BoundingBox { ..box, y: box.y + box.height * 0.19, height: box.height * 0.62 }
 }
 
+fn numerals(tab: BrowserTab) -> List<BoundingBox> { tab.bounding_boxes(css(".middle .numeral")) }
+
+fn expect_readable(tab: BrowserTab, count: Int) {
+  boxes = numerals(tab)
+  expect boxes.size == count
+  for i, box in boxes {
+    expect box.height.round() >= 11.0
+    expect not boxes[..i].any(other => ink_of(other).overlaps(ink_of(box)))
+  }
+}
+
 test "the guest's numbers are large enough to read and clear of each other, however many it has" {
   set_time_limit(120s)
   (moves, count) = each(
@@ -154,11 +169,20 @@ test "the guest's numbers are large enough to read and clear of each other, howe
     (crowd(3, 0), 56),
   )
   tab = open_saved_day_off(moves)
-  boxes = tab.bounding_boxes(css(".guest .numeral"))
-  expect boxes.size == count
-  for i, box in boxes {
-    expect box.height.round() >= 11.0
-    expect not boxes[..i].any(other => ink_of(other).overlaps(ink_of(box)))
+  expect_readable(tab, count)
+}
+
+test "so are a relative's 56, and on a laptop they're no smaller than on a phone" {
+  set_time_limit(120s)
+  (moves, presses) = each((crowd(3, 0), 0), (large_relative, 1))
+  tab = open_saved_day_off(moves)
+  for _ in 0..presses { tab.press("b") }
+  expect_readable(tab, 56)
+  on_a_phone = numerals(tab)
+  for (across, down) in [(800, 600), (1121, 700), (1366, 640), (1920, 1080)] {
+    tab.resize(across, down)
+    expect_readable(tab, 56)
+    for i, box in numerals(tab) { expect box.height >= on_a_phone[i].height }
   }
 }
 

@@ -46,8 +46,12 @@ pub view Controls() {
       <p class="aside farewell">"If you set it free, the eldest relative will leave."</p>
     }
     if host.held is not none {
-      <p class="aside for-mouse">"Point at the {words.noun(host.chosen)} to aim, and click to give."</p>
-      <p class="aside for-touch">"Tap the {words.noun(host.chosen)} to aim, and tap there again to give."</p>
+      <p class="aside for-mouse">
+        "Point at the {words.noun(host.chosen)} to aim, and click to give."
+      </p>
+      <p class="aside for-touch">
+        "Tap the {words.noun(host.chosen)} to aim, and tap there again to give."
+      </p>
     }
   </div>
 }

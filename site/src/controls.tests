@@ -1,5 +1,5 @@
 import test_tabs { css, open_blank_tab }
-import ./helpers { feed, open_day_off }
+import ./helpers { aim_until, feed, open_day_off, open_day_off_after }
 
 with test_tabs
 
@@ -42,4 +42,15 @@ test "at any width, the buttons stay put from the shortest prompt to the longest
 
   expect prompts.has("That would heal to more than 56 numbers, which is too many to carry.")
   expect heights.min() == heights.max()
+}
+
+test "they stay put for the longest prompts about a relative too" {
+  set_time_limit(120s)
+  tab = open_day_off_after("fish.0-free.0-fish.6_0")
+  tab.resize(each(320, 390, 730, 1130), 1400)
+  for key in ["b", "1"] { tab.press(key) }
+  before = tab.bounding_box(css(".buttons")).y - tab.bounding_box(css(".pool")).y
+  tab.press("w")
+  aim_until(tab, "The wedge 7 8 9 10 11 12 13 14 will go between 3 and 4 in the relative.")
+  expect tab.bounding_box(css(".buttons")).y - tab.bounding_box(css(".pool")).y == before
 }

@@ -31,16 +31,24 @@ summary { padding: 0; color: #6b4a0c; font-size: 0.9rem; font-weight: 600; }
 footer :global(button) { border-color: #c9a45a; background: #fffaf0; color: var(--ink); }
 footer :global(.about) { margin: 0; font-size: 0.9rem; }
 
+/* On a short laptop, three portraits share a line, which leaves room for their rows of arms. */
+@media (min-width: 1121px) and (max-height: 950px) {
+  .portraits.family:has(> :global(:nth-child(3))) { --portrait-width: calc(33.3% - 0.27rem); }
+}
+
 /* When the card is above the pool, the portraits go beside the words. */
 @media (min-width: 721px) and (max-width: 1120px) {
   .invitation { grid-template-columns: minmax(0, 1fr) auto; gap: 0.5rem 0.8rem; padding: 0.9rem; }
   .invitation > * { grid-column: 1; }
   .invitation > .portraits { grid-area: 1 / 2 / span 3; align-content: start; --portrait-width: 13rem; }
-  .invitation > .portraits.family { --portrait-width: 9rem; }
+  .invitation > .portraits.family { grid-row: 1; --portrait-width: 9rem; }
+  .family ~ * { grid-column: 1 / -1; }
   .tally { display: flex; flex-wrap: wrap; gap: 0.3rem 1.5rem; }
 
-  /* This keeps to one line where it can, so that the pool below stays put as it changes. */
+  /* These have lines of their own, so that the pool below stays put as they change. */
   .difference { order: 1; flex-basis: 100%; display: flex; flex-wrap: wrap; column-gap: 0.6rem; }
+  .family ~ .tally .difference { order: 0; flex: 1 1 14rem; display: block; align-self: center; }
+  .family ~ .tally .kin { flex-basis: 100%; display: flex; flex-wrap: wrap; gap: inherit; }
 }
 
 /* On a phone the card is cut in two, and its parts take their places in main's grid. */

@@ -2,6 +2,9 @@
 h1 { margin: 0; font-size: 1.6rem; font-weight: 500; color: var(--gold); }
 nav, .extras { display: flex; align-items: center; gap: 0.35rem; }
 
+/* The top corners of the pool reach up this far, and mustn't take a ceremony's click. */
+nav, .occasion { position: relative; z-index: 1; }
+
 .date {
   display: grid;
   place-items: center;

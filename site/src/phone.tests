@@ -1,5 +1,5 @@
 import test_tabs { BoundingBox, BrowserTab, css, open_blank_tab }
-import ./helpers { prompt, title }
+import ./helpers { corner, middle, moves, prompt, title, tray }
 
 with test_tabs
 
@@ -68,6 +68,25 @@ test "aiming a day off's second wedge shows the guest, the buttons and the joins
   expect cut_off(tab, [css(".guest"), css(".buttons button"), css(".outcome")]) == []
 }
 
+test "aiming a wedge at The Mirror Twin's relative shows all together, and a tap brings the guest back" {
+  set_time_limit(120s)
+  tab = open_phone()
+  tab.tap("The Mirror Twin")
+  shed(tab, "Snail", "1 2")
+  for target in ["Wedge 1 2", "Set free"] { tab.tap(target) }
+  shed(tab, "Snail", "8 9")
+  for target in ["Wedge 8 9", corner(1), "Flip"] { tab.tap(target) }
+  aim_until(tab, "between 1 and 2 in the relative.")
+  expect outcomes(tab) == ["Grows 14 13 12 11 10", "Grows 7 6 5 4 3"]
+  expect tab.count(css(".portrait")) == 2
+  bodies = [css(".middle.relative"), css(".waiting.guest"), css(".portrait")]
+  expect cut_off(tab, bodies + [css(".buttons button"), css(".outcome")]) == []
+
+  tab.tap("Choose the guest")
+  expect middle(tab).starts_with("guest") and moves(tab) == "3 moves"
+  expect tab.attribute("Wedge 9 8", "aria-pressed") == "true" and tray(tab) == "9 8"
+}
+
 const doubling = "snail.0-offer.0.6"
 const births = ["snail.0-free.0", "shrimp.1-free.0", "worm.0-free.0", "conch.0-free.0"]
 
@@ -81,7 +100,7 @@ fn crowd(doublings: Int, relatives: Int) -> Text {
 }
 
 fn expect_wish_and_guest(tab: BrowserTab) {
-  expect cut_off(tab, [css(".guest"), css("#wish-title")]) == []
+  expect cut_off(tab, [css(".guest, .relative"), css("#wish-title")]) == []
   if title(tab) != "A Day Off" { expect cut_off(tab, [css(".portrait")]) == [] }
   expect not tab.overflows_horizontally(css("html"))
 }
@@ -126,9 +145,9 @@ test "so can a challenge with any number of arms and relatives" {
   expect_playable(tab)
 }
 
-fn open_saved_day_off(moves: Str) -> BrowserTab {
+fn open_saved_day_off(saved: Str) -> BrowserTab {
   tab = open_phone()
-  tab.store(:local, "seven-armed-guest.day-off", "\"{moves}\"")
+  tab.store(:local, "seven-armed-guest.day-off", "\"{saved}\"")
   tab.tap("Day off")
   tab
 }
@@ -138,6 +157,21 @@ test "so can a day off, with a full tray and a relative about to leave" {
   tab = open_saved_day_off(crowd(each(1, 3), 4) + "-conch.0".repeat(5))
   expect_playable(tab)
   expect tab.count(css(".tray .supply")) == 6 and tab.count(css(".relative")) == 4
+}
+
+test "so can a relative of 56 numbers, in the middle of a day off or a challenge" {
+  set_time_limit(120s)
+  family = ([large_relative] + births[..3]).join("-")
+  tab = if each(true, false) { open_saved_day_off(family) } else { open_phone("/?wish={family}") }
+  if title(tab) != "A Day Off" {
+    tab.tap("Ask for a hint")
+    while tab.count(css(".relative .numeral")) < 56 { tab.tap("Show me a move") }
+  } else {
+    tab.tap(corner(1))
+  }
+
+  expect tab.count(css(".middle.relative .numeral")) == 56
+  expect_playable(tab)
 }
 
 // A numeral's box is about 1.15 times its font's size, and its digits fill 0.62 of that height.
@@ -158,7 +192,7 @@ fn expect_readable(tab: BrowserTab, count: Int) {
 
 test "the guest's numbers are large enough to read and clear of each other, however many it has" {
   set_time_limit(120s)
-  (moves, count) = each(
+  (saved, count) = each(
     ("fish.0-fish.0", 2),
     ("roe.0", 14),
     ("shrimp.2-offer.0.2", 22),
@@ -168,14 +202,14 @@ test "the guest's numbers are large enough to read and clear of each other, howe
     (crowd(2, 0), 42),
     (crowd(3, 0), 56),
   )
-  tab = open_saved_day_off(moves)
+  tab = open_saved_day_off(saved)
   expect_readable(tab, count)
 }
 
 test "so are a relative's 56, and on a laptop they're no smaller than on a phone" {
   set_time_limit(120s)
-  (moves, presses) = each((crowd(3, 0), 0), (large_relative, 1))
-  tab = open_saved_day_off(moves)
+  (saved, presses) = each((crowd(3, 0), 0), (large_relative, 1))
+  tab = open_saved_day_off(saved)
   for _ in 0..presses { tab.press("b") }
   expect_readable(tab, 56)
   on_a_phone = numerals(tab)

@@ -200,6 +200,12 @@ test "a challenge that's left met can be tried again, and a whim with its wish i
   expect title(tab) == "A Friend's Challenge" and moves(tab) == "0 moves"
 }
 
+test "a whim that was kept with a long way still has its wish and its moves" {
+  tab = open_with_save(`{"whim":{"wish":"roe.0-fish.0","moves":"roe.3","unaided_moves":1}}`)
+  tab.click("Last whim")
+  expect tab.texts(css(".prize")) == ["It can be done in 2 moves"] and tray(tab) == "4"
+}
+
 test "a move in a whim that another tab has replaced brings that whim back with it" {
   (one, other) = (open_quietly(), open_tab("/"))
   one.click("New whim")

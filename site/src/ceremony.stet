@@ -31,6 +31,12 @@ pub fn Ceremony.is_met_by(self, pool: Pool) -> Bool {
   pool.guest.looks_like(@guest) and @relatives.all(wanted => has_relative(pool, wanted))
 }
 
+pub spec fn is_on_the_menu(ceremony: Ceremony, moves: [Move]) -> Bool {
+  every move in moves {
+    if move is :feed(_, food, _) { ceremony.menu.has(food) }
+  }
+}
+
 pub fn Ceremony.serves(self, move: Move) -> Bool {
   if move is :feed(_, food, _) { @menu.has(food) } else { true }
 }

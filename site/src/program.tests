@@ -1,4 +1,5 @@
 import ./pool { Body, Move, Pool }
+import ./whims
 
 test "each ceremony's way uses only its menu, and meets it" {
   for ceremony in program {
@@ -41,6 +42,19 @@ test "no ceremony can be met in fewer moves than its way takes" {
   for ceremony in program {
     expect not can_meet_within(ceremony, Pool(), ceremony.way.size - 1)
   }
+}
+
+test "nor can any of 150 new whims, which take two moves or three" {
+  set_time_limit(120s)
+  var sizes = List<Int>()
+  for seed in 0..150 {
+    whim =
+      whims.ceremony_for(whims.random_way(seed), "", "") else panic("the way makes no ceremony")
+    expect not can_meet_within(whim, Pool(), whim.way.size - 1)
+    sizes.push(whim.way.size)
+  }
+
+  expect sizes.count(size => size == 2) >= 30 and sizes.count(size => size == 3) >= 30
 }
 
 test "the search finds a way when there is one" {

@@ -1,14 +1,8 @@
 // Makes an attempt again from its saved moves, one by one, so that Undo goes back through them.
-import ./ceremony { Ceremony, is_portrayed }
+import ./ceremony { Ceremony, is_on_the_menu, is_portrayed }
 import ./pool { Move, outcome_of, refusal_is_final }
 import ./timeline { Timeline }
 import ./visit { Visit }
-
-spec fn is_on_the_menu(ceremony: Ceremony, moves: [Move]) -> Bool {
-  every move in moves {
-    if move is :feed(_, food, _) { ceremony.menu.has(food) }
-  }
-}
 
 // A save may be damaged, so this stops before the first move that the ceremony wouldn't allow.
 fn replay(ceremony: Ceremony, moves: [Move], unaided_moves: Int) -> Timeline {

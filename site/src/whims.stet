@@ -2,6 +2,7 @@
 import random { Rng }
 import ./ceremony { Ceremony, is_portrayed }
 import ./pool { Food, Move, Pool, Wedge, outcome_of }
+import ./search { has_shorter_way, states_its_fewest }
 import ./star { Star, are_alike }
 import ./words
 
@@ -69,20 +70,25 @@ fn one_of_each(stars: [Star]) -> List<Star> {
   kinds
 }
 
-// Two or three moves that make a body worth asking for, and don't make it before the last.
+// Two or three moves that make a body worth asking for, where no fewer would do.
 pub fn random_way(seed: Int) -> List<Move> {
+  claim ceremony_for(result, "", "") is some(ceremony) and states_its_fewest(ceremony)
+
   var rng = random.new(seed)
+
+  // Most ways of three moves have a shorter one, so this is drawn once, or they'd be rare.
+  length = 2 + rng.below(2)
   loop {
     var way = List<Move>(), pool = Pool()
-    for _ in 0..2 + rng.below(2) {
+    for _ in 0..length {
       move = random_move(pool, edit rng)
       pool.play(move) catch _ { break }
       way.push(move)
     }
 
     ceremony = ceremony_for(way, "", "") else continue
-    is_early = ceremony.is_met_by(Pool.after(way[..way.size - 1]) catch _ { continue })
-    if way.size >= 2 and not is_early and pool.guest.arms().size <= most_arms { return way }
+    if way.size < length or pool.guest.arms().size > most_arms { continue }
+    if not has_shorter_way(ceremony) { return way }
   }
 }
 

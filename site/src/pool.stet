@@ -125,7 +125,7 @@ spec fn rightful_refusal(pool: Pool, move: Move) -> Refusal? {
   }
 }
 
-fn Pool.has_place(self, body: Body, at: Int) -> Bool {
+pub fn Pool.has_place(self, body: Body, at: Int) -> Bool {
   @has(body) and 0 <= at < @star_of(body).size()
 }
 
@@ -191,6 +191,14 @@ proof fn nothing_grows_within(run: [Number], count: Int) {
   claim healed(run, count).size == count
 
   if count > 0 { nothing_grows_within(run, count - 1) }
+}
+
+// At most six numbers grow after each, so a wedge that's set free starts within the limit.
+proof fn grows_at_most_sevenfold(ring: [Number], count: Int) {
+  require 0 <= count <= ring.size
+  claim healed(ring, count).size <= 7 * count
+
+  if count > 0 { grows_at_most_sevenfold(ring, count - 1) }
 }
 
 pub fn Pool.play(edit self, move: Move) {
@@ -263,6 +271,7 @@ pub fn Pool.play(edit self, move: Move) {
       if body is :relative(rank) { @relatives[rank] = grown } else { @guest = grown }
     }
     :release(wedge) => {
+      proof grows_at_most_sevenfold(wound.touching(), wound.added.size)
       _ = @tray.remove(wedge.slot)
 
       // The eldest swims out to sea when the nursery is full.

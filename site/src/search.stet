@@ -1,32 +1,71 @@
 // Whether a ceremony can be met in a few moves, which is found by trying them all.
 import ./ceremony { Ceremony, is_on_the_menu, is_portrayed }
-import ./pool { Body, Food, Move, Pool, Wedge, outcome_of }
+import ./pool { Body, Food, Move, Pool, Wedge, outcome_of, refusal_is_final }
 
-fn moves_at(pool: Pool, menu: [Food], body: Body, at: Int) -> List<Move> {
-  var moves = menu.map(food => Move.feed(body, food, at))
+fn wedges_in(pool: Pool) -> List<Wedge> {
+  claim every wedge: Wedge {
+    if pool.holds(wedge) { result.has(wedge) }
+  }
+
+  var wedges = List<Wedge>()
   for slot in 0..pool.tray.size {
-    moves.push(:offer(body, Wedge { slot }, at))
-    moves.push(:offer(body, Wedge { slot, is_flipped: true }, at))
+    wedges.push(Wedge { slot })
+    wedges.push(Wedge { slot, is_flipped: true })
+  }
+
+  wedges
+}
+
+fn moves_for(body: Body, size: Int, menu: [Food], wedges: [Wedge]) -> List<Move> {
+  claim every move: Move {
+    match move {
+      :feed(fed, food, at) => if fed == body and 0 <= at < size and menu.has(food) {
+        result.has(move)
+      }
+      :offer(given, wedge, at) => if given == body and 0 <= at < size and wedges.has(wedge) {
+        result.has(move)
+      }
+      :release(_) => true
+    }
+  }
+
+  var moves = List<Move>()
+  for at in 0..size {
+    moves.extend(menu.map(food => Move.feed(body, food, at)))
+    moves.extend(wedges.map(wedge => Move.offer(body, wedge, at)))
   }
 
   moves
 }
 
+spec fn is_allowed(ceremony: Ceremony, pool: Pool, move: Move) -> Bool {
+  match move {
+    :feed(body, food, at) => ceremony.menu.has(food) and pool.has_place(body, at)
+    :offer(body, wedge, at) => pool.holds(wedge) and pool.has_place(body, at)
+    :release(wedge) => pool.holds(wedge)
+  }
+}
+
 // Some of these may be refused.
 fn moves_to_try(ceremony: Ceremony, pool: Pool) -> List<Move> {
   claim every move: Move {
-    if ceremony.serves(move) and pool.refusal(move) is none { result.has(move) }
+    if is_allowed(ceremony, pool, move) { result.has(move) }
   }
 
-  var moves = List<Move>()
-  for slot in 0..pool.tray.size {
-    moves.push(:release(Wedge { slot }))
-    moves.push(:release(Wedge { slot, is_flipped: true }))
+  wedges = wedges_in(pool)
+  var moves = wedges.map(wedge => Move.release(wedge))
+  prove every move: Move {
+    if move is :release(wedge) and pool.holds(wedge) { moves.has(move) }
   }
 
-  for at in 0..pool.guest.size() { moves.extend(moves_at(pool, ceremony.menu, :guest, at)) }
-  for rank, relative in pool.relatives {
-    for at in 0..relative.size() { moves.extend(moves_at(pool, ceremony.menu, :relative(rank), at)) }
+  moves.extend(moves_for(:guest, pool.guest.size(), ceremony.menu, wedges))
+  for done, relative in pool.relatives {
+    invariant every move: Move {
+      is_later = move.body() is some(:relative(rank)) and rank >= done
+      if is_allowed(ceremony, pool, move) and not is_later { moves.has(move) }
+    }
+
+    moves.extend(moves_for(:relative(done), relative.size(), ceremony.menu, wedges))
   }
 
   moves
@@ -35,7 +74,9 @@ fn moves_to_try(ceremony: Ceremony, pool: Pool) -> List<Move> {
 spec fn is_within_reach(ceremony: Ceremony, pool: Pool, moves_left: Int) -> Bool {
   if is_portrayed(ceremony, pool) { return true }
   moves_left > 0 and any move: Move {
-    ceremony.serves(move) and pool.then(move) is some(next) and is_within_reach(ceremony, next, moves_left - 1)
+    ceremony.serves(move)
+      and pool.then(move) is some(next)
+      and is_within_reach(ceremony, next, moves_left - 1)
   }
 }
 
@@ -44,17 +85,48 @@ fn can_reach(ceremony: Ceremony, pool: Pool, moves_left: Int) -> Bool {
 
   if ceremony.is_met_by(pool) { return true }
   if moves_left <= 0 { return false }
-  for move in moves_to_try(ceremony, pool) {
+  moves = moves_to_try(ceremony, pool)
+  for done, move in moves {
+    invariant every tried in moves[..done] {
+      if pool.then(tried) is some(next) { not is_within_reach(ceremony, next, moves_left - 1) }
+    }
+
     if pool.then(move) is some(next) and can_reach(ceremony, next, moves_left - 1) { return true }
+  }
+
+  prove every move: Move {
+    if ceremony.serves(move) and pool.then(move) is not none {
+      is_allowed(ceremony, pool, move) and moves.has(move)
+    }
   }
 
   false
 }
 
+// Each pool along a way that meets the ceremony is within the rest of that way's moves.
+proof fn way_is_within_reach(ceremony: Ceremony, moves: [Move], done: Int, moves_left: Int) {
+  require 0 <= done <= moves.size
+  claim if is_on_the_menu(ceremony, moves)
+      and moves.size - done <= moves_left
+      and outcome_of(moves) is some(last)
+      and is_portrayed(ceremony, last) {
+    outcome_of(moves[..done]) is some(pool) and is_within_reach(ceremony, pool, moves_left)
+  }
+
+  decreases moves.size - done
+
+  refusal_is_final(moves, done)
+  if done < moves.size {
+    way_is_within_reach(ceremony, moves, done + 1, moves_left - 1)
+  }
+}
+
 // No moves from the ceremony's menu meet it in fewer than its own way takes.
 pub spec fn states_its_fewest(ceremony: Ceremony) -> Bool {
   every moves: List<Move> {
-    if is_on_the_menu(ceremony, moves) and outcome_of(moves) is some(pool) and is_portrayed(ceremony, pool) {
+    if is_on_the_menu(ceremony, moves)
+        and outcome_of(moves) is some(pool)
+        and is_portrayed(ceremony, pool) {
       moves.size >= ceremony.way.size
     }
   }
@@ -62,6 +134,17 @@ pub spec fn states_its_fewest(ceremony: Ceremony) -> Bool {
 
 pub fn has_shorter_way(ceremony: Ceremony) -> Bool {
   claim result or states_its_fewest(ceremony)
+
+  prove every moves: List<Move> {
+    if is_on_the_menu(ceremony, moves)
+        and moves.size < ceremony.way.size
+        and outcome_of(moves) is some(last)
+        and is_portrayed(ceremony, last) {
+      is_within_reach(ceremony, Pool(), ceremony.way.size - 1)
+    }
+  } by {
+    way_is_within_reach(ceremony, moves, 0, ceremony.way.size - 1)
+  }
 
   can_reach(ceremony, Pool(), ceremony.way.size - 1)
 }

@@ -170,5 +170,16 @@ pub fn Star.arms_beyond(self, other: Star) -> List<Arm> {
     if unmatched.find(arm) is some(at) { _ = unmatched.remove(at) }
   }
 
+  if unmatched.first() is some(arm) {
+    proof alike_have_as_many(self, other, arm)
+  }
+
   unmatched
+}
+
+proof fn alike_have_as_many(one: Star, other: Star, kind: Arm) {
+  claim if are_alike(one, other) or are_alike(other, one) {
+    arms_of(one.ring, one.ring.size).count(arm => arm == kind)
+      == arms_of(other.ring, other.ring.size).count(arm => arm == kind)
+  }
 }

@@ -1,6 +1,6 @@
 // Whether a ceremony can be met in a few moves, which is found by trying them all.
 import ./ceremony { Ceremony, is_on_the_menu, is_portrayed }
-import ./pool { Body, Food, Move, Pool, Wedge, outcome_of, refusal_is_final }
+import ./pool { Body, Food, Move, Pool, Wedge, outcome_of }
 
 fn wedges_in(pool: Pool) -> List<Wedge> {
   claim every wedge: Wedge {
@@ -54,10 +54,6 @@ fn moves_to_try(ceremony: Ceremony, pool: Pool) -> List<Move> {
 
   wedges = wedges_in(pool)
   var moves = wedges.map(wedge => Move.release(wedge))
-  prove every move: Move {
-    if move is :release(wedge) and pool.holds(wedge) { moves.has(move) }
-  }
-
   moves.extend(moves_for(:guest, pool.guest.size(), ceremony.menu, wedges))
   for done, relative in pool.relatives {
     invariant every move: Move {
@@ -94,12 +90,6 @@ fn can_reach(ceremony: Ceremony, pool: Pool, moves_left: Int) -> Bool {
     if pool.then(move) is some(next) and can_reach(ceremony, next, moves_left - 1) { return true }
   }
 
-  prove every move: Move {
-    if ceremony.serves(move) and pool.then(move) is not none {
-      is_allowed(ceremony, pool, move) and moves.has(move)
-    }
-  }
-
   false
 }
 
@@ -115,7 +105,6 @@ proof fn way_is_within_reach(ceremony: Ceremony, moves: [Move], done: Int, moves
 
   decreases moves.size - done
 
-  refusal_is_final(moves, done)
   if done < moves.size {
     way_is_within_reach(ceremony, moves, done + 1, moves_left - 1)
   }

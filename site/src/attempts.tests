@@ -248,12 +248,19 @@ table Press | keys: Str {
   feed      | "3 enter"
   offer     | "w enter"
   set_free  | "w s"
+  next_body | "b"
   undo      | "control+z"
   redo      | "control+shift+z"
 }
 
 // The model only remembers what the page last showed after a change, in whichever tab.
 type Memory { scenes: Map<Place, Scene> = Map(), places: List<Place> = [:keepsake, :keepsake] }
+
+// Which body is chosen isn't kept, and choosing one isn't a change.
+fn kept_scene(tab: BrowserTab) -> Scene {
+  shown = scene(tab)
+  Scene { ..shown, pool: shown.pool.replace("The chosen relative's", "A relative's") }
+}
 
 fn expect_back(tab: BrowserTab, memory: Memory, place: Place) {
   shown = scene(tab)
@@ -271,10 +278,13 @@ fn play_in_two_tabs(steps: [Step]) {
   var memory = Memory {}, front = 0
   for step in steps {
     (tab, place) = (tabs[front], memory.places[front])
-    (before, behind) = (scene(tab), scene(tabs[1 - front]))
+    (before, behind) = (kept_scene(tab), scene(tabs[1 - front]))
     var arrived: Place? = none
     match step {
-      :press(press) => for key in press.keys.split(' ') { tab.press(key) }
+      :press(press) => for key in press.keys.split(' ') {
+        // With no wedge to offer, Enter would leave a celebration for an occasion that's no Place.
+        if key != "enter" or verdict(tab) == "" { tab.press(key) }
+      }
       :show_a_move => if tab.is_visible("Ask for a hint") {
         if not tab.is_visible(css(".hint")) { tab.click("Ask for a hint") }
         tab.click(css("details button"))
@@ -298,10 +308,10 @@ fn play_in_two_tabs(steps: [Step]) {
     if arrived is some(next) {
       expect_back(tab, memory, next)
       memory.places[front] = next
-    } else if verdict(tab) != "" and scene(tab) != before {
+    } else if verdict(tab) != "" and kept_scene(tab) != before {
       _ = memory.scenes.swap_remove(place)
-    } else if scene(tab) != before {
-      memory.scenes[place] = scene(tab)
+    } else if kept_scene(tab) != before {
+      memory.scenes[place] = kept_scene(tab)
     }
 
     if step == :switch_tabs { front = 1 - front }
@@ -325,4 +335,16 @@ test "in every occasion, another tab's last change wins, whether it leaves no mo
   }
 
   play_in_two_tabs(steps)
+}
+
+test "in every occasion, another tab gets a relative's meal and offer, with the guest in the middle" {
+  set_time_limit(120s)
+  place = Place.all[each(0..Place.all.size)]
+  away: Step = :go_to(if place == :keepsake { :toasts } else { :keepsake })
+  presses = [Press.feed, :set_free, :feed, :next_body, :offer, :feed]
+  play_in_two_tabs(
+    [Step.go_to(place)]
+      + presses.map(press => Step.press(press))
+      + [:switch_tabs, away, :go_to(place)]
+  )
 }

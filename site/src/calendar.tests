@@ -262,7 +262,7 @@ test "a second Enter just after the winning one doesn't skip the celebration, an
 }
 
 // Every way in which one press can bring on the celebration.
-type Win = set_free | s_key | meal | offer | shown_move | undo | redo | put_down
+type Win = set_free | s_key | meal | offer | shown_move | undo | redo | put_down | choice
 
 fn Win.make(self, tab: BrowserTab) {
   if self is :set_free | :s_key {
@@ -298,6 +298,15 @@ fn Win.make(self, tab: BrowserTab) {
     :undo => tab.press("control+z")
     :redo => tab.press_in("Redo", "enter")
     :put_down => tab.press_in("Put it down", "enter")
+    :choice => {
+      tab.set_reduced_motion(false)
+      tab.click("The First Haircut")
+      tab.click("Ask for a hint")
+      for _ in 0..3 { tab.click("Show me a move") }
+      wait(700ms)
+      expect verdict(tab) == ""
+      tab.press("b")
+    }
   }
 }
 

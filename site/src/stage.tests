@@ -1,13 +1,22 @@
-// The guest changes only when the host does something. The claim in app.stet can't tell a hover
+// A body changes only when the host does something. The claim in app.stet can't tell a hover
 // from a click, or see that a change is late. So these tests try every part of the page.
 import test_tabs { BrowserTab, css, wait }
-import ./helpers { guest, moves, open_day_off, open_quietly, open_with_save, scene, tray, verdict }
+import ./helpers {
+  corner, guest, moves, open_day_off, open_quietly, open_with_save, scene, tray, verdict,
+}
 import ./keys
 
 with test_tabs
 
 // Between them, these show every part of the page, and leave something for each change to do.
-type Situation = empty_handed | holding_food | holding_a_wedge | celebrating | reading | day_off
+type Situation =
+  | empty_handed
+  | holding_food
+  | holding_a_wedge
+  | raising
+  | celebrating
+  | reading
+  | day_off
 
 fn Situation.open(self) -> BrowserTab {
   four_births = "shrimp.0-free.0-".repeat(4)
@@ -29,6 +38,7 @@ fn Situation.open(self) -> BrowserTab {
     :empty_handed | :day_off => {}
     :holding_food => tab.press("3")
     :holding_a_wedge => tab.press("w")
+    :raising => for key in ["b", "w"] { tab.press(key) }
     :celebrating => {
       for key in ["w", "s"] { tab.press(key) }
       expect verdict(tab) != ""
@@ -43,8 +53,8 @@ fn Situation.open(self) -> BrowserTab {
   tab
 }
 
-// The glow has no box, and two slices of a star stand for the rest, which the same view draws.
-const left_out = "#glow, #glow *, .creature > :nth-child(n + 3) .slice *"
+// The glow and .kin have no box, and two slices of a star stand for the rest, which the same view draws.
+const left_out = "#glow, #glow *, .kin, .creature > :nth-child(n + 3) .slice *"
 
 // Moves the mouse to the middle of each element in turn.
 fn hover_everywhere(tab: BrowserTab) {
@@ -124,6 +134,7 @@ test "no control changes the guest later" {
     (:empty_handed, "main", "#wish-title"),
     (:holding_food, ".controls", ".controls"),
     (:holding_a_wedge, ".controls", ".controls"),
+    (:raising, ".stage", ".corner:nth-of-type(1)"),
     (:celebrating, ".controls", ".controls"),
     (:reading, "dialog", "dialog .primary"),
     (:day_off, ".invitation", "#wish-title"),
@@ -142,18 +153,19 @@ test "no control changes the guest later" {
 
 test "no shortcut changes the guest later" {
   set_time_limit(120s)
-  tab = Situation.holding_a_wedge.open()
+  tab = each(Situation.holding_a_wedge, :raising).open()
   commands = keys.commands([:shrimp])
   tab.press(commands[each(0..commands.size)].keys.replace("mod", "control"))
   expect_nothing_later(tab, moves_on: each(false, true))
 }
 
-test "no click on the guest, drag or return to the page changes the guest later" {
+test "no click on a body, drag or return to the page changes a body later" {
   set_time_limit(120s)
-  tab = Situation.holding_a_wedge.open()
-  match each("click", "drag", "hide", "reload") {
+  tab = each(Situation.holding_a_wedge, :raising).open()
+  match each("click", "drag", "drop in a corner", "hide", "reload") {
     "click" => tab.click(css(".pool"))
     "drag" => tab.drag("Shrimp", css(".pool"))
+    "drop in a corner" => tab.drag("Shrimp", corner(2))
     "hide" => {
       before = scene(tab)
       tab.hide()

@@ -15,7 +15,7 @@ import ./water { Water }
 
 const config = site.Config { base: "./" }
 
-// The guest never changes by itself. Each change follows a click or a shortcut, in the same handler
+// No body ever changes by itself. Each change follows a click or a shortcut, in the same handler
 // or in an action that it started. This can't tell a hover from a click, and no claim can name
 // `sleep`, so stage.tests looks for those.
 claim before stage.change(_) {

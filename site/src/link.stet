@@ -17,7 +17,7 @@ fn encode_place(body: Body, at: Int) -> Text {
   if body is :relative(rank) { "{at}_{rank}" } else { "{at}" }
 }
 
-// This only reads the text. The moves may still be ones that the guest would refuse.
+// This only reads the text. The moves may still be ones that would be refused.
 pub fn decode(text: Str) -> List<Move>? {
   claim never panics
 

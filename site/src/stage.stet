@@ -1,5 +1,5 @@
 // The timeline that's on the page. Only a var's own file can change it, so the claim in app.stet
-// about `change` covers all that can happen to the guest. Add nothing else here.
+// about `change` covers all that can happen to a body. Add nothing else here.
 import ./occasions
 import ./timeline { Timeline }
 

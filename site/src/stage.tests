@@ -53,7 +53,8 @@ fn Situation.open(self) -> BrowserTab {
   tab
 }
 
-// The glow and .kin have no box, and two slices of a star stand for the rest, which the same view draws.
+// The glow and .kin have no box, and two slices of a star stand for the rest, which the same view
+// draws.
 const left_out = "#glow, #glow *, .kin, .creature > :nth-child(n + 3) .slice *"
 
 // Moves the mouse to the middle of each element in turn.

@@ -348,3 +348,7 @@ test "in every occasion, another tab gets a relative's meal and offer, with the 
       + [:switch_tabs, away, :go_to(place)]
   )
 }
+
+test "a ceremony that's won starts afresh, though the host reaches for a wedge as it's celebrated" {
+  play_in_two_tabs([:show_a_move, :show_a_move, :press(:offer), :reload])
+}

@@ -1,6 +1,6 @@
 // A body that the guest asks for, and whether the pool has it.
 import json { Json }
-import ./pool { Food, Move, Pool }
+import ./pool { Food, Move, Pool, count_of }
 import ./star { Star, are_alike }
 import ./visit { Visit }
 
@@ -53,14 +53,14 @@ Honor is Json
 
 pub fn Ceremony.honor_for(self, visit: Visit) -> Honor {
   claim (result != :not_held) == is_portrayed(self, visit.pool)
-  claim if visit.was_helped() or visit.moves.size > @way.size or not @has_pearl {
+  claim if visit.was_helped() or count_of(visit.moves) > count_of(@way) or not @has_pearl {
     result != :pearl
   } else {
     result != :held
   }
 
   if not @is_met_by(visit.pool) { return :not_held }
-  if @has_pearl and visit.moves.size <= @way.size and not visit.was_helped() {
+  if @has_pearl and visit.count() <= count_of(@way) and not visit.was_helped() {
     :pearl
   } else {
     :held

@@ -16,11 +16,16 @@ fn followed(body: Body, from: Visit, to: Visit) -> Body {
   if to.pool.has(same) { same } else { :guest }
 }
 
-// After a move has been made, shown or redone, or the host has started over.
+spec fn is_one_toss(before: Visit, after: Visit) -> Bool {
+  after.moves.last() is some(:toss(slot)) and after.moves == before.moves + [:toss(slot)]
+}
+
+// After a move or a toss has been made, shown or redone, or the host has started over.
 pub fn after_step(chosen: Body, from: Visit, to: Visit) -> Body {
   claim to.pool.has(result)
   claim if to.moves.last() is some(:feed(body, _, _) | :offer(body, _, _)) { result == body }
   claim if to.moves.is_empty() { result == :guest }
+  claim if from.pool.has(chosen) and is_one_toss(from, to) { result == chosen }
 
   // A birth leaves the same body in the middle, unless that's the eldest of four.
   claim if from.pool.has(chosen)
@@ -42,6 +47,8 @@ pub fn after_undo(chosen: Body, from: Visit, to: Visit) -> Body {
       and to.moves == from.moves[..from.moves.size - 1] {
     result == body
   }
+
+  claim if from.pool.has(chosen) and is_one_toss(to, from) { result == chosen }
 
   followed(from.moves.last()?.body() else chosen, from, to)
 }

@@ -41,3 +41,10 @@ test "undoing a shown meal finds its relative among the host's own, or else the 
   expect after_undo(:guest, shown, visit_of("{four}-free.0")) == :relative(0)
   expect after_undo(:guest, shown, visit_of("{four}-free.0-roe.0-free.0")) == :guest
 }
+
+test "a toss, and undoing it, leave any body in the middle, whichever was last fed" {
+  (before, after) = (visit_of("{four}-roe.0"), visit_of("{four}-roe.0-toss.0"))
+  for body in [Body.guest, :relative(0), :relative(3)] {
+    expect after_step(body, before, after) == body and after_undo(body, after, before) == body
+  }
+}

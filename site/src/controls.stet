@@ -110,7 +110,7 @@ fn prompt() -> Text {
 
 pub view Rewind() {
   <div class="rewind">
-    <span class="moves">{host.visit.moves.size.with_noun("move", "moves")}</span>
+    <span class="moves">{host.visit.count().with_noun("move", "moves")}</span>
     <IconButton
       label="Undo"
       icon={icons.undo_2}

@@ -23,7 +23,7 @@ pub view HealingClock() {
       <h2 id="healing-title">
         if host.planned is some(move) {
           "How {words.patient(host.pool, move, host.chosen)} will heal"
-        } else if host.visit.moves.last() is some(move) {
+        } else if host.visit.moves.last_where(it => it.counts()) is some(move) {
           "How {words.patient(host.pool, move, host.chosen)} healed"
         }
       </h2>

@@ -2,6 +2,7 @@
 import ./calendar
 import ./ceremony { Ceremony, has_relative }
 import ./host
+import ./pool { count_of }
 import ./portrait { ArmRow, Portrait }
 import ./program { program }
 import ./share { Share }
@@ -49,7 +50,7 @@ view Wish(ceremony: Ceremony) {
     <RelativeRows wanted={ceremony.relatives}/>
   </div>
   <footer>
-    moves = ceremony.way.size.with_noun("move", "moves")
+    moves = count_of(ceremony.way).with_noun("move", "moves")
     <p class="prize">
       if ceremony.has_pearl {
         <span class="pearl"></span>"A pearl for doing it in {moves}"

@@ -10,6 +10,7 @@ fn encode_move(move: Move) -> Text {
     :offer(body, wedge, at) =>
       "{if wedge.is_flipped { "flip" } else { "offer" }}.{wedge.slot}.{encode_place(body, at)}"
     :release(wedge) => "{if wedge.is_flipped { "flipfree" } else { "free" }}.{wedge.slot}"
+    :toss(slot) => "toss.{slot}"
   }
 }
 
@@ -44,6 +45,7 @@ fn decode_move(text: Str) -> Move? {
     [verb, slot] if verb is "free" | "flipfree" => {
       :release(Wedge { slot: try slot.to_int(), is_flipped: verb == "flipfree" })
     }
+    ["toss", slot] => :toss(try slot.to_int())
     [food, place] => {
       (body, at) = try decode_place(place)
       :feed(body, try Food.from_name(food), at)

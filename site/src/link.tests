@@ -19,7 +19,7 @@ test "a meal or an offer for a relative ends with its rank" {
 }
 
 test "text that isn't moves is refused" {
-  for text in ["roe.1_", "roe._1", "roe.1_x", "roe.1_0_0", "free.0_0", "offer.0_0.1"] {
+  for text in ["roe.1_", "roe._1", "roe.1_x", "roe.1_0_0", "free.0_0", "offer.0_0.1", "toss.0_0"] {
     expect decode(text) is none
   }
 
@@ -33,8 +33,13 @@ test "any moves that a host could make read back as they were" (
   for (relative, food, slot, at, is_flipped) in steps {
     body = if relative is some(rank) { Body.relative(rank) } else { Body.guest }
     wedge = Wedge { slot, is_flipped }
-    moves += [:feed(body, food, at), :offer(body, wedge, at), :release(wedge)]
+    moves += [:feed(body, food, at), :offer(body, wedge, at), :release(wedge), :toss(slot)]
   }
 
   expect decode(encode(moves)) == moves
+}
+
+test "a toss is spelled with its wedge's place on the tray" {
+  moves: List<Move> = [:feed(:guest, :roe, 0), :toss(2)]
+  expect encode(moves) == "roe.0-toss.2" and decode("roe.0-toss.2") == moves
 }

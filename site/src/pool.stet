@@ -1,4 +1,4 @@
-// The guest's pool, and the three things that a host can do there.
+// The guest's pool, and the four things that a host can do there.
 import ./clock { Number, is_smooth, no_way_is_shorter }
 import ./star { Run, Star, healed, is_smooth_ring, turned }
 
@@ -30,6 +30,12 @@ pub type Move =
   | feed(body: Body, food: Food, at: Int)
   | offer(body: Body, wedge: Wedge, at: Int)
   | release(wedge: Wedge)
+  | toss(slot: Int)
+
+// A toss is played, kept and undone among the moves, but it's only tidying, and doesn't count.
+pub fn Move.counts(self) -> Bool { self is not :toss(_) }
+
+pub fn count_of(moves: [Move]) -> Int { moves.count(move => move.counts()) }
 
 // The body that a meal or an offer is given to.
 pub fn Move.body(self) -> Body? {
@@ -112,6 +118,7 @@ spec fn rightful_refusal(pool: Pool, move: Move) -> Refusal? {
     return :not_there
   }
 
+  if move is :toss(slot) and (slot < 0 or slot >= pool.tray.size) { return :not_there }
   :feed(body, _, at) | :offer(body, _, at) = move else return none
   if body is :relative(rank) and (rank < 0 or rank >= pool.relatives.size) { return :not_there }
   ring = pool.star_of(body).ring
@@ -144,6 +151,7 @@ pub fn Pool.refusal(self, move: Move) -> Refusal? {
       if Star(@wound(move).touching()).size() > most_numbers { return :too_large }
     }
     :release(wedge) => if not @holds(wedge) { return :not_there }
+    :toss(slot) => if not @holds(Wedge { slot }) { return :not_there }
   }
 
   none
@@ -159,6 +167,7 @@ pub fn Pool.wound(self, move: Move) -> Wound {
       and result.shed.is_empty()
     :release(wedge) =>
       result.added == @numbers_of(wedge) and result.kept.is_empty() and result.shed.is_empty()
+    :toss(_) => result == Wound {}
   }
 
   match move {
@@ -171,6 +180,7 @@ pub fn Pool.wound(self, move: Move) -> Wound {
       added: @numbers_of(wedge),
     }
     :release(wedge) => Wound { added: @numbers_of(wedge) }
+    :toss(_) => Wound {}
   }
 }
 
@@ -247,6 +257,13 @@ pub fn Pool.play(edit self, move: Move) {
     @tray == (old @tray)[..wedge.slot] + (old @tray)[wedge.slot + 1..]
   }
 
+  // A toss takes away just its wedge, and changes no body.
+  claim if succeeds and move is :toss(slot) {
+    @tray == (old @tray)[..slot] + (old @tray)[slot + 1..]
+      and @guest == old @guest
+      and @relatives == old @relatives
+  }
+
   // No body wastes away, a meal never makes one larger, and an offered wedge always does.
   claim @guest.ring.size >= min(old @guest.ring.size, fewest_numbers)
   claim if succeeds and move is :feed(body, _, _) {
@@ -259,14 +276,15 @@ pub fn Pool.play(edit self, move: Move) {
 
   if @refusal(move) is some(refusal) { fail refusal }
   wound = @wound(move)
-  grown = Star(wound.touching())
   match move {
     :feed(body, food, at) => {
       proof regrows_no_more_than_it_shed(turned(@star_of(body).ring, at), food.wedge_size)
+      grown = Star(wound.touching())
       @tray.push(wound.shed)
       if body is :relative(rank) { @relatives[rank] = grown } else { @guest = grown }
     }
     :offer(body, wedge, _) => {
+      grown = Star(wound.touching())
       _ = @tray.remove(wedge.slot)
       if body is :relative(rank) { @relatives[rank] = grown } else { @guest = grown }
     }
@@ -276,8 +294,9 @@ pub fn Pool.play(edit self, move: Move) {
 
       // The eldest swims out to sea when the nursery is full.
       if @relatives.size >= nursery_room { _ = @relatives.remove(0) }
-      @relatives.push(grown)
+      @relatives.push(Star(wound.touching()))
     }
+    :toss(slot) => _ = @tray.remove(slot)
   }
 }
 

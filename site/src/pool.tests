@@ -105,3 +105,11 @@ test "a move for a relative that isn't there, or past its last number, is refuse
   expect pool.refusal(:feed(:relative(rank), :roe, at)) == :not_there
   expect pool.refusal(:offer(:relative(rank), first, at)) == :not_there
 }
+
+test "a toss takes away just its wedge, which has to be there, and makes room for a meal" {
+  var pool = Pool { tray: [[1], [2, 3], [4], [2, 3], [5], [6]], relatives: family }
+  for slot in [-1, 6] { expect pool.refusal(:toss(slot)) == :not_there }
+  pool.play(:toss(1))
+  expect pool == Pool { tray: [[1], [4], [2, 3], [5], [6]], relatives: family }
+  expect pool.refusal(:feed(:guest, :roe, 0)) is none
+}

@@ -1,6 +1,6 @@
 // Makes an attempt again from its saved moves, one by one, so that Undo goes back through them.
 import ./ceremony { Ceremony, is_on_the_menu, is_portrayed }
-import ./pool { Move, outcome_of, refusal_is_final }
+import ./pool { Move, count_of, outcome_of, refusal_is_final }
 import ./timeline { Timeline }
 import ./visit { Visit }
 
@@ -12,15 +12,15 @@ fn replay(ceremony: Ceremony, moves: [Move], unaided_moves: Int) -> Timeline {
   claim made.size == moves.size
     or not is_on_the_menu(ceremony, [moves[made.size]])
     or outcome_of(moves[..made.size + 1]) is none
-  claim result.visit.unaided_moves == max(0, min(unaided_moves, made.size))
+  claim result.visit.unaided_moves == max(0, min(unaided_moves, count_of(made)))
 
   var timeline = Timeline(Visit())
   for done, move in moves {
     invariant timeline.visit.moves == moves[..done]
-    invariant timeline.visit.unaided_moves == max(0, min(unaided_moves, done))
+    invariant timeline.visit.unaided_moves == max(0, min(unaided_moves, count_of(moves[..done])))
 
     if not ceremony.serves(move) { break }
-    if done == max(unaided_moves, 0) {
+    if move.counts() and timeline.visit.count() == max(unaided_moves, 0) {
       timeline.show(moves[..=done]) catch _ { break }
     } else {
       timeline.play(move) catch _ { break }

@@ -7,7 +7,17 @@ fn keepsake(saved: Str, unaided_moves: Int) -> Timeline {
 }
 
 test "a damaged save gives the moves before the first that's off the menu, refused or unreadable" {
-  damage = each("fish.0", "shrimp.14", "shrimp.-1", "free.1", "offer.0.99", "cake.1", "shrimp", "")
+  damage = each(
+    "fish.0",
+    "shrimp.14",
+    "shrimp.-1",
+    "free.1",
+    "toss.1",
+    "offer.0.99",
+    "cake.1",
+    "shrimp",
+    "",
+  )
   timeline = keepsake("shrimp.2-{damage}-free.0", 3)
   expect link.encode(timeline.visit.moves) == "shrimp.2" and not timeline.visit.was_helped()
 }
@@ -34,4 +44,18 @@ test "Undo goes back a move at a time, and takes the help back with the first sh
   }
 
   expect not timeline.can_undo() and not timeline.visit.was_helped()
+}
+
+test "a toss comes back uncounted, and neither brings the help on nor takes it back" {
+  (unaided_moves, helped) = each(
+    (0, [true, true, true, true]),
+    (1, [true, true, false, false]),
+    (2, [false, false, false, false]),
+  )
+  var timeline = keepsake("shrimp.2-toss.0-shrimp.0-toss.0", unaided_moves)
+  for undone, count in [2, 2, 1, 1] {
+    expect timeline.visit.count() == count and timeline.visit.was_helped() == helped[undone]
+    expect timeline.visit.pool.tray.size == undone % 2
+    timeline.undo()
+  }
 }

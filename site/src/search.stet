@@ -25,7 +25,7 @@ fn moves_for(body: Body, size: Int, menu: [Food], wedges: [Wedge]) -> List<Move>
       :offer(given, wedge, at) => if given == body and 0 <= at < size and wedges.has(wedge) {
         result.has(move)
       }
-      :release(_) => true
+      :release(_) | :toss(_) => true
     }
   }
 
@@ -43,6 +43,7 @@ spec fn is_allowed(ceremony: Ceremony, pool: Pool, move: Move) -> Bool {
     :feed(body, food, at) => ceremony.menu.has(food) and pool.has_place(body, at)
     :offer(body, wedge, at) => pool.holds(wedge) and pool.has_place(body, at)
     :release(wedge) => pool.holds(wedge)
+    :toss(_) => false
   }
 }
 

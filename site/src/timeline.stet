@@ -1,6 +1,6 @@
 // The visit that's on the page, with those that Undo and Redo lead to.
 import extra/undo { History }
-import ./pool { Move, outcome_of }
+import ./pool { Move, count_of, outcome_of }
 import ./visit { Visit }
 
 pub type Timeline { pub readonly visit: Visit, history: History<Visit> }
@@ -29,7 +29,7 @@ pub fn Timeline.play(edit self, move: Move) {
 
 // The guest puts these moves in place of the host's, and the last is the one that it shows.
 pub fn Timeline.show(edit self, moves: [Move]) {
-  require not moves.is_empty()
+  require moves.last()?.counts() == true
   claim fails == (outcome_of(moves) is none)
   claim if succeeds {
     @visit.moves == moves and @visit.was_helped() and is_one_step(old self, self)
@@ -38,7 +38,7 @@ pub fn Timeline.show(edit self, moves: [Move]) {
   // A move that was shown earlier never comes to count as the host's own.
   claim @visit.unaided_moves <= old @visit.unaided_moves
 
-  @step_to(Visit.helped_through(moves, min(@visit.unaided_moves, moves.size - 1)))
+  @step_to(Visit.helped_through(moves, min(@visit.unaided_moves, count_of(moves) - 1)))
 }
 
 pub fn Timeline.start_over(edit self) {

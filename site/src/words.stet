@@ -1,7 +1,7 @@
 // The sentences that describe a body or a move.
 import ./ceremony { Ceremony }
 import ./clock { Number, clock_size, is_tie, missing_between, shorter_way }
-import ./pool { Body, Move, Pool, Refusal, fewest_numbers, most_numbers }
+import ./pool { Body, Move, Pool, Refusal, count_of, fewest_numbers, most_numbers }
 import ./star { Arm, Curl, Star }
 import ./visit { Visit }
 
@@ -37,6 +37,7 @@ pub fn plan(pool: Pool, move: Move) -> Text {
       "The wedge {spaced(wound.added)} will go between {before} and {after}{whose}."
     }
     :release(_) => "Set free, the wedge {spaced(wound.added)} will close into a ring."
+    :toss(_) => panic("a toss isn't aimed, so it's never planned")
   }
 }
 
@@ -103,9 +104,9 @@ pub fn outcome(from: Number, to: Number) -> Text {
 }
 
 pub fn verdict(ceremony: Ceremony, visit: Visit) -> Text {
-  taken = "Done in {visit.moves.size.with_noun("move", "moves")}."
+  taken = "Done in {visit.count().with_noun("move", "moves")}."
   if not ceremony.has_pearl { return taken }
   if ceremony.honor_for(visit) == :pearl { return "{taken} The pearl is yours!" }
   if visit.was_helped() { return "{taken} Start over and do it unaided for the pearl." }
-  "{taken} A pearl takes {ceremony.way.size}."
+  "{taken} A pearl takes {count_of(ceremony.way)}."
 }

@@ -1,6 +1,6 @@
 // A body that the guest asks for, and whether the pool has it.
 import json { Json }
-import ./pool { Food, Move, Pool, count_of }
+import ./pool { Food, Move, Pool, count_of, outcome_of }
 import ./star { Star, are_alike }
 import ./visit { Visit }
 
@@ -45,6 +45,25 @@ pub fn has_relative(pool: Pool, wanted: Star) -> Bool {
   claim result == any relative in pool.relatives { are_alike(relative, wanted) }
 
   pool.relatives.any(relative => relative.looks_like(wanted))
+}
+
+// The way for the guest to show a host who has made `moves`. It has the host's tosses, up to the
+// first that would spoil it.
+pub fn Ceremony.way_for(self, moves: [Move]) -> List<Move> {
+  claim never panics
+  claim result.filter(move => move.counts()) == @way.filter(move => move.counts())
+  claim result == @way or (outcome_of(result) is some(pool) and is_portrayed(self, pool))
+
+  var way = @way
+  for done, move in moves {
+    if way.get(done) == move { continue }
+    if move.counts() { break }
+    tidied = way[..done] + [move] + way[done..]
+    if not @is_met_by(Pool.after(tidied) catch _ { break }) { break }
+    way = tidied
+  }
+
+  way
 }
 
 // These are in order, from least to best.

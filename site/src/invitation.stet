@@ -82,7 +82,9 @@ view RelativeRows(wanted: [Star]) {
 }
 
 view Help(ceremony: Ceremony) {
-  live goes_back = host.visit.after_showing(ceremony.way).size <= host.visit.moves.size
+  live way = ceremony.way_for(host.visit.moves)
+  live shown = host.visit.after_showing(@way)
+  live goes_back = host.visit.steps_along(@shown[..@shown.size - 1]) < host.visit.moves.size
 
   <details>
     <summary>"Ask for a hint"</summary>
@@ -91,7 +93,7 @@ view Help(ceremony: Ceremony) {
       class="small"
       on.click={
         stage.heed(event)
-        host.show_a_move(ceremony.way)
+        host.show_a_move(@way)
       }
     >
       if @goes_back { "Go back and show me a move" } else { "Show me a move" }

@@ -182,7 +182,7 @@ test "the page fits a phone, a tablet and a laptop, even with a full tray" {
   }
 
   tab.click("Roe")
-  expect prompt(tab) == "The tray is full. Offer a wedge back, or set one free."
+  expect prompt(tab) == "The tray is full. Offer a wedge back, set one free or toss one."
   tab.press("w")
   expect not tab.overflows_horizontally(css("html"))
   tab.click("The Family Portrait")

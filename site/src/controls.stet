@@ -90,6 +90,15 @@ view WedgeButtons() {
     <Icon name={icons.sprout}/>
     "Set free"
   </button>
+  <button
+    on.click={
+      stage.heed(event)
+      host.toss()
+    }
+  >
+    <Icon name={icons.trash_2}/>
+    "Toss"
+  </button>
 }
 
 fn prompt() -> Text {

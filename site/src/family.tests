@@ -1,16 +1,11 @@
 // Choosing a body, and feeding and grafting a relative, on a day off.
 import test_tabs { BrowserTab, css, wait }
 import ./helpers {
-  corners, feed, guest, middle, moves, offer, open_day_off, open_day_off_after, prompt, set_free,
-  tray,
+  corners, feed, guest, is_whole, middle, moves, offer, open_day_off, open_day_off_after, prompt,
+  set_free, tray,
 }
 
 with test_tabs
-
-// Whether a ring, read from any of its numbers, runs 1 to 14.
-fn is_whole(ring: Str) -> Bool {
-  ring.split(' ').list().size == 14 and "{ring} {ring}".contains("1 2 3 4 5 6 7 8 9 10 11 12 13 14")
-}
 
 // The relatives are 2, 3 4 and 5 6 7 6, and 8 9 is on the tray.
 const three_relatives = "roe.1-free.0-snail.0-free.0-shrimp.0-free.0-snail.0"

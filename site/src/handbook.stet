@@ -53,7 +53,9 @@ pub view Handbook(on.close) {
           <b>"Offer"</b>
           " a wedge back between any two numbers, flipped if you like. Or "
           <b>"set it free"</b>
-          ", and its ends meet and heal into a small relative."
+          ", and its ends meet and heal into a small relative. "
+          <b>"Toss"</b>
+          " one that you don't want. Tossing isn't a move."
         </p>
         <p>
           <b>"Choose"</b>

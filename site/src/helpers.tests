@@ -55,6 +55,11 @@ pub fn corners(tab: BrowserTab) -> List<Text> {
   })
 }
 
+// Whether a ring, read from any of its numbers, runs 1 to 14.
+pub fn is_whole(ring: Str) -> Bool {
+  ring.split(' ').list().size == 14 and "{ring} {ring}".contains("1 2 3 4 5 6 7 8 9 10 11 12 13 14")
+}
+
 pub fn prompt(tab: BrowserTab) -> Text { tab.texts(css(".prompt")).join("") }
 
 pub fn title(tab: BrowserTab) -> Text { tab.texts(css("#wish-title")).join("") }
@@ -91,6 +96,11 @@ pub fn corner(number: Int) -> Text { css(".corner:nth-of-type({number})") }
 pub fn set_free(tab: BrowserTab, wedge: Str) {
   tab.click("Wedge {wedge}")
   tab.click("Set free")
+}
+
+pub fn toss(tab: BrowserTab, wedge: Str) {
+  tab.click("Wedge {wedge}")
+  tab.click("Toss")
 }
 
 pub fn tray(tab: BrowserTab) -> Text { tab.texts(css(".tray .bead")).join(" ") }

@@ -125,6 +125,13 @@ pub fn set_free() {
   if @held is some(:wedge(wedge)) { play(:release(wedge)) }
 }
 
+// Nothing heals, and there's no honor to record.
+pub fn toss() {
+  some(:wedge(wedge)) = @held else return
+  step(it => it.play(:toss(wedge.slot))) catch _ { panic("a wedge that's held is on the tray") }
+  put_down()
+}
+
 // The guest makes the next move of its own way, after taking back any moves that left that way. If
 // the host has gone past its end, the guest makes the last move again.
 pub fn show_a_move(way: [Move]) {

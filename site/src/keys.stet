@@ -10,6 +10,7 @@ pub type Shortcut =
   | aim(Int)
   | flip
   | set_free
+  | toss
   | put_down
   | undo
   | redo
@@ -27,6 +28,7 @@ pub fn commands(menu: [Food]) -> List<Command<Shortcut>> {
     Command { id: :aim(1), label: "Aim clockwise", keys: "right" },
     Command { id: :flip, label: "Flip the wedge", keys: "f" },
     Command { id: :set_free, label: "Set the wedge free", keys: "s" },
+    Command { id: :toss, label: "Toss the wedge", keys: "t" },
     Command { id: :put_down, label: "Put it down", keys: "escape" },
     Command { id: :undo, label: "Undo", keys: "mod+z" },
     Command { id: :redo, label: "Redo", keys: "mod+shift+z" },
@@ -41,6 +43,7 @@ pub fn run(shortcut: Shortcut) {
     :aim(steps) => host.nudge_aim(steps)
     :flip => host.flip()
     :set_free => host.set_free()
+    :toss => host.toss()
     :put_down => host.put_down()
     :undo => host.undo()
     :redo => host.redo()

@@ -53,7 +53,7 @@ test "aiming a wedge in The Three Toasts shows the guest, its wish, the buttons 
   expect outcomes(tab) == ["Grows 14 1 2 3 4", "Grows 8 9 10 11 12 13"]
   expect tab.count(css(".wanted li")) == 9
   wanted = [css(".guest"), css(".portrait"), css(".wanted li"), css(".outcome")]
-  expect cut_off(tab, wanted + ["Offer here", "Flip", "Set free"]) == []
+  expect cut_off(tab, wanted + ["Offer here", "Flip", "Set free", "Toss"]) == []
 }
 
 test "aiming a day off's second wedge shows the guest, the buttons and the joins" {
@@ -172,6 +172,18 @@ test "so can a relative of 56 numbers, in the middle of a day off or a challenge
 
   expect tab.count(css(".middle.relative .numeral")) == 56
   expect_playable(tab)
+}
+
+test "with four relatives, Toss is on the screen with all the rest, and a tap on it tosses" {
+  set_time_limit(120s)
+  tab = open_saved_day_off(crowd(0, 4) + "-shrimp.0")
+  tab.tap(css(".tray .supply"))
+  tab.tap("Aim clockwise")
+  expect tab.count(css(".waiting")) == 4 and outcomes(tab).size == 2
+  expect cut_off(tab, [css(".middle, .waiting"), css(".buttons button"), css(".outcome")]) == []
+  expect tab.bounding_box("Put it down").y == tab.bounding_box("Aim counterclockwise").y
+  tab.tap("Toss")
+  expect tray(tab) == "" and moves(tab) == "9 moves" and tab.count(css(".waiting")) == 4
 }
 
 // A numeral's box is about 1.15 times its font's size, and its digits fill 0.62 of that height.

@@ -20,7 +20,7 @@ fn why_not(pool: Pool, body: Body, refusal: Refusal) -> Text {
       subject = if pool.relatives.is_empty() { "That" } else { "The {noun(body)}" }
       "{subject} would heal to more than {most_numbers} numbers, which is too many to carry."
     }
-    :tray_full => "The tray is full. Offer a wedge back, or set one free."
+    :tray_full => "The tray is full. Offer a wedge back, set one free or toss one."
     :not_there => "That isn't in the pool."
   }
 }

@@ -1,0 +1,143 @@
+// Throwing a wedge away, and what's kept of that.
+import test_tabs { BrowserTab, css, open_tab }
+import ./helpers {
+  corner, corners, feed, guest, is_whole, middle, moves, offer, open_day_off, open_day_off_after,
+  open_quietly, prompt, scene, set_free, toss, tray, verdict, wait_to_heal,
+}
+
+with test_tabs
+
+fn is_empty_handed(tab: BrowserTab) -> Bool { tab.count(css("[aria-pressed=true], #give")) == 0 }
+
+test "a toss makes room on a full tray without a move, and Undo and Redo take it as one step" {
+  tab = open_day_off()
+  tab.set_frame_rate(1)
+  for number in ["2", "4", "6", "8"] {
+    feed(tab, "Roe", number)
+    set_free(tab, number)
+  }
+
+  for number in ["1", "3", "5", "7", "9", "11"] { feed(tab, "Roe", number) }
+  tab.click("Roe")
+  tab.press("enter")
+  expect prompt(tab) == "The tray is full. Offer a wedge back, set one free or toss one."
+  toss(tab, "5")
+  expect (tray(tab), moves(tab)) == ("1 3 7 9 11", "14 moves") and is_empty_handed(tab)
+  expect is_whole(guest(tab)) and corners(tab) == ["2", "4", "6", "8"]
+  feed(tab, "Roe", "13")
+  expect (tray(tab), moves(tab)) == ("1 3 7 9 11 13", "15 moves")
+
+  for (button, wedges) in [
+    ("Undo", "1 3 7 9 11"), ("Undo", "1 3 5 7 9 11"), ("Redo", "1 3 7 9 11"),
+  ] {
+    tab.click(button)
+    expect tray(tab) == wedges and moves(tab) == "14 moves"
+  }
+}
+
+test "a toss neither costs the pearl nor hides the guest's help, even across a reload" {
+  (is_helped, reloads) = (each(false, true), each(false, true))
+  tab = open_quietly()
+  tab.click("The Vow of Modesty")
+  if is_helped {
+    for target in ["Ask for a hint", "Show me a move"] { tab.click(target) }
+  } else {
+    feed(tab, "Fish", "1 2 3 4 5 6 7 8")
+  }
+
+  toss(tab, "1 2 3 4 5 6 7 8")
+  if reloads {
+    tab.reload()
+    for target in ["The Vow of Modesty", "Undo", "Redo"] { tab.click(target) }
+  }
+
+  expect tray(tab) == "" and moves(tab) == "1 move"
+  feed(tab, "Fish", "13 12 11 10 9 10 11 12")
+  expect guest(tab) == "13 14"
+  (remark, honor) = if is_helped {
+    ("Start over and do it unaided for the pearl.", "held")
+  } else {
+    ("The pearl is yours!", "pearl won")
+  }
+
+  // Tidying up afterward changes nothing either.
+  expect verdict(tab) == "Done in 2 moves. {remark}"
+  toss(tab, "13 12 11 10 9 10 11 12")
+  expect verdict(tab) == "Done in 2 moves. {remark}"
+    and tab.is_visible("The Vow of Modesty, {honor}")
+}
+
+test "T tosses just the wedge in hand, either way up, and nothing else" {
+  tab = open_day_off()
+  for _ in 0..2 { feed(tab, "Shrimp", "3 4 5") }
+  for key in ["t", "3", "t"] { tab.press(key) }
+  expect tray(tab) == "3 4 5 3 4 5" and tab.attribute("Shrimp", "aria-pressed") == "true"
+  expect tab.texts(css(".buttons button:not(.icon)")) == ["Feed here"]
+  for key in ["w", "f"] { tab.press(key) }
+  expect tab.texts(css(".buttons button:not(.icon)")) == ["Offer here", "Flip", "Set free", "Toss"]
+  tab.press("t")
+  expect tray(tab) == "3 4 5" and moves(tab) == "2 moves" and is_empty_handed(tab)
+
+  for target in ["Handbook", "Keyboard"] { tab.click(target) }
+  expect tab.has_text(css("dialog"), "Toss the wedge")
+}
+
+test "the body in the middle and the healing clock stay through a toss, its Undo and its Redo" {
+  tab = open_day_off()
+  feed(tab, "Worm", "3 4 5 6")
+  set_free(tab, "3 4 5 6")
+  tab.click(corner(1))
+  feed(tab, "Worm", "4 5 6 5")
+  toss(tab, "4 5 6 5")
+  expect middle(tab) == "relative 4 3" and moves(tab) == "3 moves" and tray(tab) == ""
+  expect tab.texts(css(".healing :is(h2, h3)")) == ["How the relative healed", "3 meets 4"]
+
+  tab.click("Choose the guest")
+  for (button, wedges) in [("Undo", "4 5 6 5"), ("Redo", "")] {
+    tab.click(button)
+    expect tray(tab) == wedges and moves(tab) == "3 moves" and middle(tab).starts_with("guest")
+  }
+}
+
+test "a wedge that's dropped outside the pool is only put down" {
+  tab = open_day_off_after("shrimp.2")
+  tab.drag("Wedge 3 4 5", css("h1"))
+  expect tray(tab) == "3 4 5" and is_empty_handed(tab)
+}
+
+test "a day off and its challenge link carry a toss, which the challenge doesn't count" {
+  set_time_limit(120s)
+  tab = open_day_off()
+  feed(tab, "Roe", "9")
+  feed(tab, "Shrimp", "5 6 7")
+  toss(tab, "9")
+  offer(tab, "5 6 7", "7 and 8")
+  made = scene(tab)
+  tab.reload()
+  tab.click("Day off")
+  expect scene(tab) == made and moves(tab) == "3 moves"
+  tab.click("Copy a challenge link")
+  address = "/?wish=roe.8-shrimp.9-toss.0-offer.0.0"
+  expect tab.copied()?.ends_with(address) == true
+
+  friend = open_tab(address)
+  expect friend.texts(css(".prize")) == ["It can be done in 3 moves"]
+  friend.click("Ask for a hint")
+  for _ in 0..3 { friend.click("Show me a move") }
+  expect guest(friend) == guest(tab) and verdict(friend) == "Done in 3 moves."
+}
+
+test "the guest offers to go back only if the way needs the wedge that was tossed" {
+  (ceremony, food, wedge, button, left) = each(
+    ("The Keepsake", "Shrimp", "3 4 5", "Go back and show me a move", ""),
+    ("The Vow of Modesty", "Fish", "1 2 3 4 5 6 7 8", "Show me a move", "13 12 11 10 9 10 11 12"),
+  )
+  tab = open_quietly()
+  tab.click(ceremony)
+  feed(tab, food, wedge)
+  toss(tab, wedge)
+  for target in ["Ask for a hint", button] { tab.click(target) }
+  wait_to_heal()
+  expect verdict(tab) == "Done in 2 moves. Start over and do it unaided for the pearl."
+  expect tray(tab) == left
+}

@@ -80,10 +80,11 @@ pub fn choose(body: Body) {
   // Choosing isn't a move, and changes no body.
   claim never uses stage.change
 
-  if body == @chosen { return }
-  skip_healing()
-  @chosen = body
-  aim_afresh()
+  if body != @chosen {
+    skip_healing()
+    @chosen = body
+    aim_afresh()
+  }
 
   // Enter then gives whatever is held.
   if @held is not none { Window.focus("give") }

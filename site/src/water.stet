@@ -6,7 +6,7 @@ import ./clock { Number }
 import ./creature { ChildFace, Creature, GuestFace }
 import ./figure { Figure }
 import ./host
-import ./pool { Body }
+import ./pool { Body, Move }
 import ./shapes { Point, polar }
 import ./stage
 import ./words
@@ -30,11 +30,36 @@ pub view Water() {
   </div>
 }
 
+// A phone may count each half of a double tap as a first click. So a tap is also a second half if
+// it comes this many milliseconds after one that chose, with nothing done in between.
+const double_tap_time = 500.0
+
+data Tap { time: F64, planned: Move?, moves: Int }
+
+fn tap_at(time: F64) -> Tap {
+  Tap { time, planned: host.planned, moves: host.visit.moves.size }
+}
+
 // This lies over a waiting body, so a press there never reaches the surface.
 view Corner(body: Body, corner: Int) {
   claim never uses stage.change
 
   live home = home_of(corner)
+  var is_finger = false
+  var last_tap: Tap? = none
+
+  fn choose_once(event: PointerEvent) {
+    is_tap = @is_finger and event.click_count == 1
+    is_second_tap = is_tap
+      and @last_tap is some(tap)
+      and tap == tap_at(tap.time)
+      and event.time_stamp - tap.time < double_tap_time
+
+    // The body that's here now has only just left the middle, so the same one is chosen again.
+    if event.click_count > 1 or is_second_tap { return host.choose(host.chosen) }
+    host.choose(body)
+    @last_tap = if is_tap { tap_at(event.time_stamp) } else { none }
+  }
 
   <button
     class="plain corner"
@@ -44,7 +69,8 @@ view Corner(body: Body, corner: Int) {
     style.left="{50.0 + 100.0 * @home.x / pool_width}%"
     style.top="{50.0 + 100.0 * @home.y / pool_width}%"
     style.width="{200.0 * corner_reach / pool_width}%"
-    on.click={host.choose(body)}
+    on.pointerdown={@is_finger = event.touch or event.pen}
+    on.click={choose_once(event)}
   ></button>
 }
 

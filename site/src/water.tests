@@ -306,3 +306,33 @@ test "a newborn can be chosen where it's seen, while it has come forward to grow
   click_in_place(tab)
   expect middle(tab) == "relative 9 10"
 }
+
+test "a double click or tap on a corner chooses once, and one more a second later chooses again" {
+  set_time_limit(120s)
+  tab = open_day_off_after("snail.0-free.0")
+  (gap, holds_food) = (each(none, some(0ms), some(400ms)), each(false, true))
+  if holds_food { tab.click("Roe") }
+  if gap is some(pause) {
+    tab.tap(corner(1))
+    wait(pause)
+    tab.tap(corner(1))
+  } else {
+    tab.double_click(corner(1))
+  }
+
+  expect tab.count(css(".middle.relative")) == 1 and moves(tab) == "2 moves"
+  if holds_food { expect tab.is_focused("Feed here") }
+  wait(1s)
+  if gap is none { tab.click("Choose the guest") } else { tab.tap("Choose the guest") }
+  expect tab.count(css(".middle.guest")) == 1
+}
+
+test "quick taps on two corners, or quick keys on one, all choose" {
+  tab = open_day_off_after(four_pairs)
+  for number in [1, 2] { tab.tap(corner(number)) }
+  expect tab.texts(css(".middle .numeral")) == ["3", "4"]
+  tab.press_in(corner(2), "enter")
+  expect tab.count(css(".middle.guest")) == 1
+  tab.press("enter")
+  expect middle(tab) == "relative 3 4"
+}

@@ -46,7 +46,15 @@ main {
   .stage .pool { animation: tide 8s linear infinite; }
 }
 
-@media (max-width: 1120px) {
+/* A small laptop, or a tablet on its side, keeps all three columns by making them narrower. */
+@media (min-width: 1000px) and (max-width: 1120px) and (orientation: landscape) {
+  main { grid-template-columns: 16rem minmax(0, 1fr) 16.5rem; gap: 0.75rem; padding-inline: 0.75rem; }
+  .bench { gap: 0.4rem; }
+  .panel { padding: 0.4rem 0.6rem 0.55rem; }
+  .panel h2 { margin-bottom: 0.2rem; font-size: 1rem; }
+}
+
+@media (max-width: 999.9px), (max-width: 1120px) and (orientation: portrait) {
   main { grid-template: "wish wish" "stage bench" / minmax(0, 1fr) 19rem; }
 }
 

@@ -14,6 +14,13 @@
 .touching { --bead-fill: white; --bead-edge: white; }
 .idle { --bead-fill: transparent; --bead-edge: transparent; --bead-ink: #7f9ea6; }
 
+/* In a narrow column, a long tray leaves room only for what each join will grow. */
+@media (min-width: 1000px) and (max-width: 1120px) and (orientation: landscape) {
+  .healing .join { grid-template-columns: 6.5rem 1fr; gap: 0.5rem; }
+  :global(.tray:has(.supply:nth-of-type(4))) ~ .ahead .join { display: block; }
+  :global(.tray:has(.supply:nth-of-type(4))) ~ .ahead :is(.dial, .reason) { display: none; }
+}
+
 /* While something is held on a phone, only what each join will grow is shown, just under the buttons. */
 @media (max-width: 720px) {
   .ahead { order: -1; display: flex; justify-content: space-evenly; padding: 0.15rem; text-align: center; }

@@ -36,8 +36,15 @@ footer :global(.about) { margin: 0; font-size: 0.9rem; }
   .portraits.family:has(> :global(:nth-child(3))) { --portrait-width: calc(33.3% - 0.27rem); }
 }
 
+@media (min-width: 1000px) and (max-width: 1120px) and (orientation: landscape) {
+  .invitation { gap: 0.5rem; padding: 0.9rem; }
+  h2 { font-size: 1.25rem; }
+  .story { font-size: 0.98rem; }
+  .portraits.family:has(> :global(:nth-child(3))) { --portrait-width: calc(33.3% - 0.27rem); }
+}
+
 /* When the card is above the pool, the portraits go beside the words. */
-@media (min-width: 721px) and (max-width: 1120px) {
+@media (min-width: 721px) and (max-width: 999.9px), (min-width: 721px) and (max-width: 1120px) and (orientation: portrait) {
   .invitation { grid-template-columns: minmax(0, 1fr) auto; gap: 0.5rem 0.8rem; padding: 0.9rem; }
   .invitation > * { grid-column: 1; }
   .invitation > .portraits { grid-area: 1 / 2 / span 3; align-content: start; --portrait-width: 13rem; }

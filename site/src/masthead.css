@@ -45,6 +45,10 @@ nav, .occasion { position: relative; z-index: 1; }
   nav { order: 1; flex-basis: 100%; justify-content: center; }
 }
 
+@media (min-width: 1000px) and (max-width: 1120px) and (orientation: landscape) {
+  .masthead { row-gap: 0.2rem; padding: 0.3rem 0.75rem 0.6rem; }
+}
+
 /* A phone has three short rows: the title and its two helps, the ceremonies, and the other occasions. */
 @media (max-width: 720px) {
   .masthead { justify-content: end; gap: 0.15rem 0.3rem; padding: 0.1rem 0.6rem 0.25rem; }

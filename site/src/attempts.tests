@@ -248,6 +248,7 @@ table Press | keys: Str {
   feed      | "3 enter"
   offer     | "w enter"
   set_free  | "w s"
+  toss      | "w t"
   next_body | "b"
   undo      | "control+z"
   redo      | "control+shift+z"
@@ -347,6 +348,15 @@ test "in every occasion, another tab gets a relative's meal and offer, with the 
       + presses.map(press => Step.press(press))
       + [:switch_tabs, away, :go_to(place)]
   )
+}
+
+test "in every occasion, another tab gets a toss, and its Undo" {
+  set_time_limit(120s)
+  place = Place.all[each(0..Place.all.size)]
+  away: Step = :go_to(if place == :keepsake { :toasts } else { :keepsake })
+  var steps: List<Step> = [:go_to(place), :press(:feed), :press(:feed)]
+  for change in [Press.toss, :undo] { steps += [:press(change), :switch_tabs, away, :go_to(place)] }
+  play_in_two_tabs(steps)
 }
 
 test "a ceremony that's won starts afresh, though the host reaches for a wedge as it's celebrated" {

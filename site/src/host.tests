@@ -16,6 +16,7 @@ type Step =
   | feed(food: Food, turn: Turn)
   | offer(slot: Slot, is_flipped: Bool, turn: Turn)
   | set_free(slot: Slot, is_flipped: Bool)
+  | toss(slot: Slot, is_flipped: Bool)
   | next_body
   | click_corner(Corner)
   | undo
@@ -30,6 +31,7 @@ type Model {
   rings: Map<Int, List<Int>> = Map.of([0], birth => (birth, List.filled_by(14, i => i + 1))),
   wedges: List<List<Int>> = [],
   moves: Int = 0,
+  tosses: Int = 0,
   last_given_to: Int? = none,
   joins: List<(Int, Int)> = [(12, 3)],
 }
@@ -198,6 +200,11 @@ fn Session.take_step(edit self, tab: BrowserTab, step: Step) {
       tab.click(corner(index + 1))
       @chosen = birth
     }
+    :toss(slot, is_flipped) => if not next.wedges.is_empty() {
+      _ = pick_wedge(tab, edit next, slot, is_flipped)
+      tab.press("t")
+      @go_on(Model { ..next, tosses: next.tosses + 1, last_given_to: none })
+    }
     :undo => {
       tab.press("control+z")
       @chosen = next.last_given_to else @chosen
@@ -223,9 +230,9 @@ fn Session.take_step(edit self, tab: BrowserTab, step: Step) {
       tab.set_frame_rate(1)
       tab.click("Day off")
 
-      // The body comes back, and Undo still goes through the moves that made it.
-      @models = @models[@now - next.moves..=@now]
-      @now = next.moves
+      // The body comes back, and Undo still goes through the moves and tosses that made it.
+      @models = @models[@now - next.moves - next.tosses..=@now]
+      @now = next.moves + next.tosses
       @chosen = 0
     }
     else => {
@@ -306,6 +313,15 @@ test "it agrees on the body in the middle while the elders leave and come back" 
   for _ in 0..2 { steps += [:set_free(0, true), :undo, :redo] }
   steps += [:click_corner(3), :offer(0, false, 1), :next_body, :redo, :undo, :undo, :undo, :undo]
   _ = play_through(steps + [:start_over, :undo, :click_corner(2), :reload, :undo], foods: family)
+}
+
+test "it agrees while a full tray is tossed away, undone and reloaded, with a relative in the middle" {
+  set_time_limit(120s)
+  var steps = List.filled_by(7, i => Step.feed(Food.all[i % 3], i))
+  steps += [:click_corner(1), :toss(5, true), :feed(:roe, 0), :toss(0, false), :toss(2, true)]
+  steps += [:next_body, :undo, :redo, :set_free(1, false), :toss(1, false), :start_over, :undo]
+  steps += [:reload, :click_corner(3), :undo, :undo, :undo, :undo, :undo, :redo, :redo]
+  expect play_through(steps, foods: family).refusals.has("tray is full")
 }
 
 test "it still agrees through a long visit, which reaches every limit" {

@@ -28,6 +28,14 @@ fn every_move(pool: Pool, ceremony: Ceremony) -> List<Move> {
 fn can_meet_within(ceremony: Ceremony, pool: Pool, moves_left: Int) -> Bool {
   if ceremony.is_met_by(pool) { return true }
   if moves_left == 0 { return false }
+
+  // Tosses are free.
+  for slot in 0..pool.tray.size {
+    var tidied = pool
+    tidied.play(:toss(slot))
+    if can_meet_within(ceremony, tidied, moves_left) { return true }
+  }
+
   for move in every_move(pool, ceremony) {
     var next = pool
     next.play(move) catch _ { continue }

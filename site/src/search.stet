@@ -1,6 +1,7 @@
-// Whether a ceremony can be met in a few moves, which is found by trying them all.
+// Whether a ceremony can be met in a few moves, which is found by trying them all. It tries no
+// tosses, since they're no help before the tray is full.
 import ./ceremony { Ceremony, is_on_the_menu, is_portrayed }
-import ./pool { Body, Food, Move, Pool, Wedge, outcome_of }
+import ./pool { Body, Food, Move, Pool, Wedge, count_of, outcome_of, tray_room }
 
 fn wedges_in(pool: Pool) -> List<Wedge> {
   claim every wedge: Wedge {
@@ -71,7 +72,8 @@ fn moves_to_try(ceremony: Ceremony, pool: Pool) -> List<Move> {
 spec fn is_within_reach(ceremony: Ceremony, pool: Pool, moves_left: Int) -> Bool {
   if is_portrayed(ceremony, pool) { return true }
   moves_left > 0 and any move: Move {
-    ceremony.serves(move)
+    move.counts()
+      and ceremony.serves(move)
       and pool.then(move) is some(next)
       and is_within_reach(ceremony, next, moves_left - 1)
   }
@@ -85,7 +87,9 @@ fn can_reach(ceremony: Ceremony, pool: Pool, moves_left: Int) -> Bool {
   moves = moves_to_try(ceremony, pool)
   for done, move in moves {
     invariant every tried in moves[..done] {
-      if pool.then(tried) is some(next) { not is_within_reach(ceremony, next, moves_left - 1) }
+      if tried.counts() and pool.then(tried) is some(next) {
+        not is_within_reach(ceremony, next, moves_left - 1)
+      }
     }
 
     if pool.then(move) is some(next) and can_reach(ceremony, next, moves_left - 1) { return true }
@@ -94,47 +98,102 @@ fn can_reach(ceremony: Ceremony, pool: Pool, moves_left: Int) -> Bool {
   false
 }
 
+// The same move, had the wedge at `slot` not been tossed, and where that wedge lies afterward.
+spec fn without_toss(move: Move, slot: Int) -> (Move, Int) {
+  :offer(_, wedge, _) | :release(wedge) = move else return (move, slot)
+  if wedge.slot < slot { return (move, slot - 1) }
+  same = Wedge { ..wedge, slot: wedge.slot + 1 }
+  (if move is :offer(body, _, at) { :offer(body, same, at) } else { :release(same) }, slot)
+}
+
+proof fn toss_can_wait(pool: Pool, slot: Int, move: Move) {
+  require pool.tray.size < tray_room and move.counts()
+  claim if pool.then(:toss(slot)) is some(tidied) and tidied.then(move) is some(next) {
+    (same, later_slot) = without_toss(move, slot)
+    pool.then(same) is some(untidy)
+      and identical(untidy.then(:toss(later_slot)), some(next))
+      and untidy.tray.size <= pool.tray.size + 1
+  }
+}
+
+proof fn toss_is_no_help(ceremony: Ceremony, pool: Pool, slot: Int, moves_left: Int) {
+  require pool.tray.size + moves_left <= tray_room
+  claim if pool.then(:toss(slot)) is some(tidied)
+      and is_within_reach(ceremony, tidied, moves_left) {
+    is_within_reach(ceremony, pool, moves_left)
+  }
+
+  decreases moves_left
+
+  if moves_left > 0 and pool.then(:toss(slot)) is some(tidied) {
+    prove every move: Move {
+      if move.counts()
+          and ceremony.serves(move)
+          and tidied.then(move) is some(next)
+          and is_within_reach(ceremony, next, moves_left - 1) {
+        is_within_reach(ceremony, pool, moves_left)
+      }
+    } by {
+      if move.counts() and tidied.then(move) is not none {
+        toss_can_wait(pool, slot, move)
+        (same, later_slot) = without_toss(move, slot)
+        if pool.then(same) is some(untidy) {
+          toss_is_no_help(ceremony, untidy, later_slot, moves_left - 1)
+        }
+      }
+    }
+  }
+}
+
 // Each pool along a way that meets the ceremony is within the rest of that way's moves.
 proof fn way_is_within_reach(ceremony: Ceremony, moves: [Move], done: Int, moves_left: Int) {
   require 0 <= done <= moves.size
   claim if is_on_the_menu(ceremony, moves)
-      and moves.size - done <= moves_left
+      and count_of(moves[done..]) <= moves_left
       and outcome_of(moves) is some(last)
       and is_portrayed(ceremony, last) {
-    outcome_of(moves[..done]) is some(pool) and is_within_reach(ceremony, pool, moves_left)
+    outcome_of(moves[..done]) is some(pool)
+      and (pool.tray.size + moves_left > tray_room or is_within_reach(ceremony, pool, moves_left))
   }
 
   decreases moves.size - done
 
   if done < moves.size {
-    way_is_within_reach(ceremony, moves, done + 1, moves_left - 1)
+    way_is_within_reach(ceremony, moves, done + 1, moves_left - count_of([moves[done]]))
+    if moves[done] is :toss(slot)
+        and outcome_of(moves[..done]) is some(pool)
+        and pool.tray.size + moves_left <= tray_room {
+      toss_is_no_help(ceremony, pool, slot, moves_left)
+    }
   }
 }
 
-// No moves from the ceremony's menu meet it in fewer than its own way takes.
+// No moves from the ceremony's menu meet it in fewer than its own way takes, whatever is tossed.
 pub spec fn states_its_fewest(ceremony: Ceremony) -> Bool {
   every moves: List<Move> {
     if is_on_the_menu(ceremony, moves)
         and outcome_of(moves) is some(pool)
         and is_portrayed(ceremony, pool) {
-      moves.size >= ceremony.way.size
+      count_of(moves) >= count_of(ceremony.way)
     }
   }
 }
 
 pub fn has_shorter_way(ceremony: Ceremony) -> Bool {
+  require count_of(ceremony.way) <= tray_room
   claim result or states_its_fewest(ceremony)
 
+  fewer = count_of(ceremony.way) - 1
   prove every moves: List<Move> {
     if is_on_the_menu(ceremony, moves)
-        and moves.size < ceremony.way.size
+        and count_of(moves) <= fewer
         and outcome_of(moves) is some(last)
         and is_portrayed(ceremony, last) {
-      is_within_reach(ceremony, Pool(), ceremony.way.size - 1)
+      is_within_reach(ceremony, Pool(), fewer)
     }
   } by {
-    way_is_within_reach(ceremony, moves, 0, ceremony.way.size - 1)
+    way_is_within_reach(ceremony, moves, 0, fewer)
   }
 
-  can_reach(ceremony, Pool(), ceremony.way.size - 1)
+  can_reach(ceremony, Pool(), fewer)
 }

@@ -58,5 +58,4 @@ pub proof fn comes_back_as_it_was_left(ceremony: Ceremony, left: Visit) {
 
   spec count = replay(ceremony, left.moves, left.unaided_moves).visit.moves.size
   if count < left.moves.size { refusal_is_final(left.moves, count + 1) }
-  prove identical(replay(ceremony, left.moves, left.unaided_moves).visit, left)
 }

@@ -38,3 +38,32 @@ These gave no wrong answer and no panic:
 - **One press can replace saved work for good, without asking.** "New whim" drops the kept whim and its moves, and Undo can't bring them back. After Start over on a day off, Undo has the body only until a reload.
 - **A challenge link holds every step since the last Start over.** With 2,601 moves and tosses, the server of `stet run` refused it as too long (431). With 1,201 it didn't.
 - **On an upright tablet, choosing a relative can move the pool.** At 768 by 1024 in The Three Toasts, it drops by 61 pixels. A double click still chose once.
+
+## 2027-01-09, at be647d2
+
+This second review looked where the first didn't. I played the release build in Chromium, mostly on scrolled pages, tablets and short windows. Touch was emulated. The code is the same, so the findings above still stand.
+
+These gave no wrong answer and no panic:
+
+- A separate search for the fewest moves in each of the fifteen ceremonies, which agrees with every pearl.
+- The site served from a subfolder, with storage blocked, and with the clipboard refused. A tab that was frozen, or returned to by Back, while another changed the day off.
+- Keys behind the Handbook, with Caps Lock, and after the focused button has gone or been disabled.
+- About 3,000 random keys and parts of gestures, with two fingers at once and keys in the middle of a drag. A reload then gave the same pool.
+- Double taps of up to half a second on "Put it down" and "Set free" on a phone. The README names a double tap on "Next ceremony" as a gap, but none skipped the celebration.
+
+### Bugs, worst first
+
+**1. On a page that's scrolled down, a click on "Set free" offers the wedge, or does nothing.** Use a mouse in a window of 1366 by 657. On a day off, shed 3 4 5 and pick it up. What the second join will grow is below the edge, so scroll to the bottom to read it. Move the mouse to "Set free", and click.
+
+- Right: a relative 3 4 5 4 is born, and the guest still runs 1 to 14. The host pointed at that button and clicked.
+- Seen: as the mouse reaches the button, the page jumps by 118 pixels and puts the pool under it. The click grafts the wedge into the guest, which runs 1 2 3 4 5 6 5 4 3 4 5 6 7 and on to 14. There's no relative, and the count is 2. Undo takes it back.
+- In the same window, going from Flip to Toss crosses "Set free". The click that was meant for Toss then offers the wedge, and costs a move.
+- It also offers at 1366 by 768, on a day off with two fish wedges and a shrimp's on the tray. At 768 by 1024 it does so in The Keepsake, where it spends the pearl's second move. At 1280 by 720 with one wedge, the jump is 55 pixels and the click does nothing.
+- With touch, the tap is lost. At 768 by 1024 or 844 by 390, pick up 3 4 5 in The Keepsake, swipe to the bottom, and tap "Set free". The button drops by 109 or 138 pixels, and the wedge is still held. A second tap at its new place works.
+- I didn't see it on a page that was at its top, or at 390 by 664 or 1024 by 768.
+
+### For the owner to decide
+
+- **On a phone, a swipe to scroll that starts on a food feeds the guest.** At 390 by 664 the larder lies along the bottom of the first screen, and the story and the hint are below it. In The Keepsake, a quick swipe of 200 pixels up from Shrimp didn't scroll. It shed 9 10 11, and spent one of the pearl's two moves.
+- **On a phone, Start over appears just where "Put it down" was.** At 390 by 664 with a wedge held, a second tap there after 0.7 seconds emptied the day off. Undo has it only until a reload. Undo itself appears where "Set free" was.
+- **A phone on its side cuts off the top of the guest while a wedge is held.** At 844 by 390 in The Keepsake, with the buttons in view, the wish, the wedge's numbers at the seam and the second join were off the screen. README.md promises nothing for that size.

@@ -1,5 +1,5 @@
 // A press does only what it was on when it was made, however the page is scrolled.
-import test_tabs { BrowserTab, css, open_blank_tab, wait }
+import test_tabs { BoundingBox, BrowserTab, css, open_blank_tab, wait }
 import ./helpers { guest, is_whole, moves, scene, tray, verdict }
 
 with test_tabs
@@ -80,4 +80,90 @@ test "a tap that slips on The Keepsake's wedge only picks it up, and the pearl c
   wait(1s)
   tab.tap("Set free")
   expect verdict(tab) == "Done in 2 moves. The pearl is yours!"
+}
+
+// Undo and Start over have something to do here, and the guest would take any food or wedge.
+const well_stocked = "{twice_round}-roe.0-free.0-shrimp.0-fish.0"
+
+fn click(tab: BrowserTab, from: Spot, to: Spot) {
+  tab.point_at(css("html"), from.x, from.y + scroll_top(tab))
+  tab.pointer_down()
+  tab.point_at(css("html"), to.x, to.y + scroll_top(tab))
+  tab.pointer_up()
+}
+
+// Chromium calls a touch a tap, and follows it with a click, if it moves under 15 pixels.
+type Stroke = still | slip | edge_to_edge | over_the_edge
+
+fn Stroke.ends(self, box: BoundingBox) -> (Spot, Spot) {
+  (left, top) = (box.x + 5.0, box.y + 5.0)
+  far = Spot { x: box.x + box.width - 5.0, y: box.y + box.height - 5.0 }
+  match self {
+    :still => (far, far)
+    :slip => (far, Spot { x: far.x - 8.0, y: far.y - 8.0 })
+    :edge_to_edge => (Spot { x: left, y: top }, far)
+    :over_the_edge => (Spot { ..far, y: top }, Spot { ..far, y: top - 14.0 })
+  }
+}
+
+test "at any scroll, a press that stays on a supply picks it up, and no slip does anything else" {
+  set_time_limit(120s)
+  (width, height, is_finger, tops) = each(
+    (390, 664, true, [0.0, 55.0, 130.0]),
+    (390, 664, true, [200.0, 300.0, 2000.0]),
+    (390, 664, false, [55.0, 200.0, 300.0]),
+    (844, 390, true, [300.0, 450.0, 550.0]),
+  )
+  tab = open_at(width, height, is_finger, day_off: well_stocked)
+  (before, supply) = (scene(tab), each("Worm", "Fish", css(".tray .supply:last-child")))
+  var presses = 0
+  for top in tops {
+    for stroke in Stroke.all {
+      scroll_to(tab, top)
+      (from, to) = stroke.ends(tab.bounding_box(supply))
+      if min(from.y, to.y) < 0.0 or max(from.y, to.y) >= F64(height) { continue }
+      if is_finger { touch(tab, from, to) } else { click(tab, from, to) }
+      expect scene(tab) == before
+      if stroke != :over_the_edge { expect is_held(tab, supply) }
+      tab.press("escape")
+      wait(1s)
+      presses += 1
+    }
+  }
+
+  expect presses >= 4
+}
+
+test "a finger that's on a food as the celebration moves it still picks that food up" {
+  tab = open_at(390, 664, true)
+  tab.tap("Tea in a Small Room")
+  tab.set_reduced_motion(false)
+  tab.set_frame_rate(10)
+  tab.press("8")
+  while not helpers.prompt(tab).contains("shed 4 5") { tab.press("right") }
+  tab.press("enter")
+  spot = middle_of(tab, "Fish")
+  loop {
+    tab.finger_down(css("html"), spot.x, spot.y + scroll_top(tab))
+    wait(200ms)
+    if verdict(tab) != "" { break }
+    tab.cancel_touch()
+  }
+
+  tab.finger_up()
+  expect is_held(tab, "Fish") and scene(tab).title == "Tea in a Small Room"
+}
+
+test "a double tap on a food only picks it up, though Feed here comes to lie under the finger" {
+  tab = open_at(390, 664, true, day_off: twice_round)
+  tab.press("3")
+  spot = middle_of(tab, "Feed here")
+  tab.press("escape")
+  scroll_to(tab, middle_of(tab, "Shrimp").y - spot.y)
+  for _ in 0..2 {
+    touch(tab, spot, spot)
+    wait(200ms)
+  }
+
+  expect is_held(tab, "Shrimp") and moves(tab) == "2 moves"
 }

@@ -1,39 +1,72 @@
 // A food or a wedge, which is picked up by a click or carried to the pool by a drag.
+import page { Rect }
 import ./hand { Held }
 import ./host
 import ./shapes { Point }
 import ./stage
 import ./water
 
-// A press that moves fewer pixels than this is still a click.
-const drag_threshold = 8.0
+// A browser follows a press with a click if it moves fewer pixels than this, and lasts fewer
+// milliseconds. Past either, it may not.
+const click_reach = 8.0
+const click_time = 300.0
 
-type Grip = loose | pressed(Point) | carried(Point)
+// A finger may slip this many pixels without meaning anything by it.
+const slip_reach = 32.0
+
+// `box` is where the host saw the button on the screen.
+data Press { at: Point, time: F64, box: Rect }
+
+type Grip = loose | pressed(Press) | carried(Point)
+
+// Where the pointer and the pool were as a drag began.
+data Lift { at: Point, pool: Rect? }
 
 pub view Supply(thing: Held, label: Str, children: view()) {
   var grip = Grip.loose
 
-  // The browser follows a drag with a click, which mustn't pick the thing up again.
-  var was_dragged = false
+  // A plain click is left to the browser, so that Stet can drop the second half of a double one.
+  // Any other press is dealt with here, and a click that follows it mustn't count.
+  var is_plain_click = true
+
+  // Picking something up may move the pool under the pointer. That isn't aiming, so this is kept
+  // until the pointer has gone on by more than a slip.
+  var lift: Lift? = none
+
+  fn is_aiming() -> Bool { @lift is none or @lift?.pool == water.place() }
+
+  fn pick_up() {
+    host.pick_up(thing)
+    Window.focus("give")
+  }
 
   fn move(event: PointerEvent) {
     here = pointer(event)
-    if @grip is :pressed(start) and (here.x - start.x).hypot(here.y - start.y) >= drag_threshold {
+    if @grip is :pressed(press) and distance(press.at, here) >= click_reach {
+      @is_plain_click = false
+      if is_within(here, press.box) { return }
+      @lift = Lift { at: here, pool: water.place() }
+      @grip = :carried(here)
       host.pick_up(thing)
-      @was_dragged = true
     }
 
-    if @grip is not :loose and @was_dragged {
-      @grip = :carried(here)
-      water.aim_at(event)
-    }
+    if @grip is not :carried(_) { return }
+    @grip = :carried(here)
+    if @lift is some(lift) and distance(lift.at, here) > slip_reach { @lift = none }
+    if is_aiming() { water.aim_at(event) }
   }
 
-  // Returns whether the thing was being carried.
-  fn let_go() -> Bool {
-    was_carried = @grip is :carried(_) and host.is_holding(thing)
-    @grip = :loose
-    was_carried
+  fn let_go(event: PointerEvent) {
+    match replace(edit @grip, :loose) {
+      :pressed(press) => {
+        is_quick = event.time_stamp - press.time < click_time
+        has_moved = distance(corner_of(press.box), corner_of(box_of(event))) >= 1.0
+        if has_moved or not is_quick { @is_plain_click = false }
+        if not @is_plain_click { pick_up() }
+      }
+      :carried(_) => if host.is_holding(thing) and is_aiming() { water.drop_at(event) }
+      :loose => {}
+    }
   }
 
   <button
@@ -42,20 +75,21 @@ pub view Supply(thing: Held, label: Str, children: view()) {
     aria-pressed={host.is_holding(thing)}
     on.pointerdown={
       if event.button != 0 { return }
-      @grip = :pressed(pointer(event))
-      @was_dragged = false
+      @grip = :pressed(Press { at: pointer(event), time: event.time_stamp, box: box_of(event) })
+      @is_plain_click = true
     }
     on.pointermove={move(event)}
     on.pointerup={
       stage.heed(event)
-      if let_go() { water.drop_at(event) }
+      let_go(event)
     }
-    on.pointercancel={if let_go() { host.put_down() }}
-    on.click={
-      if @was_dragged and event.click_count > 0 { return }
-      host.pick_up(thing)
-      Window.focus("give")
+    on.pointercancel={
+      if @grip is :carried(_) and host.is_holding(thing) { host.put_down() }
+      @grip = :loose
     }
+    // A finger's click would go to whatever lies under it now that the page has moved.
+    on.touchend={if not @is_plain_click { event.prevent_default() }}
+    on.click={if @is_plain_click or event.click_count == 0 { pick_up() }}
   >
     children()
   </button>
@@ -67,3 +101,21 @@ pub view Supply(thing: Held, label: Str, children: view()) {
 }
 
 fn pointer(event: PointerEvent) -> Point { Point { x: event.client_x, y: event.client_y } }
+
+// Where the handler's element is on the screen.
+fn box_of(event: PointerEvent) -> Rect {
+  Rect {
+    x: event.client_x - event.x,
+    y: event.client_y - event.y,
+    width: event.width,
+    height: event.height,
+  }
+}
+
+fn corner_of(box: Rect) -> Point { Point { x: box.x, y: box.y } }
+
+fn distance(from: Point, to: Point) -> F64 { (to.x - from.x).hypot(to.y - from.y) }
+
+fn is_within(point: Point, box: Rect) -> Bool {
+  0.0 <= point.x - box.x <= box.width and 0.0 <= point.y - box.y <= box.height
+}

@@ -140,9 +140,12 @@ view Picture() {
 
 type Spot = water(angle: F64) | corner(Body) | outside
 
+// Where the pool is on the screen.
+pub fn place() -> page.Rect? { page.rect("#pool") }
+
 // A drag holds on to the pointer, so the corners' buttons don't hear of it.
 fn spot_under(event: PointerEvent) -> Spot {
-  box = page.rect("#pool") else return :outside
+  box = place() else return :outside
   x = ((event.client_x - box.x) / box.width - 0.5) * pool_width
   y = ((event.client_y - box.y) / box.height - 0.5) * pool_width
   for corner, body in @waiting {

@@ -1,6 +1,6 @@
 // A press does only what it was on when it was made, however the page is scrolled.
 import test_tabs { BoundingBox, BrowserTab, css, open_blank_tab, wait }
-import ./helpers { guest, is_whole, moves, scene, tray, verdict }
+import ./helpers { corners, guest, is_whole, moves, scene, tray, verdict }
 
 with test_tabs
 
@@ -86,9 +86,9 @@ test "a tap that slips on The Keepsake's wedge only picks it up, and the pearl c
 const well_stocked = "{twice_round}-roe.0-free.0-shrimp.0-fish.0"
 
 fn click(tab: BrowserTab, from: Spot, to: Spot) {
-  tab.point_at(css("html"), from.x, from.y + scroll_top(tab))
+  point(tab, from)
   tab.pointer_down()
-  tab.point_at(css("html"), to.x, to.y + scroll_top(tab))
+  point(tab, to)
   tab.pointer_up()
 }
 
@@ -166,4 +166,37 @@ test "a double tap on a food only picks it up, though Feed here comes to lie und
   }
 
   expect is_held(tab, "Shrimp") and moves(tab) == "2 moves"
+}
+
+fn point(tab: BrowserTab, at: Spot) { tab.point_at(css("html"), at.x, at.y + scroll_top(tab)) }
+
+test "at the foot of a tablet's page, Set free stays put, and one click or tap wins the pearl" {
+  set_time_limit(120s)
+  (width, height, is_finger) = each((768, 1024, false), (768, 1024, true), (844, 390, true))
+  tab = open_at(width, height, is_finger)
+  shed_for_the_keepsake(tab)
+  tab.click("Wedge 3 4 5")
+  wait(1s)
+  scroll_to(tab, 2000.0)
+  spot = middle_of(tab, "Set free")
+  if is_finger {
+    touch(tab, spot, spot)
+  } else {
+    point(tab, spot)
+    expect middle_of(tab, "Set free") == spot
+    click(tab, spot, spot)
+  }
+
+  expect corners(tab) == ["3 4 5 4"] and is_whole(guest(tab))
+  expect verdict(tab) == "Done in 2 moves. The pearl is yours!"
+}
+
+test "at the foot of a laptop's page, the mouse can cross Set free on its way to Toss" {
+  tab = open_at(1366, 657, false, day_off: "shrimp.2")
+  tab.click("Wedge 3 4 5")
+  scroll_to(tab, 2000.0)
+  spots = ["Flip", "Set free", "Toss"].map(button => middle_of(tab, button))
+  for spot in spots { point(tab, spot) }
+  click(tab, spots[2], spots[2])
+  expect tray(tab) == "" and corners(tab) == [] and is_whole(guest(tab)) and moves(tab) == "1 move"
 }

@@ -1,6 +1,7 @@
 // A press does only what it was on when it was made, however the page is scrolled.
 import test_tabs { BoundingBox, BrowserTab, css, open_blank_tab, wait }
 import ./helpers { corners, guest, is_whole, moves, scene, tray, verdict }
+import ./shapes { polar }
 
 with test_tabs
 
@@ -24,10 +25,11 @@ fn scroll_to(tab: BrowserTab, top: F64) { tab.scroll_by(css(".page"), 0.0, top -
 // Places on the screen, which stay where they are if the page moves.
 data Spot { x: F64, y: F64 }
 
-fn middle_of(tab: BrowserTab, target: Str) -> Spot {
-  box = tab.bounding_box(target)
+fn middle(box: BoundingBox) -> Spot {
   Spot { x: box.x + box.width / 2.0, y: box.y + box.height / 2.0 }
 }
+
+fn middle_of(tab: BrowserTab, target: Str) -> Spot { middle(tab.bounding_box(target)) }
 
 fn touch(tab: BrowserTab, from: Spot, to: Spot) {
   tab.finger_down(css("html"), from.x, from.y + scroll_top(tab))
@@ -199,4 +201,40 @@ test "at the foot of a laptop's page, the mouse can cross Set free on its way to
   for spot in spots { point(tab, spot) }
   click(tab, spots[2], spots[2])
   expect tray(tab) == "" and corners(tab) == [] and is_whole(guest(tab)) and moves(tab) == "1 move"
+}
+
+// The middle of each button, and eight places round the body.
+fn spots_to_point_at(tab: BrowserTab) -> List<Spot> {
+  (pool, hub) = (tab.bounding_box(css(".pool")), middle_of(tab, css(".pool")))
+  round_the_body = List.filled_by(8, i => {
+    offset = polar(pool.width * 0.45, F64(i) * 45.0)
+    Spot { x: hub.x + offset.x, y: hub.y + offset.y }
+  })
+
+  tab.bounding_boxes(css("main button")).map(box => middle(box)) + round_the_body
+}
+
+test "with anything in hand, pointing moves no button, wherever the page is scrolled to" {
+  set_time_limit(120s)
+  (width, height) = each((320, 568), (390, 664), (844, 390), (768, 1024), (1024, 600), (1366, 657))
+
+  // The last guest has 56 numbers, so it refuses the wedge that could still be set free.
+  (saved, key) = each(
+    (well_stocked, "w"),
+    (well_stocked, "4"),
+    ("snail.0-offer.0.6-".repeat(3) + "conch.0", "w"),
+  )
+  tab = open_at(width, height, false, day_off: saved)
+  tab.press(key)
+
+  // Besides the foot of the page, the buttons are tried half over each edge of the screen.
+  row = middle_of(tab, css("#give")).y + scroll_top(tab)
+  for top in [2000.0, row + 4.0 - F64(height), row - 4.0] {
+    scroll_to(tab, top)
+    boxes = tab.bounding_boxes(css("button"))
+    for spot in spots_to_point_at(tab).filter(it => 0.0 <= it.y < F64(height)) {
+      point(tab, spot)
+      expect tab.bounding_boxes(css("button")) == boxes
+    }
+  }
 }

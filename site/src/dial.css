@@ -1,3 +1,6 @@
+/* What's previewed changes as the host points. If the page's height followed it, a scrolled page would jump. */
+.reserved { height: 20.5rem; contain: size layout; }
+
 .healing { display: grid; gap: 0.4rem; }
 .healing h2 { margin: 0; }
 
@@ -17,16 +20,19 @@
 /* In a narrow column, a long tray leaves room only for what each join will grow. */
 @media (min-width: 1000px) and (max-width: 1120px) and (orientation: landscape) {
   .healing .join { grid-template-columns: 6.5rem 1fr; gap: 0.5rem; }
-  :global(.tray:has(.supply:nth-of-type(4))) ~ .ahead .join { display: block; }
-  :global(.tray:has(.supply:nth-of-type(4))) ~ .ahead :is(.dial, .reason) { display: none; }
+  .reserved { height: 18rem; }
+  :global(.tray:has(.supply:nth-of-type(4))) ~ .reserved { height: 10rem; }
+  :global(.tray:has(.supply:nth-of-type(4))) ~ .reserved .join { display: block; }
+  :global(.tray:has(.supply:nth-of-type(4))) ~ .reserved :is(.dial, .reason) { display: none; }
 }
 
 /* While something is held on a phone, only what each join will grow is shown, just under the buttons. */
 @media (max-width: 720px) {
-  .ahead { order: -1; display: flex; justify-content: space-evenly; padding: 0.15rem; text-align: center; }
+  .reserved { order: -1; height: 2.55rem; }
+  .ahead { display: flex; justify-content: space-evenly; padding: 0.15rem; text-align: center; }
   .ahead .join { display: block; }
   .ahead .join h3 { font-size: 0.8rem; line-height: 1.2; }
-  .ahead .outcome { margin: 0; }
+  .ahead .outcome { margin: 0; font-size: min(0.88rem, 3.9vw); white-space: nowrap; }
   .ahead :is(.dial, .reason, .aside) { display: none; }
 
   /* An example there would pass for what a refused move grows. */

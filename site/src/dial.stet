@@ -7,6 +7,10 @@ import ./words
 
 // While something is held, this looks ahead. Otherwise it explains the last move.
 pub view HealingClock() {
+  <div class="room" class.reserved={host.planned is not none}><Panel/></div>
+}
+
+view Panel() {
   live wound = match host.planned {
     some(move) => if host.refusal is none { host.pool.wound(move) } else { none }
     none => host.visit.last_wound

@@ -1,4 +1,5 @@
 // The state of the pool and of the host's hand, and everything that changes them.
+import browser
 import ./calendar
 import ./chimes
 import ./choice
@@ -100,10 +101,11 @@ pub fn flip() { @held = @held?.flipped() }
 pub fn eye_nursery(is_eyeing: Bool) { @is_eyeing_nursery = is_eyeing }
 
 // Enter presses the button that has the focus, so a pointer takes the focus along with the preview.
+// Window.focus would scroll a button that's partly off the screen, and move it from under the mouse.
 pub fn point_at_nursery(is_pointing: Bool) {
   if is_pointing == @is_eyeing_nursery { return }
   eye_nursery(is_pointing)
-  Window.focus(if is_pointing { "set-free" } else { "give" })
+  document.get_element_by_id(if is_pointing { "set-free" } else { "give" })?.focus(prevent_scroll: true)
 }
 
 pub fn aim_toward(angle: F64) {

@@ -4,9 +4,8 @@ with test_tabs
 
 data Screen { width: Int, height: Int }
 
-const small_laptop = Screen { width: 1024, height: 768 }
-
-const wide_laptops = [
+const screens = [
+  Screen { width: 1024, height: 768 },
   Screen { width: 1366, height: 768 },
   Screen { width: 1366, height: 657 },
   Screen { width: 1280, height: 720 },
@@ -51,42 +50,19 @@ fn Screen.expect_all_in_view(self, tab: BrowserTab, wish: Str) {
 
 test "in every ceremony, the first screen has the wish, the guest, the larder and a wedge's joins" {
   set_time_limit(120s)
-  (has_touch, first) = (each(false, true), each(1, 6, 11))
-  tab = small_laptop.open(has_touch)
+  (screen, has_touch, first) = (screens[each(0..screens.size)], each(false, true), each(1, 6, 11))
+  tab = screen.open(has_touch)
   for number in first..first + 5 {
     tab.click(css("nav :nth-child({number})"))
-    small_laptop.expect_on_first_screen(tab, [
-      ".portrait", ".tally li", ".guest", ".larder .supply",
-    ])
+    screen.expect_on_first_screen(tab, [".portrait", ".tally li", ".guest", ".larder .supply"])
     for target in [css(".larder .supply:last-child"), "Feed here"] { tab.click(target) }
-    small_laptop.expect_all_in_view(tab, ".portrait")
+    screen.expect_all_in_view(tab, ".portrait")
   }
 }
 
-test "it has the joins with any number of wedges on the tray, and the dials with up to three" {
+test "it has the joins with one conch on the tray, or two, or up to six" {
   set_time_limit(120s)
-  tab = small_laptop.open(true, day_off: "snail.0-offer.0.6" + "-worm.0-free.0".repeat(4))
-  tab.click("Day off")
-  for wedges in 1..=6 {
-    for key in ["6", "enter"] { tab.press(key) }
-    expect tab.count(css(".tray .supply")) == wedges
-    small_laptop.expect_all_in_view(tab, "#wish-title")
-    if wedges <= 3 { small_laptop.expect_on_first_screen(tab, [".dial"]) }
-  }
-}
-
-test "it has every row of arms with a relative in the middle" {
-  set_time_limit(120s)
-  tab = small_laptop.open(true)
-  tab.click("The Family Portrait")
-  for key in ["8", "enter", "w", "s", "6", "enter", "b"] { tab.press(key) }
-  expect tab.count(css(".present-kin")) == 1
-  small_laptop.expect_all_in_view(tab, ".portrait, .tally li, .waiting")
-}
-
-test "a wide laptop has both joins too, with one conch on the tray, or two, or six" {
-  set_time_limit(120s)
-  screen = wide_laptops[each(0..wide_laptops.size)]
+  screen = screens[each(0..screens.size)]
   tab = screen.open(false)
   tab.click("Day off")
   for wedges in 1..=6 {
@@ -94,4 +70,49 @@ test "a wide laptop has both joins too, with one conch on the tray, or two, or s
     expect tab.count(css(".tray .supply")) == wedges
     screen.expect_all_in_view(tab, "#wish-title")
   }
+}
+
+const four_births = "worm.0-free.0" + "-worm.0-free.0".repeat(3)
+
+test "it has them with a full nursery and the longest wedges, and the dials while there's room" {
+  set_time_limit(120s)
+  (screen, most_with_dials) =
+    each((screens[0], 3), (screens[1], 3), (screens[2], 1), (screens[3], 2))
+  (food, doublings) = each(("6", 1), ("8", 2))
+  tab = screen.open(true, day_off: "snail.0-offer.0.6-".repeat(doublings) + four_births)
+  tab.click("Day off")
+  for wedges in 1..=6 {
+    for key in [food, "enter"] { tab.press(key) }
+    expect tab.count(css(".tray .supply")) == wedges
+    screen.expect_all_in_view(tab, "#wish-title")
+    if wedges <= most_with_dials { screen.expect_on_first_screen(tab, [".dial"]) }
+  }
+}
+
+test "it has them however a wedge is aimed, in the largest challenge with a full tray" {
+  set_time_limit(120s)
+  screen = screens[each(0..screens.size)]
+  tab = screen.open(true)
+  family = "snail.0-free.0-shrimp.1-free.0-worm.0-free.0-conch.0-free.0"
+  tab.visit("/?wish={"snail.0-offer.0.6-".repeat(3)}{family}-roe.0-fish.0")
+  expect tab.count(css(".portrait")) == 5
+  for _ in 0..6 {
+    for key in ["6", "enter"] { tab.press(key) }
+  }
+
+  screen.expect_all_in_view(tab, ".portrait")
+  for _ in 0..14 {
+    tab.press("right")
+    screen.expect_on_first_screen(tab, [".outcome"])
+  }
+}
+
+test "it has every row of arms with a relative in the middle" {
+  set_time_limit(120s)
+  screen = screens[each(0..screens.size)]
+  tab = screen.open(true)
+  tab.click("The Family Portrait")
+  for key in ["8", "enter", "w", "s", "6", "enter", "b"] { tab.press(key) }
+  expect tab.count(css(".present-kin")) == 1
+  screen.expect_all_in_view(tab, ".portrait, .tally li, .waiting")
 }

@@ -26,6 +26,22 @@
   :global(.tray:has(.supply:nth-of-type(4))) ~ .reserved :is(.dial, .reason) { display: none; }
 }
 
+/* In a wide window the dials shrink to fit their room, and then fold away and leave a line for each join. */
+@media (min-width: 1121px) {
+  .reserved { height: auto; container-type: size; }
+
+  @container (max-height: 20.4rem) {
+    .ahead .join { grid-template-columns: 6.5rem 1fr; }
+  }
+
+  @container (max-height: 16.4rem) {
+    .ahead { gap: 0; }
+    .ahead .join { display: block; }
+    .ahead .join > div { display: flex; align-items: baseline; justify-content: space-between; }
+    .ahead :is(.dial, .reason, .aside) { display: none; }
+  }
+}
+
 /* While something is held on a phone, only what each join will grow is shown, just under the buttons. */
 @media (max-width: 720px) {
   .reserved { order: -1; height: 2.55rem; }

@@ -36,7 +36,11 @@ footer :global(.about) { margin: 0; font-size: 0.9rem; }
   .portraits.family:has(> :global(:nth-child(3))) { --portrait-width: calc(33.3% - 0.27rem); }
 }
 
-@media (min-width: 1000px) and (max-width: 1120px) and (orientation: landscape) {
+@media (min-width: 1121px) and (max-height: 740px) {
+  .tally { gap: 0.15rem; }
+}
+
+@media (min-width: 1000px) and (max-width: 1120px) and (orientation: landscape), (min-width: 1121px) and (max-height: 740px) {
   .invitation { gap: 0.5rem; padding: 0.9rem; }
   h2 { font-size: 1.25rem; }
   .story { font-size: 0.98rem; }

@@ -84,7 +84,7 @@ test "it has them with a full nursery and the longest wedges, and the dials whil
   for wedges in 1..=6 {
     for key in [food, "enter"] { tab.press(key) }
     expect tab.count(css(".tray .supply")) == wedges
-    screen.expect_all_in_view(tab, "#wish-title")
+    screen.expect_all_in_view(tab, "#wish-title, .farewell")
     if wedges <= most_with_dials { screen.expect_on_first_screen(tab, [".dial"]) }
   }
 }

@@ -8,9 +8,9 @@
 /* Until the first move, the larder shows where to begin. */
 .beckoning { border-color: var(--gold); box-shadow: 0 0 1.1rem rgb(240 195 106 / 0.22); }
 
-@media (min-width: 1000px) and (max-width: 1120px) and (orientation: landscape) {
+@media (min-width: 1000px) and (max-width: 1120px) and (orientation: landscape), (min-width: 1121px) and (max-height: 950px) {
   .shelf, .wedges { gap: 0.2rem; }
-  .shelf > :global(.supply) { width: 4.9rem; padding: 0.2rem 0; font-size: 0.9rem; line-height: 1.15; }
+  .shelf > :global(.supply) { width: calc((100% - 0.4rem) / 3); padding: 0.2rem 0; font-size: 0.9rem; line-height: 1.15; }
   .shelf :global(svg) { width: 1.3rem; height: 1.3rem; margin-bottom: 0; }
   .wedges > :global(.supply) { min-height: 0; padding: 0.25rem; }
   .wedges :global(.bead) { width: 1.4rem; height: 1.6rem; font-size: 0.85rem; }

@@ -46,6 +46,11 @@
   .ripple, .paddling, .bubble { animation: none; }
 }
 
+/* A touch screen's larger buttons would push the warning about the eldest off a laptop's screen. */
+@media (min-width: 1121px) and (pointer: coarse) {
+  .basin { max-width: max(100dvh - 12.5rem, 22rem); }
+}
+
 /* The pool leaves room for the wish above it, and for the buttons and the joins below. */
 @media (max-width: 720px) {
   .basin { max-width: max(100svh - 22.25rem, 15rem); }

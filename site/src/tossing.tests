@@ -141,3 +141,25 @@ test "the guest offers to go back only if the way needs the wedge that was tosse
   expect verdict(tab) == "Done in 2 moves. Start over and do it unaided for the pearl."
   expect tray(tab) == left
 }
+
+const three_sixes = "1 2 3 4 5 6 7 6 5 6 7 8 9 10 11 12 13 14"
+
+test "the guest goes on from the way's own moves, whichever scraps were tossed or kept" {
+  (wish, early, late, button, left) = each(
+    ("roe.8-shrimp.9-toss.0-offer.0.0", "9", "", "Show me a move", ""),
+    ("roe.8-shrimp.9-offer.1.0", "", "9", "Show me a move", ""),
+    ("roe.8-toss.0-shrimp.9-offer.0.0", "", "", "Show me a move", ""),
+    ("roe.8-shrimp.9-offer.1.0", "", "5 6 7", "Go back and show me a move", "9"),
+  )
+  tab = open_quietly("/?wish={wish}")
+  feed(tab, "Roe", "9")
+  if early != "" { toss(tab, early) }
+  feed(tab, "Shrimp", "5 6 7")
+  if late != "" { toss(tab, late) }
+  tab.click("Ask for a hint")
+  expect tab.texts(css("details button")) == [button]
+  tab.click(button)
+  ring = guest(tab)
+  expect ring.size == three_sixes.size and "{ring} {ring}".contains(three_sixes)
+  expect tray(tab) == left and verdict(tab) == "Done in 3 moves."
+}

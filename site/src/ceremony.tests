@@ -1,12 +1,18 @@
+import random { Rng }
 import ./link
+import ./pool { Body, Wedge }
 import ./program { program }
 import ./whims
 
+fn shown_after(ceremony: Ceremony, moves: [Move]) -> List<Move> {
+  var visit = Visit()
+  for move in moves { visit.play(move) }
+  visit.after_showing(ceremony.way_for(visit.moves))
+}
+
 // What the attempt has once the guest has shown a move, after the host's `moves`.
 fn shown(ceremony: Ceremony, moves: Str) -> Text {
-  var visit = Visit()
-  for move in link.salvage(moves) { visit.play(move) }
-  link.encode(visit.after_showing(ceremony.way_for(visit.moves)))
+  link.encode(shown_after(ceremony, link.salvage(moves)))
 }
 
 test "a shown move keeps the tosses that the way can do without, and the moves after them" {
@@ -32,5 +38,112 @@ test "a toss in a challenge's own way is shown with the next move, and never by 
   expect shown(challenge, "") == "roe.0"
   for moves in ["roe.0", "roe.0-toss.0", "roe.0-toss.0-fish.0-toss.0-fish.0"] {
     expect shown(challenge, moves) == "roe.0-toss.0-fish.0"
+  }
+}
+
+// The model tells wedges apart by a tag, which is the count of moves before the meal that shed
+// them.
+type Player { pool: Pool = Pool(), moves: List<Move> = [], tags: List<Int> = [] }
+
+// Returns the tag of the wedge that the move takes from the tray.
+fn Player.play(edit self, move: Move) -> Int? {
+  @pool.play(move)
+  @moves.push(move)
+  match move {
+    :feed(_, _, _) => @tags.push(count_of(@moves) - 1)
+    :offer(_, wedge, _) | :release(wedge) => return @tags.remove(wedge.slot)
+    :toss(slot) => return @tags.remove(slot)
+  }
+
+  none
+}
+
+// One of the way's counted moves, with the tag of its wedge and the pool that it leaves.
+data Deed { move: Move, tag: Int?, pool: Pool }
+
+// This is none if the player no longer has the wedge.
+fn Player.move_for(self, deed: Deed) -> Move? {
+  tag = deed.tag else return deed.move
+  slot = try @tags.find(tag)
+  match deed.move {
+    :offer(body, wedge, at) => :offer(body, Wedge { ..wedge, slot }, at)
+    :release(wedge) => :release(Wedge { ..wedge, slot })
+    else => panic("no other move uses a wedge")
+  }
+}
+
+// Most moves are small meals near one place, so that the tray fills and has wedges that are alike.
+fn random_move(edit rng: Rng) -> Move {
+  body = if rng.chance(0.2) { Body.relative(0) } else { Body.guest }
+  at = [0, 12, 13][rng.below(3)]
+  wedge = Wedge { slot: rng.below(6), is_flipped: rng.chance(0.5) }
+  match rng.below(8) {
+    0 => :offer(body, wedge, at)
+    1 => :release(wedge)
+    2 | 3 => :toss(wedge.slot)
+    else => :feed(body, Food.all[rng.below(3)], at)
+  }
+}
+
+type Way { maker: Player = Player {}, deeds: List<Deed> = [], scraps: List<List<Int>> = [] }
+
+fn random_way(edit rng: Rng) -> Way {
+  var way = Way {}
+  for _ in 0..4 + rng.below(30) {
+    move = random_move(edit rng)
+    if way.maker.pool.refusal(move) is not none { continue }
+    if move is :toss(slot) { way.scraps.push(numbers_at(way.maker.pool, slot)) }
+    tag = way.maker.play(move)
+    if move.counts() { way.deeds.push(Deed { move, tag, pool: way.maker.pool }) }
+  }
+
+  way
+}
+
+fn numbers_at(pool: Pool, slot: Int) -> List<Int> { pool.tray[slot].map(number => Int(number)) }
+
+// The host makes some of the way's moves, and tosses at will. This also returns how many of their
+// steps come before they toss a wedge that the way still uses.
+fn random_host(way: Way, edit rng: Rng) -> (Player, Int) {
+  var host = Player {}, blunder: Int? = none
+  (length, tidiness) = (rng.below(way.deeds.size), rng.float() * 0.6)
+  for deed in way.deeds[..length] {
+    _ = host.play(host.move_for(deed) else break) catch _ { break }
+    while not host.tags.is_empty() and rng.chance(tidiness) {
+      tag = host.play(:toss(rng.below(host.tags.size)))
+      if blunder is none and way.deeds.any(it => it.tag == tag) { blunder = host.moves.size - 1 }
+    }
+  }
+
+  (host, blunder else host.moves.size)
+}
+
+test "the guest goes back only for a wedge that it uses, and then shows its way to the end" (
+  seed: u32,
+) {
+  var rng = random.new(seed)
+  for _ in 0..10 {
+    way = random_way(edit rng)
+    ceremony = whims.ceremony_for(way.maker.moves, "", "") else continue
+    (host, blameless) = random_host(way, edit rng)
+    var moves = host.moves, kept = blameless
+    while count_of(moves) < way.deeds.size {
+      next = shown_after(ceremony, moves)
+      expect link.encode(next[..min(kept, next.size)]) == link.encode(moves[..kept])
+
+      // It adds one move, which leaves the maker's bodies, and tosses nothing but the way's scraps.
+      var shared = kept
+      while shared < next.size and moves.get(shared) == next[shared] { shared += 1 }
+      expect count_of(next[shared..]) == 1 and next[next.size - 1].counts()
+      for i in shared..next.size {
+        if next[i] is :toss(slot) {
+          expect way.scraps.has(numbers_at(Pool.after(next[..i]), slot))
+        }
+      }
+
+      (pool, makers) = (Pool.after(next), way.deeds[count_of(next) - 1].pool)
+      expect pool.guest == makers.guest and pool.relatives == makers.relatives
+      (moves, kept) = (next, next.size)
+    }
   }
 }

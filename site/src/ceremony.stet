@@ -1,6 +1,7 @@
 // A body that the guest asks for, and whether the pool has it.
 import json { Json }
 import ./pool { Food, Move, Pool, count_of, outcome_of }
+import ./retrace { end_alike, outline_of, retraced }
 import ./star { Star, are_alike }
 import ./visit { Visit }
 
@@ -47,20 +48,25 @@ pub fn has_relative(pool: Pool, wanted: Star) -> Bool {
   pool.relatives.any(relative => relative.looks_like(wanted))
 }
 
-// The way for the guest to show a host who has made `moves`. It has the host's tosses, up to the
-// first that would spoil it.
+// The way for the guest to show a host who has made `moves`. It begins with as many of those as it
+// can, which is up to the first that leaves the way or tosses a wedge that it needs.
 pub fn Ceremony.way_for(self, moves: [Move]) -> List<Move> {
   claim never panics
-  claim result.filter(move => move.counts()) == @way.filter(move => move.counts())
-  claim result == @way or (outcome_of(result) is some(pool) and is_portrayed(self, pool))
+  claim outline_of(result) == outline_of(@way)
+  claim result == @way or end_alike(result, @way)
+  claim if outcome_of(@way) is some(own) and is_portrayed(self, own) {
+    outcome_of(result) is some(pool) and is_portrayed(self, pool)
+  }
 
-  var way = @way
-  for done, move in moves {
-    if way.get(done) == move { continue }
-    if move.counts() { break }
-    tidied = way[..done] + [move] + way[done..]
-    if not @is_met_by(Pool.after(tidied) catch _ { break }) { break }
-    way = tidied
+  // A challenge can have thousands of steps, so this finds how many to keep by halving.
+  var way = @way, kept = 0, most = moves.size
+  while kept < most {
+    tried = most - (most - kept) / 2
+    if retraced(@way, moves[..tried]) is some(found) {
+      (way, kept) = (found, tried)
+    } else {
+      most = tried - 1
+    }
   }
 
   way

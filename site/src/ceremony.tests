@@ -41,6 +41,19 @@ test "a toss in a challenge's own way is shown with the next move, and never by 
   }
 }
 
+test "a wedge with the same numbers will do, even one that's still to be shed" {
+  challenge = whims.ceremony_for(link.salvage("roe.0-roe.13-free.0"), "", "") else panic("no wish")
+  expect shown(challenge, "roe.0-roe.13-toss.0") == "roe.0-roe.13-toss.0-free.0"
+  expect shown(challenge, "roe.0-toss.0") == "roe.0-toss.0-roe.13"
+}
+
+test "a host who kept the maker's scraps isn't sent back for a full tray" {
+  meals = "roe.0-".repeat(5) + "roe.0"
+  way = link.salvage("roe.0-toss.0-".repeat(2) + "roe.0-".repeat(4) + "fish.0")
+  challenge = whims.ceremony_for(way, "", "") else panic("the way makes no ceremony")
+  expect shown(challenge, meals) == "{meals}-toss.0-toss.0-fish.0"
+}
+
 // The model tells wedges apart by a tag, which is the count of moves before the meal that shed
 // them.
 type Player { pool: Pool = Pool(), moves: List<Move> = [], tags: List<Int> = [] }

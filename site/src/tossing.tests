@@ -163,3 +163,14 @@ test "the guest goes on from the way's own moves, whichever scraps were tossed o
   expect ring.size == three_sixes.size and "{ring} {ring}".contains(three_sixes)
   expect tray(tab) == left and verdict(tab) == "Done in 3 moves."
 }
+
+test "in a challenge of 1,201 steps, the guest goes on from a long attempt that kept its scraps" {
+  set_time_limit(120s)
+  wish = "roe.0-toss.0-".repeat(600) + "fish.0"
+  made = "roe.0-roe.0-toss.1-toss.0-".repeat(250) + "roe.0"
+  tab = helpers.open_with_save(
+    "\{\"challenge\":\{\"wish\":\"{wish}\",\"moves\":\"{made}\",\"unaided_moves\":501}}"
+  )
+  for target in ["Last challenge", "Ask for a hint", "Show me a move"] { tab.click(target) }
+  expect moves(tab) == "502 moves" and tab.count(css(".tray .supply")) == 1
+}

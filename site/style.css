@@ -60,7 +60,11 @@ main {
 
 /* While something is held in a wide window, the healing clock has what's left of the first screen. */
 @media (min-width: 1121px) {
-  .bench:has(.reserved) { grid-template-rows: auto auto auto minmax(5.75rem, 1fr); min-height: calc(100dvh - 5rem); }
+  .bench:has(.reserved) { grid-template-rows: auto auto auto minmax(5.75rem, 1fr); min-height: calc(100dvh - 4.25rem); }
+}
+
+@media (min-width: 1121px) and (pointer: coarse) {
+  .bench:has(.reserved) { min-height: calc(100dvh - 5rem); }
 }
 
 @media (max-width: 999.9px), (max-width: 1120px) and (orientation: portrait) {

@@ -26,20 +26,17 @@
   :global(.tray:has(.supply:nth-of-type(4))) ~ .reserved :is(.dial, .reason) { display: none; }
 }
 
-/* In a wide window the dials shrink to fit their room, and then fold away and leave a line for each join. */
+/*
+In a wide window the dials shrink to fit their room, and then fold away and leave a line for each join.
+--unless-folded is 0 once they have, and otherwise too large to limit anything. A query of the
+container's height would be plainer, but would move nearly every test out of the simulated browser.
+*/
 @media (min-width: 1121px) {
   .reserved { height: auto; container-type: size; }
-
-  @container (max-height: 20.4rem) {
-    .ahead .join { grid-template-columns: 6.5rem 1fr; }
-  }
-
-  @container (max-height: 16.4rem) {
-    .ahead { gap: 0; }
-    .ahead .join { display: block; }
-    .ahead .join > div { display: flex; align-items: baseline; justify-content: space-between; }
-    .ahead :is(.dial, .reason, .aside) { display: none; }
-  }
+  .ahead { --unless-folded: max(0px, (100cqh - 16rem) * 100000); gap: min(0.4rem, var(--unless-folded)); }
+  .ahead .join { grid-template-columns: min(8.2rem, 50cqh - 2rem, var(--unless-folded)) 1fr; gap: min(0.7rem, var(--unless-folded)); }
+  .ahead .join > div { display: flex; flex-wrap: wrap; align-items: center; justify-content: space-between; }
+  .ahead :is(.reason, .aside) { width: min(100%, var(--unless-folded)); max-height: var(--unless-folded); overflow: hidden; }
 }
 
 /* While something is held on a phone, only what each join will grow is shown, just under the buttons. */

@@ -101,11 +101,13 @@ pub fn flip() { @held = @held?.flipped() }
 pub fn eye_nursery(is_eyeing: Bool) { @is_eyeing_nursery = is_eyeing }
 
 // Enter presses the button that has the focus, so a pointer takes the focus along with the preview.
-// Window.focus would scroll a button that's partly off the screen, and move it from under the mouse.
+// Window.focus would scroll a button that's partly off the screen, and move it from under the
+// mouse.
 pub fn point_at_nursery(is_pointing: Bool) {
   if is_pointing == @is_eyeing_nursery { return }
   eye_nursery(is_pointing)
-  document.get_element_by_id(if is_pointing { "set-free" } else { "give" })?.focus(prevent_scroll: true)
+  document.get_element_by_id(if is_pointing { "set-free" } else { "give" })
+    ?.focus(prevent_scroll: true)
 }
 
 pub fn aim_toward(angle: F64) {

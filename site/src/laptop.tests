@@ -85,7 +85,9 @@ test "it has them with a full nursery and the longest wedges, and the dials whil
     for key in [food, "enter"] { tab.press(key) }
     expect tab.count(css(".tray .supply")) == wedges
     screen.expect_all_in_view(tab, "#wish-title, .farewell")
-    if wedges <= most_with_dials { screen.expect_on_first_screen(tab, [".dial"]) }
+    if wedges > most_with_dials { continue }
+    screen.expect_on_first_screen(tab, [".dial", ".reason"])
+    expect tab.bounding_boxes(css(".dial")).all(box => box.width >= 96.0)
   }
 }
 

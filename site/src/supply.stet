@@ -14,8 +14,9 @@ const click_time = 300.0
 // A finger may slip this many pixels without meaning anything by it.
 const slip_reach = 32.0
 
-// `box` is where the host saw the button on the screen.
-data Press { at: Point, time: F64, box: Rect }
+// `box` is where a finger or a pen found the button on the screen. A mouse's click isn't measured,
+// since the simulated browser, in which most tests run, has no layout.
+data Press { at: Point, time: F64, box: Rect? }
 
 type Grip = loose | pressed(Press) | carried(Point)
 
@@ -44,7 +45,7 @@ pub view Supply(thing: Held, label: Str, children: view()) {
     here = pointer(event)
     if @grip is :pressed(press) and distance(press.at, here) >= click_reach {
       @is_plain_click = false
-      if is_within(here, press.box) { return }
+      if is_within(here, press.box else box_of(event)) { return }
       @lift = Lift { at: here, pool: water.place() }
       @grip = :carried(here)
       host.pick_up(thing)
@@ -60,8 +61,8 @@ pub view Supply(thing: Held, label: Str, children: view()) {
     match replace(edit @grip, :loose) {
       :pressed(press) => {
         is_quick = event.time_stamp - press.time < click_time
-        has_moved = distance(corner_of(press.box), corner_of(box_of(event))) >= 1.0
-        if has_moved or not is_quick { @is_plain_click = false }
+        has_moved_away = press.box is not none and not is_within(pointer(event), box_of(event))
+        if has_moved_away or not is_quick { @is_plain_click = false }
         if not @is_plain_click { pick_up() }
       }
       :carried(_) => if host.is_holding(thing) and is_aiming() { water.drop_at(event) }
@@ -75,7 +76,8 @@ pub view Supply(thing: Held, label: Str, children: view()) {
     aria-pressed={host.is_holding(thing)}
     on.pointerdown={
       if event.button != 0 { return }
-      @grip = :pressed(Press { at: pointer(event), time: event.time_stamp, box: box_of(event) })
+      box = if event.touch or event.pen { box_of(event) } else { none }
+      @grip = :pressed(Press { at: pointer(event), time: event.time_stamp, box })
       @is_plain_click = true
     }
     on.pointermove={move(event)}
@@ -111,8 +113,6 @@ fn box_of(event: PointerEvent) -> Rect {
     height: event.height,
   }
 }
-
-fn corner_of(box: Rect) -> Point { Point { x: box.x, y: box.y } }
 
 fn distance(from: Point, to: Point) -> F64 { (to.x - from.x).hypot(to.y - from.y) }
 

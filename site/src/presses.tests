@@ -87,7 +87,7 @@ test "a tap that slips on The Keepsake's wedge only picks it up, and the pearl c
 // Undo and Start over have something to do here, and the guest would take any food or wedge.
 const well_stocked = "{twice_round}-roe.0-free.0-shrimp.0-fish.0"
 
-fn click(tab: BrowserTab, from: Spot, to: Spot) {
+fn press_mouse(tab: BrowserTab, from: Spot, to: Spot) {
   point(tab, from)
   tab.pointer_down()
   point(tab, to)
@@ -124,7 +124,7 @@ test "at any scroll, a press that stays on a supply picks it up, and no slip doe
       scroll_to(tab, top)
       (from, to) = stroke.ends(tab.bounding_box(supply))
       if min(from.y, to.y) < 0.0 or max(from.y, to.y) >= F64(height) { continue }
-      if is_finger { touch(tab, from, to) } else { click(tab, from, to) }
+      if is_finger { touch(tab, from, to) } else { press_mouse(tab, from, to) }
       expect scene(tab) == before
       if stroke != :over_the_edge { expect is_held(tab, supply) }
       tab.press("escape")
@@ -186,7 +186,7 @@ test "at the foot of a tablet's page, Set free stays put, and one click or tap w
   } else {
     point(tab, spot)
     expect middle_of(tab, "Set free") == spot
-    click(tab, spot, spot)
+    press_mouse(tab, spot, spot)
   }
 
   expect corners(tab) == ["3 4 5 4"] and is_whole(guest(tab))
@@ -199,7 +199,7 @@ test "at the foot of a laptop's page, the mouse can cross Set free on its way to
   scroll_to(tab, 2000.0)
   spots = ["Flip", "Set free", "Toss"].map(button => middle_of(tab, button))
   for spot in spots { point(tab, spot) }
-  click(tab, spots[2], spots[2])
+  press_mouse(tab, spots[2], spots[2])
   expect tray(tab) == "" and corners(tab) == [] and is_whole(guest(tab)) and moves(tab) == "1 move"
 }
 
@@ -237,4 +237,26 @@ test "with anything in hand, pointing moves no button, wherever the page is scro
       expect tab.bounding_boxes(css("button")) == boxes
     }
   }
+}
+
+// A place so many pixels beyond the pool's rim as it's drawn, at a bearing from the top.
+fn past_the_rim(tab: BrowserTab, pixels: F64, degrees: F64) -> Spot {
+  water = tab.bounding_box(css(".water"))
+  (hub, offset) = (middle(water), polar(water.width / 2.0 + pixels, degrees))
+  Spot { x: hub.x + offset.x, y: hub.y + offset.y }
+}
+
+fn is_empty_handed(tab: BrowserTab) -> Bool { tab.count(css("[aria-pressed=true]")) == 0 }
+
+test "a drop in the dark beyond the rim only puts it down, and one just inside gives" {
+  set_time_limit(120s)
+  tab = open_at(1366, 768, false, day_off: "shrimp.2")
+  for supply in ["Wedge 3 4 5", "Shrimp"] {
+    press_mouse(tab, middle_of(tab, supply), past_the_rim(tab, 100.0, 135.0))
+    expect moves(tab) == "1 move" and tray(tab) == "3 4 5" and is_whole(guest(tab))
+    expect is_empty_handed(tab)
+  }
+
+  press_mouse(tab, middle_of(tab, "Wedge 3 4 5"), past_the_rim(tab, -3.0, 135.0))
+  expect moves(tab) == "2 moves" and tray(tab) == ""
 }

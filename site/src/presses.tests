@@ -260,3 +260,22 @@ test "a drop in the dark beyond the rim only puts it down, and one just inside g
   press_mouse(tab, middle_of(tab, "Wedge 3 4 5"), past_the_rim(tab, -3.0, 135.0))
   expect moves(tab) == "2 moves" and tray(tab) == ""
 }
+
+test "all round the rim, a drop or a click gives inside it, and never from outside" {
+  set_time_limit(120s)
+  (width, height) = each((1366, 768), (390, 664))
+  tab = open_at(width, height, false, day_off: "shrimp.2")
+  is_drop = each(true, false)
+  for i in 0..12 {
+    (inside, outside) = (-3.0, 3.0)
+    for (start, end) in [(inside, inside), (outside, outside), (outside, inside)] {
+      if is_drop and start != end { continue }
+      if not is_drop { tab.press("1") }
+      (from, to) = (past_the_rim(tab, start, F64(i) * 30.0), past_the_rim(tab, end, F64(i) * 30.0))
+      press_mouse(tab, if is_drop { middle_of(tab, "Roe") } else { from }, to)
+      expect moves(tab) == if start == inside { "2 moves" } else { "1 move" }
+      expect is_empty_handed(tab) == (is_drop or start == inside)
+      tab.press(if start == inside { "control+z" } else { "escape" })
+    }
+  }
+}

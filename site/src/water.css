@@ -1,6 +1,7 @@
 .basin { position: relative; width: 100%; max-width: max(100dvh - 11rem, 22rem); margin: 0 auto; user-select: none; -webkit-tap-highlight-color: transparent; }
 .pool { display: block; width: 100%; overflow: visible; }
-.surface.aiming { cursor: pointer; touch-action: manipulation; }
+.surface.aiming { touch-action: manipulation; }
+.aiming :is(.water, .ripple, .middle, .seam) { cursor: pointer; }
 
 .corner { position: absolute; aspect-ratio: 1; min-height: 0; padding: 0; translate: -50% -50%; border: 0; border-radius: 50%; background: none; cursor: pointer; touch-action: manipulation; }
 

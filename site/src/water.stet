@@ -14,6 +14,7 @@ import ./words
 // The picture is this many units wide, and a body in a corner reaches this far from its home.
 const pool_width = 800.0
 const corner_reach = 100.0
+const rim_radius = 392.0
 
 // The body in each corner. Each relative has its own, and lends it to the guest while it's chosen.
 live waiting = List.filled_by(host.pool.relatives.size, rank => {
@@ -89,7 +90,8 @@ view Surface() {
       previewed = host.planned
       is_first_tap = event.touch and not host.has_aimed
       aim_at(event)
-      @is_only_aiming = is_first_tap or host.planned != previewed
+      is_in_water = spot_under(event) is :water(_)
+      @is_only_aiming = is_first_tap or not is_in_water or host.planned != previewed
     }
     on.click={
       stage.heed(event)
@@ -153,7 +155,7 @@ fn spot_under(event: PointerEvent) -> Spot {
     if (x - home.x).hypot(y - home.y) <= corner_reach { return :corner(body) }
   }
 
-  if max(x.abs(), y.abs()) <= pool_width / 2.0 {
+  if x.hypot(y) <= rim_radius {
     :water(x.atan2(-y).to_degrees())
   } else {
     :outside
@@ -214,13 +216,13 @@ view Ripples() {
     <stop offset="0.7" stop-color="#145566" stop-opacity="0.5"/>
     <stop offset="1" stop-color="#0e3a48" stop-opacity="0.25"/>
   </radialGradient>
-  <circle class="water" r="392" fill="url(#glow)"/>
-  for i in 0..3 { <circle class="ripple" style.--order={i} r="392"/> }
+  <circle class="water" r={rim_radius} fill="url(#glow)"/>
+  for i in 0..3 { <circle class="ripple" style.--order={i} r={rim_radius}/> }
 }
 
 view Fanfare() {
   <g class="fanfare">
-    <circle class="halo" r="392"/>
+    <circle class="halo" r={rim_radius}/>
     for i in 0..42 {
       <g transform="rotate({F64(i) * 137.5})">
         <circle class="bubble" style.--number={i % 14} style.--order={i} r={5 + i % 4 * 2}/>

@@ -58,8 +58,10 @@ pub fn Ceremony.way_for(self, moves: [Move]) -> List<Move> {
     outcome_of(result) is some(pool) and is_portrayed(self, pool)
   }
 
-  // A challenge can have thousands of steps, so this finds how many to keep by halving.
   var way = @way, kept = 0, most = moves.size
+  while kept < most and way.get(kept) == moves[kept] { kept += 1 }
+
+  // A challenge can have thousands of steps, so this finds how many more to keep by halving.
   while kept < most {
     tried = most - (most - kept) / 2
     if retraced(@way, moves[..tried]) is some(found) {

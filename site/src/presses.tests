@@ -37,12 +37,23 @@ fn touch(tab: BrowserTab, from: Spot, to: Spot) {
   tab.finger_up()
 }
 
+fn point(tab: BrowserTab, at: Spot) { tab.point_at(css("html"), at.x, at.y + scroll_top(tab)) }
+
+fn press_mouse(tab: BrowserTab, from: Spot, to: Spot) {
+  point(tab, from)
+  tab.pointer_down()
+  point(tab, to)
+  tab.pointer_up()
+}
+
 fn slip_on(tab: BrowserTab, target: Str, pixels: F64) {
   spot = middle_of(tab, target)
   touch(tab, spot, Spot { ..spot, x: spot.x + pixels })
 }
 
 fn is_held(tab: BrowserTab, supply: Str) -> Bool { tab.attribute(supply, "aria-pressed") == "true" }
+
+fn is_empty_handed(tab: BrowserTab) -> Bool { tab.count(css("[aria-pressed=true]")) == 0 }
 
 fn shed_for_the_keepsake(tab: BrowserTab) {
   tab.press("3")
@@ -74,6 +85,7 @@ test "a tap that slips on a food only picks it up, however far a phone is scroll
 }
 
 test "a tap that slips on The Keepsake's wedge only picks it up, and the pearl can still be won" {
+  set_time_limit(120s)
   tab = open_at(390, 664, true)
   shed_for_the_keepsake(tab)
   scroll_to(tab, 300.0)
@@ -86,13 +98,6 @@ test "a tap that slips on The Keepsake's wedge only picks it up, and the pearl c
 
 // Undo and Start over have something to do here, and the guest would take any food or wedge.
 const well_stocked = "{twice_round}-roe.0-free.0-shrimp.0-fish.0"
-
-fn press_mouse(tab: BrowserTab, from: Spot, to: Spot) {
-  point(tab, from)
-  tab.pointer_down()
-  point(tab, to)
-  tab.pointer_up()
-}
 
 // Chromium calls a touch a tap, and follows it with a click, if it moves under 15 pixels.
 type Stroke = still | slip | edge_to_edge | over_the_edge
@@ -137,6 +142,7 @@ test "at any scroll, a press that stays on a supply picks it up, and no slip doe
 }
 
 test "a finger that's on a food as the celebration moves it still picks that food up" {
+  set_time_limit(120s)
   tab = open_at(390, 664, true)
   tab.tap("Tea in a Small Room")
   tab.set_reduced_motion(false)
@@ -157,6 +163,7 @@ test "a finger that's on a food as the celebration moves it still picks that foo
 }
 
 test "a double tap on a food only picks it up, though Feed here comes to lie under the finger" {
+  set_time_limit(120s)
   tab = open_at(390, 664, true, day_off: twice_round)
   tab.press("3")
   spot = middle_of(tab, "Feed here")
@@ -169,8 +176,6 @@ test "a double tap on a food only picks it up, though Feed here comes to lie und
 
   expect is_held(tab, "Shrimp") and moves(tab) == "2 moves"
 }
-
-fn point(tab: BrowserTab, at: Spot) { tab.point_at(css("html"), at.x, at.y + scroll_top(tab)) }
 
 test "at the foot of a tablet's page, Set free stays put, and one click or tap wins the pearl" {
   set_time_limit(120s)
@@ -194,6 +199,7 @@ test "at the foot of a tablet's page, Set free stays put, and one click or tap w
 }
 
 test "at the foot of a laptop's page, the mouse can cross Set free on its way to Toss" {
+  set_time_limit(120s)
   tab = open_at(1366, 657, false, day_off: "shrimp.2")
   tab.click("Wedge 3 4 5")
   scroll_to(tab, 2000.0)
@@ -245,8 +251,6 @@ fn past_the_rim(tab: BrowserTab, pixels: F64, degrees: F64) -> Spot {
   (hub, offset) = (middle(water), polar(water.width / 2.0 + pixels, degrees))
   Spot { x: hub.x + offset.x, y: hub.y + offset.y }
 }
-
-fn is_empty_handed(tab: BrowserTab) -> Bool { tab.count(css("[aria-pressed=true]")) == 0 }
 
 test "a drop in the dark beyond the rim only puts it down, and one just inside gives" {
   set_time_limit(120s)

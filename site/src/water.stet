@@ -155,11 +155,7 @@ fn spot_under(event: PointerEvent) -> Spot {
     if (x - home.x).hypot(y - home.y) <= corner_reach { return :corner(body) }
   }
 
-  if x.hypot(y) <= rim_radius {
-    :water(x.atan2(-y).to_degrees())
-  } else {
-    :outside
-  }
+  if x.hypot(y) <= rim_radius { :water(x.atan2(-y).to_degrees()) } else { :outside }
 }
 
 pub fn aim_at(event: PointerEvent) {
@@ -217,7 +213,9 @@ view Ripples() {
     <stop offset="1" stop-color="#0e3a48" stop-opacity="0.25"/>
   </radialGradient>
   <circle class="water" r={rim_radius} fill="url(#glow)"/>
-  for i in 0..3 { <circle class="ripple" style.--order={i} r={rim_radius}/> }
+  for i in 0..3 {
+    <circle class="ripple" style.--order={i} r={rim_radius}/>
+  }
 }
 
 view Fanfare() {

@@ -1,6 +1,6 @@
 import test_tabs { BrowserTab, css, open_tab, wait }
 import ./helpers {
-  Scene, feed, guest, moves, offer, open_quietly, open_with_save, scene, title, tray, verdict,
+  Scene, attempts_key, feed, guest, moves, offer, open_page, scene, title, tray, verdict,
   wait_to_heal,
 }
 
@@ -11,7 +11,7 @@ const no_pearl = "Done in 2 moves. Start over and do it unaided for the pearl."
 const pearl = "Done in 2 moves. The pearl is yours!"
 
 test "an attempt outlasts leaving and a reload, and starts afresh once its wish is met" {
-  tab = open_quietly()
+  tab = open_page()
   tab.click("The Three Toasts")
   feed(tab, "Shrimp", "5 6 7")
   tab.click("The Keepsake")
@@ -32,7 +32,7 @@ test "an attempt outlasts leaving and a reload, and starts afresh once its wish 
 }
 
 test "a helped attempt comes back helped, and starting over takes the help back" {
-  tab = open_quietly()
+  tab = open_page()
   tab.click("The Three Toasts")
   tab.click("Ask for a hint")
   tab.click("Show me a move")
@@ -50,7 +50,7 @@ test "a helped attempt comes back helped, and starting over takes the help back"
 }
 
 test "after a reload, only undoing the shown move takes the help back" {
-  tab = open_quietly()
+  tab = open_page()
   tab.click("Ask for a hint")
   tab.click("Show me a move")
   feed(tab, "Shrimp", "7 8 9")
@@ -67,19 +67,19 @@ test "after a reload, only undoing the shown move takes the help back" {
 }
 
 test "a damaged save gives the moves before the first that the ceremony wouldn't allow" {
-  tab = open_with_save(`{"The Keepsake":{"moves":"shrimp.2-fish.0-free.0","unaided_moves":3}}`)
+  tab = open_page(attempts: `{"The Keepsake":{"moves":"shrimp.2-fish.0-free.0","unaided_moves":3}}`)
   expect title(tab) == "The Keepsake" and moves(tab) == "1 move" and tray(tab) == "3 4 5"
   expect tab.count(css(".relative")) == 0 and tab.count(css(".date.not_held")) == 15
 }
 
 test "a save that has lost its count of unaided moves wins no pearl" {
-  tab = open_with_save(`{"The Keepsake":{"moves":"shrimp.2"}}`)
+  tab = open_page(attempts: `{"The Keepsake":{"moves":"shrimp.2"}}`)
   for key in ["w", "s"] { tab.press(key) }
   expect verdict(tab) == no_pearl
 }
 
 test "a save that can't be read counts as none, and the next attempt is kept" {
-  tab = open_with_save("[oops")
+  tab = open_page(attempts: "[oops")
   expect moves(tab) == "0 moves"
   feed(tab, "Shrimp", "3 4 5")
   tab.reload()
@@ -87,7 +87,7 @@ test "a save that can't be read counts as none, and the next attempt is kept" {
 }
 
 test "between tabs, the last change to each attempt wins, and none changes the guest on show" {
-  (one, other) = (open_quietly(), open_tab("/"))
+  (one, other) = (open_page(), open_tab("/"))
   feed(one, "Shrimp", "3 4 5")
   wait(1m)
   expect guest(other) == arrival and moves(other) == "0 moves"
@@ -111,9 +111,9 @@ test "between tabs, the last change to each attempt wins, and none changes the g
 }
 
 test "a tab that missed another's save neither loses it nor overlooks it" {
-  tab = open_quietly()
+  tab = open_page()
   text = `{"The Three Toasts":{"moves":"shrimp.4","unaided_moves":1}}`
-  tab.store(:local, "seven-armed-guest.attempts", text, is_heard: false)
+  tab.store(:local, attempts_key, text, is_heard: false)
   if each(true, false) { feed(tab, "Shrimp", "3 4 5") }
   tab.click("The Three Toasts")
   expect tray(tab) == "5 6 7"
@@ -121,7 +121,7 @@ test "a tab that missed another's save neither loses it nor overlooks it" {
 
 test "if storage is full, the host is told, and attempts still outlast leaving" {
   notice = "Your changes couldn't be saved on this device."
-  tab = open_quietly()
+  tab = open_page()
   feed(tab, "Shrimp", "3 4 5")
   tab.set_storage_full(true)
   tab.click("The Double Handshake")
@@ -147,7 +147,7 @@ fn feed_anything(tab: BrowserTab) {
 
 test "a challenge comes back by its button or its link, until another link replaces it" {
   nine_arms = "/?wish=shrimp.4-offer.0.0"
-  tab = open_quietly(nine_arms)
+  tab = open_page(nine_arms)
   feed(tab, "Shrimp", "5 6 7")
   tab.click("The Keepsake")
   tab.reload()
@@ -169,7 +169,7 @@ test "a challenge comes back by its button or its link, until another link repla
 }
 
 test "a whim comes back after a ceremony and a reload, until a new one replaces it" {
-  tab = open_quietly()
+  tab = open_page()
   expect not tab.is_visible("Last whim") and not tab.is_visible("Last challenge")
   tab.click("New whim")
   first = portraits(tab)
@@ -190,7 +190,7 @@ test "a whim comes back after a ceremony and a reload, until a new one replaces 
 }
 
 test "a challenge that's left met can be tried again, and a whim with its wish is kept apart" {
-  tab = open_with_save(`{"whim":{"wish":"fish.0","moves":"fish.5","unaided_moves":1}}`)
+  tab = open_page(attempts: `{"whim":{"wish":"fish.0","moves":"fish.5","unaided_moves":1}}`)
   tab.visit("/?wish=fish.0")
   expect moves(tab) == "0 moves"
   feed(tab, "Fish", "1 2 3 4 5 6 7 8")
@@ -201,13 +201,13 @@ test "a challenge that's left met can be tried again, and a whim with its wish i
 }
 
 test "a whim that was kept with a long way still has its wish and its moves" {
-  tab = open_with_save(`{"whim":{"wish":"roe.0-fish.0","moves":"roe.3","unaided_moves":1}}`)
+  tab = open_page(attempts: `{"whim":{"wish":"roe.0-fish.0","moves":"roe.3","unaided_moves":1}}`)
   tab.click("Last whim")
   expect tab.texts(css(".prize")) == ["It can be done in 2 moves"] and tray(tab) == "4"
 }
 
 test "a move in a whim that another tab has replaced brings that whim back with it" {
-  (one, other) = (open_quietly(), open_tab("/"))
+  (one, other) = (open_page(), open_tab("/"))
   one.click("New whim")
   first = portraits(one)
   other.click("New whim")
@@ -219,7 +219,9 @@ test "a move in a whim that another tab has replaced brings that whim back with 
 
 test "there's no way back to a wish that's damaged" {
   wish = each("", "cake.1", "fish.99", "roe.1")
-  tab = open_with_save("\{\"whim\":\{\"wish\":\"{wish}\"},\"challenge\":\{\"wish\":\"fish.0\"}}")
+  tab = open_page(
+    attempts: "\{\"whim\":\{\"wish\":\"{wish}\"},\"challenge\":\{\"wish\":\"fish.0\"}}"
+  )
   expect not tab.is_visible("Last whim") and tab.is_visible("Last challenge")
 }
 
@@ -274,7 +276,7 @@ fn expect_back(tab: BrowserTab, memory: Memory, place: Place) {
 
 fn play_in_two_tabs(steps: [Step]) {
   wish = `{"wish":"shrimp.4-offer.0.0"}`
-  tabs = [open_with_save("\{\"whim\":{wish},\"challenge\":{wish}}"), open_tab("/")]
+  tabs = [open_page(attempts: "\{\"whim\":{wish},\"challenge\":{wish}}"), open_tab("/")]
   for tab in tabs { tab.set_frame_rate(1) }
   var memory = Memory {}, front = 0
   for step in steps {

@@ -1,6 +1,7 @@
 import test_tabs { BrowserTab, css, open_tab, wait }
 import ./helpers {
-  aim_until, feed, guest, offer, open_day_off, prompt, title, tray, verdict, wait_to_heal,
+  aim_until, feed, guest, offer, open_day_off, open_page, prompt, record_key, title, tray, verdict,
+  wait_to_heal,
 }
 
 with test_tabs
@@ -75,7 +76,7 @@ test "two tabs keep each other's pearls, and a reload opens the first ceremony n
 
 test "a record that can't be read counts as none" {
   tab = open_tab("/")
-  tab.store(:local, "seven-armed-guest.record", "[oops")
+  tab.store(:local, record_key, "[oops")
   tab.reload()
   hold_the_keepsake(tab)
   expect tab.is_visible("The Keepsake, pearl won")
@@ -151,8 +152,7 @@ test "showing a move takes back only the moves that left the way, and can be und
 }
 
 test "a host who has played on past the end of the way can still be shown a move" {
-  tab = open_tab("/")
-  tab.click("Turn the chimes off")
+  tab = open_page()
   tab.click("Tea in a Small Room")
   feed(tab, "Fish", "4 5 6 7 8 9 10 11")
   feed(tab, "Fish", "12 13 14 1 2 3 2 1")
@@ -185,8 +185,7 @@ test "a whim can be met, earns nothing, and leads to another" {
 }
 
 test "a shown move still costs the pearl after Undo and Redo, or after Start over and Undo" {
-  tab = open_tab("/")
-  tab.click("Turn the chimes off")
+  tab = open_page()
   tab.click("Ask for a hint")
   tab.click("Show me a move")
   for button in each(["Undo", "Redo"], ["Start over", "Undo"]) { tab.click(button) }
@@ -198,8 +197,7 @@ test "a shown move still costs the pearl after Undo and Redo, or after Start ove
 }
 
 test "starting over after a shown move leaves the pearl still to be won" {
-  tab = open_tab("/")
-  tab.click("Turn the chimes off")
+  tab = open_page()
   tab.click("Ask for a hint")
   tab.click("Show me a move")
   tab.click("Start over")
@@ -208,14 +206,13 @@ test "starting over after a shown move leaves the pearl still to be won" {
 }
 
 test "a tab that missed another's pearl doesn't take it away" {
-  tab = open_tab("/")
-  tab.click("Turn the chimes off")
+  tab = open_page()
   pearl = `{"best":{"The Keepsake":"pearl"}}`
-  tab.store(:local, "seven-armed-guest.record", pearl, is_heard: false)
+  tab.store(:local, record_key, pearl, is_heard: false)
   feed(tab, "Shrimp", "7 8 9")
   hold_the_keepsake(tab)
   expect verdict(tab) == "Done in 3 moves. A pearl takes 2."
-  expect tab.stored(:local, "seven-armed-guest.record") == pearl
+  expect tab.stored(:local, record_key) == pearl
 }
 
 // Stet's runtime drops a press as quick as this one too, so app.stet has a claim for the page's own
@@ -248,8 +245,7 @@ test "the second half of a double click doesn't skip the celebration, and a clic
 }
 
 test "a second Enter just after the winning one doesn't skip the celebration, and a later one goes on" {
-  tab = open_tab("/")
-  tab.click("Turn the chimes off")
+  tab = open_page()
   feed(tab, "Shrimp", "3 4 5")
   tab.click("Wedge 3 4 5")
   tab.press_in("Set free", "enter")
@@ -329,8 +325,7 @@ test "however the celebration comes, no key leaves it for half a second, and the
 }
 
 test "an Enter that's held down from the winning move doesn't leave the celebration" {
-  tab = open_tab("/")
-  tab.click("Turn the chimes off")
+  tab = open_page()
   feed(tab, "Shrimp", "3 4 5")
   tab.click("Wedge 3 4 5")
   tab.focus("Set free")

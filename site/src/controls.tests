@@ -1,5 +1,5 @@
-import test_tabs { css, open_blank_tab }
-import ./helpers { aim_until, feed, open_day_off, open_day_off_after }
+import test_tabs { css }
+import ./helpers { Screen, aim_until, feed, open_day_off }
 
 with test_tabs
 
@@ -16,18 +16,11 @@ test "Set free stays where it is when its preview takes two lines" {
 
 test "at any width, the buttons stay put from the shortest prompt to the longest" {
   set_time_limit(120s)
-  tab = open_blank_tab()
 
   // The guest has 56 numbers, and the tray has a wedge of one and a wedge of six.
-  doubling = "snail.0-offer.0.6"
-  tab.store(
-    :local,
-    "seven-armed-guest.day-off",
-    "\"{doubling}-{doubling}-{doubling}-roe.0-conch.0\"",
-  )
-  tab.resize(each(320, 390, 730, 900, 1130, 1280), 1400)
-  tab.visit("/")
-  tab.click("Day off")
+  made = "snail.0-offer.0.6-".repeat(3) + "roe.0-conch.0"
+  width = each(320, 390, 730, 900, 1130, 1280)
+  tab = open_day_off(made, screen: Screen { width, height: 1400 })
 
   var heights = List<F64>(), prompts = Set<Text>()
   for key in ["1", "6", "w", "w"] {
@@ -46,7 +39,7 @@ test "at any width, the buttons stay put from the shortest prompt to the longest
 
 test "they stay put for the longest prompts about a relative too" {
   set_time_limit(120s)
-  tab = open_day_off_after("fish.0-free.0-fish.6_0")
+  tab = open_day_off("fish.0-free.0-fish.6_0")
   tab.resize(each(320, 390, 730, 1130), 1400)
   for key in ["b", "1"] { tab.press(key) }
   before = tab.bounding_box(css(".buttons")).y - tab.bounding_box(css(".pool")).y

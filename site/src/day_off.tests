@@ -1,22 +1,18 @@
 import json
-import test_tabs { css, open_blank_tab, open_tab }
-import ./helpers { feed, guest, open_day_off, tray }
+import test_tabs { css, open_tab }
+import ./helpers { day_off_key, feed, guest, open_day_off, open_page, tray }
 import ./program { program }
 
 with test_tabs
 
-const key = "seven-armed-guest.day-off"
 const arrival = "1 2 3 4 5 6 7 8 9 10 11 12 13 14"
 const after_a_fish = "9 10 11 12 13 14 13 12 11 10"
 
 test "a host who has held every ceremony opens on the saved body" {
-  tab = open_blank_tab()
   best = Map.of(program, ceremony => (ceremony.title, "held"))
-  tab.store(:local, "seven-armed-guest.record", "\{\"best\":{json.encode(best)}}")
-  tab.store(:local, key, `"fish.0"`)
-  tab.visit("/")
+  tab = open_page(day_off: `"fish.0"`, record: "\{\"best\":{json.encode(best)}}")
   expect tab.texts(css("#wish-title")) == ["A Day Off"] and guest(tab) == after_a_fish
-  expect tab.stored(:local, key) == `"fish.0"`
+  expect tab.stored(:local, day_off_key) == `"fish.0"`
 }
 
 test "a ceremony, a whim or a challenge neither gets the saved body nor replaces it" {
@@ -51,7 +47,7 @@ test "another tab's save never changes the guest that's on show" {
   (one, other) = (open_day_off(), open_tab("/"))
   other.click("Day off")
   feed(other, "Fish", "1 2 3 4 5 6 7 8")
-  expect guest(one) == arrival and one.stored(:local, key) == `"fish.0"`
+  expect guest(one) == arrival and one.stored(:local, day_off_key) == `"fish.0"`
 }
 
 test "a damaged save gives as much of the body as makes sense" {
@@ -61,9 +57,7 @@ test "a damaged save gives as much of the body as makes sense" {
     (`"fish.0-free.5-roe.0"`, after_a_fish),
     (`"fish.0-cake.1-roe.0"`, after_a_fish),
   )
-  tab = open_blank_tab()
-  tab.store(:local, key, text)
-  tab.visit("/")
+  tab = open_page(day_off: text)
   tab.click("Day off")
   expect guest(tab) == body
 }

@@ -1,8 +1,7 @@
 // Choosing a body, and feeding and grafting a relative, on a day off.
 import test_tabs { BrowserTab, css, wait }
 import ./helpers {
-  corners, feed, guest, is_whole, middle, moves, offer, open_day_off, open_day_off_after, prompt,
-  set_free, tray,
+  corners, feed, guest, is_whole, middle, moves, offer, open_day_off, prompt, set_free, tray,
 }
 
 with test_tabs
@@ -12,7 +11,7 @@ const three_relatives = "roe.1-free.0-snail.0-free.0-shrimp.0-free.0-snail.0"
 const their_guest = "10 11 12 13 14 1 2 3 4 5 6 7 8 9"
 
 test "B goes through the bodies, with the guest in the chosen one's corner and the wedge still held" {
-  tab = open_day_off_after(three_relatives)
+  tab = open_day_off(three_relatives)
   for key in ["w", "f", "b"] { tab.press(key) }
   expect middle(tab) == "relative 2" and corners(tab) == [their_guest, "3 4", "5 6 7 6"]
   expect prompt(tab) == "The wedge 9 8 will go between 2 and 2 in the relative."
@@ -33,7 +32,7 @@ test "B goes through the bodies, with the guest in the chosen one's corner and t
 fn heading(tab: BrowserTab) -> Text { tab.texts(css("#healing-title")).join("") }
 
 test "a relative is aimed at, heals and is spoken of as the guest is" {
-  tab = open_day_off_after(three_relatives)
+  tab = open_day_off(three_relatives)
   for key in ["b", "b", "b", "1", "left"] { tab.press(key) }
   expect prompt(tab) == "Fed here, the relative will shed 6."
     and tab.count(css(".middle .loose")) == 1
@@ -48,7 +47,7 @@ test "a relative is aimed at, heals and is spoken of as the guest is" {
 }
 
 test "choosing cuts the healing short, so that one body is never drawn as another" {
-  tab = open_day_off_after(three_relatives)
+  tab = open_day_off(three_relatives)
   for key in ["8", "enter"] { tab.press(key) }
   wait(300ms)
   tab.press("b")
@@ -62,7 +61,7 @@ fn grown_so_far(tab: BrowserTab) -> Text {
 }
 
 test "a wedge that's set free is seen to grow in its own corner, until that's cut short" {
-  tab = open_day_off_after("{three_relatives}-worm.0")
+  tab = open_day_off("{three_relatives}-worm.0")
   for _ in 0..2 { tab.press("b") }
   set_free(tab, "10 11 12 13")
   wait(500ms)
@@ -145,7 +144,7 @@ test "the eldest by birth leaves, whatever has been done to it and whichever bod
 }
 
 test "Undo and Redo bring a meal's body to the middle, but only if there's one to undo or redo" {
-  tab = open_day_off_after("{three_relatives}-roe.0_2")
+  tab = open_day_off("{three_relatives}-roe.0_2")
   tab.press("control+shift+z")
   expect middle(tab) == "guest {their_guest}"
   tab.click("Undo")
@@ -157,7 +156,7 @@ test "Undo and Redo bring a meal's body to the middle, but only if there's one t
 }
 
 test "the guest returns on arrival, on Start over and when a birth is undone, and then stays" {
-  tab = open_day_off_after("roe.1-free.0")
+  tab = open_day_off("roe.1-free.0")
   tab.press("b")
   expect middle(tab) == "relative 2"
   for button in each(["The Keepsake", "Day off"], ["Start over", "Undo"], ["Undo", "Redo"]) {

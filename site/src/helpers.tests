@@ -1,34 +1,47 @@
 // Steps and questions that the page's tests share.
-import test_tabs { BrowserTab, css, open_blank_tab, open_tab, wait }
+import json
+import test_tabs { BrowserTab, css, open_blank_tab, wait }
 
-// Without sound, most tests can use the simulated browser.
-pub fn open_quietly(address: Str = "/") -> BrowserTab {
-  tab = open_tab(address)
-  tab.click("Turn the chimes off")
-  tab
-}
+// The tests spell the keys for themselves, since old saves are lost if the page's ever change.
+pub const day_off_key = "seven-armed-guest.day-off"
+pub const attempts_key = "seven-armed-guest.attempts"
+pub const record_key = "seven-armed-guest.record"
 
-// On a day off, the whole larder is open.
-pub fn open_day_off() -> BrowserTab {
-  tab = open_quietly()
-  tab.click("Day off")
-  tab
-}
+// A test of layout measures a page that's at rest, so motion is reduced unless it asks otherwise.
+pub data Screen { width: Int, height: Int, has_touch: Bool = false, has_motion: Bool = false }
 
-// `attempts` is the JSON that attempts.stet saves, and `day_off` is moves, spelled as in a link.
-pub fn open_with_save(attempts: Str, day_off: Str = "") -> BrowserTab {
+pub const phone = Screen { width: 390, height: 664, has_touch: true }
+
+// Each of the three saves is the JSON that the browser has under its key as the page loads.
+pub fn open_page(
+  address: Str = "/",
+  screen: Screen? = none,
+  day_off: Str? = none,
+  attempts: Str? = none,
+  record: Str? = none,
+) -> BrowserTab {
   tab = open_blank_tab()
-  tab.store(:local, "seven-armed-guest.muted", "true")
-  tab.store(:local, "seven-armed-guest.attempts", attempts)
-  tab.store(:local, "seven-armed-guest.day-off", "\"{day_off}\"")
-  tab.visit("/")
+  if screen is some(device) {
+    if device.has_touch { tab.add_touch_screen() }
+    tab.resize(device.width, device.height)
+    tab.set_reduced_motion(not device.has_motion)
+  } else {
+    // Without sound, a test that needs no layout can use the simulated browser.
+    tab.store(:local, "seven-armed-guest.muted", "true")
+  }
+
+  for (key, save) in [(day_off_key, day_off), (attempts_key, attempts), (record_key, record)] {
+    if save is not none { tab.store(:local, key, save) }
+  }
+
+  tab.visit(address)
   tab
 }
 
-// `moves` are spelled as in a link.
-pub fn open_day_off_after(moves: Str) -> BrowserTab {
-  tab = open_with_save("\{}", day_off: moves)
-  tab.click("Day off")
+// On a day off, the whole larder is open. `made` is the moves so far, spelled as in a link.
+pub fn open_day_off(made: Str = "", screen: Screen? = none) -> BrowserTab {
+  tab = open_page(screen: screen, day_off: json.encode(made))
+  if screen?.has_touch == true { tab.tap("Day off") } else { tab.click("Day off") }
   tab
 }
 

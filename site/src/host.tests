@@ -1,7 +1,7 @@
 // Plays the page beside a plain model of the README's rules, and reads the screen after each step.
 import test_tabs { BrowserTab, css, wait }
+import ./helpers { corner, corners, middle, open_day_off, prompt, tray }
 import ./clock { Number }
-import ./helpers { corner, corners, middle, open_day_off_after, prompt, tray }
 import ./pool { Food }
 import ./star { Star }
 
@@ -252,7 +252,7 @@ fn Session.take_step(edit self, tab: BrowserTab, step: Step) {
 
 // The day off opens with a relative from each of `foods`, which is quicker than playing for them.
 fn play_through(steps: [Step], foods: [Food] = []) -> Session {
-  tab = open_day_off_after(foods.map(food => "{food.name}.0-free.0").join("-"))
+  tab = open_day_off(foods.map(food => "{food.name}.0-free.0").join("-"))
   tab.set_frame_rate(1)
   var session = Session {}, model = Model {}
   for food in foods {

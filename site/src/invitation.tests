@@ -1,5 +1,5 @@
 import test_tabs { BrowserTab, css }
-import ./helpers { corner, feed, open_day_off_after, open_quietly, set_free }
+import ./helpers { corner, feed, open_day_off, open_page, set_free }
 
 with test_tabs
 
@@ -10,7 +10,7 @@ fn row(tab: BrowserTab, selector: Str) -> Text {
 const seven = "7 arms: 14, 2, 4, 6, 8, 10, 12"
 
 test "each wanted relative has a row of arms" {
-  tab = open_quietly()
+  tab = open_page()
   tab.click("The Family Portrait")
   expect tab.count(css(".wanted-kin")) == 2 and tab.count(css(".present-kin")) == 0
   expect row(tab, ".wanted-kin:nth-child(1)") == "A relative wants {seven}"
@@ -18,7 +18,7 @@ test "each wanted relative has a row of arms" {
 }
 
 test "the chosen relative's row follows it, and the guest's rows stay the guest's" {
-  tab = open_quietly()
+  tab = open_page()
   tab.click("The Heirloom")
   feed(tab, "Worm", "3 4 5 6")
   set_free(tab, "3 4 5 6")
@@ -32,7 +32,7 @@ test "the chosen relative's row follows it, and the guest's rows stay the guest'
 }
 
 test "on a day off, the chosen relative has its row too" {
-  tab = open_day_off_after("roe.1-free.0-roe.0-free.0")
+  tab = open_day_off("roe.1-free.0-roe.0-free.0")
   for (number, arms) in [(1, "1 arm: 2 straight"), (2, "0 arms: ")] {
     tab.click(corner(number))
     expect row(tab, ".present-kin") == "This relative has {arms}"
@@ -42,7 +42,7 @@ test "on a day off, the chosen relative has its row too" {
 fn difference(tab: BrowserTab) -> Text { tab.texts(css(".difference p")).join(" ") }
 
 test "the card says which arms the guest lacks and which are spare, by number and curl" {
-  tab = open_quietly()
+  tab = open_page()
   expect difference(tab) == "The guest matches its portrait."
   tab.click("The Three Toasts")
   expect difference(tab) == "Lacks: plain 6 and mirrored 6. Spare: none."
@@ -55,7 +55,7 @@ test "the card says which arms the guest lacks and which are spare, by number an
 }
 
 test "it speaks of the guest while a relative is chosen" {
-  tab = open_quietly()
+  tab = open_page()
   feed(tab, "Shrimp", "5 6 7")
   set_free(tab, "5 6 7")
   tab.click(corner(1))
@@ -64,7 +64,7 @@ test "it speaks of the guest while a relative is chosen" {
 
 test "on a laptop every row is on the screen, and on a tablet choosing doesn't move the pool" {
   set_time_limit(120s)
-  tab = open_quietly()
+  tab = open_page()
   tab.click(each("The Family Portrait", "The Heirloom"))
   tab.click("Ask for a hint")
   while tab.count(corner(1)) == 0 { tab.click("Show me a move") }

@@ -1,8 +1,8 @@
-import test_tabs { BrowserTab, css, open_blank_tab }
+import json
+import test_tabs { BrowserTab, css }
+import ./helpers { Screen, open_page }
 
 with test_tabs
-
-data Screen { width: Int, height: Int }
 
 const screens = [
   Screen { width: 1024, height: 768 },
@@ -12,32 +12,32 @@ const screens = [
 ]
 
 // A touch screen has the larger buttons, and both ways back make the masthead its fullest.
-fn Screen.open(self, has_touch: Bool, day_off: Str = "") -> BrowserTab {
-  tab = open_blank_tab()
-  if has_touch { tab.add_touch_screen() }
-  tab.resize(@width, @height)
-  tab.set_reduced_motion(true)
-  tab.store(:local, "seven-armed-guest.day-off", "\"{day_off}\"")
-  tab.visit("/?wish=fish.0")
+fn open_at_its_fullest(screen: Screen, has_touch: Bool = true, made: Str = "") -> BrowserTab {
+  tab = open_page(
+    "/?wish=fish.0",
+    screen: Screen { ..screen, has_touch },
+    day_off: json.encode(made),
+  )
   tab.click("New whim")
   tab
 }
 
 // Nothing has scrolled if the title is there too.
-fn Screen.expect_on_first_screen(self, tab: BrowserTab, selectors: [Str]) {
+fn expect_on_first_screen(tab: BrowserTab, screen: Screen, selectors: [Str]) {
   cut_off = (["h1"] + selectors).filter(selector => {
     tab.bounding_boxes(css(selector)).any(box => {
-      not (0.0 <= box.x <= F64(@width) - box.width and 0.0 <= box.y <= F64(@height) - box.height)
+      not (0.0 <= box.x <= F64(screen.width) - box.width
+        and 0.0 <= box.y <= F64(screen.height) - box.height)
     })
   })
 
   expect cut_off == [] and not tab.overflows_horizontally(css("html"))
 }
 
-fn Screen.expect_all_in_view(self, tab: BrowserTab, wish: Str) {
+fn expect_all_in_view(tab: BrowserTab, screen: Screen, wish: Str) {
   tab.press("w")
   expect tab.count(css(".outcome")) == 2
-  @expect_on_first_screen(tab, [
+  expect_on_first_screen(tab, screen, [
     wish,
     ".larder .supply",
     ".middle",
@@ -51,24 +51,24 @@ fn Screen.expect_all_in_view(self, tab: BrowserTab, wish: Str) {
 test "in every ceremony, the first screen has the wish, the guest, the larder and a wedge's joins" {
   set_time_limit(120s)
   (screen, has_touch, first) = (screens[each(0..screens.size)], each(false, true), each(1, 6, 11))
-  tab = screen.open(has_touch)
+  tab = open_at_its_fullest(screen, has_touch: has_touch)
   for number in first..first + 5 {
     tab.click(css("nav :nth-child({number})"))
-    screen.expect_on_first_screen(tab, [".portrait", ".tally li", ".guest", ".larder .supply"])
+    expect_on_first_screen(tab, screen, [".portrait", ".tally li", ".guest", ".larder .supply"])
     for target in [css(".larder .supply:last-child"), "Feed here"] { tab.click(target) }
-    screen.expect_all_in_view(tab, ".portrait")
+    expect_all_in_view(tab, screen, ".portrait")
   }
 }
 
 test "it has the joins with one conch on the tray, or two, or up to six" {
   set_time_limit(120s)
   screen = screens[each(0..screens.size)]
-  tab = screen.open(false)
+  tab = open_at_its_fullest(screen, has_touch: false)
   tab.click("Day off")
   for wedges in 1..=6 {
     for key in ["6", "enter"] { tab.press(key) }
     expect tab.count(css(".tray .supply")) == wedges
-    screen.expect_all_in_view(tab, "#wish-title")
+    expect_all_in_view(tab, screen, "#wish-title")
   }
 }
 
@@ -79,14 +79,14 @@ test "it has them with a full nursery and the longest wedges, and the dials whil
   (screen, most_with_dials) =
     each((screens[0], 3), (screens[1], 3), (screens[2], 1), (screens[3], 2))
   (food, doublings) = each(("6", 1), ("8", 2))
-  tab = screen.open(true, day_off: "snail.0-offer.0.6-".repeat(doublings) + four_births)
+  tab = open_at_its_fullest(screen, made: "snail.0-offer.0.6-".repeat(doublings) + four_births)
   tab.click("Day off")
   for wedges in 1..=6 {
     for key in [food, "enter"] { tab.press(key) }
     expect tab.count(css(".tray .supply")) == wedges
-    screen.expect_all_in_view(tab, "#wish-title, .farewell")
+    expect_all_in_view(tab, screen, "#wish-title, .farewell")
     if wedges > most_with_dials { continue }
-    screen.expect_on_first_screen(tab, [".dial", ".reason"])
+    expect_on_first_screen(tab, screen, [".dial", ".reason"])
     expect tab.bounding_boxes(css(".dial")).all(box => box.width >= 96.0)
   }
 }
@@ -94,7 +94,7 @@ test "it has them with a full nursery and the longest wedges, and the dials whil
 test "it has them however a wedge is aimed, in the largest challenge with a full tray" {
   set_time_limit(120s)
   screen = screens[each(0..screens.size)]
-  tab = screen.open(true)
+  tab = open_at_its_fullest(screen)
   family = "snail.0-free.0-shrimp.1-free.0-worm.0-free.0-conch.0-free.0"
   tab.visit("/?wish={"snail.0-offer.0.6-".repeat(3)}{family}-roe.0-fish.0")
   expect tab.count(css(".portrait")) == 5
@@ -102,19 +102,19 @@ test "it has them however a wedge is aimed, in the largest challenge with a full
     for key in ["6", "enter"] { tab.press(key) }
   }
 
-  screen.expect_all_in_view(tab, ".portrait")
+  expect_all_in_view(tab, screen, ".portrait")
   for _ in 0..14 {
     tab.press("right")
-    screen.expect_on_first_screen(tab, [".outcome"])
+    expect_on_first_screen(tab, screen, [".outcome"])
   }
 }
 
 test "it has every row of arms with a relative in the middle" {
   set_time_limit(120s)
   screen = screens[each(0..screens.size)]
-  tab = screen.open(true)
+  tab = open_at_its_fullest(screen)
   tab.click("The Family Portrait")
   for key in ["8", "enter", "w", "s", "6", "enter", "b"] { tab.press(key) }
   expect tab.count(css(".present-kin")) == 1
-  screen.expect_all_in_view(tab, ".portrait, .tally li, .waiting")
+  expect_all_in_view(tab, screen, ".portrait, .tally li, .waiting")
 }

@@ -1,22 +1,10 @@
-import test_tabs { BoundingBox, BrowserTab, css, open_blank_tab }
-import ./helpers { corner, middle, moves, prompt, title, tray }
+import test_tabs { BoundingBox, BrowserTab, css }
+import ./helpers { corner, middle, moves, open_day_off, open_page, phone, prompt, title, tray }
 
 with test_tabs
 
-const width = 390
-const height = 664
-
-fn open_phone(address: Str = "/") -> BrowserTab {
-  tab = open_blank_tab()
-  tab.add_touch_screen()
-  tab.resize(width, height)
-  tab.set_reduced_motion(true)
-  tab.visit(address)
-  tab
-}
-
 fn is_on_screen(box: BoundingBox) -> Bool {
-  0.0 <= box.x <= F64(width) - box.width and 0.0 <= box.y <= F64(height) - box.height
+  0.0 <= box.x <= F64(phone.width) - box.width and 0.0 <= box.y <= F64(phone.height) - box.height
 }
 
 // The targets that aren't wholly on the screen.
@@ -38,14 +26,14 @@ fn shed(tab: BrowserTab, food: Str, wedge: Str) {
 fn outcomes(tab: BrowserTab) -> List<Text> { tab.texts(css(".outcome")) }
 
 test "the first screen shows The Keepsake's portraits, the whole guest and the shrimp" {
-  tab = open_phone()
+  tab = open_page(screen: phone)
   expect tab.count(css(".portrait")) == 2
   expect cut_off(tab, [css(".portrait"), css(".guest"), "Shrimp"]) == []
 }
 
 test "aiming a wedge in The Three Toasts shows the guest, its wish, the buttons and the joins" {
   set_time_limit(120s)
-  tab = open_phone()
+  tab = open_page(screen: phone)
   tab.tap("The Three Toasts")
   shed(tab, "Shrimp", "5 6 7")
   tab.tap("Wedge 5 6 7")
@@ -58,8 +46,7 @@ test "aiming a wedge in The Three Toasts shows the guest, its wish, the buttons 
 
 test "aiming a day off's second wedge shows the guest, the buttons and the joins" {
   set_time_limit(120s)
-  tab = open_phone()
-  tab.tap("Day off")
+  tab = open_day_off(screen: phone)
   shed(tab, "Fish", "1 2 3 4 5 6 7 8")
   shed(tab, "Worm", "9 10 11 12")
   tab.tap("Wedge 9 10 11 12")
@@ -70,7 +57,7 @@ test "aiming a day off's second wedge shows the guest, the buttons and the joins
 
 test "aiming a wedge at The Mirror Twin's relative shows all together, and a tap brings the guest back" {
   set_time_limit(120s)
-  tab = open_phone()
+  tab = open_page(screen: phone)
   tab.tap("The Mirror Twin")
   shed(tab, "Snail", "1 2")
   for target in ["Wedge 1 2", "Set free"] { tab.tap(target) }
@@ -131,7 +118,7 @@ fn expect_playable(tab: BrowserTab) {
 
 test "every ceremony can be played without scrolling, with both ways back on offer" {
   set_time_limit(120s)
-  tab = open_phone("/?wish=fish.0")
+  tab = open_page("/?wish=fish.0", screen: phone)
   tab.tap("New whim")
   tab.tap(css("nav :nth-child({each(1..=15)})"))
   expect_playable(tab)
@@ -140,21 +127,14 @@ test "every ceremony can be played without scrolling, with both ways back on off
 test "so can a challenge with any number of arms and relatives" {
   set_time_limit(120s)
   (doublings, relatives) = each((0, 2), (1, 1), (3, 0), (3, 1), (3, 2), (1, 3), (3, 4))
-  tab = open_phone("/?wish={crowd(doublings, relatives)}")
+  tab = open_page("/?wish={crowd(doublings, relatives)}", screen: phone)
   expect tab.count(css(".portrait")) == relatives + 1
   expect_playable(tab)
 }
 
-fn open_saved_day_off(saved: Str) -> BrowserTab {
-  tab = open_phone()
-  tab.store(:local, "seven-armed-guest.day-off", "\"{saved}\"")
-  tab.tap("Day off")
-  tab
-}
-
 test "so can a day off, with a full tray and a relative about to leave" {
   set_time_limit(120s)
-  tab = open_saved_day_off(crowd(each(1, 3), 4) + "-conch.0".repeat(5))
+  tab = open_day_off(crowd(each(1, 3), 4) + "-conch.0".repeat(5), screen: phone)
   expect_playable(tab)
   expect tab.count(css(".tray .supply")) == 6 and tab.count(css(".relative")) == 4
 }
@@ -162,7 +142,12 @@ test "so can a day off, with a full tray and a relative about to leave" {
 test "so can a relative of 56 numbers, in the middle of a day off or a challenge" {
   set_time_limit(120s)
   family = ([large_relative] + births[..3]).join("-")
-  tab = if each(true, false) { open_saved_day_off(family) } else { open_phone("/?wish={family}") }
+  tab = if each(true, false) {
+    open_day_off(family, screen: phone)
+  } else {
+    open_page("/?wish={family}", screen: phone)
+  }
+
   if title(tab) != "A Day Off" {
     tab.tap("Ask for a hint")
     while tab.count(css(".relative .numeral")) < 56 { tab.tap("Show me a move") }
@@ -176,7 +161,7 @@ test "so can a relative of 56 numbers, in the middle of a day off or a challenge
 
 test "with four relatives, Toss is on the screen with all the rest, and a tap on it tosses" {
   set_time_limit(120s)
-  tab = open_saved_day_off(crowd(0, 4) + "-shrimp.0")
+  tab = open_day_off(crowd(0, 4) + "-shrimp.0", screen: phone)
   tab.tap(css(".tray .supply"))
   tab.tap("Aim clockwise")
   expect tab.count(css(".waiting")) == 4 and outcomes(tab).size == 2
@@ -214,14 +199,14 @@ test "the guest's numbers are large enough to read and clear of each other, howe
     (crowd(2, 0), 42),
     (crowd(3, 0), 56),
   )
-  tab = open_saved_day_off(saved)
+  tab = open_day_off(saved, screen: phone)
   expect_readable(tab, count)
 }
 
 test "so are a relative's 56, and on a laptop they're no smaller than on a phone" {
   set_time_limit(120s)
   (saved, presses) = each((crowd(3, 0), 0), (large_relative, 1))
-  tab = open_saved_day_off(saved)
+  tab = open_day_off(saved, screen: phone)
   for _ in 0..presses { tab.press("b") }
   expect_readable(tab, 56)
   on_a_phone = numerals(tab)
@@ -234,7 +219,7 @@ test "so are a relative's 56, and on a laptop they're no smaller than on a phone
 
 test "the hint lies lower, and a move that's shown brings the guest back into view" {
   set_time_limit(120s)
-  tab = open_phone()
+  tab = open_page(screen: phone)
   tab.tap("Ask for a hint")
   for _ in 0..2 {
     tab.tap("Show me a move")
@@ -246,7 +231,7 @@ test "the hint lies lower, and a move that's shown brings the guest back into vi
 
 test "a finger can drag a wedge from low on the tray, though the page moves as it's picked up" {
   set_time_limit(120s)
-  tab = open_saved_day_off("conch.0-conch.0-conch.0-worm.0")
+  tab = open_day_off("conch.0-conch.0-conch.0-worm.0", screen: phone)
   tab.scroll_by(css(".larder"), 0.0, 300.0)
   wedge = css(".tray .supply:last-child")
   tab.finger_down(wedge, 10.0, 10.0)

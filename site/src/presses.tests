@@ -1,21 +1,12 @@
 // A press does only what it was on when it was made, however the page is scrolled.
-import test_tabs { BoundingBox, BrowserTab, css, open_blank_tab, wait }
-import ./helpers { corners, guest, is_whole, moves, scene, tray, verdict }
+import test_tabs { BoundingBox, BrowserTab, css, wait }
+import ./helpers {
+  Screen, corners, guest, is_whole, moves, open_day_off, open_page, phone, prompt, scene, tray,
+  verdict,
+}
 import ./shapes { polar }
 
 with test_tabs
-
-// `day_off` is moves, spelled as in a link.
-fn open_at(width: Int, height: Int, has_touch: Bool, day_off: Str = "") -> BrowserTab {
-  tab = open_blank_tab()
-  if has_touch { tab.add_touch_screen() }
-  tab.resize(width, height)
-  tab.set_reduced_motion(true)
-  tab.store(:local, "seven-armed-guest.day-off", "\"{day_off}\"")
-  tab.visit("/")
-  if day_off != "" { tab.click("Day off") }
-  tab
-}
 
 fn scroll_top(tab: BrowserTab) -> F64 { -tab.bounding_box(css("html")).y }
 
@@ -57,7 +48,7 @@ fn is_empty_handed(tab: BrowserTab) -> Bool { tab.count(css("[aria-pressed=true]
 
 fn shed_for_the_keepsake(tab: BrowserTab) {
   tab.press("3")
-  while not helpers.prompt(tab).contains("shed 3 4 5.") { tab.press("right") }
+  while not prompt(tab).contains("shed 3 4 5.") { tab.press("right") }
   tab.press("enter")
 }
 
@@ -65,7 +56,7 @@ const twice_round = "shrimp.2-offer.0.5"
 
 test "a tap that slips on a food only picks it up, however far a phone is scrolled" {
   set_time_limit(120s)
-  tab = open_at(390, 664, true, day_off: twice_round)
+  tab = open_day_off(twice_round, screen: phone)
   (before, top) = (scene(tab), each(0.0, 40.0, 55.0, 70.0, 200.0))
   for food in ["Fish", "Worm", "Shrimp"] {
     for slip in [9.0, 14.0] {
@@ -86,7 +77,7 @@ test "a tap that slips on a food only picks it up, however far a phone is scroll
 
 test "a tap that slips on The Keepsake's wedge only picks it up, and the pearl can still be won" {
   set_time_limit(120s)
-  tab = open_at(390, 664, true)
+  tab = open_page(screen: phone)
   shed_for_the_keepsake(tab)
   scroll_to(tab, 300.0)
   slip_on(tab, "Wedge 3 4 5", 9.0)
@@ -121,7 +112,7 @@ test "at any scroll, a press that stays on a supply picks it up, and no slip doe
     (390, 664, false, [55.0, 200.0, 300.0]),
     (844, 390, true, [300.0, 450.0, 550.0]),
   )
-  tab = open_at(width, height, is_finger, day_off: well_stocked)
+  tab = open_day_off(well_stocked, screen: Screen { width, height, has_touch: is_finger })
   (before, supply) = (scene(tab), each("Worm", "Fish", css(".tray .supply:last-child")))
   var presses = 0
   for top in tops {
@@ -143,12 +134,12 @@ test "at any scroll, a press that stays on a supply picks it up, and no slip doe
 
 test "a finger that's on a food as the celebration moves it still picks that food up" {
   set_time_limit(120s)
-  tab = open_at(390, 664, true)
+  tab = open_page(screen: phone)
   tab.tap("Tea in a Small Room")
   tab.set_reduced_motion(false)
   tab.set_frame_rate(10)
   tab.press("8")
-  while not helpers.prompt(tab).contains("shed 4 5") { tab.press("right") }
+  while not prompt(tab).contains("shed 4 5") { tab.press("right") }
   tab.press("enter")
   spot = middle_of(tab, "Fish")
   loop {
@@ -164,7 +155,7 @@ test "a finger that's on a food as the celebration moves it still picks that foo
 
 test "a double tap on a food only picks it up, though Feed here comes to lie under the finger" {
   set_time_limit(120s)
-  tab = open_at(390, 664, true, day_off: twice_round)
+  tab = open_day_off(twice_round, screen: phone)
   tab.press("3")
   spot = middle_of(tab, "Feed here")
   tab.press("escape")
@@ -180,7 +171,7 @@ test "a double tap on a food only picks it up, though Feed here comes to lie und
 test "at the foot of a tablet's page, Set free stays put, and one click or tap wins the pearl" {
   set_time_limit(120s)
   (width, height, is_finger) = each((768, 1024, false), (768, 1024, true), (844, 390, true))
-  tab = open_at(width, height, is_finger)
+  tab = open_page(screen: Screen { width, height, has_touch: is_finger })
   shed_for_the_keepsake(tab)
   tab.click("Wedge 3 4 5")
   wait(1s)
@@ -200,7 +191,7 @@ test "at the foot of a tablet's page, Set free stays put, and one click or tap w
 
 test "at the foot of a laptop's page, the mouse can cross Set free on its way to Toss" {
   set_time_limit(120s)
-  tab = open_at(1366, 657, false, day_off: "shrimp.2")
+  tab = open_day_off("shrimp.2", screen: Screen { width: 1366, height: 657 })
   tab.click("Wedge 3 4 5")
   scroll_to(tab, 2000.0)
   spots = ["Flip", "Set free", "Toss"].map(button => middle_of(tab, button))
@@ -230,7 +221,7 @@ test "with anything in hand, pointing moves no button, wherever the page is scro
     (well_stocked, "4"),
     ("snail.0-offer.0.6-".repeat(3) + "conch.0", "w"),
   )
-  tab = open_at(width, height, false, day_off: saved)
+  tab = open_day_off(saved, screen: Screen { width, height })
   tab.press(key)
 
   // Besides the foot of the page, the buttons are tried half over each edge of the screen.
@@ -254,7 +245,7 @@ fn past_the_rim(tab: BrowserTab, pixels: F64, degrees: F64) -> Spot {
 
 test "a drop in the dark beyond the rim only puts it down, and one just inside gives" {
   set_time_limit(120s)
-  tab = open_at(1366, 768, false, day_off: "shrimp.2")
+  tab = open_day_off("shrimp.2", screen: Screen { width: 1366, height: 768 })
   for supply in ["Wedge 3 4 5", "Shrimp"] {
     press_mouse(tab, middle_of(tab, supply), past_the_rim(tab, 100.0, 135.0))
     expect moves(tab) == "1 move" and tray(tab) == "3 4 5" and is_whole(guest(tab))
@@ -268,7 +259,7 @@ test "a drop in the dark beyond the rim only puts it down, and one just inside g
 test "all round the rim, a drop or a click gives inside it, and never from outside" {
   set_time_limit(120s)
   (width, height) = each((1366, 768), (390, 664))
-  tab = open_at(width, height, false, day_off: "shrimp.2")
+  tab = open_day_off("shrimp.2", screen: Screen { width, height })
   is_drop = each(true, false)
   for i in 0..12 {
     (inside, outside) = (-3.0, 3.0)

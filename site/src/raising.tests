@@ -1,14 +1,14 @@
 // The three ceremonies that raise a relative, and what's kept of their moves.
 import test_tabs { BrowserTab, css, open_tab }
 import ./helpers {
-  aim_until, corner, corners, feed, guest, middle, moves, offer, open_day_off, open_quietly,
-  set_free, title, tray, verdict,
+  aim_until, attempts_key, corner, corners, feed, guest, middle, moves, offer, open_day_off,
+  open_page, record_key, set_free, title, tray, verdict,
 }
 
 with test_tabs
 
 fn open_ceremony(name: Str) -> BrowserTab {
-  tab = open_quietly()
+  tab = open_page()
   tab.set_frame_rate(4)
   tab.click(name)
   tab
@@ -134,11 +134,11 @@ test "a day off and its challenge link carry a relative's meal" {
 }
 
 test "an old link, pearl and attempt mean what they did" {
-  tab = open_quietly("/?wish=shrimp.4-offer.0.0")
+  tab = open_page("/?wish=shrimp.4-offer.0.0")
   expect tab.texts(css(".wanted h3")) == ["The guest wants 9 arms"]
-  tab.store(:local, "seven-armed-guest.record", `{"best":{"The Farewell":"pearl"}}`)
+  tab.store(:local, record_key, `{"best":{"The Farewell":"pearl"}}`)
   attempt = `{"The Farewell":{"moves":"shrimp.0","unaided_moves":1}}`
-  tab.store(:local, "seven-armed-guest.attempts", attempt)
+  tab.store(:local, attempts_key, attempt)
   tab.visit("/")
   expect tab.texts(css(".date.pearl")) == ["15"] and tab.count(css(".date.not_held")) == 14
   tab.click("The Farewell, pearl won")

@@ -1,9 +1,7 @@
 // A body changes only when the host does something. The claim in app.stet can't tell a hover
 // from a click, or see that a change is late. So these tests try every part of the page.
 import test_tabs { BrowserTab, css, wait }
-import ./helpers {
-  corner, guest, moves, open_day_off, open_quietly, open_with_save, scene, tray, verdict,
-}
+import ./helpers { corner, guest, moves, open_day_off, open_page, scene, tray, verdict }
 import ./keys
 
 with test_tabs
@@ -21,15 +19,12 @@ type Situation =
 fn Situation.open(self) -> BrowserTab {
   four_births = "shrimp.0-free.0-".repeat(4)
   attempt = `"moves":"shrimp.0-shrimp.0","unaided_moves":2`
-  tab = open_with_save(
-    """
-      \{"The Keepsake":\{"moves":"{four_births}shrimp.4-shrimp.0-shrimp.0","unaided_moves":11},
-      "The Three Toasts":\{{attempt}},
-      "whim":\{"wish":"shrimp.4-offer.0.0",{attempt}},
-      "challenge":\{"wish":"shrimp.4-offer.0.0",{attempt}}}
-      """,
-    day_off: "fish.0-roe.0-roe.0",
-  )
+  tab = open_page(day_off: `"fish.0-roe.0-roe.0"`, attempts: """
+    \{"The Keepsake":\{"moves":"{four_births}shrimp.4-shrimp.0-shrimp.0","unaided_moves":11},
+    "The Three Toasts":\{{attempt}},
+    "whim":\{"wish":"shrimp.4-offer.0.0",{attempt}},
+    "challenge":\{"wish":"shrimp.4-offer.0.0",{attempt}}}
+    """)
 
   tab.set_frame_rate(1)
   tab.click(if self == :day_off { "Day off" } else { "Ask for a hint" })
@@ -99,7 +94,7 @@ test "no hover changes the guest, over any part of the page" {
 }
 
 test "a move that the guest has shown is still there two minutes later" {
-  tab = open_quietly()
+  tab = open_page()
   tab.click("Tea in a Small Room")
   tab.click("Ask for a hint")
   tab.click("Show me a move")

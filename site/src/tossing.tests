@@ -1,8 +1,8 @@
 // Throwing a wedge away, and what's kept of that.
 import test_tabs { BrowserTab, css, open_tab }
 import ./helpers {
-  corner, corners, feed, guest, is_whole, middle, moves, offer, open_day_off, open_day_off_after,
-  open_quietly, prompt, scene, set_free, toss, tray, verdict, wait_to_heal,
+  corner, corners, feed, guest, is_whole, middle, moves, offer, open_day_off, open_page, prompt,
+  scene, set_free, toss, tray, verdict, wait_to_heal,
 }
 
 with test_tabs
@@ -37,7 +37,7 @@ test "a toss makes room on a full tray without a move, and Undo and Redo take it
 
 test "a toss neither costs the pearl nor hides the guest's help, even across a reload" {
   (is_helped, reloads) = (each(false, true), each(false, true))
-  tab = open_quietly()
+  tab = open_page()
   tab.click("The Vow of Modesty")
   if is_helped {
     for target in ["Ask for a hint", "Show me a move"] { tab.click(target) }
@@ -100,7 +100,7 @@ test "the body in the middle and the healing clock stay through a toss, its Undo
 }
 
 test "a wedge that's dropped outside the pool is only put down" {
-  tab = open_day_off_after("shrimp.2")
+  tab = open_day_off("shrimp.2")
   tab.drag("Wedge 3 4 5", css("h1"))
   expect tray(tab) == "3 4 5" and is_empty_handed(tab)
 }
@@ -132,7 +132,7 @@ test "the guest offers to go back only if the way needs the wedge that was tosse
     ("The Keepsake", "Shrimp", "3 4 5", "Go back and show me a move", ""),
     ("The Vow of Modesty", "Fish", "1 2 3 4 5 6 7 8", "Show me a move", "13 12 11 10 9 10 11 12"),
   )
-  tab = open_quietly()
+  tab = open_page()
   tab.click(ceremony)
   feed(tab, food, wedge)
   toss(tab, wedge)
@@ -151,7 +151,7 @@ test "the guest goes on from the way's own moves, whichever scraps were tossed o
     ("roe.8-toss.0-shrimp.9-offer.0.0", "", "", "Show me a move", ""),
     ("roe.8-shrimp.9-offer.1.0", "", "5 6 7", "Go back and show me a move", "9"),
   )
-  tab = open_quietly("/?wish={wish}")
+  tab = open_page("/?wish={wish}")
   feed(tab, "Roe", "9")
   if early != "" { toss(tab, early) }
   feed(tab, "Shrimp", "5 6 7")
@@ -168,8 +168,8 @@ test "in a challenge of 1,201 steps, the guest goes on from a long attempt that 
   set_time_limit(120s)
   wish = "roe.0-toss.0-".repeat(600) + "fish.0"
   made = "roe.0-roe.0-toss.1-toss.0-".repeat(250) + "roe.0"
-  tab = helpers.open_with_save(
-    "\{\"challenge\":\{\"wish\":\"{wish}\",\"moves\":\"{made}\",\"unaided_moves\":501}}"
+  tab = open_page(
+    attempts: "\{\"challenge\":\{\"wish\":\"{wish}\",\"moves\":\"{made}\",\"unaided_moves\":501}}"
   )
   for target in ["Last challenge", "Ask for a hint", "Show me a move"] { tab.click(target) }
   expect moves(tab) == "502 moves" and tab.count(css(".tray .supply")) == 1

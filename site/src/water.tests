@@ -1,6 +1,6 @@
-import test_tabs { BrowserTab, css, open_blank_tab, wait }
+import test_tabs { BrowserTab, css, wait }
 import ./helpers {
-  aim_until, corner, feed, guest, middle, moves, open_day_off, open_day_off_after, prompt, tray,
+  Screen, aim_until, corner, feed, guest, middle, moves, open_day_off, prompt, tray,
 }
 
 with test_tabs
@@ -18,13 +18,7 @@ test "a mouse aims by hovering, and a double click feeds only once" {
   expect guest(tab) == "8 9 10 11 12 13 12 11 10 9"
 }
 
-fn open_touch_screen() -> BrowserTab {
-  tab = open_blank_tab()
-  tab.add_touch_screen()
-  tab.visit("/")
-  tab.tap("Day off")
-  tab
-}
+const touch_screen = Screen { width: 1280, height: 800, has_touch: true, has_motion: true }
 
 fn tap_guest(tab: BrowserTab, degrees: F64) {
   point = polar(240.0, degrees)
@@ -33,7 +27,7 @@ fn tap_guest(tab: BrowserTab, degrees: F64) {
 }
 
 test "a finger aims with its first tap, and feeds with its second" {
-  tab = open_touch_screen()
+  tab = open_day_off(screen: touch_screen)
   tab.tap("Shrimp")
   tap_guest(tab, 180.0)
   expect prompt(tab) == "Fed here, the guest will shed 6 7 8."
@@ -42,7 +36,7 @@ test "a finger aims with its first tap, and feeds with its second" {
 }
 
 test "a first tap at the top, where the aim starts, only aims too" {
-  tab = open_touch_screen()
+  tab = open_day_off(screen: touch_screen)
   tab.tap("Shrimp")
   tap_guest(tab, 0.0)
   expect prompt(tab) == "Fed here, the guest will shed 13 14 1."
@@ -50,8 +44,7 @@ test "a first tap at the top, where the aim starts, only aims too" {
 
 test "on any side of the guest, the first tap with a food or a wedge aims, and the second gives" {
   set_time_limit(120s)
-  tab = open_touch_screen()
-  tab.set_reduced_motion(true)
+  tab = open_day_off(screen: Screen { ..touch_screen, has_motion: false })
   tab.tap("Shrimp")
   tab.tap("Feed here")
   supply = each("Roe", "Wedge 13 14 1")
@@ -256,7 +249,7 @@ fn Press.make(self, tab: BrowserTab, supply: Str, at: Point) {
 
 test "a click, tap or drop on a body in any corner only chooses it, and what's held stays held" {
   set_time_limit(120s)
-  tab = open_day_off_after(four_pairs)
+  tab = open_day_off(four_pairs)
   (press, supply) = (Press.all[each(0..Press.all.size)], each("Roe", "Wedge 9 10"))
   tab.set_frame_rate(1)
   for i, ring in ["1 2", "3 4", "5 6", "7 8"] {
@@ -270,7 +263,7 @@ test "a click, tap or drop on a body in any corner only chooses it, and what's h
 }
 
 test "each corner's button lies over the body that it names" {
-  tab = open_day_off_after(four_pairs)
+  tab = open_day_off(four_pairs)
   tab.click("Choose the relative 3 4")
   for i, name in ["the relative 1 2", "the guest", "the relative 5 6", "the relative 7 8"] {
     face = tab.bounding_box(css(".corners > :nth-child({i + 1}) .head"))
@@ -280,7 +273,7 @@ test "each corner's button lies over the body that it names" {
 }
 
 test "once a relative is chosen, a tap aims at it before another gives, and a drop gives" {
-  tab = open_day_off_after(four_pairs)
+  tab = open_day_off(four_pairs)
   tab.click("Wedge 9 10")
   if each(true, false) {
     tap_guest(tab, 0.0)
@@ -298,7 +291,7 @@ test "once a relative is chosen, a tap aims at it before another gives, and a dr
 }
 
 test "a newborn can be chosen where it's seen, while it has come forward to grow" {
-  tab = open_day_off_after(four_pairs)
+  tab = open_day_off(four_pairs)
   for key in ["w", "s"] { tab.press(key) }
   wait(600ms)
   (face, basin) = (tab.bounding_box(css(".newborn .head")), tab.bounding_box(css(".basin")))
@@ -309,7 +302,7 @@ test "a newborn can be chosen where it's seen, while it has come forward to grow
 
 test "a double click or tap on a corner chooses once, and one more a second later chooses again" {
   set_time_limit(120s)
-  tab = open_day_off_after("snail.0-free.0")
+  tab = open_day_off("snail.0-free.0")
   (gap, holds_food) = (each(none, some(0ms), some(400ms)), each(false, true))
   if holds_food { tab.click("Roe") }
   if gap is some(pause) {
@@ -328,7 +321,7 @@ test "a double click or tap on a corner chooses once, and one more a second late
 }
 
 test "quick taps on two corners, or quick keys on one, all choose" {
-  tab = open_day_off_after(four_pairs)
+  tab = open_day_off(four_pairs)
   for number in [1, 2] { tab.tap(corner(number)) }
   expect tab.texts(css(".middle .numeral")) == ["3", "4"]
   tab.press_in(corner(2), "enter")

@@ -1,12 +1,11 @@
 import test_tabs { BrowserTab, css, open_tab, wait }
 import ./helpers {
-  Scene, attempts_key, feed, guest, moves, offer, open_page, scene, title, tray, verdict,
+  Scene, arrival, attempts_key, feed, guest, moves, offer, open_page, scene, title, tray, verdict,
   wait_to_heal,
 }
 
 with test_tabs
 
-const arrival = "1 2 3 4 5 6 7 8 9 10 11 12 13 14"
 const no_pearl = "Done in 2 moves. Start over and do it unaided for the pearl."
 const pearl = "Done in 2 moves. The pearl is yours!"
 

@@ -1,7 +1,7 @@
 import test_tabs { BrowserTab, css, open_tab, wait }
 import ./helpers {
-  aim_until, feed, guest, offer, open_day_off, open_page, prompt, record_key, title, tray, verdict,
-  wait_to_heal,
+  aim_until, arrival, feed, guest, offer, open_day_off, open_page, prompt, record_key, title, tray,
+  verdict, wait_to_heal,
 }
 
 with test_tabs
@@ -98,7 +98,7 @@ test "a day off is kept while the host is away, and choosing it again changes no
   feed(tab, "Fish", "1 2 3 4 5 6 7 8")
   tab.click("Day off")
   tab.click("The Farewell")
-  expect guest(tab) == "1 2 3 4 5 6 7 8 9 10 11 12 13 14"
+  expect guest(tab) == arrival
   tab.click("Day off")
   expect guest(tab) == "9 10 11 12 13 14 13 12 11 10" and tray(tab) == "1 2 3 4 5 6 7 8"
 }

@@ -1,5 +1,5 @@
 import test_tabs { css }
-import ./helpers { Screen, aim_until, feed, open_day_off }
+import ./helpers { Screen, aim_until, crowd, feed, open_day_off }
 
 with test_tabs
 
@@ -18,7 +18,7 @@ test "at any width, the buttons stay put from the shortest prompt to the longest
   set_time_limit(120s)
 
   // The guest has 56 numbers, and the tray has a wedge of one and a wedge of six.
-  made = "snail.0-offer.0.6-".repeat(3) + "roe.0-conch.0"
+  made = "{crowd(3)}-roe.0-conch.0"
   width = each(320, 390, 730, 900, 1130, 1280)
   tab = open_day_off(made, screen: Screen { width, height: 1400 })
 

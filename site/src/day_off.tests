@@ -1,11 +1,10 @@
 import json
 import test_tabs { css, open_tab }
-import ./helpers { day_off_key, feed, guest, open_day_off, open_page, tray }
+import ./helpers { arrival, day_off_key, feed, guest, open_day_off, open_page, tray }
 import ./program { program }
 
 with test_tabs
 
-const arrival = "1 2 3 4 5 6 7 8 9 10 11 12 13 14"
 const after_a_fish = "9 10 11 12 13 14 13 12 11 10"
 
 test "a host who has held every ceremony opens on the saved body" {

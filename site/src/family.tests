@@ -1,7 +1,8 @@
 // Choosing a body, and feeding and grafting a relative, on a day off.
 import test_tabs { BrowserTab, css, wait }
 import ./helpers {
-  corners, feed, guest, is_whole, middle, moves, offer, open_day_off, prompt, set_free, tray,
+  corners, feed, guest, is_held, is_whole, middle, moves, offer, open_day_off, prompt, set_free,
+  tray,
 }
 
 with test_tabs
@@ -115,7 +116,7 @@ test "a relative of one number can't be fed, and grows to 56 numbers and no furt
       == "The relative would heal to more than 56 numbers, which is too many to carry."
   }
 
-  expect tab.attribute("Wedge 1 2", "aria-pressed") == "true" and moves(tab) == "11 moves"
+  expect is_held(tab, "Wedge 1 2") and moves(tab) == "11 moves"
   expect is_whole(guest(tab)) and tab.count(css(".relative .numeral")) == 56
 }
 

@@ -45,6 +45,15 @@ pub fn open_day_off(made: Str = "", screen: Screen? = none) -> BrowserTab {
   tab
 }
 
+// These moves, spelled as in a link, give the guest 14 more numbers for each of `doublings`, up to
+// three. They then leave it up to four relatives, of different kinds.
+pub fn crowd(doublings: Int, relatives: Int = 0) -> Text {
+  births = ["snail.0-free.0", "shrimp.1-free.0", "worm.0-free.0", "conch.0-free.0"]
+  (List.filled(doublings, "snail.0-offer.0.6") + births[..relatives]).join("-")
+}
+
+pub const arrival = "1 2 3 4 5 6 7 8 9 10 11 12 13 14"
+
 pub fn wait_to_heal() { wait(4s) }
 
 // The guest's numbers as they're drawn once it has healed, clockwise from the start of its ring.
@@ -79,11 +88,12 @@ pub fn title(tab: BrowserTab) -> Text { tab.texts(css("#wish-title")).join("") }
 
 pub fn verdict(tab: BrowserTab) -> Text { tab.texts(css(".verdict")).join("") }
 
-// Turns the aim until the prompt has some words in it.
-pub fn aim_until(tab: BrowserTab, words: Str) {
+// Turns the aim until the prompt has some words in it. A click would scroll to its button, so a
+// test of what's on the screen turns it by key.
+pub fn aim_until(tab: BrowserTab, words: Str, by_key: Bool = false) {
   for _ in 0..56 {
     if prompt(tab).contains(words) { return }
-    tab.click("Aim clockwise")
+    if by_key { tab.press("right") } else { tab.click("Aim clockwise") }
   }
 
   panic("the prompt never said {words}")
@@ -119,6 +129,27 @@ pub fn toss(tab: BrowserTab, wedge: Str) {
 pub fn tray(tab: BrowserTab) -> Text { tab.texts(css(".tray .bead")).join(" ") }
 
 pub fn moves(tab: BrowserTab) -> Text { tab.texts(css(".moves")).join("") }
+
+pub fn is_held(tab: BrowserTab, supply: Str) -> Bool {
+  tab.attribute(supply, "aria-pressed") == "true"
+}
+
+pub fn is_empty_handed(tab: BrowserTab) -> Bool {
+  tab.count(css("[aria-pressed=true], #give")) == 0
+}
+
+// Each pair that meets on the healing clock, and then what it grows.
+pub fn joins(tab: BrowserTab) -> List<Text> { tab.texts(css(".healing :is(h3, .outcome)")) }
+
+// The targets that aren't wholly on the screen.
+pub fn cut_off(tab: BrowserTab, screen: Screen, targets: [Text]) -> List<Text> {
+  (width, height) = (F64(screen.width), F64(screen.height))
+  targets.filter(target => {
+    not tab.bounding_boxes(target).all(box => {
+      0.0 <= box.x <= width - box.width and 0.0 <= box.y <= height - box.height
+    })
+  })
+}
 
 // All that a move, Undo or a change of occasion would alter. It doesn't wait for the healing.
 pub data Scene { title: Text, pool: Text, tray: Text, moves: Text }

@@ -1,6 +1,6 @@
 import json
 import test_tabs { BrowserTab, css }
-import ./helpers { Screen, open_page }
+import ./helpers { Screen, crowd, cut_off, open_page }
 
 with test_tabs
 
@@ -24,14 +24,8 @@ fn open_at_its_fullest(screen: Screen, has_touch: Bool = true, made: Str = "") -
 
 // Nothing has scrolled if the title is there too.
 fn expect_on_first_screen(tab: BrowserTab, screen: Screen, selectors: [Str]) {
-  cut_off = (["h1"] + selectors).filter(selector => {
-    tab.bounding_boxes(css(selector)).any(box => {
-      not (0.0 <= box.x <= F64(screen.width) - box.width
-        and 0.0 <= box.y <= F64(screen.height) - box.height)
-    })
-  })
-
-  expect cut_off == [] and not tab.overflows_horizontally(css("html"))
+  expect cut_off(tab, screen, (["h1"] + selectors).map(selector => css(selector))) == []
+  expect not tab.overflows_horizontally(css("html"))
 }
 
 fn expect_all_in_view(tab: BrowserTab, screen: Screen, wish: Str) {
@@ -79,7 +73,7 @@ test "it has them with a full nursery and the longest wedges, and the dials whil
   (screen, most_with_dials) =
     each((screens[0], 3), (screens[1], 3), (screens[2], 1), (screens[3], 2))
   (food, doublings) = each(("6", 1), ("8", 2))
-  tab = open_at_its_fullest(screen, made: "snail.0-offer.0.6-".repeat(doublings) + four_births)
+  tab = open_at_its_fullest(screen, made: "{crowd(doublings)}-{four_births}")
   tab.click("Day off")
   for wedges in 1..=6 {
     for key in [food, "enter"] { tab.press(key) }
@@ -95,8 +89,7 @@ test "it has them however a wedge is aimed, in the largest challenge with a full
   set_time_limit(120s)
   screen = screens[each(0..screens.size)]
   tab = open_at_its_fullest(screen)
-  family = "snail.0-free.0-shrimp.1-free.0-worm.0-free.0-conch.0-free.0"
-  tab.visit("/?wish={"snail.0-offer.0.6-".repeat(3)}{family}-roe.0-fish.0")
+  tab.visit("/?wish={crowd(3, relatives: 4)}-roe.0-fish.0")
   expect tab.count(css(".portrait")) == 5
   for _ in 0..6 {
     for key in ["6", "enter"] { tab.press(key) }

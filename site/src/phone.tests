@@ -1,25 +1,14 @@
 import test_tabs { BoundingBox, BrowserTab, css }
-import ./helpers { corner, middle, moves, open_day_off, open_page, phone, prompt, title, tray }
+import ./helpers {
+  aim_until, corner, crowd, cut_off, is_held, middle, moves, open_day_off, open_page, phone, title,
+  tray,
+}
 
 with test_tabs
 
-fn is_on_screen(box: BoundingBox) -> Bool {
-  0.0 <= box.x <= F64(phone.width) - box.width and 0.0 <= box.y <= F64(phone.height) - box.height
-}
-
-// The targets that aren't wholly on the screen.
-fn cut_off(tab: BrowserTab, targets: [Text]) -> List<Text> {
-  targets.filter(target => not tab.bounding_boxes(target).all(is_on_screen))
-}
-
-// The joins are still to be seen afterward, so this uses keys, which don't scroll to a button.
-fn aim_until(tab: BrowserTab, words: Str) {
-  while not prompt(tab).contains(words) { tab.press("right") }
-}
-
 fn shed(tab: BrowserTab, food: Str, wedge: Str) {
   tab.tap(food)
-  aim_until(tab, "shed {wedge}.")
+  aim_until(tab, "shed {wedge}.", by_key: true)
   tab.tap("Feed here")
 }
 
@@ -28,7 +17,7 @@ fn outcomes(tab: BrowserTab) -> List<Text> { tab.texts(css(".outcome")) }
 test "the first screen shows The Keepsake's portraits, the whole guest and the shrimp" {
   tab = open_page(screen: phone)
   expect tab.count(css(".portrait")) == 2
-  expect cut_off(tab, [css(".portrait"), css(".guest"), "Shrimp"]) == []
+  expect cut_off(tab, phone, [css(".portrait"), css(".guest"), "Shrimp"]) == []
 }
 
 test "aiming a wedge in The Three Toasts shows the guest, its wish, the buttons and the joins" {
@@ -37,11 +26,11 @@ test "aiming a wedge in The Three Toasts shows the guest, its wish, the buttons 
   tab.tap("The Three Toasts")
   shed(tab, "Shrimp", "5 6 7")
   tab.tap("Wedge 5 6 7")
-  aim_until(tab, "between 13 and 14.")
+  aim_until(tab, "between 13 and 14.", by_key: true)
   expect outcomes(tab) == ["Grows 14 1 2 3 4", "Grows 8 9 10 11 12 13"]
   expect tab.count(css(".wanted li")) == 9
   wanted = [css(".guest"), css(".portrait"), css(".wanted li"), css(".outcome")]
-  expect cut_off(tab, wanted + ["Offer here", "Flip", "Set free", "Toss"]) == []
+  expect cut_off(tab, phone, wanted + ["Offer here", "Flip", "Set free", "Toss"]) == []
 }
 
 test "aiming a day off's second wedge shows the guest, the buttons and the joins" {
@@ -50,9 +39,9 @@ test "aiming a day off's second wedge shows the guest, the buttons and the joins
   shed(tab, "Fish", "1 2 3 4 5 6 7 8")
   shed(tab, "Worm", "9 10 11 12")
   tab.tap("Wedge 9 10 11 12")
-  aim_until(tab, "between 13 and 14.")
+  aim_until(tab, "between 13 and 14.", by_key: true)
   expect outcomes(tab) == ["Grows 12 11 10", "Grows 13"]
-  expect cut_off(tab, [css(".guest"), css(".buttons button"), css(".outcome")]) == []
+  expect cut_off(tab, phone, [css(".guest"), css(".buttons button"), css(".outcome")]) == []
 }
 
 test "aiming a wedge at The Mirror Twin's relative shows all together, and a tap brings the guest back" {
@@ -63,38 +52,30 @@ test "aiming a wedge at The Mirror Twin's relative shows all together, and a tap
   for target in ["Wedge 1 2", "Set free"] { tab.tap(target) }
   shed(tab, "Snail", "8 9")
   for target in ["Wedge 8 9", corner(1), "Flip"] { tab.tap(target) }
-  aim_until(tab, "between 1 and 2 in the relative.")
+  aim_until(tab, "between 1 and 2 in the relative.", by_key: true)
   expect outcomes(tab) == ["Grows 14 13 12 11 10", "Grows 7 6 5 4 3"]
   expect tab.count(css(".portrait")) == 2
   bodies = [css(".middle.relative"), css(".waiting.guest"), css(".portrait")]
-  expect cut_off(tab, bodies + [css(".buttons button"), css(".outcome")]) == []
+  expect cut_off(tab, phone, bodies + [css(".buttons button"), css(".outcome")]) == []
 
   tab.tap("Choose the guest")
   expect middle(tab).starts_with("guest") and moves(tab) == "3 moves"
-  expect tab.attribute("Wedge 9 8", "aria-pressed") == "true" and tray(tab) == "9 8"
+  expect is_held(tab, "Wedge 9 8") and tray(tab) == "9 8"
 }
-
-const doubling = "snail.0-offer.0.6"
-const births = ["snail.0-free.0", "shrimp.1-free.0", "worm.0-free.0", "conch.0-free.0"]
 
 // An 8 that's set free is given a 1, and then three wedges that each add 14 numbers.
 const large_relative =
   "roe.7-free.0-roe.6-offer.0.0_0-snail.13-offer.0.1_0" + "-snail.12-offer.0.0_0".repeat(2)
 
-// A body that has been doubled to 28, 42 or 56 numbers, with relatives of different kinds.
-fn crowd(doublings: Int, relatives: Int) -> Text {
-  (List.filled(doublings, doubling) + births[..relatives]).join("-")
-}
-
 fn expect_wish_and_guest(tab: BrowserTab) {
-  expect cut_off(tab, [css(".guest, .relative"), css("#wish-title")]) == []
-  if title(tab) != "A Day Off" { expect cut_off(tab, [css(".portrait")]) == [] }
+  expect cut_off(tab, phone, [css(".guest, .relative"), css("#wish-title")]) == []
+  if title(tab) != "A Day Off" { expect cut_off(tab, phone, [css(".portrait")]) == [] }
   expect not tab.overflows_horizontally(css("html"))
 }
 
 fn expect_first_screen(tab: BrowserTab) {
   expect_wish_and_guest(tab)
-  expect cut_off(tab, [css(".larder .supply")]) == []
+  expect cut_off(tab, phone, [css(".larder .supply")]) == []
 }
 
 // Picking it up starts from the foot of the page, as it may for a host who has read the story.
@@ -102,8 +83,9 @@ fn expect_all_in_view(tab: BrowserTab, supply: Str) {
   tab.scroll_by(css(".larder"), 0.0, 2000.0)
   if supply.size == 1 { tab.press(supply) } else { tab.tap(supply) }
   expect_wish_and_guest(tab)
-  expect cut_off(tab, [css(".prompt"), css(".buttons button"), css(".controls .aside")]) == []
-  if tab.count(css(".refused")) == 0 { expect cut_off(tab, [css(".outcome")]) == [] }
+  expect cut_off(tab, phone, [css(".prompt"), css(".buttons button"), css(".controls .aside")])
+    == []
+  if tab.count(css(".refused")) == 0 { expect cut_off(tab, phone, [css(".outcome")]) == [] }
   tab.tap("Put it down")
 }
 
@@ -127,21 +109,21 @@ test "every ceremony can be played without scrolling, with both ways back on off
 test "so can a challenge with any number of arms and relatives" {
   set_time_limit(120s)
   (doublings, relatives) = each((0, 2), (1, 1), (3, 0), (3, 1), (3, 2), (1, 3), (3, 4))
-  tab = open_page("/?wish={crowd(doublings, relatives)}", screen: phone)
+  tab = open_page("/?wish={crowd(doublings, relatives: relatives)}", screen: phone)
   expect tab.count(css(".portrait")) == relatives + 1
   expect_playable(tab)
 }
 
 test "so can a day off, with a full tray and a relative about to leave" {
   set_time_limit(120s)
-  tab = open_day_off(crowd(each(1, 3), 4) + "-conch.0".repeat(5), screen: phone)
+  tab = open_day_off(crowd(each(1, 3), relatives: 4) + "-conch.0".repeat(5), screen: phone)
   expect_playable(tab)
   expect tab.count(css(".tray .supply")) == 6 and tab.count(css(".relative")) == 4
 }
 
 test "so can a relative of 56 numbers, in the middle of a day off or a challenge" {
   set_time_limit(120s)
-  family = ([large_relative] + births[..3]).join("-")
+  family = "{large_relative}-{crowd(0, relatives: 3)}"
   tab = if each(true, false) {
     open_day_off(family, screen: phone)
   } else {
@@ -161,11 +143,12 @@ test "so can a relative of 56 numbers, in the middle of a day off or a challenge
 
 test "with four relatives, Toss is on the screen with all the rest, and a tap on it tosses" {
   set_time_limit(120s)
-  tab = open_day_off(crowd(0, 4) + "-shrimp.0", screen: phone)
+  tab = open_day_off(crowd(0, relatives: 4) + "-shrimp.0", screen: phone)
   tab.tap(css(".tray .supply"))
   tab.tap("Aim clockwise")
   expect tab.count(css(".waiting")) == 4 and outcomes(tab).size == 2
-  expect cut_off(tab, [css(".middle, .waiting"), css(".buttons button"), css(".outcome")]) == []
+  expect cut_off(tab, phone, [css(".middle, .waiting"), css(".buttons button"), css(".outcome")])
+    == []
   expect tab.bounding_box("Put it down").y == tab.bounding_box("Aim counterclockwise").y
   tab.tap("Toss")
   expect tray(tab) == "" and moves(tab) == "9 moves" and tab.count(css(".waiting")) == 4
@@ -194,10 +177,10 @@ test "the guest's numbers are large enough to read and clear of each other, howe
     ("roe.0", 14),
     ("shrimp.2-offer.0.2", 22),
     ("shrimp.2-offer.0.2-roe.0-offer.0.0", 23),
-    (crowd(1, 0), 28),
-    (crowd(1, 0) + "-roe.0-offer.0.0", 29),
-    (crowd(2, 0), 42),
-    (crowd(3, 0), 56),
+    (crowd(1), 28),
+    (crowd(1) + "-roe.0-offer.0.0", 29),
+    (crowd(2), 42),
+    (crowd(3), 56),
   )
   tab = open_day_off(saved, screen: phone)
   expect_readable(tab, count)
@@ -205,7 +188,7 @@ test "the guest's numbers are large enough to read and clear of each other, howe
 
 test "so are a relative's 56, and on a laptop they're no smaller than on a phone" {
   set_time_limit(120s)
-  (saved, presses) = each((crowd(3, 0), 0), (large_relative, 1))
+  (saved, presses) = each((crowd(3), 0), (large_relative, 1))
   tab = open_day_off(saved, screen: phone)
   for _ in 0..presses { tab.press("b") }
   expect_readable(tab, 56)
@@ -226,7 +209,7 @@ test "the hint lies lower, and a move that's shown brings the guest back into vi
     expect_wish_and_guest(tab)
   }
 
-  expect cut_off(tab, [css(".verdict"), "Next ceremony"]) == []
+  expect cut_off(tab, phone, [css(".verdict"), "Next ceremony"]) == []
 }
 
 test "a finger can drag a wedge from low on the tray, though the page moves as it's picked up" {
@@ -237,7 +220,7 @@ test "a finger can drag a wedge from low on the tray, though the page moves as i
   tab.finger_down(wedge, 10.0, 10.0)
   tab.finger_move(wedge, 10.0, -10.0)
   tab.finger_move(css(".pool"), 0.0, 240.0)
-  expect cut_off(tab, [css(".guest"), css(".outcome")]) == []
+  expect cut_off(tab, phone, [css(".guest"), css(".outcome")]) == []
   tab.finger_up()
   expect tab.is_visible("5 moves") and tab.count(css(".tray .supply")) == 3
 }

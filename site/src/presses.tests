@@ -1,8 +1,8 @@
 // A press does only what it was on when it was made, however the page is scrolled.
 import test_tabs { BoundingBox, BrowserTab, css, wait }
 import ./helpers {
-  Screen, corners, guest, is_whole, moves, open_day_off, open_page, phone, prompt, scene, tray,
-  verdict,
+  Screen, aim_until, corners, crowd, guest, is_empty_handed, is_held, is_whole, moves, open_day_off,
+  open_page, phone, scene, tray, verdict,
 }
 import ./shapes { polar }
 
@@ -16,11 +16,11 @@ fn scroll_to(tab: BrowserTab, top: F64) { tab.scroll_by(css(".page"), 0.0, top -
 // Places on the screen, which stay where they are if the page moves.
 data Spot { x: F64, y: F64 }
 
-fn middle(box: BoundingBox) -> Spot {
+fn center(box: BoundingBox) -> Spot {
   Spot { x: box.x + box.width / 2.0, y: box.y + box.height / 2.0 }
 }
 
-fn middle_of(tab: BrowserTab, target: Str) -> Spot { middle(tab.bounding_box(target)) }
+fn center_of(tab: BrowserTab, target: Str) -> Spot { center(tab.bounding_box(target)) }
 
 fn touch(tab: BrowserTab, from: Spot, to: Spot) {
   tab.finger_down(css("html"), from.x, from.y + scroll_top(tab))
@@ -38,17 +38,13 @@ fn press_mouse(tab: BrowserTab, from: Spot, to: Spot) {
 }
 
 fn slip_on(tab: BrowserTab, target: Str, pixels: F64) {
-  spot = middle_of(tab, target)
+  spot = center_of(tab, target)
   touch(tab, spot, Spot { ..spot, x: spot.x + pixels })
 }
 
-fn is_held(tab: BrowserTab, supply: Str) -> Bool { tab.attribute(supply, "aria-pressed") == "true" }
-
-fn is_empty_handed(tab: BrowserTab) -> Bool { tab.count(css("[aria-pressed=true]")) == 0 }
-
-fn shed_for_the_keepsake(tab: BrowserTab) {
-  tab.press("3")
-  while not prompt(tab).contains("shed 3 4 5.") { tab.press("right") }
+fn feed_by_key(tab: BrowserTab, key: Str, wedge: Str) {
+  tab.press(key)
+  aim_until(tab, "shed {wedge}.", by_key: true)
   tab.press("enter")
 }
 
@@ -78,7 +74,7 @@ test "a tap that slips on a food only picks it up, however far a phone is scroll
 test "a tap that slips on The Keepsake's wedge only picks it up, and the pearl can still be won" {
   set_time_limit(120s)
   tab = open_page(screen: phone)
-  shed_for_the_keepsake(tab)
+  feed_by_key(tab, "3", "3 4 5")
   scroll_to(tab, 300.0)
   slip_on(tab, "Wedge 3 4 5", 9.0)
   expect moves(tab) == "1 move" and is_held(tab, "Wedge 3 4 5")
@@ -138,10 +134,8 @@ test "a finger that's on a food as the celebration moves it still picks that foo
   tab.tap("Tea in a Small Room")
   tab.set_reduced_motion(false)
   tab.set_frame_rate(10)
-  tab.press("8")
-  while not prompt(tab).contains("shed 4 5") { tab.press("right") }
-  tab.press("enter")
-  spot = middle_of(tab, "Fish")
+  feed_by_key(tab, "8", "4 5 6 7 8 9 10 11")
+  spot = center_of(tab, "Fish")
   loop {
     tab.finger_down(css("html"), spot.x, spot.y + scroll_top(tab))
     wait(200ms)
@@ -157,9 +151,9 @@ test "a double tap on a food only picks it up, though Feed here comes to lie und
   set_time_limit(120s)
   tab = open_day_off(twice_round, screen: phone)
   tab.press("3")
-  spot = middle_of(tab, "Feed here")
+  spot = center_of(tab, "Feed here")
   tab.press("escape")
-  scroll_to(tab, middle_of(tab, "Shrimp").y - spot.y)
+  scroll_to(tab, center_of(tab, "Shrimp").y - spot.y)
   for _ in 0..2 {
     touch(tab, spot, spot)
     wait(200ms)
@@ -172,16 +166,16 @@ test "at the foot of a tablet's page, Set free stays put, and one click or tap w
   set_time_limit(120s)
   (width, height, is_finger) = each((768, 1024, false), (768, 1024, true), (844, 390, true))
   tab = open_page(screen: Screen { width, height, has_touch: is_finger })
-  shed_for_the_keepsake(tab)
+  feed_by_key(tab, "3", "3 4 5")
   tab.click("Wedge 3 4 5")
   wait(1s)
   scroll_to(tab, 2000.0)
-  spot = middle_of(tab, "Set free")
+  spot = center_of(tab, "Set free")
   if is_finger {
     touch(tab, spot, spot)
   } else {
     point(tab, spot)
-    expect middle_of(tab, "Set free") == spot
+    expect center_of(tab, "Set free") == spot
     press_mouse(tab, spot, spot)
   }
 
@@ -194,7 +188,7 @@ test "at the foot of a laptop's page, the mouse can cross Set free on its way to
   tab = open_day_off("shrimp.2", screen: Screen { width: 1366, height: 657 })
   tab.click("Wedge 3 4 5")
   scroll_to(tab, 2000.0)
-  spots = ["Flip", "Set free", "Toss"].map(button => middle_of(tab, button))
+  spots = ["Flip", "Set free", "Toss"].map(button => center_of(tab, button))
   for spot in spots { point(tab, spot) }
   press_mouse(tab, spots[2], spots[2])
   expect tray(tab) == "" and corners(tab) == [] and is_whole(guest(tab)) and moves(tab) == "1 move"
@@ -202,13 +196,13 @@ test "at the foot of a laptop's page, the mouse can cross Set free on its way to
 
 // The middle of each button, and eight places round the body.
 fn spots_to_point_at(tab: BrowserTab) -> List<Spot> {
-  (pool, hub) = (tab.bounding_box(css(".pool")), middle_of(tab, css(".pool")))
+  (pool, hub) = (tab.bounding_box(css(".pool")), center_of(tab, css(".pool")))
   round_the_body = List.filled_by(8, i => {
     offset = polar(pool.width * 0.45, F64(i) * 45.0)
     Spot { x: hub.x + offset.x, y: hub.y + offset.y }
   })
 
-  tab.bounding_boxes(css("main button")).map(box => middle(box)) + round_the_body
+  tab.bounding_boxes(css("main button")).map(box => center(box)) + round_the_body
 }
 
 test "with anything in hand, pointing moves no button, wherever the page is scrolled to" {
@@ -216,16 +210,12 @@ test "with anything in hand, pointing moves no button, wherever the page is scro
   (width, height) = each((320, 568), (390, 664), (844, 390), (768, 1024), (1024, 600), (1366, 657))
 
   // The last guest has 56 numbers, so it refuses the wedge that could still be set free.
-  (saved, key) = each(
-    (well_stocked, "w"),
-    (well_stocked, "4"),
-    ("snail.0-offer.0.6-".repeat(3) + "conch.0", "w"),
-  )
+  (saved, key) = each((well_stocked, "w"), (well_stocked, "4"), ("{crowd(3)}-conch.0", "w"))
   tab = open_day_off(saved, screen: Screen { width, height })
   tab.press(key)
 
   // Besides the foot of the page, the buttons are tried half over each edge of the screen.
-  row = middle_of(tab, css("#give")).y + scroll_top(tab)
+  row = center_of(tab, css("#give")).y + scroll_top(tab)
   for top in [2000.0, row + 4.0 - F64(height), row - 4.0] {
     scroll_to(tab, top)
     boxes = tab.bounding_boxes(css("button"))
@@ -239,7 +229,7 @@ test "with anything in hand, pointing moves no button, wherever the page is scro
 // A place so many pixels beyond the pool's rim as it's drawn, at a bearing from the top.
 fn past_the_rim(tab: BrowserTab, pixels: F64, degrees: F64) -> Spot {
   water = tab.bounding_box(css(".water"))
-  (hub, offset) = (middle(water), polar(water.width / 2.0 + pixels, degrees))
+  (hub, offset) = (center(water), polar(water.width / 2.0 + pixels, degrees))
   Spot { x: hub.x + offset.x, y: hub.y + offset.y }
 }
 
@@ -247,12 +237,12 @@ test "a drop in the dark beyond the rim only puts it down, and one just inside g
   set_time_limit(120s)
   tab = open_day_off("shrimp.2", screen: Screen { width: 1366, height: 768 })
   for supply in ["Wedge 3 4 5", "Shrimp"] {
-    press_mouse(tab, middle_of(tab, supply), past_the_rim(tab, 100.0, 135.0))
+    press_mouse(tab, center_of(tab, supply), past_the_rim(tab, 100.0, 135.0))
     expect moves(tab) == "1 move" and tray(tab) == "3 4 5" and is_whole(guest(tab))
     expect is_empty_handed(tab)
   }
 
-  press_mouse(tab, middle_of(tab, "Wedge 3 4 5"), past_the_rim(tab, -3.0, 135.0))
+  press_mouse(tab, center_of(tab, "Wedge 3 4 5"), past_the_rim(tab, -3.0, 135.0))
   expect moves(tab) == "2 moves" and tray(tab) == ""
 }
 
@@ -267,9 +257,9 @@ test "all round the rim, a drop or a click gives inside it, and never from outsi
       if is_drop and start != end { continue }
       if not is_drop { tab.press("1") }
       (from, to) = (past_the_rim(tab, start, F64(i) * 30.0), past_the_rim(tab, end, F64(i) * 30.0))
-      press_mouse(tab, if is_drop { middle_of(tab, "Roe") } else { from }, to)
+      press_mouse(tab, if is_drop { center_of(tab, "Roe") } else { from }, to)
       expect moves(tab) == if start == inside { "2 moves" } else { "1 move" }
-      expect is_empty_handed(tab) == (is_drop or start == inside)
+      expect if is_drop or start == inside { is_empty_handed(tab) } else { is_held(tab, "Roe") }
       tab.press(if start == inside { "control+z" } else { "escape" })
     }
   }

@@ -1,8 +1,8 @@
 // The three ceremonies that raise a relative, and what's kept of their moves.
 import test_tabs { BrowserTab, css, open_tab }
 import ./helpers {
-  aim_until, attempts_key, corner, corners, feed, guest, middle, moves, offer, open_day_off,
-  open_page, record_key, set_free, title, tray, verdict,
+  aim_until, attempts_key, corner, corners, feed, guest, is_held, joins, middle, moves, offer,
+  open_day_off, open_page, record_key, set_free, title, tray, verdict,
 }
 
 with test_tabs
@@ -13,8 +13,6 @@ fn open_ceremony(name: Str) -> BrowserTab {
   tab.click(name)
   tab
 }
-
-fn joins(tab: BrowserTab) -> List<Text> { tab.texts(css(".healing :is(h3, .outcome)")) }
 
 const low_meal = "4 5 6 7 8 9 10 11"
 const high_meal = "11 12 13 14 1 2 3 4"
@@ -54,7 +52,7 @@ test "The Mirror Twin is held by a flipped wedge, where an unflipped one makes t
   feed(tab, "Snail", "8 9")
   tab.click("Wedge 8 9")
   tab.click(corner(1))
-  expect moves(tab) == "3 moves" and tab.attribute("Wedge 8 9", "aria-pressed") == "true"
+  expect moves(tab) == "3 moves" and is_held(tab, "Wedge 8 9")
   aim_until(tab, "between 1 and 2 in the relative.")
   tab.click("Offer here")
   expect tab.texts(css(".reason")) == List.filled(2, "It's 7 steps either way. A tie counts up.")

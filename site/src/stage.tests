@@ -1,7 +1,7 @@
 // A body changes only when the host does something. The claim in app.stet can't tell a hover
 // from a click, or see that a change is late. So these tests try every part of the page.
 import test_tabs { BrowserTab, css, wait }
-import ./helpers { corner, guest, moves, open_day_off, open_page, scene, tray, verdict }
+import ./helpers { arrival, corner, guest, moves, open_day_off, open_page, scene, tray, verdict }
 import ./keys
 
 with test_tabs
@@ -84,7 +84,7 @@ test "on a day off, carrying a fish over the healing clock and all the rest feed
   tab = open_day_off()
   tab.click("Fish")
   hover_everywhere(tab)
-  expect guest(tab) == "1 2 3 4 5 6 7 8 9 10 11 12 13 14"
+  expect guest(tab) == arrival
   expect moves(tab) == "0 moves" and tray(tab) == ""
 }
 

@@ -1,13 +1,11 @@
 // Throwing a wedge away, and what's kept of that.
-import test_tabs { BrowserTab, css, open_tab }
+import test_tabs { css, open_tab }
 import ./helpers {
-  corner, corners, feed, guest, is_whole, middle, moves, offer, open_day_off, open_page, prompt,
-  scene, set_free, toss, tray, verdict, wait_to_heal,
+  corner, corners, feed, guest, is_empty_handed, is_held, is_whole, middle, moves, offer,
+  open_day_off, open_page, prompt, scene, set_free, toss, tray, verdict, wait_to_heal,
 }
 
 with test_tabs
-
-fn is_empty_handed(tab: BrowserTab) -> Bool { tab.count(css("[aria-pressed=true], #give")) == 0 }
 
 test "a toss makes room on a full tray without a move, and Undo and Redo take it as one step" {
   tab = open_day_off()
@@ -71,7 +69,7 @@ test "T tosses just the wedge in hand, either way up, and nothing else" {
   tab = open_day_off()
   for _ in 0..2 { feed(tab, "Shrimp", "3 4 5") }
   for key in ["t", "3", "t"] { tab.press(key) }
-  expect tray(tab) == "3 4 5 3 4 5" and tab.attribute("Shrimp", "aria-pressed") == "true"
+  expect tray(tab) == "3 4 5 3 4 5" and is_held(tab, "Shrimp")
   expect tab.texts(css(".buttons button:not(.icon)")) == ["Feed here"]
   for key in ["w", "f"] { tab.press(key) }
   expect tab.texts(css(".buttons button:not(.icon)")) == ["Offer here", "Flip", "Set free", "Toss"]

@@ -1,6 +1,6 @@
 import test_tabs { BrowserTab, css, wait }
 import ./helpers {
-  Screen, aim_until, corner, feed, guest, middle, moves, open_day_off, prompt, tray,
+  Screen, aim_until, corner, feed, guest, is_held, joins, middle, moves, open_day_off, prompt, tray,
 }
 
 with test_tabs
@@ -190,9 +190,6 @@ fn Gesture.make(self, tab: BrowserTab) {
   }
 }
 
-// The healing clock has one join for a wedge that's set free, and two for one that's offered.
-fn joins(tab: BrowserTab) -> List<Text> { tab.texts(css(".healing h3")) }
-
 test "however the mouse and the keys are mixed, the move that's made is the one previewed" {
   set_time_limit(120s)
   tab = open_day_off()
@@ -210,6 +207,7 @@ test "however the mouse and the keys are mixed, the move that's made is the one 
       second.make(tab)
       expect tab.is_visible("1 move")
 
+      // The healing clock has one join for a wedge that's set free, and two for one that's offered.
       var previewed = joins(tab)
       if is_click { click_in_place(tab) } else { tab.press("enter") }
 
@@ -257,7 +255,7 @@ test "a click, tap or drop on a body in any corner only chooses it, and what's h
     for (distance, body) in [(452.0, "relative {ring}"), (362.0, their_guest)] {
       press.make(tab, supply, polar(distance, 90.0 * F64(i) - 45.0))
       expect middle(tab) == body and moves(tab) == "9 moves"
-      expect tab.attribute(supply, "aria-pressed") == "true" and tab.is_focused(css("#give"))
+      expect is_held(tab, supply) and tab.is_focused(css("#give"))
     }
   }
 }

@@ -1,16 +1,10 @@
 import test_tabs { BrowserTab, css, open_tab, wait }
 import ./helpers {
-  aim_until, arrival, feed, guest, offer, open_day_off, open_page, prompt, record_key, title, tray,
-  verdict, wait_to_heal,
+  aim_until, arrival, feed, guest, hold_the_keepsake, offer, open_day_off, open_page, prompt,
+  record_key, title, tray, verdict, wait_to_heal,
 }
 
 with test_tabs
-
-fn hold_the_keepsake(tab: BrowserTab) {
-  feed(tab, "Shrimp", "3 4 5")
-  tab.click("Wedge 3 4 5")
-  tab.click("Set free")
-}
 
 test "the first ceremony is held, and leads on to the second with a fresh guest" {
   tab = open_tab("/")
@@ -113,64 +107,6 @@ test "Undo can still bring back a day off's body after the host has been away" {
   expect guest(tab) == "9 10 11 12 13 14 13 12 11 10"
 }
 
-test "a hint is hidden until it's asked for, and hidden again in the next ceremony" {
-  tab = open_tab("/")
-  expect not tab.is_visible(css(".hint"))
-  tab.click("Ask for a hint")
-  expect tab.has_text(css(".hint"), "Feed the shrimp at 4") and tab.is_visible(css(".hint"))
-  tab.click("The Double Handshake")
-  expect not tab.is_visible(css(".hint"))
-}
-
-test "the guest can show the way through every ceremony, which earns no pearls" {
-  set_time_limit(120s)
-  tab = open_tab("/")
-  tab.set_frame_rate(4)
-  for moves in [2, 2, 2, 1, 2, 2, 2, 2, 3, 4, 4, 3, 4, 4, 4] {
-    tab.click("Ask for a hint")
-    for _ in 0..moves { tab.click("Show me a move") }
-    wait_to_heal()
-    expect verdict(tab).ends_with("Start over and do it unaided for the pearl.")
-    expect tab.texts(css(".present li")) == tab.texts(css(".wanted li"))
-    tab.click(css(".controls .primary"))
-  }
-
-  expect title(tab) == "A Passing Whim"
-  expect tab.count(css(".date.held")) == 15 and tab.count(css(".date.pearl")) == 0
-}
-
-test "showing a move takes back only the moves that left the way, and can be undone" {
-  tab = open_tab("/")
-  tab.click("The Double Handshake")
-  feed(tab, "Roe", "2")
-  feed(tab, "Roe", "9")
-  tab.click("Ask for a hint")
-  tab.click("Go back and show me a move")
-  expect guest(tab) == "3 4 5 6 7 8 9 10 11 12 13 14 1 2 2" and tab.is_visible("2 moves")
-  tab.click("Undo")
-  expect tray(tab) == "2 9"
-}
-
-test "a host who has played on past the end of the way can still be shown a move" {
-  tab = open_page()
-  tab.click("Tea in a Small Room")
-  feed(tab, "Fish", "4 5 6 7 8 9 10 11")
-  feed(tab, "Fish", "12 13 14 1 2 3 2 1")
-  tab.click("Ask for a hint")
-  expect tab.is_enabled("Go back and show me a move")
-  tab.click("Go back and show me a move")
-  expect guest(tab) == "12 13 14 1 2 3 2 1 14 13" and tab.is_visible("1 move")
-}
-
-test "undoing a shown move leaves the pearl still to be won" {
-  tab = open_tab("/")
-  tab.click("Ask for a hint")
-  tab.click("Show me a move")
-  tab.click("Undo")
-  hold_the_keepsake(tab)
-  expect verdict(tab) == "Done in 2 moves. The pearl is yours!"
-}
-
 test "a whim can be met, earns nothing, and leads to another" {
   tab = open_tab("/")
   tab.click("New whim")
@@ -182,27 +118,6 @@ test "a whim can be met, earns nothing, and leads to another" {
   expect verdict(tab).ends_with(" moves.") and tab.count(css(".date.not_held")) == 15
   tab.click("Indulge a whim")
   expect tab.texts(css(".portrait .numeral")) != wanted and tab.is_visible("0 moves")
-}
-
-test "a shown move still costs the pearl after Undo and Redo, or after Start over and Undo" {
-  tab = open_page()
-  tab.click("Ask for a hint")
-  tab.click("Show me a move")
-  for button in each(["Undo", "Redo"], ["Start over", "Undo"]) { tab.click(button) }
-  tab.click("Wedge 3 4 5")
-  tab.click("Set free")
-  wait_to_heal()
-  expect verdict(tab) == "Done in 2 moves. Start over and do it unaided for the pearl."
-  expect tab.is_visible("The Keepsake, held")
-}
-
-test "starting over after a shown move leaves the pearl still to be won" {
-  tab = open_page()
-  tab.click("Ask for a hint")
-  tab.click("Show me a move")
-  tab.click("Start over")
-  hold_the_keepsake(tab)
-  expect verdict(tab) == "Done in 2 moves. The pearl is yours!"
 }
 
 test "a tab that missed another's pearl doesn't take it away" {

@@ -45,6 +45,13 @@ pub fn open_day_off(made: Str = "", screen: Screen? = none) -> BrowserTab {
   tab
 }
 
+pub fn open_ceremony(name: Str) -> BrowserTab {
+  tab = open_page()
+  tab.set_frame_rate(4)
+  tab.click(name)
+  tab
+}
+
 // These moves, spelled as in a link, give the guest 14 more numbers for each of `doublings`, up to
 // three. They then leave it up to four relatives, of different kinds.
 pub fn crowd(doublings: Int, relatives: Int = 0) -> Text {
@@ -156,4 +163,24 @@ pub data Scene { title: Text, pool: Text, tray: Text, moves: Text }
 
 pub fn scene(tab: BrowserTab) -> Scene {
   Scene { title: title(tab), pool: tab.name_of(css(".pool")), tray: tray(tab), moves: moves(tab) }
+}
+
+pub fn hold_the_keepsake(tab: BrowserTab) {
+  feed(tab, "Shrimp", "3 4 5")
+  tab.click("Wedge 3 4 5")
+  tab.click("Set free")
+}
+
+// The guest that The Heirloom asks for.
+pub const heir = "7 8 9 10 11 12 13 14 1 2 3 4 5 6 5 4 5 6 5 6"
+
+pub fn pass_the_heirloom(tab: BrowserTab, is_flipped: Bool = false) {
+  feed(tab, "Worm", "3 4 5 6")
+  set_free(tab, "3 4 5 6")
+  expect corners(tab) == ["3 4 5 6 5 4"]
+  tab.click(corner(1))
+  feed(tab, "Worm", "4 5 6 5")
+  expect middle(tab) == "relative 4 3"
+  tab.click("Choose the guest")
+  offer(tab, "4 5 6 5", "6 and 7 in the guest", is_flipped: is_flipped)
 }

@@ -1,18 +1,12 @@
 // The three ceremonies that raise a relative, and what's kept of their moves.
-import test_tabs { BrowserTab, css, open_tab }
+import test_tabs { css, open_tab }
 import ./helpers {
-  aim_until, attempts_key, corner, corners, feed, guest, is_held, joins, middle, moves, offer,
-  open_day_off, open_page, record_key, set_free, title, tray, verdict,
+  aim_until, attempts_key, corner, corners, feed, guest, heir, is_held, joins, middle, moves, offer,
+  open_ceremony, open_day_off, open_page, pass_the_heirloom, record_key, set_free, title, tray,
+  verdict,
 }
 
 with test_tabs
-
-fn open_ceremony(name: Str) -> BrowserTab {
-  tab = open_page()
-  tab.set_frame_rate(4)
-  tab.click(name)
-  tab
-}
 
 const low_meal = "4 5 6 7 8 9 10 11"
 const high_meal = "11 12 13 14 1 2 3 4"
@@ -66,19 +60,6 @@ test "The Mirror Twin is held by a flipped wedge, where an unflipped one makes t
   expect verdict(tab) == "Done in 4 moves. The pearl is yours!"
 }
 
-const heir = "7 8 9 10 11 12 13 14 1 2 3 4 5 6 5 4 5 6 5 6"
-
-fn pass_the_heirloom(tab: BrowserTab, is_flipped: Bool = false) {
-  feed(tab, "Worm", "3 4 5 6")
-  set_free(tab, "3 4 5 6")
-  expect corners(tab) == ["3 4 5 6 5 4"]
-  tab.click(corner(1))
-  feed(tab, "Worm", "4 5 6 5")
-  expect middle(tab) == "relative 4 3"
-  tab.click("Choose the guest")
-  offer(tab, "4 5 6 5", "6 and 7 in the guest", is_flipped: is_flipped)
-}
-
 test "The Heirloom is held by passing a relative's wedge to the guest, the right way up" {
   tab = open_ceremony("The Heirloom")
   pass_the_heirloom(tab, is_flipped: true)
@@ -88,24 +69,6 @@ test "The Heirloom is held by passing a relative's wedge to the guest, the right
   tab.click("Undo")
   offer(tab, "4 5 6 5", "6 and 7 in the guest")
   expect guest(tab) == heir and verdict(tab) == "Done in 4 moves. The pearl is yours!"
-}
-
-test "each meal or offer that's shown brings its body to the middle, and is kept as help" {
-  tab = open_ceremony("The Heirloom")
-  tab.click("Ask for a hint")
-  for _ in 0..3 { tab.click("Show me a move") }
-  expect middle(tab) == "relative 4 3"
-  if each(false, true) {
-    tab.reload()
-    tab.click("The Heirloom")
-    expect corners(tab) == ["4 3"] and tray(tab) == "4 5 6 5" and moves(tab) == "3 moves"
-    offer(tab, "4 5 6 5", "6 and 7 in the guest")
-  } else {
-    tab.click("Show me a move")
-  }
-
-  expect middle(tab) == "guest {heir}"
-  expect verdict(tab) == "Done in 4 moves. Start over and do it unaided for the pearl."
 }
 
 test "a day off and its challenge link carry a relative's meal" {

@@ -2,7 +2,7 @@
 import test_tabs { css, open_tab }
 import ./helpers {
   corner, corners, feed, guest, is_empty_handed, is_held, is_whole, middle, moves, offer,
-  open_day_off, open_page, prompt, scene, set_free, toss, tray, verdict, wait_to_heal,
+  open_day_off, open_page, prompt, scene, set_free, toss, tray, verdict,
 }
 
 with test_tabs
@@ -123,52 +123,4 @@ test "a day off and its challenge link carry a toss, which the challenge doesn't
   friend.click("Ask for a hint")
   for _ in 0..3 { friend.click("Show me a move") }
   expect guest(friend) == guest(tab) and verdict(friend) == "Done in 3 moves."
-}
-
-test "the guest offers to go back only if the way needs the wedge that was tossed" {
-  (ceremony, food, wedge, button, left) = each(
-    ("The Keepsake", "Shrimp", "3 4 5", "Go back and show me a move", ""),
-    ("The Vow of Modesty", "Fish", "1 2 3 4 5 6 7 8", "Show me a move", "13 12 11 10 9 10 11 12"),
-  )
-  tab = open_page()
-  tab.click(ceremony)
-  feed(tab, food, wedge)
-  toss(tab, wedge)
-  for target in ["Ask for a hint", button] { tab.click(target) }
-  wait_to_heal()
-  expect verdict(tab) == "Done in 2 moves. Start over and do it unaided for the pearl."
-  expect tray(tab) == left
-}
-
-const three_sixes = "1 2 3 4 5 6 7 6 5 6 7 8 9 10 11 12 13 14"
-
-test "the guest goes on from the way's own moves, whichever scraps were tossed or kept" {
-  (wish, early, late, button, left) = each(
-    ("roe.8-shrimp.9-toss.0-offer.0.0", "9", "", "Show me a move", ""),
-    ("roe.8-shrimp.9-offer.1.0", "", "9", "Show me a move", ""),
-    ("roe.8-toss.0-shrimp.9-offer.0.0", "", "", "Show me a move", ""),
-    ("roe.8-shrimp.9-offer.1.0", "", "5 6 7", "Go back and show me a move", "9"),
-  )
-  tab = open_page("/?wish={wish}")
-  feed(tab, "Roe", "9")
-  if early != "" { toss(tab, early) }
-  feed(tab, "Shrimp", "5 6 7")
-  if late != "" { toss(tab, late) }
-  tab.click("Ask for a hint")
-  expect tab.texts(css("details button")) == [button]
-  tab.click(button)
-  ring = guest(tab)
-  expect ring.size == three_sixes.size and "{ring} {ring}".contains(three_sixes)
-  expect tray(tab) == left and verdict(tab) == "Done in 3 moves."
-}
-
-test "in a challenge of 1,201 steps, the guest goes on from a long attempt that kept its scraps" {
-  set_time_limit(120s)
-  wish = "roe.0-toss.0-".repeat(600) + "fish.0"
-  made = "roe.0-roe.0-toss.1-toss.0-".repeat(250) + "roe.0"
-  tab = open_page(
-    attempts: "\{\"challenge\":\{\"wish\":\"{wish}\",\"moves\":\"{made}\",\"unaided_moves\":501}}"
-  )
-  for target in ["Last challenge", "Ask for a hint", "Show me a move"] { tab.click(target) }
-  expect moves(tab) == "502 moves" and tab.count(css(".tray .supply")) == 1
 }

@@ -1,7 +1,15 @@
+// Hints and shown moves. The rule is tested first, then against a model, and then on the page.
 import random { Rng }
+import test_tabs { css, open_tab }
+import ./helpers {
+  corners, feed, guest, heir, hold_the_keepsake, middle, moves, offer, open_ceremony, open_page,
+  title, toss, tray, verdict, wait_to_heal,
+}
+import ./ceremony { Ceremony }
 import ./link
-import ./pool { Body, Wedge }
+import ./pool { Body, Food, Move, Pool, Wedge, count_of }
 import ./program { program }
+import ./visit { Visit }
 import ./whims
 
 fn shown_after(ceremony: Ceremony, moves: [Move]) -> List<Move> {
@@ -159,4 +167,154 @@ test "the guest goes back only for a wedge that it uses, and then shows its way 
       (moves, kept) = (next, next.size)
     }
   }
+}
+
+test "a hint is hidden until it's asked for, and hidden again in the next ceremony" with test_tabs {
+  tab = open_tab("/")
+  expect not tab.is_visible(css(".hint"))
+  tab.click("Ask for a hint")
+  expect tab.has_text(css(".hint"), "Feed the shrimp at 4") and tab.is_visible(css(".hint"))
+  tab.click("The Double Handshake")
+  expect not tab.is_visible(css(".hint"))
+}
+
+test "the guest can show the way through every ceremony, which earns no pearls" with test_tabs {
+  set_time_limit(120s)
+  tab = open_tab("/")
+  tab.set_frame_rate(4)
+  for moves in [2, 2, 2, 1, 2, 2, 2, 2, 3, 4, 4, 3, 4, 4, 4] {
+    tab.click("Ask for a hint")
+    for _ in 0..moves { tab.click("Show me a move") }
+    wait_to_heal()
+    expect verdict(tab).ends_with("Start over and do it unaided for the pearl.")
+    expect tab.texts(css(".present li")) == tab.texts(css(".wanted li"))
+    tab.click(css(".controls .primary"))
+  }
+
+  expect title(tab) == "A Passing Whim"
+  expect tab.count(css(".date.held")) == 15 and tab.count(css(".date.pearl")) == 0
+}
+
+test "showing a move takes back only the moves that left the way, and can be undone"
+    with test_tabs {
+  tab = open_tab("/")
+  tab.click("The Double Handshake")
+  feed(tab, "Roe", "2")
+  feed(tab, "Roe", "9")
+  tab.click("Ask for a hint")
+  tab.click("Go back and show me a move")
+  expect guest(tab) == "3 4 5 6 7 8 9 10 11 12 13 14 1 2 2" and tab.is_visible("2 moves")
+  tab.click("Undo")
+  expect tray(tab) == "2 9"
+}
+
+test "a host who has played on past the end of the way can still be shown a move" with test_tabs {
+  tab = open_page()
+  tab.click("Tea in a Small Room")
+  feed(tab, "Fish", "4 5 6 7 8 9 10 11")
+  feed(tab, "Fish", "12 13 14 1 2 3 2 1")
+  tab.click("Ask for a hint")
+  expect tab.is_enabled("Go back and show me a move")
+  tab.click("Go back and show me a move")
+  expect guest(tab) == "12 13 14 1 2 3 2 1 14 13" and tab.is_visible("1 move")
+}
+
+test "each meal or offer that's shown brings its body to the middle, and is kept as help"
+    with test_tabs {
+  tab = open_ceremony("The Heirloom")
+  tab.click("Ask for a hint")
+  for _ in 0..3 { tab.click("Show me a move") }
+  expect middle(tab) == "relative 4 3"
+  if each(false, true) {
+    tab.reload()
+    tab.click("The Heirloom")
+    expect corners(tab) == ["4 3"] and tray(tab) == "4 5 6 5" and moves(tab) == "3 moves"
+    offer(tab, "4 5 6 5", "6 and 7 in the guest")
+  } else {
+    tab.click("Show me a move")
+  }
+
+  expect middle(tab) == "guest {heir}"
+  expect verdict(tab) == "Done in 4 moves. Start over and do it unaided for the pearl."
+}
+
+test "the guest offers to go back only if the way needs the wedge that was tossed" with test_tabs {
+  (ceremony, food, wedge, button, left) = each(
+    ("The Keepsake", "Shrimp", "3 4 5", "Go back and show me a move", ""),
+    ("The Vow of Modesty", "Fish", "1 2 3 4 5 6 7 8", "Show me a move", "13 12 11 10 9 10 11 12"),
+  )
+  tab = open_page()
+  tab.click(ceremony)
+  feed(tab, food, wedge)
+  toss(tab, wedge)
+  for target in ["Ask for a hint", button] { tab.click(target) }
+  wait_to_heal()
+  expect verdict(tab) == "Done in 2 moves. Start over and do it unaided for the pearl."
+  expect tray(tab) == left
+}
+
+const three_sixes = "1 2 3 4 5 6 7 6 5 6 7 8 9 10 11 12 13 14"
+
+test "the guest goes on from the way's own moves, whichever scraps were tossed or kept"
+    with test_tabs {
+  (wish, early, late, button, left) = each(
+    ("roe.8-shrimp.9-toss.0-offer.0.0", "9", "", "Show me a move", ""),
+    ("roe.8-shrimp.9-offer.1.0", "", "9", "Show me a move", ""),
+    ("roe.8-toss.0-shrimp.9-offer.0.0", "", "", "Show me a move", ""),
+    ("roe.8-shrimp.9-offer.1.0", "", "5 6 7", "Go back and show me a move", "9"),
+  )
+  tab = open_page("/?wish={wish}")
+  feed(tab, "Roe", "9")
+  if early != "" { toss(tab, early) }
+  feed(tab, "Shrimp", "5 6 7")
+  if late != "" { toss(tab, late) }
+  tab.click("Ask for a hint")
+  expect tab.texts(css("details button")) == [button]
+  tab.click(button)
+  ring = guest(tab)
+  expect ring.size == three_sixes.size and "{ring} {ring}".contains(three_sixes)
+  expect tray(tab) == left and verdict(tab) == "Done in 3 moves."
+}
+
+test "in a challenge of 1,201 steps, the guest goes on from a long attempt that kept its scraps"
+    with test_tabs {
+  set_time_limit(120s)
+  wish = "roe.0-toss.0-".repeat(600) + "fish.0"
+  made = "roe.0-roe.0-toss.1-toss.0-".repeat(250) + "roe.0"
+  tab = open_page(
+    attempts: "\{\"challenge\":\{\"wish\":\"{wish}\",\"moves\":\"{made}\",\"unaided_moves\":501}}"
+  )
+  for target in ["Last challenge", "Ask for a hint", "Show me a move"] { tab.click(target) }
+  expect moves(tab) == "502 moves" and tab.count(css(".tray .supply")) == 1
+}
+
+test "undoing a shown move leaves the pearl still to be won" with test_tabs {
+  tab = open_tab("/")
+  tab.click("Ask for a hint")
+  tab.click("Show me a move")
+  tab.click("Undo")
+  hold_the_keepsake(tab)
+  expect verdict(tab) == "Done in 2 moves. The pearl is yours!"
+}
+
+test "a shown move still costs the pearl after Undo and Redo, or after Start over and Undo"
+    with test_tabs {
+  tab = open_page()
+  tab.click("Ask for a hint")
+  tab.click("Show me a move")
+  for button in each(["Undo", "Redo"], ["Start over", "Undo"]) { tab.click(button) }
+  tab.click("Wedge 3 4 5")
+  tab.click("Set free")
+  wait_to_heal()
+  expect verdict(tab) == "Done in 2 moves. Start over and do it unaided for the pearl."
+  expect tab.is_visible("The Keepsake, held")
+}
+
+test "starting over after a shown move leaves the pearl still to be won" with test_tabs {
+  tab = open_page()
+  tab.click("Ask for a hint")
+  tab.click("Show me a move")
+  tab.click("Start over")
+  hold_the_keepsake(tab)
+  expect verdict(tab) == "Done in 2 moves. The pearl is yours!"
 }

@@ -172,23 +172,6 @@ test "turning the chimes off is remembered" {
   expect tab.is_visible("Turn the chimes on")
 }
 
-test "the page fits a phone, a tablet and a laptop, even with a full tray" {
-  set_time_limit(120s)
-  tab = open_day_off()
-  tab.resize(each(360, 800, 1140), 800)
-  for _ in 0..6 {
-    tab.click("Conch")
-    tab.click("Feed here")
-  }
-
-  tab.click("Roe")
-  expect prompt(tab) == "The tray is full. Offer a wedge back, set one free or toss one."
-  tab.press("w")
-  expect not tab.overflows_horizontally(css("html"))
-  tab.click("The Family Portrait")
-  expect not tab.overflows_horizontally(css("html"))
-}
-
 test "clicking about at random never breaks the page" {
   set_time_limit(120s)
   tab = open_day_off()

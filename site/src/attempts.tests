@@ -224,16 +224,6 @@ test "there's no way back to a wish that's damaged" {
   expect not tab.is_visible("Last whim") and tab.is_visible("Last challenge")
 }
 
-test "on a laptop, the ways back don't move the pool" {
-  set_time_limit(120s)
-  (plain, tab) = (open_tab("/", browser: "other"), open_tab("/?wish=fish.0"))
-  tab.click("New whim")
-  for width in [1121, 1260, 1261, 1366] {
-    for window in [plain, tab] { window.resize(width, 768) }
-    expect tab.bounding_box(css(".pool")) == plain.bounding_box(css(".pool"))
-  }
-}
-
 // All of these serve shrimp.
 table Place | button: Str {
   keepsake  | css("nav :nth-child(1)")

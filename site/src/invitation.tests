@@ -61,17 +61,3 @@ test "it speaks of the guest while a relative is chosen" {
   tab.click(corner(1))
   expect difference(tab) == "The guest matches its portrait."
 }
-
-test "on a laptop every row is on the screen, and on a tablet choosing doesn't move the pool" {
-  set_time_limit(120s)
-  tab = open_page()
-  tab.click(each("The Family Portrait", "The Heirloom"))
-  tab.click("Ask for a hint")
-  while tab.count(corner(1)) == 0 { tab.click("Show me a move") }
-  tab.resize(800, 1600)
-  before = tab.bounding_box(css(".pool"))
-  tab.click(corner(1))
-  expect tab.count(css(".present-kin")) == 1 and tab.bounding_box(css(".pool")) == before
-  tab.resize(1366, 768)
-  expect tab.bounding_boxes(css(".tally li")).all(box => box.y + box.height <= 768.0)
-}

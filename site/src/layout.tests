@@ -1,5 +1,7 @@
+// What fits and stays put across many sizes of screen. layout_phone.tests and layout_laptop.tests
+// have what each of those shows together.
 import test_tabs { css }
-import ./helpers { Screen, aim_until, crowd, feed, open_day_off }
+import ./helpers { Screen, aim_until, corner, crowd, feed, open_day_off, open_page, prompt }
 
 with test_tabs
 
@@ -10,7 +12,7 @@ test "Set free stays where it is when its preview takes two lines" {
   tab.click("Wedge 7 8 9 10 11 12 13 14")
   before = tab.bounding_box("Set free")
   tab.focus("Set free")
-  expect helpers.prompt(tab) == "Set free, the wedge 7 8 9 10 11 12 13 14 will close into a ring."
+  expect prompt(tab) == "Set free, the wedge 7 8 9 10 11 12 13 14 will close into a ring."
   expect tab.bounding_box("Set free") == before
 }
 
@@ -26,7 +28,7 @@ test "at any width, the buttons stay put from the shortest prompt to the longest
   for key in ["1", "6", "w", "w"] {
     tab.press(key)
     heights.push(tab.bounding_box(css(".buttons")).y)
-    prompts.add(helpers.prompt(tab))
+    prompts.add(prompt(tab))
     if key == "w" {
       tab.focus("Set free")
       heights.push(tab.bounding_box(css(".buttons")).y)
@@ -46,4 +48,35 @@ test "they stay put for the longest prompts about a relative too" {
   tab.press("w")
   aim_until(tab, "The wedge 7 8 9 10 11 12 13 14 will go between 3 and 4 in the relative.")
   expect tab.bounding_box(css(".buttons")).y - tab.bounding_box(css(".pool")).y == before
+}
+
+test "the page fits a phone, a tablet and a laptop, even with a full tray" {
+  set_time_limit(120s)
+  tab = open_day_off()
+  tab.resize(each(360, 800, 1140), 800)
+  for _ in 0..6 {
+    tab.click("Conch")
+    tab.click("Feed here")
+  }
+
+  tab.click("Roe")
+  expect prompt(tab) == "The tray is full. Offer a wedge back, set one free or toss one."
+  tab.press("w")
+  expect not tab.overflows_horizontally(css("html"))
+  tab.click("The Family Portrait")
+  expect not tab.overflows_horizontally(css("html"))
+}
+
+test "on a laptop every row is on the screen, and on a tablet choosing doesn't move the pool" {
+  set_time_limit(120s)
+  tab = open_page()
+  tab.click(each("The Family Portrait", "The Heirloom"))
+  tab.click("Ask for a hint")
+  while tab.count(corner(1)) == 0 { tab.click("Show me a move") }
+  tab.resize(800, 1600)
+  before = tab.bounding_box(css(".pool"))
+  tab.click(corner(1))
+  expect tab.count(css(".present-kin")) == 1 and tab.bounding_box(css(".pool")) == before
+  tab.resize(1366, 768)
+  expect tab.bounding_boxes(css(".tally li")).all(box => box.y + box.height <= 768.0)
 }

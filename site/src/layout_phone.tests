@@ -1,3 +1,4 @@
+// What a phone shows together, and how large its numbers are.
 import test_tabs { BoundingBox, BrowserTab, css }
 import ./helpers {
   aim_until, corner, crowd, cut_off, is_held, middle, moves, open_day_off, open_page, phone, title,

@@ -1,5 +1,6 @@
+// What a laptop's first screen shows together, at four sizes.
 import json
-import test_tabs { BrowserTab, css }
+import test_tabs { BrowserTab, css, open_tab }
 import ./helpers { Screen, crowd, cut_off, open_page }
 
 with test_tabs
@@ -110,4 +111,14 @@ test "it has every row of arms with a relative in the middle" {
   for key in ["8", "enter", "w", "s", "6", "enter", "b"] { tab.press(key) }
   expect tab.count(css(".present-kin")) == 1
   expect_all_in_view(tab, screen, ".portrait, .tally li, .waiting")
+}
+
+test "on a laptop, the ways back don't move the pool" {
+  set_time_limit(120s)
+  (plain, tab) = (open_tab("/", browser: "other"), open_tab("/?wish=fish.0"))
+  tab.click("New whim")
+  for width in [1121, 1260, 1261, 1366] {
+    for window in [plain, tab] { window.resize(width, 768) }
+    expect tab.bounding_box(css(".pool")) == plain.bounding_box(css(".pool"))
+  }
 }

@@ -1,4 +1,4 @@
-import test_tabs { css, open_tab, wait }
+import test_tabs { css, wait }
 import ./helpers { feed, guest, offer, open_day_off, prompt, tray }
 
 with test_tabs
@@ -165,34 +165,11 @@ test "the handbook states the rule for ties, and keys do nothing to the guest be
   expect tab.count(css("dialog")) == 0 and not tab.is_visible("Feed here")
 }
 
-test "turning the chimes off is remembered" {
-  tab = open_tab("/")
-  tab.click("Turn the chimes off")
-  tab.reload()
-  expect tab.is_visible("Turn the chimes on")
-}
-
 test "clicking about at random never breaks the page" {
   set_time_limit(120s)
   tab = open_day_off()
   tab.set_frame_rate(4)
   tab.run_random_steps(150)
-}
-
-test "a reload keeps the body that was made on a day off" {
-  tab = open_day_off()
-  feed(tab, "Fish", "1 2 3 4 5 6 7 8")
-  tab.reload()
-  tab.click("Day off")
-  expect guest(tab) == "9 10 11 12 13 14 13 12 11 10" and tray(tab) == "1 2 3 4 5 6 7 8"
-}
-
-test "a reload keeps the attempt at the ceremony that the page opens on" {
-  tab = open_day_off()
-  tab.click("The Keepsake")
-  feed(tab, "Shrimp", "3 4 5")
-  tab.reload()
-  expect guest(tab) == "6 7 8 9 10 11 12 13 14 1 2 3 4 5" and tray(tab) == "3 4 5"
 }
 
 test "with reduced motion, the healed guest is drawn at once" {

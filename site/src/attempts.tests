@@ -1,7 +1,9 @@
+// What's kept of an attempt at a ceremony, a whim or a challenge, through leaving, reloads and
+// tabs.
 import test_tabs { BrowserTab, css, open_tab, wait }
 import ./helpers {
-  Scene, arrival, attempts_key, feed, guest, moves, offer, open_page, scene, title, tray, verdict,
-  wait_to_heal,
+  Scene, arrival, attempts_key, feed, guest, moves, offer, open_day_off, open_page, record_key,
+  scene, title, tray, verdict, wait_to_heal,
 }
 
 with test_tabs
@@ -352,4 +354,26 @@ test "in every occasion, another tab gets a toss, and its Undo" {
 
 test "a ceremony that's won starts afresh, though the host reaches for a wedge as it's celebrated" {
   play_in_two_tabs([:show_a_move, :show_a_move, :press(:offer), :reload])
+}
+
+test "a reload keeps the attempt at the ceremony that the page opens on" {
+  tab = open_day_off()
+  tab.click("The Keepsake")
+  feed(tab, "Shrimp", "3 4 5")
+  tab.reload()
+  expect guest(tab) == "6 7 8 9 10 11 12 13 14 1 2 3 4 5" and tray(tab) == "3 4 5"
+}
+
+test "an old link, pearl and attempt mean what they did" {
+  tab = open_page("/?wish=shrimp.4-offer.0.0")
+  expect tab.texts(css(".wanted h3")) == ["The guest wants 9 arms"]
+  tab.store(:local, record_key, `{"best":{"The Farewell":"pearl"}}`)
+  attempt = `{"The Farewell":{"moves":"shrimp.0","unaided_moves":1}}`
+  tab.store(:local, attempts_key, attempt)
+  tab.visit("/")
+  expect tab.texts(css(".date.pearl")) == ["15"] and tab.count(css(".date.not_held")) == 14
+  tab.click("The Farewell, pearl won")
+  expect title(tab) == "The Farewell"
+    and tab.is_visible("Ceremony 15 of 15")
+    and tray(tab) == "1 2 3"
 }

@@ -1,7 +1,7 @@
 import test_tabs { BrowserTab, css, open_tab, wait }
 import ./helpers {
-  aim_until, arrival, feed, guest, hold_the_keepsake, offer, open_day_off, open_page, prompt,
-  record_key, title, tray, verdict, wait_to_heal,
+  aim_until, feed, hold_the_keepsake, offer, open_page, prompt, record_key, title, verdict,
+  wait_to_heal,
 }
 
 with test_tabs
@@ -84,27 +84,6 @@ test "a food that's in hand, or off the menu, can't be used in another ceremony"
   expect not tab.is_visible("Feed here")
   tab.press("1")
   expect tab.is_visible("Feed here")
-}
-
-test "a day off is kept while the host is away, and choosing it again changes nothing" {
-  tab = open_tab("/")
-  tab.click("Day off")
-  feed(tab, "Fish", "1 2 3 4 5 6 7 8")
-  tab.click("Day off")
-  tab.click("The Farewell")
-  expect guest(tab) == arrival
-  tab.click("Day off")
-  expect guest(tab) == "9 10 11 12 13 14 13 12 11 10" and tray(tab) == "1 2 3 4 5 6 7 8"
-}
-
-test "Undo can still bring back a day off's body after the host has been away" {
-  tab = open_day_off()
-  feed(tab, "Fish", "1 2 3 4 5 6 7 8")
-  tab.click("Start over")
-  tab.click("The Farewell")
-  tab.click("Day off")
-  tab.press("control+z")
-  expect guest(tab) == "9 10 11 12 13 14 13 12 11 10"
 }
 
 test "a whim can be met, earns nothing, and leads to another" {

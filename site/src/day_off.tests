@@ -1,3 +1,4 @@
+// What's kept of a day off, through leaving, reloads and tabs.
 import json
 import test_tabs { css, open_tab }
 import ./helpers { arrival, day_off_key, feed, guest, open_day_off, open_page, tray }
@@ -84,4 +85,33 @@ test "another tab's Start over is the last change, and wins" {
   expect guest(one) == arrival
   one.click("Undo")
   expect guest(one) == after_a_fish
+}
+
+test "a reload keeps the body that was made on a day off" {
+  tab = open_day_off()
+  feed(tab, "Fish", "1 2 3 4 5 6 7 8")
+  tab.reload()
+  tab.click("Day off")
+  expect guest(tab) == "9 10 11 12 13 14 13 12 11 10" and tray(tab) == "1 2 3 4 5 6 7 8"
+}
+
+test "a day off is kept while the host is away, and choosing it again changes nothing" {
+  tab = open_tab("/")
+  tab.click("Day off")
+  feed(tab, "Fish", "1 2 3 4 5 6 7 8")
+  tab.click("Day off")
+  tab.click("The Farewell")
+  expect guest(tab) == arrival
+  tab.click("Day off")
+  expect guest(tab) == "9 10 11 12 13 14 13 12 11 10" and tray(tab) == "1 2 3 4 5 6 7 8"
+}
+
+test "Undo can still bring back a day off's body after the host has been away" {
+  tab = open_day_off()
+  feed(tab, "Fish", "1 2 3 4 5 6 7 8")
+  tab.click("Start over")
+  tab.click("The Farewell")
+  tab.click("Day off")
+  tab.press("control+z")
+  expect guest(tab) == "9 10 11 12 13 14 13 12 11 10"
 }

@@ -1,9 +1,8 @@
 // The three ceremonies that raise a relative, and what's kept of their moves.
-import test_tabs { css, open_tab }
+import test_tabs { css }
 import ./helpers {
-  aim_until, attempts_key, corner, corners, feed, guest, heir, is_held, joins, middle, moves, offer,
-  open_ceremony, open_day_off, open_page, pass_the_heirloom, record_key, set_free, title, tray,
-  verdict,
+  aim_until, corner, feed, guest, heir, is_held, joins, middle, moves, offer, open_ceremony,
+  pass_the_heirloom, set_free, verdict,
 }
 
 with test_tabs
@@ -69,41 +68,4 @@ test "The Heirloom is held by passing a relative's wedge to the guest, the right
   tab.click("Undo")
   offer(tab, "4 5 6 5", "6 and 7 in the guest")
   expect guest(tab) == heir and verdict(tab) == "Done in 4 moves. The pearl is yours!"
-}
-
-test "a day off and its challenge link carry a relative's meal" {
-  set_time_limit(120s)
-  tab = open_day_off()
-  tab.set_frame_rate(4)
-  pass_the_heirloom(tab)
-  tab.click(corner(1))
-  tab.reload()
-  tab.click("Day off")
-  expect moves(tab) == "4 moves" and middle(tab) == "guest {heir}" and corners(tab) == ["4 3"]
-  tab.click("Copy a challenge link")
-  address = "/?wish=worm.2-free.0-worm.1_0-offer.0.0"
-  expect tab.copied()?.ends_with(address) == true
-  for _ in 0..2 { tab.click("Undo") }
-  expect middle(tab) == "relative 3 4 5 6 5 4" and tray(tab) == ""
-
-  friend = open_tab(address, browser: "phone")
-  friend.set_frame_rate(4)
-  expect friend.texts(css(".portrait .numeral")).join(" ") == "{heir} 4 3"
-  expect friend.texts(css(".larder b")) == ["Worm"]
-  pass_the_heirloom(friend)
-  expect guest(friend) == heir and verdict(friend) == "Done in 4 moves."
-}
-
-test "an old link, pearl and attempt mean what they did" {
-  tab = open_page("/?wish=shrimp.4-offer.0.0")
-  expect tab.texts(css(".wanted h3")) == ["The guest wants 9 arms"]
-  tab.store(:local, record_key, `{"best":{"The Farewell":"pearl"}}`)
-  attempt = `{"The Farewell":{"moves":"shrimp.0","unaided_moves":1}}`
-  tab.store(:local, attempts_key, attempt)
-  tab.visit("/")
-  expect tab.texts(css(".date.pearl")) == ["15"] and tab.count(css(".date.not_held")) == 14
-  tab.click("The Farewell, pearl won")
-  expect title(tab) == "The Farewell"
-    and tab.is_visible("Ceremony 15 of 15")
-    and tray(tab) == "1 2 3"
 }

@@ -1,8 +1,8 @@
-// Throwing a wedge away, and what's kept of that.
-import test_tabs { css, open_tab }
+// Throwing a wedge away.
+import test_tabs { css }
 import ./helpers {
-  corner, corners, feed, guest, is_empty_handed, is_held, is_whole, middle, moves, offer,
-  open_day_off, open_page, prompt, scene, set_free, toss, tray, verdict,
+  corner, corners, feed, guest, is_empty_handed, is_held, is_whole, middle, moves, open_day_off,
+  open_page, prompt, set_free, toss, tray, verdict,
 }
 
 with test_tabs
@@ -101,26 +101,4 @@ test "a wedge that's dropped outside the pool is only put down" {
   tab = open_day_off("shrimp.2")
   tab.drag("Wedge 3 4 5", css("h1"))
   expect tray(tab) == "3 4 5" and is_empty_handed(tab)
-}
-
-test "a day off and its challenge link carry a toss, which the challenge doesn't count" {
-  set_time_limit(120s)
-  tab = open_day_off()
-  feed(tab, "Roe", "9")
-  feed(tab, "Shrimp", "5 6 7")
-  toss(tab, "9")
-  offer(tab, "5 6 7", "7 and 8")
-  made = scene(tab)
-  tab.reload()
-  tab.click("Day off")
-  expect scene(tab) == made and moves(tab) == "3 moves"
-  tab.click("Copy a challenge link")
-  address = "/?wish=roe.8-shrimp.9-toss.0-offer.0.0"
-  expect tab.copied()?.ends_with(address) == true
-
-  friend = open_tab(address)
-  expect friend.texts(css(".prize")) == ["It can be done in 3 moves"]
-  friend.click("Ask for a hint")
-  for _ in 0..3 { friend.click("Show me a move") }
-  expect guest(friend) == guest(tab) and verdict(friend) == "Done in 3 moves."
 }

@@ -1,5 +1,5 @@
-import test_tabs { BrowserTab, css }
-import ./helpers { corner, feed, open_day_off, open_page, set_free }
+import test_tabs { BrowserTab, css, open_tab }
+import ./helpers { corner, feed, open_day_off, open_page, set_free, verdict, wait_to_heal }
 
 with test_tabs
 
@@ -60,4 +60,17 @@ test "it speaks of the guest while a relative is chosen" {
   set_free(tab, "5 6 7")
   tab.click(corner(1))
   expect difference(tab) == "The guest matches its portrait."
+}
+
+test "the card lists the arms that are wanted and the arms that there are" {
+  tab = open_tab("/")
+  tab.click("Tea in a Small Room")
+  expect tab.texts(css(".tally h3")) == ["The guest wants 5 arms", "It has 7 arms"]
+  expect tab.texts(css(".wanted li")) == ["14", "2", "2 mirrored", "14 mirrored", "12 straight"]
+  expect tab.texts(css(".portrait .numeral")).join(" ") == "12 13 14 1 2 3 2 1 14 13"
+  expect tab.texts(css(".prize")) == ["A pearl for doing it in 1 move"]
+  feed(tab, "Fish", "1 2 3 4 5 6 7 8")
+  wait_to_heal()
+  expect tab.texts(css(".present li")) == ["14 straight", "12 mirrored", "10 mirrored", "10", "12"]
+  expect verdict(tab) == ""
 }

@@ -1,36 +1,10 @@
-import test_tabs { BrowserTab, css, open_tab, wait }
+// When a celebration comes, and that no stray press leaves it.
+import test_tabs { BrowserTab, open_tab, wait }
 import ./helpers {
-  aim_until, feed, hold_the_keepsake, offer, open_page, prompt, record_key, title, verdict,
-  wait_to_heal,
+  aim_until, feed, hold_the_keepsake, offer, open_page, prompt, title, verdict, wait_to_heal,
 }
 
 with test_tabs
-
-test "the first ceremony is held, and leads on to the second with a fresh guest" {
-  tab = open_tab("/")
-  expect title(tab) == "The Keepsake" and tab.texts(css(".larder b")) == ["Shrimp"]
-  expect tab.texts(css("figcaption")) == ["The guest matches", "A relative"]
-  hold_the_keepsake(tab)
-  expect tab.texts(css("figcaption")) == ["The guest matches", "A relative matches"]
-  expect verdict(tab) == "Done in 2 moves. The pearl is yours!"
-
-  tab.click("Next ceremony")
-  expect title(tab) == "The Double Handshake" and verdict(tab) == ""
-  expect tab.count(css(".relative")) == 0 and tab.is_disabled("Undo")
-}
-
-test "the card lists the arms that are wanted and the arms that there are" {
-  tab = open_tab("/")
-  tab.click("Tea in a Small Room")
-  expect tab.texts(css(".tally h3")) == ["The guest wants 5 arms", "It has 7 arms"]
-  expect tab.texts(css(".wanted li")) == ["14", "2", "2 mirrored", "14 mirrored", "12 straight"]
-  expect tab.texts(css(".portrait .numeral")).join(" ") == "12 13 14 1 2 3 2 1 14 13"
-  expect tab.texts(css(".prize")) == ["A pearl for doing it in 1 move"]
-  feed(tab, "Fish", "1 2 3 4 5 6 7 8")
-  wait_to_heal()
-  expect tab.texts(css(".present li")) == ["14 straight", "12 mirrored", "10 mirrored", "10", "12"]
-  expect verdict(tab) == ""
-}
 
 test "the guest celebrates only once it has healed, and stops if the move is undone" {
   tab = open_tab("/")
@@ -42,71 +16,6 @@ test "the guest celebrates only once it has healed, and stops if the move is und
   expect verdict(tab) == "Done in 2 moves. The pearl is yours!"
   tab.click("Undo")
   expect verdict(tab) == "" and tab.is_visible("The Double Handshake, pearl won")
-}
-
-test "a slow way earns no pearl, and never takes one away" {
-  tab = open_tab("/")
-  feed(tab, "Shrimp", "7 8 9")
-  hold_the_keepsake(tab)
-  expect verdict(tab) == "Done in 3 moves. A pearl takes 2."
-  expect tab.is_visible("The Keepsake, held")
-  tab.click("Start over")
-  hold_the_keepsake(tab)
-  tab.click("Start over")
-  feed(tab, "Shrimp", "7 8 9")
-  hold_the_keepsake(tab)
-  expect tab.is_visible("The Keepsake, pearl won")
-}
-
-test "two tabs keep each other's pearls, and a reload opens the first ceremony not held" {
-  (one, other) = (open_tab("/"), open_tab("/"))
-  other.click("The Double Handshake")
-  feed(other, "Roe", "2")
-  hold_the_keepsake(one)
-  offer(other, "2", "1 and 2")
-  one.reload()
-  expect title(one) == "The Three Toasts" and one.count(css(".date.pearl")) == 2
-}
-
-test "a record that can't be read counts as none" {
-  tab = open_tab("/")
-  tab.store(:local, record_key, "[oops")
-  tab.reload()
-  hold_the_keepsake(tab)
-  expect tab.is_visible("The Keepsake, pearl won")
-}
-
-test "a food that's in hand, or off the menu, can't be used in another ceremony" {
-  tab = open_tab("/")
-  tab.click("Shrimp")
-  tab.click("The Double Handshake")
-  tab.press("8")
-  expect not tab.is_visible("Feed here")
-  tab.press("1")
-  expect tab.is_visible("Feed here")
-}
-
-test "a whim can be met, earns nothing, and leads to another" {
-  tab = open_tab("/")
-  tab.click("New whim")
-  wanted = tab.texts(css(".portrait .numeral"))
-  tab.click("Ask for a hint")
-  while tab.is_visible("Show me a move") { tab.click("Show me a move") }
-  wait_to_heal()
-  expect tab.texts(css(".present li")) == tab.texts(css(".wanted li"))
-  expect verdict(tab).ends_with(" moves.") and tab.count(css(".date.not_held")) == 15
-  tab.click("Indulge a whim")
-  expect tab.texts(css(".portrait .numeral")) != wanted and tab.is_visible("0 moves")
-}
-
-test "a tab that missed another's pearl doesn't take it away" {
-  tab = open_page()
-  pearl = `{"best":{"The Keepsake":"pearl"}}`
-  tab.store(:local, record_key, pearl, is_heard: false)
-  feed(tab, "Shrimp", "7 8 9")
-  hold_the_keepsake(tab)
-  expect verdict(tab) == "Done in 3 moves. A pearl takes 2."
-  expect tab.stored(:local, record_key) == pearl
 }
 
 // Stet's runtime drops a press as quick as this one too, so app.stet has a claim for the page's own

@@ -1,11 +1,34 @@
-// The three ceremonies that raise a relative, and what's kept of their moves.
-import test_tabs { css }
+// Holding a ceremony on the page. program.tests checks the ways and pearls of all fifteen.
+import test_tabs { css, open_tab }
 import ./helpers {
-  aim_until, corner, feed, guest, heir, is_held, joins, middle, moves, offer, open_ceremony,
-  pass_the_heirloom, set_free, verdict,
+  aim_until, corner, feed, guest, heir, hold_the_keepsake, is_held, joins, middle, moves, offer,
+  open_ceremony, pass_the_heirloom, set_free, title, verdict,
 }
 
 with test_tabs
+
+test "the first ceremony is held, and leads on to the second with a fresh guest" {
+  tab = open_tab("/")
+  expect title(tab) == "The Keepsake" and tab.texts(css(".larder b")) == ["Shrimp"]
+  expect tab.texts(css("figcaption")) == ["The guest matches", "A relative"]
+  hold_the_keepsake(tab)
+  expect tab.texts(css("figcaption")) == ["The guest matches", "A relative matches"]
+  expect verdict(tab) == "Done in 2 moves. The pearl is yours!"
+
+  tab.click("Next ceremony")
+  expect title(tab) == "The Double Handshake" and verdict(tab) == ""
+  expect tab.count(css(".relative")) == 0 and tab.is_disabled("Undo")
+}
+
+test "a food that's in hand, or off the menu, can't be used in another ceremony" {
+  tab = open_tab("/")
+  tab.click("Shrimp")
+  tab.click("The Double Handshake")
+  tab.press("8")
+  expect not tab.is_visible("Feed here")
+  tab.press("1")
+  expect tab.is_visible("Feed here")
+}
 
 const low_meal = "4 5 6 7 8 9 10 11"
 const high_meal = "11 12 13 14 1 2 3 4"

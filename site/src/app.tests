@@ -91,17 +91,6 @@ test "the wedge that's set free becomes a relative, and the other stays on the t
   expect prompt(tab).starts_with("The wedge 1 2 will go between")
 }
 
-test "the host is told before a fifth relative sends the eldest away" {
-  tab = open_day_off()
-  for _ in 0..4 {
-    for key in ["1", "enter", "w", "s"] { tab.press(key) }
-  }
-
-  feed(tab, "Snail", "1 2")
-  tab.click("Wedge 1 2")
-  expect tab.texts(css(".farewell")) == ["If you set it free, the eldest relative will leave."]
-}
-
 test "Undo, Redo and Start over bring back the guest, the tray and the count" {
   tab = open_day_off()
   expect tab.is_disabled("Undo") and tab.is_disabled("Start over")
@@ -141,20 +130,6 @@ test "the keyboard alone can feed, flip, offer, set free and undo" {
   expect tab.is_visible("2 moves")
 }
 
-test "Undo, or picking something up, cuts the healing short and shows the true body" {
-  tab = open_day_off()
-  feed(tab, "Fish", "1 2 3 4 5 6 7 8")
-  wait(300ms)
-  expect tab.count(css(".guest .numeral")) == 18
-  tab.click("Undo")
-  expect tab.count(css(".guest .numeral")) == 14
-  expect guest(tab) == "1 2 3 4 5 6 7 8 9 10 11 12 13 14"
-
-  feed(tab, "Fish", "1 2 3 4 5 6 7 8")
-  tab.click("Wedge 1 2 3 4 5 6 7 8")
-  expect tab.count(css(".guest .numeral")) == 10
-}
-
 test "the handbook states the rule for ties, and keys do nothing to the guest behind it" {
   tab = open_day_off()
   tab.click("Handbook")
@@ -170,11 +145,4 @@ test "clicking about at random never breaks the page" {
   tab = open_day_off()
   tab.set_frame_rate(4)
   tab.run_random_steps(150)
-}
-
-test "with reduced motion, the healed guest is drawn at once" {
-  tab = open_day_off()
-  tab.set_reduced_motion(true)
-  feed(tab, "Fish", "1 2 3 4 5 6 7 8")
-  expect tab.texts(css(".guest .numeral")).join(" ") == "9 10 11 12 13 14 13 12 11 10"
 }

@@ -1,6 +1,7 @@
 // Steps and questions that the page's tests share.
 import json
 import test_tabs { BrowserTab, css, open_blank_tab, wait }
+import ./shapes { polar }
 
 // The tests spell the keys for themselves, since old saves are lost if the page's ever change.
 pub const day_off_key = "seven-armed-guest.day-off"
@@ -58,6 +59,9 @@ pub fn crowd(doublings: Int, relatives: Int = 0) -> Text {
   births = ["snail.0-free.0", "shrimp.1-free.0", "worm.0-free.0", "conch.0-free.0"]
   (List.filled(doublings, "snail.0-offer.0.6") + births[..relatives]).join("-")
 }
+
+// The relatives are 2, 3 4 and 5 6 7 6, and 8 9 is on the tray.
+pub const three_relatives = "roe.1-free.0-snail.0-free.0-shrimp.0-free.0-snail.0"
 
 pub const arrival = "1 2 3 4 5 6 7 8 9 10 11 12 13 14"
 
@@ -145,6 +149,8 @@ pub fn is_empty_handed(tab: BrowserTab) -> Bool {
   tab.count(css("[aria-pressed=true], #give")) == 0
 }
 
+pub fn clock_heading(tab: BrowserTab) -> Text { tab.texts(css("#healing-title")).join("") }
+
 // Each pair that meets on the healing clock, and then what it grows.
 pub fn joins(tab: BrowserTab) -> List<Text> { tab.texts(css(".healing :is(h3, .outcome)")) }
 
@@ -183,4 +189,21 @@ pub fn pass_the_heirloom(tab: BrowserTab, is_flipped: Bool = false) {
   expect middle(tab) == "relative 4 3"
   tab.click("Choose the guest")
   offer(tab, "4 5 6 5", "6 and 7 in the guest", is_flipped: is_flipped)
+}
+
+pub fn tap_guest(tab: BrowserTab, degrees: F64) {
+  point = polar(240.0, degrees)
+  tab.finger_down(css(".pool"), point.x, point.y)
+  tab.finger_up()
+}
+
+pub fn start_dragging(tab: BrowserTab, supply: Str) {
+  tab.hover(supply)
+  tab.pointer_down()
+  tab.point_at(css(".pool"), 0.0, 240.0)
+}
+
+pub fn click_in_place(tab: BrowserTab) {
+  tab.pointer_down()
+  tab.pointer_up()
 }

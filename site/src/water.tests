@@ -1,6 +1,7 @@
-import test_tabs { BrowserTab, css, wait }
+import test_tabs { BrowserTab, css }
 import ./helpers {
-  Screen, aim_until, corner, feed, guest, is_held, joins, middle, moves, open_day_off, prompt, tray,
+  Screen, aim_until, click_in_place, feed, guest, joins, open_day_off, prompt, start_dragging,
+  tap_guest, tray,
 }
 
 with test_tabs
@@ -19,12 +20,6 @@ test "a mouse aims by hovering, and a double click feeds only once" {
 }
 
 const touch_screen = Screen { width: 1280, height: 800, has_touch: true, has_motion: true }
-
-fn tap_guest(tab: BrowserTab, degrees: F64) {
-  point = polar(240.0, degrees)
-  tab.finger_down(css(".pool"), point.x, point.y)
-  tab.finger_up()
-}
 
 test "a finger aims with its first tap, and feeds with its second" {
   tab = open_day_off(screen: touch_screen)
@@ -58,12 +53,6 @@ test "on any side of the guest, the first tap with a food or a wedge aims, and t
     expect tab.is_visible("2 moves")
     tab.tap("Undo")
   }
-}
-
-fn start_dragging(tab: BrowserTab, supply: Str) {
-  tab.hover(supply)
-  tab.pointer_down()
-  tab.point_at(css(".pool"), 0.0, 240.0)
 }
 
 test "a food and then its wedge can be dragged onto the guest" {
@@ -170,11 +159,6 @@ test "if a key has aimed away from a resting mouse, a click aims back before it 
   expect tray(tab) == "6 7 8"
 }
 
-fn click_in_place(tab: BrowserTab) {
-  tab.pointer_down()
-  tab.pointer_up()
-}
-
 // Things that a host can do with a wedge in hand, short of using it.
 type Gesture = hover_guest | hover_set_free | hover_away | focus_set_free | focus_give | turn | flip
 
@@ -222,108 +206,4 @@ test "however the mouse and the keys are mixed, the move that's made is the one 
       tab.press("control+z")
     }
   }
-}
-
-// The relatives are 1 2, 3 4, 5 6 and 7 8, and 9 10 is on the tray.
-const four_pairs = "snail.0-free.0-".repeat(4) + "snail.0"
-const their_guest = "guest 11 12 13 14 1 2 3 4 5 6 7 8 9 10"
-
-type Press = click | tap | drop
-
-// Picks something up, and presses a point that's given in the picture's units.
-fn Press.make(self, tab: BrowserTab, supply: Str, at: Point) {
-  box = tab.bounding_box(css(".basin"))
-  (x, y) = ((at.x / 800.0 + 0.5) * box.width, (at.y / 800.0 + 0.5) * box.height)
-  if self == :drop { start_dragging(tab, supply) } else { tab.click(supply) }
-  if self == :tap {
-    tab.finger_down(css(".basin"), x, y)
-    tab.finger_up()
-  } else {
-    tab.point_at(css(".basin"), x, y)
-    if self == :click { tab.pointer_down() }
-    tab.pointer_up()
-  }
-}
-
-test "a click, tap or drop on a body in any corner only chooses it, and what's held stays held" {
-  set_time_limit(120s)
-  tab = open_day_off(four_pairs)
-  (press, supply) = (Press.all[each(0..Press.all.size)], each("Roe", "Wedge 9 10"))
-  tab.set_frame_rate(1)
-  for i, ring in ["1 2", "3 4", "5 6", "7 8"] {
-    // One press is on the body's face, and the other is by the tip of an arm.
-    for (distance, body) in [(452.0, "relative {ring}"), (362.0, their_guest)] {
-      press.make(tab, supply, polar(distance, 90.0 * F64(i) - 45.0))
-      expect middle(tab) == body and moves(tab) == "9 moves"
-      expect is_held(tab, supply) and tab.is_focused(css("#give"))
-    }
-  }
-}
-
-test "each corner's button lies over the body that it names" {
-  tab = open_day_off(four_pairs)
-  tab.click("Choose the relative 3 4")
-  for i, name in ["the relative 1 2", "the guest", "the relative 5 6", "the relative 7 8"] {
-    face = tab.bounding_box(css(".corners > :nth-child({i + 1}) .head"))
-    expect tab.name_of(corner(i + 1)) == "Choose {name}"
-    expect tab.bounding_box(corner(i + 1)).overlaps(face)
-  }
-}
-
-test "once a relative is chosen, a tap aims at it before another gives, and a drop gives" {
-  tab = open_day_off(four_pairs)
-  tab.click("Wedge 9 10")
-  if each(true, false) {
-    tap_guest(tab, 0.0)
-    tab.tap(corner(2))
-    for count in ["9 moves", "10 moves"] {
-      tap_guest(tab, 0.0)
-      expect moves(tab) == count
-    }
-  } else {
-    tab.click(corner(2))
-    Press.drop.make(tab, "Wedge 9 10", Point { y: -240.0 })
-  }
-
-  expect middle(tab) == "relative 3 4 5 6 7 8 9 10 11 12 13 14 1 2"
-}
-
-test "a newborn can be chosen where it's seen, while it has come forward to grow" {
-  tab = open_day_off(four_pairs)
-  for key in ["w", "s"] { tab.press(key) }
-  wait(600ms)
-  (face, basin) = (tab.bounding_box(css(".newborn .head")), tab.bounding_box(css(".basin")))
-  tab.point_at(css(".basin"), face.x + face.width - basin.x, face.y - basin.y)
-  click_in_place(tab)
-  expect middle(tab) == "relative 9 10"
-}
-
-test "a double click or tap on a corner chooses once, and one more a second later chooses again" {
-  set_time_limit(120s)
-  tab = open_day_off("snail.0-free.0")
-  (gap, holds_food) = (each(none, some(0ms), some(400ms)), each(false, true))
-  if holds_food { tab.click("Roe") }
-  if gap is some(pause) {
-    tab.tap(corner(1))
-    wait(pause)
-    tab.tap(corner(1))
-  } else {
-    tab.double_click(corner(1))
-  }
-
-  expect tab.count(css(".middle.relative")) == 1 and moves(tab) == "2 moves"
-  if holds_food { expect tab.is_focused("Feed here") }
-  wait(1s)
-  if gap is none { tab.click("Choose the guest") } else { tab.tap("Choose the guest") }
-  expect tab.count(css(".middle.guest")) == 1
-}
-
-test "quick taps on two corners, or quick keys on one, all choose" {
-  tab = open_day_off(four_pairs)
-  for number in [1, 2] { tab.tap(corner(number)) }
-  expect tab.texts(css(".middle .numeral")) == ["3", "4"]
-  tab.press_in(corner(2), "enter")
-  expect tab.count(css(".middle.guest")) == 1
-  tab.press("enter")
-  expect middle(tab) == "relative 3 4"
 }

@@ -212,16 +212,3 @@ test "the hint lies lower, and a move that's shown brings the guest back into vi
 
   expect cut_off(tab, phone, [css(".verdict"), "Next ceremony"]) == []
 }
-
-test "a finger can drag a wedge from low on the tray, though the page moves as it's picked up" {
-  set_time_limit(120s)
-  tab = open_day_off("conch.0-conch.0-conch.0-worm.0", screen: phone)
-  tab.scroll_by(css(".larder"), 0.0, 300.0)
-  wedge = css(".tray .supply:last-child")
-  tab.finger_down(wedge, 10.0, 10.0)
-  tab.finger_move(wedge, 10.0, -10.0)
-  tab.finger_move(css(".pool"), 0.0, 240.0)
-  expect cut_off(tab, phone, [css(".guest"), css(".outcome")]) == []
-  tab.finger_up()
-  expect tab.is_visible("5 moves") and tab.count(css(".tray .supply")) == 3
-}

@@ -1,8 +1,8 @@
-// A press does only what it was on when it was made, however the page is scrolled.
+// Pressing and dragging. A press does only what it was on, however the page is scrolled.
 import test_tabs { BoundingBox, BrowserTab, css, wait }
 import ./helpers {
-  Screen, aim_until, corners, crowd, guest, is_empty_handed, is_held, is_whole, moves, open_day_off,
-  open_page, phone, scene, tray, verdict,
+  Screen, aim_until, corners, crowd, cut_off, guest, is_empty_handed, is_held, is_whole, moves,
+  open_day_off, open_page, phone, prompt, scene, start_dragging, tray, verdict,
 }
 import ./shapes { polar }
 
@@ -263,4 +263,54 @@ test "all round the rim, a drop or a click gives inside it, and never from outsi
       tab.press(if start == inside { "control+z" } else { "escape" })
     }
   }
+}
+
+test "a food and then its wedge can be dragged onto the guest" {
+  tab = open_day_off()
+  start_dragging(tab, "Roe")
+  expect prompt(tab) == "Fed here, the guest will shed 7." and tab.count(css(".carried")) == 1
+  tab.pointer_up()
+  expect tray(tab) == "7" and not tab.is_visible("Feed here") and tab.count(css(".carried")) == 0
+
+  start_dragging(tab, "Wedge 7")
+  tab.point_at(css(".pool"), 240.0, 10.0)
+  tab.pointer_up()
+  expect guest(tab) == "4 5 6 7 8 9 10 11 12 13 14 1 2 3 4 5 6 7 6 5"
+}
+
+test "a drag that ends outside the pool, or is escaped, gives nothing" {
+  tab = open_day_off()
+  start_dragging(tab, "Fish")
+  tab.point_at(css("h1"), 5.0, 5.0)
+  tab.pointer_up()
+  expect tab.is_visible("0 moves") and not tab.is_visible("Feed here")
+
+  start_dragging(tab, "Fish")
+  tab.press("escape")
+  tab.point_at(css(".pool"), 100.0, 0.0)
+  expect tab.count(css(".carried")) == 0
+  tab.pointer_up()
+  expect tab.is_visible("0 moves")
+
+  tab.click("Fish")
+  expect tab.is_visible("Feed here")
+}
+
+test "a wedge that's dropped outside the pool is only put down" {
+  tab = open_day_off("shrimp.2")
+  tab.drag("Wedge 3 4 5", css("h1"))
+  expect tray(tab) == "3 4 5" and is_empty_handed(tab)
+}
+
+test "a finger can drag a wedge from low on the tray, though the page moves as it's picked up" {
+  set_time_limit(120s)
+  tab = open_day_off("conch.0-conch.0-conch.0-worm.0", screen: phone)
+  tab.scroll_by(css(".larder"), 0.0, 300.0)
+  wedge = css(".tray .supply:last-child")
+  tab.finger_down(wedge, 10.0, 10.0)
+  tab.finger_move(wedge, 10.0, -10.0)
+  tab.finger_move(css(".pool"), 0.0, 240.0)
+  expect cut_off(tab, phone, [css(".guest"), css(".outcome")]) == []
+  tab.finger_up()
+  expect tab.is_visible("5 moves") and tab.count(css(".tray .supply")) == 3
 }

@@ -1,7 +1,9 @@
 // A body changes only when the host does something. The claim in app.stet can't tell a hover
 // from a click, or see that a change is late. So these tests try every part of the page.
 import test_tabs { BrowserTab, css, wait }
-import ./helpers { arrival, corner, guest, moves, open_day_off, open_page, scene, tray, verdict }
+import ./helpers {
+  arrival, corner, feed, guest, moves, offer, open_day_off, open_page, scene, tray, verdict,
+}
 import ./keys
 
 with test_tabs
@@ -176,4 +178,28 @@ test "no click on a body, drag or return to the page changes a body later" {
   }
 
   expect_nothing_later(tab, moves_on: each(false, true))
+}
+
+test "a guest that's left alone never changes" {
+  tab = open_day_off()
+  feed(tab, "Fish", "1 2 3 4 5 6 7 8")
+  wait(10m)
+  expect guest(tab) == "9 10 11 12 13 14 13 12 11 10"
+}
+
+test "nothing changes while the host only holds something, or looks away" {
+  tab = open_day_off()
+  feed(tab, "Shrimp", "3 4 5")
+  feed(tab, "Roe", "4")
+  offer(tab, "4", "4 and 5")
+  feed(tab, "Snail", "9 10")
+  tab.click("Wedge 9 10")
+  tab.click("Set free")
+  tab.click(each("Fish", "Wedge 3 4 5", "Handbook"))
+  before = tab.screen()
+  wait(1h)
+  tab.hide()
+  wait(24h)
+  tab.show()
+  expect guest(tab) == "11 12 13 14 1 2 3 4 4 5 6 7 8 9 10" and tab.screen() == before
 }

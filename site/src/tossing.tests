@@ -96,9 +96,3 @@ test "the body in the middle and the healing clock stay through a toss, its Undo
     expect tray(tab) == wedges and moves(tab) == "3 moves" and middle(tab).starts_with("guest")
   }
 }
-
-test "a wedge that's dropped outside the pool is only put down" {
-  tab = open_day_off("shrimp.2")
-  tab.drag("Wedge 3 4 5", css("h1"))
-  expect tray(tab) == "3 4 5" and is_empty_handed(tab)
-}

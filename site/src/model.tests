@@ -2,6 +2,7 @@
 import test_tabs { BrowserTab, css, wait }
 import ./helpers { corner, corners, middle, open_day_off, prompt, tray }
 import ./clock { Number }
+import ./figure { Figure }
 import ./pool { Food }
 import ./star { Star }
 

@@ -1,0 +1,32 @@
+// Undo, Redo and Start over.
+import test_tabs { css }
+import ./helpers { feed, guest, offer, open_day_off, tray }
+
+with test_tabs
+
+test "Undo, Redo and Start over bring back the guest, the tray and the count" {
+  tab = open_day_off()
+  expect tab.is_disabled("Undo") and tab.is_disabled("Start over")
+  feed(tab, "Roe", "4")
+  offer(tab, "4", "4 and 5")
+  twins = "5 6 7 8 9 10 11 12 13 14 1 2 3 4 4"
+  expect guest(tab) == twins and tab.is_visible("2 moves")
+
+  tab.click("Undo")
+  expect tray(tab) == "4" and tab.count(css(".guest .arm")) == 7 and tab.is_visible("1 move")
+  tab.click("Redo")
+  expect guest(tab) == twins and tray(tab) == ""
+  tab.click("Start over")
+  expect guest(tab) == "1 2 3 4 5 6 7 8 9 10 11 12 13 14" and tab.is_visible("0 moves")
+  tab.click("Undo")
+  expect guest(tab) == twins
+}
+
+test "undoing the meal takes its wedge out of the hand" {
+  tab = open_day_off()
+  feed(tab, "Roe", "4")
+  tab.click("Wedge 4")
+  expect tab.is_visible("Offer here")
+  tab.click("Undo")
+  expect not tab.is_visible("Offer here") and tab.count(css(".seam")) == 0
+}

@@ -1,8 +1,8 @@
 // Pressing and dragging. A press does only what it was on, however the page is scrolled.
 import test_tabs { BoundingBox, BrowserTab, css, wait }
 import ./helpers {
-  Screen, aim_until, corners, crowd, cut_off, guest, is_empty_handed, is_held, is_whole, moves,
-  open_day_off, open_page, phone, prompt, scene, start_dragging, tray, verdict,
+  Screen, aim_until, corners, crowd, cut_off, feed, guest, is_empty_handed, is_held, is_whole,
+  moves, open_day_off, open_page, phone, prompt, scene, start_dragging, tray, verdict,
 }
 import ./shapes { polar }
 
@@ -313,4 +313,47 @@ test "a finger can drag a wedge from low on the tray, though the page moves as i
   expect cut_off(tab, phone, [css(".guest"), css(".outcome")]) == []
   tab.finger_up()
   expect tab.is_visible("5 moves") and tab.count(css(".tray .supply")) == 3
+}
+
+test "a drag that the browser cancels puts the food down, and gives nothing" {
+  tab = open_day_off(screen: phone)
+  tab.finger_down("Fish", 20.0, 20.0)
+  tab.finger_move(css(".pool"), 0.0, -240.0)
+  expect is_held(tab, "Fish") and prompt(tab).starts_with("Fed here, the guest will shed ")
+  tab.cancel_touch()
+  expect is_empty_handed(tab) and tray(tab) == "" and moves(tab) == "0 moves"
+}
+
+test "a slip off a food leaves it held if that moved the page, and otherwise puts it down" {
+  tab = open_day_off(screen: phone)
+  top = each(200.0, 0.0)
+  scroll_to(tab, top)
+  expect scroll_top(tab) == top
+  from = Spot { ..center_of(tab, "Fish"), y: tab.bounding_box("Fish").y + 5.0 }
+  touch(tab, from, Spot { ..from, y: from.y - 14.0 })
+  expect if top > 0.0 { is_held(tab, "Fish") } else { is_empty_handed(tab) }
+  expect moves(tab) == "0 moves"
+}
+
+test "a food that's dropped on a guest too small for it stays held, and the prompt says why" {
+  tab = open_day_off(screen: Screen { width: 1366, height: 768 })
+  for wedge in ["1 2 3 4 5 6 7 8", "9 10 11 12 13 14 13 12"] { feed(tab, "Fish", wedge) }
+  expect guest(tab) == "11 10"
+  tab.drag("Roe", css(".pool"))
+  expect is_held(tab, "Roe") and moves(tab) == "2 moves"
+  expect prompt(tab) == "The guest is too small for that meal. It has to keep 2 numbers."
+}
+
+test "a right click picks nothing up, and Space or Enter on a supply only picks it up" {
+  tab = open_day_off()
+  tab.right_click("Fish")
+  expect is_empty_handed(tab)
+  feed(tab, "Shrimp", "3 4 5")
+  tab.press_in("Wedge 3 4 5", "space")
+  expect is_held(tab, "Wedge 3 4 5") and tab.is_focused("Offer here") and moves(tab) == "1 move"
+  tab.press("escape")
+  tab.press_in("Shrimp", "enter")
+  expect is_held(tab, "Shrimp") and moves(tab) == "1 move"
+  tab.press("enter")
+  expect tray(tab) == "3 4 5 13 14 1" and moves(tab) == "2 moves"
 }

@@ -1,8 +1,8 @@
 // Feeding and grafting a relative, and making room for another. choice.tests has choosing one.
 import test_tabs { css }
 import ./helpers {
-  clock_heading, corners, feed, guest, is_held, is_whole, middle, moves, offer, open_day_off,
-  prompt, set_free, three_relatives, tray,
+  clock_heading, corner, corners, feed, guest, is_held, is_whole, middle, moves, offer,
+  open_day_off, prompt, set_free, three_relatives, tray, wait_to_heal,
 }
 
 with test_tabs
@@ -97,4 +97,15 @@ test "the host is told before a fifth relative sends the eldest away" {
   feed(tab, "Snail", "1 2")
   tab.click("Wedge 1 2")
   expect tab.texts(css(".farewell")) == ["If you set it free, the eldest relative will leave."]
+}
+
+test "after a birth, the prompt, the tray and the healing clock allow for the relative" {
+  tab = open_day_off()
+  feed(tab, "Shrimp", "3 4 5")
+  set_free(tab, "3 4 5")
+  wait_to_heal()
+  expect prompt(tab) == "Pick a food for the guest, or choose another body from its corner."
+  tab.click(corner(1))
+  expect tab.texts(css(".tray .aside")) == ["Wedges that the relative sheds are kept here."]
+  expect clock_heading(tab) == "How the wedge healed"
 }

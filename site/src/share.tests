@@ -1,8 +1,8 @@
 // Challenge links, from the host who copies one to the friend who opens it.
 import test_tabs { css, open_tab }
 import ./helpers {
-  corner, corners, feed, guest, heir, middle, moves, offer, open_day_off, pass_the_heirloom, scene,
-  toss, tray, verdict, wait_to_heal,
+  corner, corners, feed, guest, heir, middle, moves, offer, open_day_off, open_page,
+  pass_the_heirloom, prompt, scene, toss, tray, verdict, wait_to_heal,
 }
 
 with test_tabs
@@ -80,4 +80,17 @@ test "a day off and its challenge link carry a toss, which the challenge doesn't
   friend.click("Ask for a hint")
   for _ in 0..3 { friend.click("Show me a move") }
   expect guest(friend) == guest(tab) and verdict(friend) == "Done in 3 moves."
+}
+
+test "a challenge has its own hint and thanks, earns no pearl, and leads on to a whim" {
+  tab = open_page("/?wish=shrimp.4-offer.0.0")
+  tab.click("Ask for a hint")
+  expect tab.texts(css(".hint")) == ["“I would begin by shedding 5 6 7.”"]
+  feed(tab, "Shrimp", "5 6 7")
+  offer(tab, "5 6 7", "7 and 8")
+  wait_to_heal()
+  expect prompt(tab) == "“Exactly what I had in mind, though I only had it there a moment.”"
+  expect verdict(tab) == "Done in 2 moves."
+  expect tab.texts(css(".controls .primary")) == ["Indulge a whim"]
+  expect tab.count(css(".date.pearl")) == 0 and tab.count(css(".date.not_held")) == 15
 }

@@ -2,8 +2,8 @@
 import random { Rng }
 import test_tabs { css, open_tab }
 import ./helpers {
-  corners, feed, guest, heir, hold_the_keepsake, middle, moves, offer, open_ceremony, open_page,
-  title, toss, tray, verdict, wait_to_heal,
+  corners, feed, guest, heir, hold_the_keepsake, is_whole, middle, moves, offer, open_ceremony,
+  open_page, title, toss, tray, verdict, wait_to_heal,
 }
 import ./ceremony { Ceremony }
 import ./link
@@ -274,6 +274,19 @@ test "the guest goes on from the way's own moves, whichever scraps were tossed o
   ring = guest(tab)
   expect ring.size == three_sixes.size and "{ring} {ring}".contains(three_sixes)
   expect tray(tab) == left and verdict(tab) == "Done in 3 moves."
+}
+
+test "one Undo takes back a shown move that went back, and the next takes back the toss"
+    with test_tabs {
+  tab = open_page("/?wish=roe.8-shrimp.9-offer.1.0")
+  feed(tab, "Roe", "9")
+  feed(tab, "Shrimp", "5 6 7")
+  toss(tab, "5 6 7")
+  for target in ["Ask for a hint", "Go back and show me a move"] { tab.click(target) }
+  for wedges in ["9", "9 5 6 7"] {
+    tab.click("Undo")
+    expect is_whole(guest(tab)) and tray(tab) == wedges and moves(tab) == "2 moves"
+  }
 }
 
 test "in a challenge of 1,201 steps, the guest goes on from a long attempt that kept its scraps"

@@ -1,7 +1,6 @@
 // A body that the guest asks for, and whether the pool has it.
 import json { Json }
-import ./pool { Food, Move, Pool, count_of, outcome_of }
-import ./retrace { end_alike, outline_of, retraced }
+import ./pool { Food, Move, Pool, count_of }
 import ./star { Star, are_alike }
 import ./visit { Visit }
 
@@ -46,32 +45,6 @@ pub fn has_relative(pool: Pool, wanted: Star) -> Bool {
   claim result == any relative in pool.relatives { are_alike(relative, wanted) }
 
   pool.relatives.any(relative => relative.looks_like(wanted))
-}
-
-// The way for the guest to show a host who has made `moves`. It begins with as many of those as it
-// can, which is up to the first that leaves the way or tosses a wedge that it needs.
-pub fn Ceremony.way_for(self, moves: [Move]) -> List<Move> {
-  claim never panics
-  claim outline_of(result) == outline_of(@way)
-  claim result == @way or end_alike(result, @way)
-  claim if outcome_of(@way) is some(own) and is_portrayed(self, own) {
-    outcome_of(result) is some(pool) and is_portrayed(self, pool)
-  }
-
-  var way = @way, kept = 0, most = moves.size
-  while kept < most and way.get(kept) == moves[kept] { kept += 1 }
-
-  // A challenge can have thousands of steps, so this finds how many more to keep by halving.
-  while kept < most {
-    tried = most - (most - kept) / 2
-    if retraced(@way, moves[..tried]) is some(found) {
-      (way, kept) = (found, tried)
-    } else {
-      most = tried - 1
-    }
-  }
-
-  way
 }
 
 // These are in order, from least to best.

@@ -7,6 +7,7 @@ import ./figure { Figure }
 import ./hand { Held }
 import ./pool { Body, Move, Pool }
 import ./regrowth { Regrowth }
+import ./shown_move { ShownMove }
 import ./stage
 import ./timeline { Timeline }
 
@@ -137,13 +138,10 @@ pub fn toss() {
   put_down()
 }
 
-// The guest makes the next move of its own way, after taking back any moves that left that way. If
-// the host has gone past its end, the guest makes the last move again.
-pub fn show_a_move(way: [Move]) {
-  shown = @visit.after_showing(way)
+pub fn show_a_move(shown: ShownMove) {
   prepare_to_rewind()
-  step(it => it.show(shown))
-  follow_through(Pool.after(shown[..shown.size - 1]), shown[shown.size - 1])
+  step(it => it.show(shown.before + [shown.move]))
+  follow_through(Pool.after(shown.before), shown.move)
   bring_into_view("pool")
 }
 

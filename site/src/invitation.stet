@@ -6,6 +6,7 @@ import ./pool { count_of }
 import ./portrait { ArmRow, Portrait }
 import ./program { program }
 import ./share { Share }
+import ./shown_move { move_to_show }
 import ./stage
 import ./star { Star }
 import ./words
@@ -82,9 +83,7 @@ view RelativeRows(wanted: [Star]) {
 }
 
 view Help(ceremony: Ceremony) {
-  live way = ceremony.way_for(host.visit.moves)
-  live shown = host.visit.after_showing(@way)
-  live goes_back = host.visit.steps_along(@shown[..@shown.size - 1]) < host.visit.moves.size
+  live shown = move_to_show(ceremony, host.visit)
 
   <details>
     <summary>"Ask for a hint"</summary>
@@ -93,10 +92,10 @@ view Help(ceremony: Ceremony) {
       class="small"
       on.click={
         stage.heed(event)
-        host.show_a_move(@way)
+        host.show_a_move(@shown)
       }
     >
-      if @goes_back { "Go back and show me a move" } else { "Show me a move" }
+      if @shown.goes_back { "Go back and show me a move" } else { "Show me a move" }
     </button>
   </details>
 }

@@ -5,17 +5,16 @@ import ./helpers {
   corners, feed, guest, heir, hold_the_keepsake, is_whole, middle, moves, offer, open_ceremony,
   open_page, title, toss, tray, verdict, wait_to_heal,
 }
-import ./ceremony { Ceremony }
 import ./link
-import ./pool { Body, Food, Move, Pool, Wedge, count_of }
+import ./pool { Body, Food, count_of }
 import ./program { program }
-import ./visit { Visit }
 import ./whims
 
 fn shown_after(ceremony: Ceremony, moves: [Move]) -> List<Move> {
   var visit = Visit()
   for move in moves { visit.play(move) }
-  visit.after_showing(ceremony.way_for(visit.moves))
+  next = move_to_show(ceremony, visit)
+  next.before + [next.move]
 }
 
 // What the attempt has once the guest has shown a move, after the host's `moves`.

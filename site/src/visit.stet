@@ -73,29 +73,6 @@ pub fn Visit.steps_along(self, way: [Move]) -> Int {
   steps
 }
 
-// The moves that the attempt has once the guest has shown one of `way`.
-pub fn Visit.after_showing(self, way: [Move]) -> List<Move> {
-  require way.any(move => move.counts())
-
-  // Whatever the host has done, it ends with one move of the way, made after moves of the host's.
-  // Only tosses of the way's own can lie between.
-  claim never panics
-  claim 1 <= result.size <= way.size and result == way[..result.size]
-  claim result[result.size - 1].counts()
-  claim every i in 0..result.size - 1 {
-    if result[i].counts() { i < @moves.size and @moves[..=i] == way[..=i] }
-  }
-
-  // A move that the host has already found isn't shown again, unless it's the way's last.
-  claim result.size > @moves.size
-    or @moves[..result.size] != result
-    or every later in way[result.size..] { not later.counts() }
-
-  along = @steps_along(way)
-  if way[along..].find_where(move => move.counts()) is some(next) { return way[..=along + next] }
-  way[..=way.find_last_where(move => move.counts()) else panic("the way has no move")]
-}
-
 // An attempt whose moves so far are these, in which the guest helped after `unaided_moves` of them.
 pub fn Visit.helped_through(moves: [Move], unaided_moves: Int) -> Visit {
   require 0 <= unaided_moves < count_of(moves)

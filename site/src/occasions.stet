@@ -20,13 +20,8 @@ pub type Occasion =
 pub fn Occasion.ceremony(self) -> Ceremony? {
   match self {
     :official(index) => program[index]
-    :whim(way) =>
-      whims.ceremony_for(way, "A Passing Whim", "I dreamed that I looked like this. Indulge me?")
-    :challenge(way) => whims.ceremony_for(
-      way,
-      "A Friend's Challenge",
-      "Another host once made me look like this. Can you?",
-    )
+    :whim(way) => whims.whim_for(way)
+    :challenge(way) => whims.challenge_for(way)
     :day_off => none
   }
 }
@@ -38,7 +33,7 @@ fn linked_challenge() -> Occasion? { :challenge(try way_in(try router.query("wis
 // The moves that a link or a save spells, if they make something to wish for.
 pub fn way_in(text: Str) -> List<Move>? {
   way = try link.decode(text)
-  if whims.ceremony_for(way, "", "") is none { none } else { way }
+  if whims.makes_a_wish(way) { way } else { none }
 }
 
 fn first_not_held() -> Occasion {

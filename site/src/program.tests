@@ -56,8 +56,7 @@ test "nor can any of 150 new whims, which take two moves or three" {
   set_time_limit(120s)
   var sizes = List<Int>()
   for seed in 0..150 {
-    whim =
-      whims.ceremony_for(whims.random_way(seed), "", "") else panic("the way makes no ceremony")
+    whim = whims.whim_for(whims.random_way(seed)) else panic("the way makes no ceremony")
     expect not can_meet_within(whim, Pool(), whim.way.size - 1)
     sizes.push(whim.way.size)
   }

@@ -7,7 +7,7 @@ import ./link
 import ./whims
 
 pub view Share() {
-  live is_worth_sharing = whims.ceremony_for(host.visit.moves, "", "") is not none
+  live is_worth_sharing = whims.makes_a_wish(host.visit.moves)
 
   <p class="about">
     if @is_worth_sharing {

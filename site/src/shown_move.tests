@@ -41,7 +41,7 @@ test "it takes back the toss of a wedge that the way needs, though another lies 
 
 test "a toss in a challenge's own way is shown with the next move, and never by itself" {
   way = link.salvage("roe.0-toss.0-fish.0-toss.0")
-  challenge = whims.ceremony_for(way, "", "") else panic("the way makes no ceremony")
+  challenge = whims.challenge_for(way) else panic("the way makes no ceremony")
   expect shown(challenge, "") == "roe.0"
   for moves in ["roe.0", "roe.0-toss.0", "roe.0-toss.0-fish.0-toss.0-fish.0"] {
     expect shown(challenge, moves) == "roe.0-toss.0-fish.0"
@@ -49,7 +49,7 @@ test "a toss in a challenge's own way is shown with the next move, and never by 
 }
 
 test "a wedge with the same numbers will do, even one that's still to be shed" {
-  challenge = whims.ceremony_for(link.salvage("roe.0-roe.13-free.0"), "", "") else panic("no wish")
+  challenge = whims.challenge_for(link.salvage("roe.0-roe.13-free.0")) else panic("no wish")
   expect shown(challenge, "roe.0-roe.13-toss.0") == "roe.0-roe.13-toss.0-free.0"
   expect shown(challenge, "roe.0-toss.0") == "roe.0-toss.0-roe.13"
 }
@@ -57,7 +57,7 @@ test "a wedge with the same numbers will do, even one that's still to be shed" {
 test "a host who kept the maker's scraps isn't sent back for a full tray" {
   meals = "roe.0-".repeat(5) + "roe.0"
   way = link.salvage("roe.0-toss.0-".repeat(2) + "roe.0-".repeat(4) + "fish.0")
-  challenge = whims.ceremony_for(way, "", "") else panic("the way makes no ceremony")
+  challenge = whims.challenge_for(way) else panic("the way makes no ceremony")
   expect shown(challenge, meals) == "{meals}-toss.0-toss.0-fish.0"
 }
 
@@ -144,7 +144,7 @@ test "the guest goes back only for a wedge that it uses, and then shows its way 
   var rng = random.new(seed)
   for _ in 0..10 {
     way = random_way(edit rng)
-    ceremony = whims.ceremony_for(way.maker.moves, "", "") else continue
+    ceremony = whims.challenge_for(way.maker.moves) else continue
     (host, blameless) = random_host(way, edit rng)
     var moves = host.moves, kept = blameless
     while count_of(moves) < way.deeds.size {

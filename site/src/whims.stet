@@ -1,6 +1,6 @@
 // Ceremonies that aren't on the program. Each asks for whatever some moves happen to make.
 import random { Rng }
-import ./ceremony { Ceremony, is_portrayed }
+import ./ceremony { Ceremony, is_on_the_menu, is_portrayed }
 import ./pool { Food, Move, Pool, Wedge, outcome_of }
 import ./search { has_shorter_way, states_its_fewest }
 import ./star { Star, are_alike }
@@ -9,19 +9,24 @@ import ./words
 // A larger body is more chore than puzzle.
 const most_arms = 14
 
+pub fn whim_for(way: [Move]) -> Ceremony? {
+  ceremony_for(way, "A Passing Whim", "I dreamed that I looked like this. Indulge me?")
+}
+
+pub fn challenge_for(way: [Move]) -> Ceremony? {
+  ceremony_for(way, "A Friend's Challenge", "Another host once made me look like this. Can you?")
+}
+
+pub fn makes_a_wish(moves: [Move]) -> Bool { challenge_for(moves) is not none }
+
 // This is none if the moves can't be made, or if they leave nothing to wish for.
-pub fn ceremony_for(way: [Move], title: Str, story: Str) -> Ceremony? {
+fn ceremony_for(way: [Move], title: Str, story: Str) -> Ceremony? {
   // The guest never asks for what its own way doesn't make, or from food that isn't on the menu.
   claim if result is some(ceremony) {
     ceremony.way == way and outcome_of(way) is some(pool) and is_portrayed(ceremony, pool)
   }
 
-  claim if result is some(ceremony) {
-    every move in way {
-      if move is :feed(_, food, _) { ceremony.menu.has(food) }
-    }
-  }
-
+  claim if result is some(ceremony) { is_on_the_menu(ceremony, way) }
   claim if result is some(ceremony) { not is_portrayed(ceremony, Pool()) }
 
   // It asks for all that the moves made: the guest, and every kind of relative.
@@ -72,7 +77,7 @@ fn one_of_each(stars: [Star]) -> List<Star> {
 
 // Two or three moves that make a body worth asking for, where no fewer would do.
 pub fn random_way(seed: Int) -> List<Move> {
-  claim ceremony_for(result, "", "") is some(ceremony) and states_its_fewest(ceremony)
+  claim whim_for(result) is some(ceremony) and states_its_fewest(ceremony)
 
   var rng = random.new(seed)
 
@@ -86,7 +91,7 @@ pub fn random_way(seed: Int) -> List<Move> {
       way.push(move)
     }
 
-    ceremony = ceremony_for(way, "", "") else continue
+    ceremony = whim_for(way) else continue
     if way.size < length or pool.guest.arms().size > most_arms { continue }
     if not has_shorter_way(ceremony) { return way }
   }

@@ -3,7 +3,7 @@ import ./helpers { verdict, wait_to_heal }
 
 test "a whim can be met by its way, from its menu, and not by doing nothing" (seed: Int) {
   way = random_way(seed)
-  ceremony = ceremony_for(way, "", "") else panic("the way makes no ceremony")
+  ceremony = whim_for(way) else panic("the way makes no ceremony")
   expect 2 <= way.size <= 3
   expect ceremony.is_met_by(Pool.after(way)) and not ceremony.is_met_by(Pool())
   for move in way {
@@ -12,15 +12,14 @@ test "a whim can be met by its way, from its menu, and not by doing nothing" (se
 }
 
 test "moves that change nothing, or can't be made, aren't a ceremony" {
-  expect ceremony_for([], "", "") is none
-  expect ceremony_for([:feed(:guest, :roe, 3)], "", "") is none
-  expect ceremony_for([:feed(:guest, :fish, 3), :offer(:guest, Wedge { slot: 1 }, 0)], "", "")
-    is none
+  expect not makes_a_wish([])
+  expect not makes_a_wish([:feed(:guest, :roe, 3)])
+  expect not makes_a_wish([:feed(:guest, :fish, 3), :offer(:guest, Wedge { slot: 1 }, 0)])
 }
 
 test "two relatives that look alike are asked for once" {
   free = Move.release(Wedge { slot: 0 })
-  ceremony = ceremony_for([:feed(:guest, :roe, 1), :feed(:guest, :roe, 13), free, free], "", "")
+  ceremony = whim_for([:feed(:guest, :roe, 1), :feed(:guest, :roe, 13), free, free])
   expect ceremony?.relatives == [Star([2])]
 }
 

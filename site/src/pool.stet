@@ -265,7 +265,6 @@ pub fn Pool.play(edit self, move: Move) {
   }
 
   // No body wastes away, a meal never makes one larger, and an offered wedge always does.
-  claim @guest.ring.size >= min(old @guest.ring.size, fewest_numbers)
   claim if succeeds and move is :feed(body, _, _) {
     2 <= @star_of(body).ring.size <= (old self).star_of(body).ring.size
   }

@@ -1,6 +1,7 @@
 // Which occasion the host is preparing for.
 import router
 import widgets/toasts
+import ./animation
 import ./attempts
 import ./day_off
 import ./honors
@@ -33,7 +34,7 @@ pub live menu = @ceremony?.menu else Food.all.map(food => food)
 pub live is_met = @ceremony?.is_met_by(host.pool) else false
 
 // The guest doesn't celebrate until the body in the middle has finished healing.
-pub live is_celebrating = @is_met and not host.is_chosen_healing and host.held is none
+pub live is_celebrating = @is_met and not animation.is_chosen_healing and host.held is none
 
 // This runs for half a second after the press that wins, while another may be on its way. Choosing
 // a body cuts the healing short, so it can bring on the celebration too.

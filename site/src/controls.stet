@@ -1,7 +1,9 @@
 // The bar under the pool, which says what's about to happen and has the buttons to do it.
 import icons { Icon }
+import ./animation
 import ./calendar
 import ./ceremony { Ceremony }
+import ./focus
 import ./host
 import ./pool { nursery_room }
 import ./stage
@@ -82,10 +84,10 @@ view WedgeButtons() {
       stage.heed(event)
       host.set_free()
     }
-    on.pointermove={host.point_at_nursery(true)}
-    on.pointerleave={host.point_at_nursery(false)}
-    on.focus={host.eye_nursery(true)}
-    on.blur={host.eye_nursery(false)}
+    on.pointermove={focus.preview_and_focus(:set_free)}
+    on.pointerleave={focus.preview_and_focus(:give)}
+    on.focus={focus.preview(:set_free)}
+    on.blur={focus.preview(:give)}
   >
     <Icon name={icons.sprout}/>
     "Set free"
@@ -104,7 +106,7 @@ view WedgeButtons() {
 fn prompt() -> Text {
   if host.planned is some(move) { return words.plan(host.pool, move) }
   noun = words.noun(host.chosen)
-  if host.is_chosen_healing { return "The {noun} is healing…" }
+  if animation.is_chosen_healing { return "The {noun} is healing…" }
   if calendar.is_celebrating and calendar.ceremony is some(ceremony) {
     return "“{ceremony.thanks}”"
   }

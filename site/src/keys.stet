@@ -1,5 +1,6 @@
 // The keyboard's shortcuts.
 import widgets/shortcuts { Command }
+import ./focus
 import ./host
 import ./pool { Food, Wedge }
 
@@ -49,8 +50,7 @@ pub fn run(shortcut: Shortcut) {
     :redo => host.redo()
   }
 
-  // Enter then gives whatever is held.
-  if host.held is not none { Window.focus("give") }
+  focus.move_to_give()
 }
 
 fn take_next_wedge() {

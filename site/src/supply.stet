@@ -1,5 +1,6 @@
 // A food or a wedge, which is picked up by a click or carried to the pool by a drag.
 import page { Rect }
+import ./focus
 import ./hand { Held }
 import ./host
 import ./shapes { Point }
@@ -38,7 +39,7 @@ pub view Supply(thing: Held, label: Str, children: view()) {
 
   fn pick_up() {
     host.pick_up(thing)
-    Window.focus("give")
+    focus.move_to_give()
   }
 
   fn move(event: PointerEvent) {

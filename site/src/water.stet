@@ -1,5 +1,6 @@
 // The pool as it's drawn, and using a pointer to aim at the body in the middle or choose another.
 import page
+import ./animation
 import ./beads { RoundBead }
 import ./calendar
 import ./clock { Number }
@@ -64,7 +65,7 @@ view Corner(body: Body, corner: Int) {
 
   <button
     class="plain corner"
-    class.newborn={host.healing_figure(body) is not none}
+    class.newborn={animation.figure_of(body) is not none}
     style.--order={corner}
     aria-label={words.choice_of(host.pool, body)}
     style.left="{50.0 + 100.0 * @home.x / pool_width}%"
@@ -106,7 +107,7 @@ view Picture() {
   live figure = if host.planned is some(:feed(_, food, at)) {
     host.figure.loosened(at, food.wedge_size)
   } else {
-    host.healing_figure(host.chosen) else host.figure
+    animation.figure_of(host.chosen) else host.figure
   }
 
   <svg
@@ -186,7 +187,7 @@ view Seam(angle: F64, radius: F64, numbers: [Number]) {
 
 view Waiting(body: Body, corner: Int) {
   live resting = Figure.of(host.pool.star_of(body))
-  live healing = host.healing_figure(body)
+  live healing = animation.figure_of(body)
   live figure = (@healing else @resting).miniature()
 
   <g

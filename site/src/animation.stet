@@ -1,7 +1,7 @@
 // Shows a body healing, after the move that wounded it has been made.
 import ./chimes
+import ./chosen
 import ./figure { Figure }
-import ./host
 import ./pool { Body }
 import ./regrowth { Regrowth }
 import ./stage
@@ -18,7 +18,7 @@ pub fn figure_of(body: Body) -> Figure? {
   if @healing is some(healing) and healing.body == body { healing.figure } else { none }
 }
 
-pub live is_chosen_healing = @healing?.body == host.chosen
+pub live is_chosen_healing = @healing?.body == chosen.body
 
 pub action play(body: Body, regrowth: Regrowth) {
   restart if running

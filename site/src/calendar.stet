@@ -3,7 +3,9 @@ import router
 import widgets/toasts
 import ./animation
 import ./attempts
+import ./chosen
 import ./day_off
+import ./hand
 import ./honors
 import ./host
 import ./occasions { Occasion }
@@ -17,30 +19,30 @@ pub var occasion = occasions.opening
 // This watches the moves, so that Undo, Redo and Start over are saved too.
 task save_day_off {
   run while @occasion == :day_off
-  restart on host.visit.moves
+  restart on stage.visit.moves
 
-  day_off.save(host.visit.moves)
+  day_off.save(stage.visit.moves)
 }
 
 // This also runs on arrival, which is when a new whim or challenge replaces the last.
 task save_attempt {
-  restart on @occasion, host.visit.moves, host.visit.unaided_moves
+  restart on @occasion, stage.visit.moves, stage.visit.unaided_moves
 
-  attempts.save(@occasion, host.visit)
+  attempts.save(@occasion, stage.visit)
 }
 
 pub live ceremony = @occasion.ceremony()
 pub live menu = @ceremony?.menu else Food.all.map(food => food)
-pub live is_met = @ceremony?.is_met_by(host.pool) else false
+pub live is_met = @ceremony?.is_met_by(stage.pool) else false
 
 // The guest doesn't celebrate until the body in the middle has finished healing.
-pub live is_celebrating = @is_met and not animation.is_chosen_healing and host.held is none
+pub live is_celebrating = @is_met and not animation.is_chosen_healing and hand.held is none
 
 // This runs for half a second after the press that wins, while another may be on its way. Choosing
 // a body cuts the healing short, so it can bring on the celebration too.
 task take_a_breath {
-  run while @is_met and host.held is none
-  restart on host.visit.moves, host.chosen
+  run while @is_met and hand.held is none
+  restart on stage.visit.moves, chosen.body
 
   await sleep(500ms)
 }
@@ -88,6 +90,6 @@ pub fn go_on() {
 
 pub fn record_honor() {
   if @occasion is :official(index) {
-    honors.record(program[index], program[index].honor_for(host.visit))
+    honors.record(program[index], program[index].honor_for(stage.visit))
   }
 }

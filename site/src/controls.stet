@@ -3,9 +3,12 @@ import icons { Icon }
 import ./animation
 import ./calendar
 import ./ceremony { Ceremony }
+import ./chosen
 import ./focus
+import ./hand
 import ./host
 import ./pool { nursery_room }
+import ./rewind
 import ./stage
 import ./words
 
@@ -14,7 +17,7 @@ pub view Controls() {
     <p
       class="prompt"
       class.spoken={calendar.is_celebrating}
-      class.refused={host.refusal is not none}
+      class.refused={hand.refusal is not none}
       role="status"
     >
       {prompt()}
@@ -22,44 +25,44 @@ pub view Controls() {
     <div class="buttons">
       if calendar.is_celebrating and calendar.ceremony is some(ceremony) {
         <Onward ceremony={ceremony}/>
-      } else if host.held is not none {
+      } else if hand.held is not none {
         <IconButton
           label="Aim counterclockwise"
           icon={icons.chevron_left}
-          on.click={host.nudge_aim(-1)}
+          on.click={hand.nudge_aim(-1)}
         />
         <button
           id="give"
           class="primary"
-          aria-disabled={host.refusal is not none}
+          aria-disabled={hand.refusal is not none}
           on.click={
             stage.heed(event)
             host.give()
           }
         >
-          if host.held is some(:food(_)) { "Feed here" } else { "Offer here" }
+          if hand.held is some(:food(_)) { "Feed here" } else { "Offer here" }
         </button>
-        <IconButton label="Aim clockwise" icon={icons.chevron_right} on.click={host.nudge_aim(1)}/>
-        if host.held is some(:wedge(_)) { <WedgeButtons/> }
-        <IconButton label="Put it down" icon={icons.x} on.click={host.put_down()}/>
+        <IconButton label="Aim clockwise" icon={icons.chevron_right} on.click={hand.nudge_aim(1)}/>
+        if hand.held is some(:wedge(_)) { <WedgeButtons/> }
+        <IconButton label="Put it down" icon={icons.x} on.click={hand.put_down()}/>
       }
     </div>
-    if host.held is some(:wedge(_)) and host.pool.relatives.size == nursery_room {
+    if hand.held is some(:wedge(_)) and stage.pool.relatives.size == nursery_room {
       <p class="aside farewell">"If you set it free, the eldest relative will leave."</p>
     }
-    if host.held is not none {
+    if hand.held is not none {
       <p class="aside for-mouse">
-        "Point at the {words.noun(host.chosen)} to aim, and click to give."
+        "Point at the {words.noun(chosen.body)} to aim, and click to give."
       </p>
       <p class="aside for-touch">
-        "Tap the {words.noun(host.chosen)} to aim, and tap there again to give."
+        "Tap the {words.noun(chosen.body)} to aim, and tap there again to give."
       </p>
     }
   </div>
 }
 
 view Onward(ceremony: Ceremony) {
-  <p class="verdict">{words.verdict(ceremony, host.visit)}</p>
+  <p class="verdict">{words.verdict(ceremony, stage.visit)}</p>
 
   // This appears where the last move's button was, and takes the focus from it. So it ignores the
   // second half of a double click, and a key that comes too soon. A key's click has a count of 0.
@@ -77,7 +80,7 @@ view Onward(ceremony: Ceremony) {
 }
 
 view WedgeButtons() {
-  <button on.click={host.flip()}><Icon name={icons.arrow_left_right}/>"Flip"</button>
+  <button on.click={hand.flip()}><Icon name={icons.arrow_left_right}/>"Flip"</button>
   <button
     id="set-free"
     on.click={
@@ -104,14 +107,14 @@ view WedgeButtons() {
 }
 
 fn prompt() -> Text {
-  if host.planned is some(move) { return words.plan(host.pool, move) }
-  noun = words.noun(host.chosen)
+  if hand.planned is some(move) { return words.plan(stage.pool, move) }
+  noun = words.noun(chosen.body)
   if animation.is_chosen_healing { return "The {noun} is healing…" }
   if calendar.is_celebrating and calendar.ceremony is some(ceremony) {
     return "“{ceremony.thanks}”"
   }
 
-  match (host.pool.tray.is_empty(), host.pool.relatives.is_empty()) {
+  match (stage.pool.tray.is_empty(), stage.pool.relatives.is_empty()) {
     (true, true) => "Pick a food from the larder. The guest sheds a wedge wherever it's fed."
     (true, false) => "Pick a food for the {noun}, or choose another body from its corner."
     (false, true) => "Pick up a wedge from the tray, to offer it back or set it free as a relative."
@@ -121,14 +124,14 @@ fn prompt() -> Text {
 
 pub view Rewind() {
   <div class="rewind">
-    <span class="moves">{host.visit.count().with_noun("move", "moves")}</span>
+    <span class="moves">{stage.visit.count().with_noun("move", "moves")}</span>
     <IconButton
       label="Undo"
       icon={icons.undo_2}
       disabled={not stage.timeline.can_undo()}
       on.click={
         stage.heed(event)
-        host.undo()
+        rewind.undo()
       }
     />
     <IconButton
@@ -137,16 +140,16 @@ pub view Rewind() {
       disabled={not stage.timeline.can_redo()}
       on.click={
         stage.heed(event)
-        host.redo()
+        rewind.redo()
       }
     />
     <IconButton
       label="Start over"
       icon={icons.rotate_ccw}
-      disabled={host.visit.moves.is_empty()}
+      disabled={stage.visit.moves.is_empty()}
       on.click={
         stage.heed(event)
-        host.start_over()
+        rewind.start_over()
       }
     />
   </div>

@@ -1,34 +1,36 @@
 // The healing clock, which shows both ways round for each pair of numbers that touch.
 import ./beads { RoundBead }
+import ./chosen
 import ./clock { Number, clock_size, missing_between, shorter_way }
-import ./host
+import ./hand
 import ./shapes { polar }
+import ./stage
 import ./words
 
 // While something is held, this looks ahead. Otherwise it explains the last move.
 pub view HealingClock() {
-  <div class="room" class.reserved={host.planned is not none}><Panel/></div>
+  <div class="room" class.reserved={hand.planned is not none}><Panel/></div>
 }
 
 view Panel() {
-  live wound = match host.planned {
-    some(move) => if host.refusal is none { host.pool.wound(move) } else { none }
-    none => host.visit.last_wound
+  live wound = match hand.planned {
+    some(move) => if hand.refusal is none { stage.pool.wound(move) } else { none }
+    none => stage.visit.last_wound
   }
 
   <section
     id="healing"
     class="panel healing"
-    class.ahead={host.planned is not none}
+    class.ahead={hand.planned is not none}
     class.example={@wound is none}
     aria-labelledby="healing-title"
   >
     if @wound is some(wound) {
       <h2 id="healing-title">
-        if host.planned is some(move) {
-          "How {words.patient(host.pool, move, host.chosen)} will heal"
-        } else if host.visit.moves.last_where(it => it.counts()) is some(move) {
-          "How {words.patient(host.pool, move, host.chosen)} healed"
+        if hand.planned is some(move) {
+          "How {words.patient(stage.pool, move, chosen.body)} will heal"
+        } else if stage.visit.moves.last_where(it => it.counts()) is some(move) {
+          "How {words.patient(stage.pool, move, chosen.body)} healed"
         }
       </h2>
       for i, (from, to) in wound.joins() key i { <Join from={from} to={to}/> }

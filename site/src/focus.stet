@@ -1,6 +1,6 @@
 // Enter presses the button that has the focus, so that has to be the one whose move is previewed.
 import browser
-import ./host
+import ./hand
 
 // The two buttons whose moves are previewed while something is held.
 pub table Button | id: Str {
@@ -23,5 +23,5 @@ pub fn preview_and_focus(button: Button) {
 
 // Enter then gives whatever is held.
 pub fn move_to_give() {
-  if host.held is not none { Window.focus(Button.give.id) }
+  if hand.held is not none { Window.focus(Button.give.id) }
 }

@@ -1,6 +1,7 @@
 // The card on which the guest says what it wants.
 import ./calendar
 import ./ceremony { Ceremony, has_relative }
+import ./chosen
 import ./host
 import ./pool { count_of }
 import ./portrait { ArmRow, Portrait }
@@ -36,17 +37,17 @@ view Wish(ceremony: Ceremony) {
     <Portrait
       star={ceremony.guest}
       is_guest={true}
-      is_met={host.pool.guest.looks_like(ceremony.guest)}
+      is_met={stage.pool.guest.looks_like(ceremony.guest)}
     />
     for i, relative in ceremony.relatives key i {
-      <Portrait star={relative} is_guest={false} is_met={has_relative(host.pool, relative)}/>
+      <Portrait star={relative} is_guest={false} is_met={has_relative(stage.pool, relative)}/>
     }
   </div>
   <div class="tally">
     <ArmRow class="wanted" label="The guest wants" star={ceremony.guest}/>
     <GuestRow/>
     <div class="difference">
-      for i, line in words.difference(host.pool.guest, ceremony.guest) key i { <p>{line}</p> }
+      for i, line in words.difference(stage.pool.guest, ceremony.guest) key i { <p>{line}</p> }
     </div>
     <RelativeRows wanted={ceremony.relatives}/>
   </div>
@@ -64,9 +65,9 @@ view Wish(ceremony: Ceremony) {
 }
 
 view GuestRow() {
-  live label = if host.chosen == :guest { "It has" } else { "The guest has" }
+  live label = if chosen.body == :guest { "It has" } else { "The guest has" }
 
-  <ArmRow class="present" label={@label} star={host.pool.guest}/>
+  <ArmRow class="present" label={@label} star={stage.pool.guest}/>
 }
 
 // The wanted relatives come in the order of their portraits, and then the one that's chosen.
@@ -76,14 +77,14 @@ view RelativeRows(wanted: [Star]) {
       label = if i == 0 { "A relative wants" } else { "Another wants" }
       <ArmRow class="wanted-kin" label={label} star={relative}/>
     }
-    if host.chosen != :guest {
-      <ArmRow class="present-kin" label="This relative has" star={host.star}/>
+    if chosen.body != :guest {
+      <ArmRow class="present-kin" label="This relative has" star={chosen.star}/>
     }
   </div>
 }
 
 view Help(ceremony: Ceremony) {
-  live shown = move_to_show(ceremony, host.visit)
+  live shown = move_to_show(ceremony, stage.visit)
 
   <details>
     <summary>"Ask for a hint"</summary>

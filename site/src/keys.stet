@@ -1,8 +1,12 @@
 // The keyboard's shortcuts.
 import widgets/shortcuts { Command }
+import ./chosen
 import ./focus
+import ./hand
 import ./host
 import ./pool { Food, Wedge }
+import ./rewind
+import ./stage
 
 pub type Shortcut =
   | take_food(Food)
@@ -38,28 +42,28 @@ pub fn commands(menu: [Food]) -> List<Command<Shortcut>> {
 
 pub fn run(shortcut: Shortcut) {
   match shortcut {
-    :take_food(food) => host.pick_up(:food(food))
+    :take_food(food) => hand.pick_up(:food(food))
     :next_wedge => take_next_wedge()
     :next_body => choose_next_body()
-    :aim(steps) => host.nudge_aim(steps)
-    :flip => host.flip()
+    :aim(steps) => hand.nudge_aim(steps)
+    :flip => hand.flip()
     :set_free => host.set_free()
     :toss => host.toss()
-    :put_down => host.put_down()
-    :undo => host.undo()
-    :redo => host.redo()
+    :put_down => hand.put_down()
+    :undo => rewind.undo()
+    :redo => rewind.redo()
   }
 
   focus.move_to_give()
 }
 
 fn take_next_wedge() {
-  if host.pool.tray.is_empty() { return }
-  slot = if host.held is some(:wedge(wedge)) { wedge.slot + 1 } else { 0 }
-  host.pick_up(:wedge(Wedge { slot: slot % host.pool.tray.size }))
+  if stage.pool.tray.is_empty() { return }
+  slot = if hand.held is some(:wedge(wedge)) { wedge.slot + 1 } else { 0 }
+  hand.pick_up(:wedge(Wedge { slot: slot % stage.pool.tray.size }))
 }
 
 fn choose_next_body() {
-  rank = if host.chosen is :relative(elder) { elder + 1 } else { 0 }
-  host.choose(if host.pool.has(:relative(rank)) { :relative(rank) } else { :guest })
+  rank = if chosen.body is :relative(elder) { elder + 1 } else { 0 }
+  host.choose(if stage.pool.has(:relative(rank)) { :relative(rank) } else { :guest })
 }

@@ -2,12 +2,12 @@
 import browser
 import icons { Icon }
 import widgets/toasts
-import ./host
 import ./link
+import ./stage
 import ./whims
 
 pub view Share() {
-  live is_worth_sharing = whims.makes_a_wish(host.visit.moves)
+  live is_worth_sharing = whims.makes_a_wish(stage.visit.moves)
 
   <p class="about">
     if @is_worth_sharing {
@@ -26,7 +26,7 @@ action copy_link() {
   skip if running
 
   address =
-    "{window.location.origin}{window.location.pathname}?wish={link.encode(host.visit.moves)}"
+    "{window.location.origin}{window.location.pathname}?wish={link.encode(stage.visit.moves)}"
   if await Clipboard.write(address) {
     toasts.show("The link is copied.", kind: :success)
   } else {

@@ -1,8 +1,10 @@
 // What the host can pick up.
 import icons { Icon }
 import ./beads { Beads }
-import ./host
+import ./chosen
+import ./hand
 import ./pool { Food, Wedge }
+import ./stage
 import ./supply { Supply }
 import ./words
 
@@ -18,7 +20,7 @@ table icon_of(food: Food) -> icons.Drawing {
 pub view Larder(menu: [Food]) {
   <section
     class="panel larder"
-    class.beckoning={host.held is none and host.visit.moves.is_empty()}
+    class.beckoning={hand.held is none and stage.visit.moves.is_empty()}
     aria-labelledby="larder-title"
   >
     <h2 id="larder-title">"Larder"</h2>
@@ -37,14 +39,14 @@ pub view Larder(menu: [Food]) {
 pub view Tray() {
   <section class="panel tray" aria-labelledby="tray-title">
     <h2 id="tray-title">"Tray"</h2>
-    if host.pool.tray.is_empty() {
-      <p class="aside">"Wedges that the {words.noun(host.chosen)} sheds are kept here."</p>
+    if stage.pool.tray.is_empty() {
+      <p class="aside">"Wedges that the {words.noun(chosen.body)} sheds are kept here."</p>
     }
     <div class="wedges">
-      for slot in 0..host.pool.tray.size {
+      for slot in 0..stage.pool.tray.size {
         flipped = Wedge { slot, is_flipped: true }
-        wedge = if host.held == :wedge(flipped) { flipped } else { Wedge { slot } }
-        numbers = host.pool.numbers_of(wedge)
+        wedge = if hand.held == :wedge(flipped) { flipped } else { Wedge { slot } }
+        numbers = stage.pool.numbers_of(wedge)
         <Supply thing={:wedge(wedge)} label="Wedge {words.spaced(numbers)}">
           <Beads numbers={numbers}/>
         </Supply>

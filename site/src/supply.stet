@@ -1,8 +1,8 @@
 // A food or a wedge, which is picked up by a click or carried to the pool by a drag.
 import page { Rect }
 import ./focus
-import ./hand { Held }
-import ./host
+import ./hand
+import ./held { Held }
 import ./shapes { Point }
 import ./stage
 import ./water
@@ -38,7 +38,7 @@ pub view Supply(thing: Held, label: Str, children: view()) {
   fn is_aiming() -> Bool { @lift is none or @lift?.pool == water.place() }
 
   fn pick_up() {
-    host.pick_up(thing)
+    hand.pick_up(thing)
     focus.move_to_give()
   }
 
@@ -49,7 +49,7 @@ pub view Supply(thing: Held, label: Str, children: view()) {
       if is_within(here, press.box else box_of(event)) { return }
       @lift = Lift { at: here, pool: water.place() }
       @grip = :carried(here)
-      host.pick_up(thing)
+      hand.pick_up(thing)
     }
 
     if @grip is not :carried(_) { return }
@@ -66,7 +66,7 @@ pub view Supply(thing: Held, label: Str, children: view()) {
         if has_moved_away or not is_quick { @is_plain_click = false }
         if not @is_plain_click { pick_up() }
       }
-      :carried(_) => if host.is_holding(thing) and is_aiming() { water.drop_at(event) }
+      :carried(_) => if hand.is_holding(thing) and is_aiming() { water.drop_at(event) }
       :loose => {}
     }
   }
@@ -74,7 +74,7 @@ pub view Supply(thing: Held, label: Str, children: view()) {
   <button
     class="plain supply"
     aria-label={label}
-    aria-pressed={host.is_holding(thing)}
+    aria-pressed={hand.is_holding(thing)}
     on.pointerdown={
       if event.button != 0 { return }
       box = if event.touch or event.pen { box_of(event) } else { none }
@@ -87,7 +87,7 @@ pub view Supply(thing: Held, label: Str, children: view()) {
       let_go(event)
     }
     on.pointercancel={
-      if @grip is :carried(_) and host.is_holding(thing) { host.put_down() }
+      if @grip is :carried(_) and hand.is_holding(thing) { hand.put_down() }
       @grip = :loose
     }
     // A finger's click would go to whatever lies under it now that the page has moved.
@@ -96,7 +96,7 @@ pub view Supply(thing: Held, label: Str, children: view()) {
   >
     children()
   </button>
-  if @grip is :carried(at) and host.is_holding(thing) {
+  if @grip is :carried(at) and hand.is_holding(thing) {
     <div class="carried" aria-hidden="true" style.left="{at.x}px" style.top="{at.y}px">
       children()
     </div>

@@ -3,9 +3,11 @@ import page
 import ./animation
 import ./beads { RoundBead }
 import ./calendar
+import ./chosen
 import ./clock { Number }
 import ./creature { ChildFace, Creature, GuestFace }
 import ./figure { Figure }
+import ./hand
 import ./host
 import ./pool { Body, Move }
 import ./shapes { Point, polar }
@@ -18,8 +20,8 @@ const corner_reach = 100.0
 const rim_radius = 392.0
 
 // The body in each corner. Each relative has its own, and lends it to the guest while it's chosen.
-live waiting = List.filled_by(host.pool.relatives.size, rank => {
-  if host.chosen == :relative(rank) { Body.guest } else { Body.relative(rank) }
+live waiting = List.filled_by(stage.pool.relatives.size, rank => {
+  if chosen.body == :relative(rank) { Body.guest } else { Body.relative(rank) }
 })
 
 // The corners go clockwise from the top left.
@@ -39,7 +41,7 @@ const double_tap_time = 500.0
 data Tap { time: F64, planned: Move?, moves: Int }
 
 fn tap_at(time: F64) -> Tap {
-  Tap { time, planned: host.planned, moves: host.visit.moves.size }
+  Tap { time, planned: hand.planned, moves: stage.visit.moves.size }
 }
 
 // This lies over a waiting body, so a press there never reaches the surface.
@@ -58,7 +60,7 @@ view Corner(body: Body, corner: Int) {
       and event.time_stamp - tap.time < double_tap_time
 
     // The body that's here now has only just left the middle, so the same one is chosen again.
-    if event.click_count > 1 or is_second_tap { return host.choose(host.chosen) }
+    if event.click_count > 1 or is_second_tap { return host.choose(chosen.body) }
     host.choose(body)
     @last_tap = if is_tap { tap_at(event.time_stamp) } else { none }
   }
@@ -67,7 +69,7 @@ view Corner(body: Body, corner: Int) {
     class="plain corner"
     class.newborn={animation.figure_of(body) is not none}
     style.--order={corner}
-    aria-label={words.choice_of(host.pool, body)}
+    aria-label={words.choice_of(stage.pool, body)}
     style.left="{50.0 + 100.0 * @home.x / pool_width}%"
     style.top="{50.0 + 100.0 * @home.y / pool_width}%"
     style.width="{200.0 * corner_reach / pool_width}%"
@@ -84,15 +86,15 @@ view Surface() {
 
   <div
     class="surface"
-    class.aiming={host.held is not none}
+    class.aiming={hand.held is not none}
     role="presentation"
     on.pointermove={if not event.touch { aim_at(event) }}
     on.pointerdown={
-      previewed = host.planned
-      is_first_tap = event.touch and not host.has_aimed
+      previewed = hand.planned
+      is_first_tap = event.touch and not hand.has_aimed
       aim_at(event)
       is_in_water = spot_under(event) is :water(_)
-      @is_only_aiming = is_first_tap or not is_in_water or host.planned != previewed
+      @is_only_aiming = is_first_tap or not is_in_water or hand.planned != previewed
     }
     on.click={
       stage.heed(event)
@@ -104,10 +106,10 @@ view Surface() {
 }
 
 view Picture() {
-  live figure = if host.planned is some(:feed(_, food, at)) {
-    host.figure.loosened(at, food.wedge_size)
+  live figure = if hand.planned is some(:feed(_, food, at)) {
+    chosen.figure.loosened(at, food.wedge_size)
   } else {
-    animation.figure_of(host.chosen) else host.figure
+    animation.figure_of(chosen.body) else chosen.figure
   }
 
   <svg
@@ -115,24 +117,24 @@ view Picture() {
     class="pool"
     viewBox="-400 -400 800 800"
     role="img"
-    aria-label={words.scene(host.pool, host.chosen)}
+    aria-label={words.scene(stage.pool, chosen.body)}
   >
     <Ripples/>
     if calendar.is_celebrating { <Fanfare/> }
-    <g class="middle" class.guest={host.chosen == :guest} class.relative={host.chosen != :guest}>
+    <g class="middle" class.guest={chosen.body == :guest} class.relative={chosen.body != :guest}>
       <Creature figure={@figure}>
-        if host.chosen == :guest {
-          <GuestFace is_eager={host.held is not none}/>
+        if chosen.body == :guest {
+          <GuestFace is_eager={hand.held is not none}/>
         } else {
           <ChildFace/>
         }
       </Creature>
     </g>
-    if host.planned is some(:offer(_, wedge, at)) {
+    if hand.planned is some(:offer(_, wedge, at)) {
       <Seam
         angle={@figure.middle_of(at, 0)}
         radius={@figure.radius}
-        numbers={host.pool.numbers_of(wedge)}
+        numbers={stage.pool.numbers_of(wedge)}
       />
     }
     <g class="corners">
@@ -160,14 +162,14 @@ fn spot_under(event: PointerEvent) -> Spot {
 }
 
 pub fn aim_at(event: PointerEvent) {
-  if spot_under(event) is :water(angle) { host.aim_toward(angle) }
+  if spot_under(event) is :water(angle) { hand.aim_toward(angle) }
 }
 
 pub fn drop_at(event: PointerEvent) {
   match spot_under(event) {
     :water(_) => host.give()
     :corner(body) => host.choose(body)
-    :outside => host.put_down()
+    :outside => hand.put_down()
   }
 }
 
@@ -186,7 +188,7 @@ view Seam(angle: F64, radius: F64, numbers: [Number]) {
 }
 
 view Waiting(body: Body, corner: Int) {
-  live resting = Figure.of(host.pool.star_of(body))
+  live resting = Figure.of(stage.pool.star_of(body))
   live healing = animation.figure_of(body)
   live figure = (@healing else @resting).miniature()
 

@@ -3,6 +3,7 @@ import site
 import widgets/shortcuts
 import widgets/toasts
 import widgets/tooltips
+import ./basin { Basin }
 import ./calendar
 import ./controls { Controls, Rewind }
 import ./dial { HealingClock }
@@ -11,7 +12,6 @@ import ./keys
 import ./masthead { Masthead }
 import ./stage
 import ./supplies { Larder, Tray }
-import ./water { Water }
 
 const config = site.Config { base: "./" }
 
@@ -39,7 +39,7 @@ view Page() {
     <main>
       <Invitation/>
       <div class="stage">
-        <Water/>
+        <Basin/>
         <Controls/>
       </div>
       <div class="bench">

@@ -1,11 +1,11 @@
 // A food or a wedge, which is picked up by a click or carried to the pool by a drag.
 import page { Rect }
+import ./basin
 import ./focus
 import ./hand
 import ./held { Held }
 import ./shapes { Point }
 import ./stage
-import ./water
 
 // A browser follows a press with a click if it moves fewer pixels than this, and lasts fewer
 // milliseconds. Past either, it may not.
@@ -35,7 +35,7 @@ pub view Supply(thing: Held, label: Str, children: view()) {
   // until the pointer has gone on by more than a slip.
   var lift: Lift? = none
 
-  fn is_aiming() -> Bool { @lift is none or @lift?.pool == water.place() }
+  fn is_aiming() -> Bool { @lift is none or @lift?.pool == basin.place() }
 
   fn pick_up() {
     hand.pick_up(thing)
@@ -47,7 +47,7 @@ pub view Supply(thing: Held, label: Str, children: view()) {
     if @grip is :pressed(press) and distance(press.at, here) >= click_reach {
       @is_plain_click = false
       if is_within(here, press.box else box_of(event)) { return }
-      @lift = Lift { at: here, pool: water.place() }
+      @lift = Lift { at: here, pool: basin.place() }
       @grip = :carried(here)
       hand.pick_up(thing)
     }
@@ -55,7 +55,7 @@ pub view Supply(thing: Held, label: Str, children: view()) {
     if @grip is not :carried(_) { return }
     @grip = :carried(here)
     if @lift is some(lift) and distance(lift.at, here) > slip_reach { @lift = none }
-    if is_aiming() { water.aim_at(event) }
+    if is_aiming() { basin.aim_at(event) }
   }
 
   fn let_go(event: PointerEvent) {
@@ -66,7 +66,7 @@ pub view Supply(thing: Held, label: Str, children: view()) {
         if has_moved_away or not is_quick { @is_plain_click = false }
         if not @is_plain_click { pick_up() }
       }
-      :carried(_) => if hand.is_holding(thing) and is_aiming() { water.drop_at(event) }
+      :carried(_) => if hand.is_holding(thing) and is_aiming() { basin.drop_at(event) }
       :loose => {}
     }
   }

@@ -1,4 +1,5 @@
 @import "stet/look";
+@import "./screens.css";
 
 @palette { color: #f0c36a; gray: cool }
 
@@ -47,32 +48,32 @@ main {
 }
 
 /* A small laptop, or a tablet on its side, keeps all three columns by making them narrower. */
-@media (min-width: 1000px) and (max-width: 1120px) and (orientation: landscape) {
+@variant small-laptop {
   main { grid-template-columns: 16rem minmax(0, 1fr) 16.5rem; gap: 0.75rem; padding-inline: 0.75rem; }
 }
 
 /* It has a tighter bench, and so does a short one. */
-@media (min-width: 1000px) and (max-width: 1120px) and (orientation: landscape), (min-width: 1121px) and (max-height: 950px) {
+@variant small-laptop, wide-and-short {
   .bench { gap: 0.4rem; }
   .panel { padding: 0.4rem 0.6rem 0.55rem; }
   .panel h2 { margin-bottom: 0.2rem; font-size: 1rem; }
 }
 
 /* While something is held in a wide window, the healing clock has what's left of the first screen. */
-@media (min-width: 1121px) {
+@variant wide {
   .bench:has(.reserved) { grid-template-rows: auto auto auto minmax(5.75rem, 1fr); min-height: calc(100dvh - 4.25rem); }
 }
 
-@media (min-width: 1121px) and (pointer: coarse) {
+@variant wide-with-touch {
   .bench:has(.reserved) { min-height: calc(100dvh - 5rem); }
 }
 
-@media (max-width: 999.9px), (max-width: 1120px) and (orientation: portrait) {
+@variant up-to-tablet {
   main { grid-template: "wish wish" "stage bench" / minmax(0, 1fr) 19rem; }
 }
 
 /* A phone's first screen has the wish, the pool and the larder. The rest of the card lies lower. */
-@media (max-width: 720px) {
+@variant phone {
   main {
     grid-template:
       "title portraits"

@@ -14,11 +14,11 @@
 .corner.newborn { translate: calc(sin(var(--bearing)) * -60% - 50%) calc(cos(var(--bearing)) * 60% - 50%); }
 
 /* A touch screen's larger buttons would push the warning about the eldest off a laptop's screen. */
-@media (min-width: 1121px) and (pointer: coarse) {
+@variant wide-with-touch {
   .basin { max-width: max(100dvh - 12.5rem, 22rem); }
 }
 
 /* The pool leaves room for the wish above it, and for the buttons and the joins below. */
-@media (max-width: 720px) {
+@variant phone {
   .basin { max-width: max(100svh - 22.25rem, 15rem); }
 }

@@ -12,7 +12,7 @@
 .rewind { display: flex; align-items: center; gap: 0.15rem; padding-inline-start: 0.8rem; }
 .moves { margin-inline-end: auto; font-family: var(--font-heading); font-size: 1.1rem; }
 
-@media (max-width: 720px) {
+@variant phone {
   .controls { gap: 0.2rem; min-height: 0; }
   .prompt { font-size: 0.9rem; }
   .prompt.spoken { font-size: 1rem; }

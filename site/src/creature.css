@@ -32,7 +32,7 @@
 
 .crowded .numeral { font-size: var(--large-size); translate: 0 var(--large-inset); }
 
-@media (max-width: 720px) {
+@variant phone {
   .numeral { font-size: var(--large-size); translate: 0 var(--large-inset); }
 }
 

@@ -18,7 +18,7 @@
 .idle { --bead-fill: transparent; --bead-edge: transparent; --bead-ink: #7f9ea6; }
 
 /* In a narrow column, a long tray leaves room only for what each join will grow. */
-@media (min-width: 1000px) and (max-width: 1120px) and (orientation: landscape) {
+@variant small-laptop {
   .healing .join { grid-template-columns: 6.5rem 1fr; gap: 0.5rem; }
   .reserved { height: 18rem; }
   :global(.tray:has(.supply:nth-of-type(4))) ~ .reserved { height: 10rem; }
@@ -31,7 +31,7 @@ In a wide window the dials shrink to fit their room, and then fold away and leav
 --unless-folded is 0 once they have, and otherwise too large to limit anything. A query of the
 container's height would be plainer, but would move nearly every test out of the simulated browser.
 */
-@media (min-width: 1121px) {
+@variant wide {
   .reserved { height: auto; container-type: size; }
   .ahead { --unless-folded: max(0px, (100cqh - 16rem) * 100000); gap: min(0.4rem, var(--unless-folded)); }
   .ahead .join { grid-template-columns: min(8.2rem, 50cqh - 2rem, var(--unless-folded)) 1fr; gap: min(0.7rem, var(--unless-folded)); }
@@ -40,7 +40,7 @@ container's height would be plainer, but would move nearly every test out of the
 }
 
 /* While something is held on a phone, only what each join will grow is shown, just under the buttons. */
-@media (max-width: 720px) {
+@variant phone {
   .reserved { order: -1; height: 2.55rem; }
   .ahead { display: flex; justify-content: space-evenly; padding: 0.15rem; text-align: center; }
   .ahead .join { display: block; }

@@ -32,15 +32,15 @@ footer :global(button) { border-color: #c9a45a; background: #fffaf0; color: var(
 footer :global(.about) { margin: 0; font-size: 0.9rem; }
 
 /* On a short laptop, three portraits share a line, which leaves room for their rows of arms. */
-@media (min-width: 1121px) and (max-height: 950px) {
+@variant wide-and-short {
   .portraits.family:has(> :global(:nth-child(3))) { --portrait-width: calc(33.3% - 0.27rem); }
 }
 
-@media (min-width: 1121px) and (max-height: 740px) {
+@variant wide-and-very-short {
   .tally { gap: 0.15rem; }
 }
 
-@media (min-width: 1000px) and (max-width: 1120px) and (orientation: landscape), (min-width: 1121px) and (max-height: 740px) {
+@variant small-laptop, wide-and-very-short {
   .invitation { gap: 0.5rem; padding: 0.9rem; }
   h2 { font-size: 1.25rem; }
   .story { font-size: 0.98rem; }
@@ -48,7 +48,7 @@ footer :global(.about) { margin: 0; font-size: 0.9rem; }
 }
 
 /* When the card is above the pool, the portraits go beside the words. */
-@media (min-width: 721px) and (max-width: 999.9px), (min-width: 721px) and (max-width: 1120px) and (orientation: portrait) {
+@variant tablet {
   .invitation { grid-template-columns: minmax(0, 1fr) auto; gap: 0.5rem 0.8rem; padding: 0.9rem; }
   .invitation > * { grid-column: 1; }
   .invitation > .portraits { grid-area: 1 / 2 / span 3; align-content: start; --portrait-width: 13rem; }
@@ -63,7 +63,7 @@ footer :global(.about) { margin: 0; font-size: 0.9rem; }
 }
 
 /* On a phone the card is cut in two, and its parts take their places in main's grid. */
-@media (max-width: 720px) {
+@variant phone {
   .invitation, header, .tally { display: contents; }
   .invitation::before, .invitation::after { content: ""; align-self: stretch; border-radius: 12px; background: linear-gradient(#fbf3df, #f3e5c6); }
   .invitation::before { grid-area: title / title / wanted / portraits; }

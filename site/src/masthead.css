@@ -29,28 +29,28 @@ nav, .occasion { position: relative; z-index: 1; }
 .extras:has(.way-back) :global(button:not(.icon)) { padding-inline: 0.5rem; }
 
 /* Where the row is short of room, the ceremonies close up, and then shrink. */
-@media (min-width: 1121px) {
+@variant wide {
   .masthead { flex-wrap: nowrap; }
   h1, .extras { flex: none; }
   nav { flex: 0 1 35rem; justify-content: space-between; gap: 0.1rem; min-width: 0; }
   .date { flex: 0 1 2rem; width: auto; min-width: 0; height: auto; min-height: 0; aspect-ratio: 1; }
 }
 
-@media (min-width: 1121px) and (max-width: 1260px) {
+@variant barely-wide {
   .masthead:has(.way-back) { column-gap: 0.5rem; }
   .masthead:has(.way-back) h1 { font-size: 1.3rem; }
 }
 
-@media (max-width: 1120px) {
+@variant up-to-small-laptop {
   nav { order: 1; flex-basis: 100%; justify-content: center; }
 }
 
-@media (min-width: 1000px) and (max-width: 1120px) and (orientation: landscape) {
+@variant small-laptop {
   .masthead { row-gap: 0.2rem; padding: 0.3rem 0.75rem 0.6rem; }
 }
 
 /* A phone has three short rows: the title and its two helps, the ceremonies, and the other occasions. */
-@media (max-width: 720px) {
+@variant phone {
   .masthead { justify-content: end; gap: 0.15rem 0.3rem; padding: 0.1rem 0.6rem 0.25rem; }
   h1 { flex: 1 1 50%; font-size: 1.15rem; }
   nav { flex-basis: calc(100% + 0.6rem); flex-shrink: 0; gap: 1px; margin-inline: -0.3rem; }

@@ -13,11 +13,11 @@ h3 { margin: 0 0 0.15rem; font-size: 0.85rem; font-weight: 600; }
 .arm-sign.mirrored svg { fill: oklch(0.36 0.1 var(--hue)); stroke: oklch(0.62 0.14 var(--hue)); }
 .arm-sign.straight svg { fill: oklch(0.56 0.16 var(--hue)); stroke: oklch(0.36 0.1 var(--hue)); }
 
-@media (min-width: 1000px) and (max-width: 1120px) and (orientation: landscape) {
+@variant small-laptop {
   figcaption { gap: 0.1rem; font-size: 0.72rem; white-space: nowrap; }
 }
 
-@media (max-width: 720px) {
+@variant phone {
   figcaption { margin-top: 0.1rem; font-size: 0.68rem; line-height: 1.2; white-space: nowrap; }
   h3 { margin: 0; font-size: 0.78rem; line-height: 1.2; }
   .arm-sign { width: 1.1rem; }

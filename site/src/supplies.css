@@ -8,7 +8,7 @@
 /* Until the first move, the larder shows where to begin. */
 .beckoning { border-color: var(--gold); box-shadow: 0 0 1.1rem rgb(240 195 106 / 0.22); }
 
-@media (min-width: 1000px) and (max-width: 1120px) and (orientation: landscape), (min-width: 1121px) and (max-height: 950px) {
+@variant small-laptop, wide-and-short {
   .shelf, .wedges { gap: 0.2rem; }
   .shelf > :global(.supply) { width: calc((100% - 0.4rem) / 3); padding: 0.2rem 0; font-size: 0.9rem; line-height: 1.15; }
   .shelf :global(svg) { width: 1.3rem; height: 1.3rem; margin-bottom: 0; }
@@ -17,7 +17,7 @@
   .wedges :global(.bead.web) { height: 1.2rem; }
 }
 
-@media (max-width: 720px) {
+@variant phone {
   .larder, .tray { padding: 0.2rem; }
   .tray { display: grid; grid-template-columns: minmax(0, 1fr); align-content: center; }
   .tray .aside { padding-inline: 0.4rem; font-size: 0.8rem; }

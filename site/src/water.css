@@ -14,10 +14,10 @@
 .pool:has(.seam) :global(.middle .arm) { opacity: 0.45; }
 
 /* This hides what a newborn has come forward over. */
-.shade { fill: #0a2833; opacity: 0; transition: opacity 0.35s; }
-.newborn .shade { opacity: 0.85; }
+.waiting .shade { fill: #0a2833; opacity: 0; transition: opacity 0.35s; }
+.waiting .newborn .shade { opacity: 0.85; }
 
-.paddling { animation: hatch 0.3s ease-out, paddle 5s ease-in-out calc(var(--order) * -1.7s) infinite alternate; }
+.corners .paddling { animation: hatch 0.3s ease-out, paddle 5s ease-in-out calc(var(--order) * -1.7s) infinite alternate; }
 
 .halo { fill: rgb(240 195 106 / 0.1); stroke: var(--gold); stroke-width: 4; }
 .bubble { fill: oklch(0.88 0.12 var(--hue)); opacity: 0; animation: burst 2.2s ease-out calc(var(--order) * 45ms) 2; }
@@ -32,5 +32,5 @@
 }
 
 @media (prefers-reduced-motion: reduce) {
-  .ripple, .paddling, .bubble { animation: none; }
+  .ripple, .corners .paddling, .bubble { animation: none; }
 }

@@ -1,6 +1,3 @@
-/* What's previewed changes as the host points. If the page's height followed it, a scrolled page would jump. */
-.reserved { height: 20.5rem; contain: size layout; }
-
 .healing { display: grid; gap: 0.4rem; }
 .healing h2 { margin: 0; }
 
@@ -17,19 +14,51 @@
 .touching { --bead-fill: white; --bead-edge: white; }
 .idle { --bead-fill: transparent; --bead-edge: transparent; --bead-ink: #7f9ea6; }
 
-/* In a narrow column, a long tray leaves room only for what each join will grow. */
+/*
+What's previewed changes as the host points. If the page's height followed it, a scrolled page would
+jump. So while something is held the clock has a fixed room, which is sized for an offer's two joins.
+This much holds a heading and two dials of 8.2rem. Only a tablet keeps it.
+*/
+.reserved { height: 20.5rem; contain: size layout; }
+
+/* Where two dials wouldn't fit, they fold away with their reasons, and leave what each join will grow. */
+@custom-variant folded {
+  @variant phone { @slot; }
+  @variant small-laptop { &.long-tray { @slot; } }
+}
+
+.reserved {
+  @variant folded {
+    .join { display: block; }
+    :is(.dial, .reason) { display: none; }
+  }
+}
+
 @variant small-laptop {
   .healing .join { grid-template-columns: 6.5rem 1fr; gap: 0.5rem; }
+
+  /* These hold a heading and two joins, open and then folded. Each has nearly 2rem more, for words that wrap. */
   .reserved { height: 18rem; }
-  :global(.tray:has(.supply:nth-of-type(4))) ~ .reserved { height: 10rem; }
-  :global(.tray:has(.supply:nth-of-type(4))) ~ .reserved .join { display: block; }
-  :global(.tray:has(.supply:nth-of-type(4))) ~ .reserved :is(.dial, .reason) { display: none; }
+  .reserved.long-tray { height: 10rem; }
+}
+
+/* The two joins lie side by side, just under the buttons, and this holds their two lines of text. */
+@variant phone {
+  .reserved { order: -1; height: 2.55rem; }
+  .ahead { display: flex; justify-content: space-evenly; padding: 0.15rem; text-align: center; }
+  .ahead .join h3 { font-size: 0.8rem; line-height: 1.2; }
+  .ahead .outcome { margin: 0; font-size: min(0.88rem, 3.9vw); white-space: nowrap; }
+  .ahead .aside { display: none; }
+
+  /* An example there would pass for what a refused move grows. */
+  .ahead.example { visibility: hidden; }
 }
 
 /*
-In a wide window the dials shrink to fit their room, and then fold away and leave a line for each join.
---unless-folded is 0 once they have, and otherwise too large to limit anything. A query of the
-container's height would be plainer, but would move nearly every test out of the simulated browser.
+A wide screen gives the clock whatever the tray leaves, so the dials shrink to fit, and fold at 16rem.
+`folded` would need a query of the container's height for that, which would move nearly every test out
+of the simulated browser. So they're squeezed to nothing here. --unless-folded is then 0, and is
+otherwise too large to limit anything.
 */
 @variant wide {
   .reserved { height: auto; container-type: size; }
@@ -37,17 +66,4 @@ container's height would be plainer, but would move nearly every test out of the
   .ahead .join { grid-template-columns: min(8.2rem, 50cqh - 2rem, var(--unless-folded)) 1fr; gap: min(0.7rem, var(--unless-folded)); }
   .ahead .join > div { display: flex; flex-wrap: wrap; align-items: center; justify-content: space-between; }
   .ahead :is(.reason, .aside) { width: min(100%, var(--unless-folded)); max-height: var(--unless-folded); overflow: hidden; }
-}
-
-/* While something is held on a phone, only what each join will grow is shown, just under the buttons. */
-@variant phone {
-  .reserved { order: -1; height: 2.55rem; }
-  .ahead { display: flex; justify-content: space-evenly; padding: 0.15rem; text-align: center; }
-  .ahead .join { display: block; }
-  .ahead .join h3 { font-size: 0.8rem; line-height: 1.2; }
-  .ahead .outcome { margin: 0; font-size: min(0.88rem, 3.9vw); white-space: nowrap; }
-  .ahead :is(.dial, .reason, .aside) { display: none; }
-
-  /* An example there would pass for what a refused move grows. */
-  .ahead.example { visibility: hidden; }
 }

@@ -7,9 +7,16 @@ import ./shapes { polar }
 import ./stage
 import ./words
 
+// On a small laptop, more wedges than this leave no room for the dials.
+const most_wedges_with_dials = 3
+
 // While something is held, this looks ahead. Otherwise it explains the last move.
 pub view HealingClock() {
-  <div class="room" class.reserved={hand.planned is not none}><Panel/></div>
+  live is_tray_long = stage.pool.tray.size > most_wedges_with_dials
+
+  <div class="room" class.reserved={hand.planned is not none} class.long-tray={@is_tray_long}>
+    <Panel/>
+  </div>
 }
 
 view Panel() {

@@ -85,6 +85,6 @@ footer :global(.about) { margin: 0; font-size: 0.9rem; }
   footer { grid-area: footer; margin-bottom: 0.7rem; }
 
   /* A row of arms that would make the top part taller goes in the lower one. */
-  .crowded .tally > :global(.wanted) { grid-area: spilled; margin: 0 0.7rem 0.5rem; }
-  .crowded .portraits.family:has(> :global(:nth-child(4))) { grid-area: wanted / 1 / wanted / -1; gap: 0.75rem; margin-top: 0; --portrait-width: 3.6rem; }
+  .large-wish .tally > :global(.wanted) { grid-area: spilled; margin: 0 0.7rem 0.5rem; }
+  .large-wish .portraits.family:has(> :global(:nth-child(4))) { grid-area: wanted / 1 / wanted / -1; gap: 0.75rem; margin-top: 0; --portrait-width: 3.6rem; }
 }

@@ -16,11 +16,11 @@ import ./words
 const room_for_arms = [14, 10, 7]
 
 pub view Invitation() {
-  live is_crowded = calendar.ceremony is some(ceremony)
+  live is_wish_large = calendar.ceremony is some(ceremony)
     and (ceremony.relatives.size >= room_for_arms.size
       or ceremony.guest.arms().size > room_for_arms[ceremony.relatives.size])
 
-  <section class="invitation light" class.crowded={@is_crowded} aria-labelledby="wish-title">
+  <section class="invitation light" class.large-wish={@is_wish_large} aria-labelledby="wish-title">
     if calendar.ceremony is some(ceremony) { <Wish ceremony={ceremony}/> } else { <DayOff/> }
   </section>
 }

@@ -1,7 +1,7 @@
 // What fits and stays put across many sizes of screen. layout_phone.tests and layout_laptop.tests
 // have what each of those shows together.
 import test_tabs { css }
-import ./helpers { Screen, aim_until, corner, crowd, feed, open_day_off, open_page, prompt }
+import ./helpers { Screen, aim_until, corner, crowd, feed, joins, open_day_off, open_page, prompt }
 
 with test_tabs
 
@@ -79,4 +79,16 @@ test "on a laptop every row is on the screen, and on a tablet choosing doesn't m
   expect tab.count(css(".present-kin")) == 1 and tab.bounding_box(css(".pool")) == before
   tab.resize(1366, 768)
   expect tab.bounding_boxes(css(".tally li")).all(box => box.y + box.height <= 768.0)
+}
+
+test "the dials fold on a phone or beside a long tray, and the handbook's keep their size" {
+  set_time_limit(120s)
+  (width, height, wedges, dials) =
+    each((720, 900, 1, 0), (721, 900, 6, 2), (1024, 768, 3, 2), (1024, 768, 4, 0))
+  tab = open_day_off(List.filled(wedges, "conch.0").join("-"), screen: Screen { width, height })
+  tab.press("w")
+  expect tab.texts(css(".healing .reason")).size == dials and joins(tab).size == 4
+  expect tab.is_visible(css(".healing .dial")) == (dials > 0)
+  tab.click("Handbook")
+  expect tab.bounding_boxes(css("dialog .dial")).map(box => box.width.round()) == [131.0, 131.0]
 }

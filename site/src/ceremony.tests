@@ -1,11 +1,34 @@
 // Holding a ceremony on the page. program.tests checks the ways and pearls of all fifteen.
 import test_tabs { css, open_tab }
 import ./helpers {
-  aim_until, corner, feed, guest, heir, hold_the_keepsake, is_held, joins, middle, moves, offer,
-  open_ceremony, pass_the_heirloom, set_free, title, verdict,
+  aim_until, arrival, corner, corners, feed, guest, heir, hold_the_keepsake, is_held, is_whole,
+  joins, middle, moves, offer, open_ceremony, pass_the_heirloom, prompt, set_free, title, tray,
+  verdict,
 }
 
 with test_tabs
+
+test "the README's first ceremony goes as it says" {
+  tab = open_tab("/")
+  expect title(tab) == "The Keepsake" and guest(tab) == arrival and moves(tab) == "0 moves"
+  expect tab.texts(css(".portrait .numeral")).join(" ") == "{arrival} 3 4 5 4"
+  tab.click("Shrimp")
+  expect prompt(tab) == "Fed here, the guest will shed 13 14 1."
+  for _ in 0..4 { tab.press("right") }
+  expect prompt(tab) == "Fed here, the guest will shed 3 4 5."
+  expect joins(tab) == ["2 meets 6", "Grows 3 4 5"]
+  expect tab.texts(css(".reason")) == ["Up is 4 steps, and down is 10."]
+  tab.press("enter")
+  expect is_whole(guest(tab)) and tray(tab) == "3 4 5" and moves(tab) == "1 move"
+  tab.click("Wedge 3 4 5")
+  tab.hover("Set free")
+  expect prompt(tab) == "Set free, the wedge 3 4 5 will close into a ring."
+  expect joins(tab) == ["5 meets 3", "Grows 4"]
+  tab.click("Set free")
+  expect corners(tab) == ["3 4 5 4"] and verdict(tab) == "Done in 2 moves. The pearl is yours!"
+  tab.click("Next ceremony")
+  expect title(tab) == "The Double Handshake"
+}
 
 test "the first ceremony is held, and leads on to the second with a fresh guest" {
   tab = open_tab("/")
